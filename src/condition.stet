@@ -19,6 +19,13 @@ pub fn Truth.agreed_with(self, other: Truth) -> Truth {
   if self == other { self } else { :unknown }
 }
 
+// One question about one file.
+pub data Part { path: Text, question: Question }
+pub type Question = exists | absent | gains(Text)
+
+// The wait succeeds on `goal`, and fails on `failure`. Both refer to `parts`.
+pub data Condition { parts: List<Part>, goal: Formula, failure: Formula? }
+
 // A compound condition. It refers to each of its parts by a position in a list.
 pub type Formula = part(Size) | negation(Formula) | all(List<Formula>) | any(List<Formula>)
 
