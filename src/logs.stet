@@ -1,0 +1,118 @@
+// Follows a log by its name, and says whether a phrase has been written to it since the start.
+import file_details
+import io
+import ./search { Phrase, Search }
+
+const chunk_bytes = 1 << 20
+const anchor_bytes = 4096
+
+// `behind` means that time ran out before all of the new text had been searched.
+pub type Progress = gained | not_gained | behind
+
+pub type Follower { path: Path, phrase: Phrase, cursor: Cursor? = none, has_gained: Bool = false }
+
+// A place in an open file. Only what comes after it is searched.
+type Cursor {
+  file: io.File,
+  position: Size,
+  // The bytes just before `position`. If they change, the file was rewritten and not added to.
+  anchor: List<u8>,
+  search: Search,
+}
+
+// Marks the end of the log, if there is one yet.
+pub fn Follower.start(path: Path, phrase: Phrase) -> Follower {
+  var follower = Follower { path, phrase }
+
+  // Every `check` tries again, and reports a failure that lasts.
+  follower.mark_end() catch _ {}
+  follower
+}
+
+fn Follower.mark_end(edit self) {
+  if open_if_present(@path) is some(file) { @cursor = Cursor.at_end(file, @phrase) }
+}
+
+// Searches what has been written since the last call. It stops at about `stop_at`.
+pub fn Follower.check(edit self, stop_at: MonotonicTime) -> Progress {
+  if @has_gained { return :gained }
+  named = open_if_present(@path)
+
+  // The file that's open is finished first, since it may have been rotated just after a write.
+  progress = @read_on(stop_at)
+  if progress is not :not_gained { return progress }
+
+  file = take named else {
+    @cursor = none
+    return :not_gained
+  }
+
+  if @cursor is some(cursor) and is_same_file(cursor.file, file) { return :not_gained }
+  @cursor = Cursor.at_end(file, @phrase)
+  @read_on(stop_at)
+}
+
+fn Follower.read_on(edit self, stop_at: MonotonicTime) -> Progress {
+  loop {
+    edit cursor = @cursor else return :not_gained
+    match cursor.read_chunk() {
+      :at_end => return :not_gained
+      :found => {
+        @has_gained = true
+        @cursor = none
+        return :gained
+      }
+      :rewritten => cursor.move_to_end()
+      :more => {}
+    }
+
+    if Clock.monotonic() >= stop_at { return :behind }
+  }
+}
+
+fn Cursor.at_end(take file: io.File, phrase: Phrase) -> Cursor {
+  var cursor = Cursor { file, position: 0, anchor: [], search: Search.new(phrase) }
+  cursor.move_to_end()
+  cursor
+}
+
+fn Cursor.move_to_end(edit self) {
+  size = @file.size()
+  from = max(size - anchor_bytes, 0)
+  @anchor = read_up_to(@file, from, size - from)
+  @position = from + @anchor.size
+  @search = Search.new(@search.phrase)
+}
+
+type Reading = found | at_end | more | rewritten
+
+fn Cursor.read_chunk(edit self) -> Reading {
+  unread = @file.size() - @position
+  if unread < 0 { return :rewritten }
+
+  // The anchor comes in the same read as the text after it, so that a rewrite can't fall between.
+  bytes = read_up_to(@file, @position - @anchor.size, @anchor.size + min(unread, chunk_bytes))
+  added = bytes.strip_prefix(@anchor) else return :rewritten
+  @search.feed(added)
+  @position += added.size
+  @anchor = copy bytes.last_items(anchor_bytes)
+  if @search.is_found { :found } else if unread > chunk_bytes { :more } else { :at_end }
+}
+
+fn read_up_to(file: io.File, at: Int, size: Size) -> List<u8> {
+  var bytes = List.filled(size, u8(0))
+  count = file.read_at(at, edit bytes)
+  bytes.truncate(count)
+  bytes
+}
+
+// Fails for a pipe or a device, since reading one would take the text from its real reader.
+fn open_if_present(path: Path) -> io.File? {
+  file_details.open_regular_file(path) catch io.Error { reason: :missing | :not_folder, .. } {
+    none
+  }
+}
+
+fn is_same_file(a: io.File, b: io.File) -> Bool {
+  file_details.metadata_of(a).is_same_file(file_details.metadata_of(b))
+}
