@@ -14,8 +14,8 @@ pub type Search {
   claim @carried.size == min(@text.size, @phrase.size - 1)
   claim @carried == @text[@text.size - @carried.size..]
 
-pub fn Search.new(phrase: Phrase) -> Search {
-  claim result.phrase == phrase and result.text.size == 0
+pub fn Search.new(take phrase: Phrase) -> Search {
+  claim result.phrase == old phrase and result.text.size == 0
 
   Search { phrase }
 }

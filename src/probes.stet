@@ -1,0 +1,49 @@
+// Answers one part of a condition by looking at its file.
+import file_details
+import system { FsError }
+import ./condition { Part, Truth }
+import ./logs { Follower }
+
+pub type Finding =
+  | known(Bool)
+  | changing  // It had different values within one check.
+  | behind    // Its log has new text that hasn't been searched yet.
+  | unreadable(FsError)
+
+pub fn Finding.truth(self) -> Truth {
+  claim (result is :unknown) == (self is not :known(_))
+
+  if self is :known(is_true) { Truth.of(is_true) } else { :unknown }
+}
+
+// Whether looking again at once could tell more.
+pub fn Finding.is_unsettled(self) -> Bool { self is :changing | :behind }
+
+pub type Probe = exists(Path) | absent(Path) | gains(Follower)
+
+// For a log, this is the moment from which text is new.
+pub fn Probe.start(part: Part) -> Probe {
+  path = system.any_path(part.path)  // The operator named it on the command line.
+  match part.question {
+    :exists => :exists(path)
+    :absent => :absent(path)
+    :gains(phrase) => :gains(Follower.start(path, system.raw_name_bytes(phrase)))
+  }
+}
+
+pub fn Probe.look(edit self, stop_at: MonotonicTime) -> Finding {
+  @try_look(stop_at) catch e { :unreadable(e.reason) }
+}
+
+fn Probe.try_look(edit self, stop_at: MonotonicTime) -> Finding {
+  match edit self {
+    :exists(path) => :known(file_details.metadata(path, follow: true) is not none)
+    // Some programs take a lock by making a link to nothing, so a link isn't followed here.
+    :absent(path) => :known(file_details.metadata(path, follow: false) is none)
+    :gains(log) => match log.check(stop_at) {
+      :gained => :known(true)
+      :not_gained => :known(false)
+      :behind => :behind
+    }
+  }
+}
