@@ -1,8 +1,10 @@
 // files-agree [--for DURATION] [--timeout DURATION] CONDITION [unless CONDITION]
 import cli
+import io
 import system
 import ./judge { Elapsed }
 import ./parse
+import ./report
 import ./waiter { Waiter }
 
 // Waits until a condition on files has held for a given time.
@@ -33,5 +35,12 @@ fn main() -> u8 {
   }
 
   var waiting = Waiter.start(condition, options.hold, options.timeout)
-  waiting.run().verdict.exit_code
+  outcome = waiting.run()
+
+  // A script acts on the exit code, so that stands even if the explanation is lost.
+  io.write_stdout(report.explain(condition, outcome)) catch e {
+    Log.line("files-agree: couldn't print the explanation: {e}")
+  }
+
+  outcome.verdict.exit_code
 }

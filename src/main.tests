@@ -23,6 +23,31 @@ test "it waits for new text" with scenarios {
   })
 }
 
+test "it explains how it ended" with scenarios {
+  with_tool(() => {
+    expect run_command("--for 2s exists ready").stdout == """
+      succeeded after 2.00s
+        true     exists "ready"
+
+      """
+    expect run_command("absent lock unless exists ready").stdout == """
+      failed after 0.00s: the failure condition is true
+        true     absent "lock"
+      unless
+        true     exists "ready"
+
+      """
+  })
+}
+
+test "the exit code stands when nobody reads the explanation" with scenarios {
+  with_tool(() => {
+    process = start_command("--timeout 1s exists later")
+    process.close_output()
+    expect process.wait_for_exit(1m) == 124
+  })
+}
+
 fn refusal(message: Str) -> CommandResult {
   CommandResult { exit_code: 2, stderr: "files-agree: {message} (see --help)\n" }
 }

@@ -1,0 +1,75 @@
+// Explains how the wait ended, and which parts of the condition were true.
+import printf
+import ./condition { Condition, Formula, Part, Truth }
+import ./judge { Standing }
+import ./probes { Finding }
+import ./waiter { Outcome }
+
+pub fn explain(condition: Condition, outcome: Outcome) -> Text {
+  truths = outcome.findings.map(finding => finding.truth())
+  var page = Page { parts: condition.parts, findings: outcome.findings, truths }
+  page.text = "{headline(outcome, Standing.of(condition, truths))}\n"
+  page.add_formula(condition.goal, 0)
+  if condition.failure is some(failure) {
+    page.text.add("unless\n")
+    page.add_formula(failure, 0)
+  }
+
+  page.text
+}
+
+fn headline(outcome: Outcome, standing: Standing) -> Text {
+  after = "after {seconds(outcome.elapsed)}"
+  match outcome.verdict {
+    :succeeded => "succeeded {after}"
+    :failed => "failed {after}: the failure condition is true"
+    :timed_out => if outcome.held_for is some(held) {
+      "timed out {after}: the condition has held for only {seconds(held)}"
+    } else if standing.goal is :yes {
+      "timed out {after}: the failure condition is {standing.failure.word}"
+    } else {
+      "timed out {after}: the condition is {standing.goal.word}"
+    }
+  }
+}
+
+fn seconds(time: Duration) -> Text { "{time.round_down(10ms).float_seconds().to_fixed(2)}s" }
+
+type Page { parts: [Part], findings: [Finding], truths: [Truth], text: Text = "" }
+
+fn Page.add_formula(edit self, formula: Formula, depth: Size) {
+  label = match formula {
+    :part(index) => describe(@parts[index]) + remark(@findings[index])
+    :negation(_) => "not"
+    :all(_) => "all of"
+    :any(_) => "any of"
+  }
+
+  @text.add("  {formula.evaluate(@truths).word.pad_end(9)}{"  ".repeat(depth)}{label}\n")
+  match formula {
+    :part(_) => {}
+    :negation(inner) => @add_formula(inner, depth + 1)
+    :all(terms) | :any(terms) => for term in terms { @add_formula(term, depth + 1) }
+  }
+}
+
+fn describe(part: Part) -> Text {
+  match part.question {
+    :exists => "exists {quoted(part.path)}"
+    :absent => "absent {quoted(part.path)}"
+    :gains(phrase) => "gains {quoted(part.path)} {quoted(phrase)}"
+  }
+}
+
+fn quoted(word: Str) -> Text { "\"{printf.replace_control_chars(word)}\"" }
+
+fn remark(finding: Finding) -> Text {
+  match finding {
+    :known(_) => ""
+    :changing => " (it changed during the check)"
+    :behind => " (not read to its end yet)"
+    // This is how the system's error for a loop of links arrives.
+    :unreadable(:invalid) => " (its links form a loop, or its path is too long)"
+    :unreadable(reason) => " ({reason})"
+  }
+}

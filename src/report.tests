@@ -1,0 +1,41 @@
+import ./parse
+
+fn explain_timeout(line: Str, findings: [Finding], held_for: Duration? = none) -> Text {
+  outcome = Outcome { verdict: :timed_out, elapsed: 5s, held_for, findings }
+  explain(parse.parse(line.split(' ').map(word => copy word)), outcome)
+}
+
+test "every part is shown, under the words that join it to the others" {
+  line = "exists a and not ( absent b or gains c x ) unless exists d"
+  expect explain_timeout(line, [:known(true), :known(true), :behind, :changing]) == """
+    timed out after 5.00s: the condition is false
+      false    all of
+      true       exists "a"
+      false      not
+      true         any of
+      true           absent "b"
+      unknown        gains "c" "x" (not read to its end yet)
+    unless
+      unknown  exists "d" (it changed during the check)
+
+    """
+}
+
+test "a timeout says why a true condition wasn't enough" {
+  expect explain_timeout("exists a", [:known(true)], 1999ms) == """
+    timed out after 5.00s: the condition has held for only 1.99s
+      true     exists "a"
+
+    """
+  expect explain_timeout("exists a unless exists b", [:known(true), :unreadable(:denied)]) == """
+    timed out after 5.00s: the failure condition is unknown
+      true     exists "a"
+    unless
+      unknown  exists "b" (access is denied)
+
+    """
+}
+
+test "a name can't add a line to the report" {
+  expect explain_timeout("exists a\nsucceeded", [:known(false)]).lines().size == 2
+}
