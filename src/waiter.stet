@@ -1,9 +1,14 @@
 // The loop that checks the files until the judge has a verdict.
-import tasks
 import ./condition { Condition, Truth }
 import ./judge { Check, Elapsed, Judge, Standing, Verdict }
 import ./probes { Finding, Probe }
+import ./watches { Watches }
 
+// Some changes are never reported, such as a mount or another machine's write to a network disk, so
+// the files are checked this often regardless.
+const recheck_interval = 1s
+
+// They're checked this often while a folder can't be watched.
 const poll_interval = 100ms
 
 // How long one check may spend reading logs, so that a huge one doesn't hide the other parts.
@@ -23,6 +28,7 @@ pub type Waiter {
   judge: Judge,
   probes: List<Probe>,
   findings: List<Finding>,
+  watches: Watches = Watches.new(),
 }
 
 pub fn Waiter.start(condition: Condition, hold: Elapsed, timeout: Elapsed?) -> Waiter {
@@ -43,7 +49,7 @@ pub fn Waiter.run(edit self) -> Outcome {
       return Outcome { verdict, elapsed: check.ended, held_for, findings: @findings }
     }
 
-    _ = tasks.sleep(@time_to_next_check())
+    _ = @watches.wait(@time_to_next_check())
   }
 }
 
@@ -51,7 +57,8 @@ fn Waiter.elapsed(self) -> Elapsed { Clock.monotonic() - @started }
 
 fn Waiter.time_to_next_check(self) -> Duration {
   if @findings.any(finding => finding.is_unsettled()) { return 0s }
-  (@judge.next_due() - @elapsed()).clamp(0s, poll_interval)
+  interval = if @watches.problem is none { recheck_interval } else { poll_interval }
+  (@judge.next_due() - @elapsed()).clamp(0s, interval)
 }
 
 // Files can only be examined one at a time, so one round of looks could find a mix of values that
@@ -59,6 +66,7 @@ fn Waiter.time_to_next_check(self) -> Duration {
 fn Waiter.check(edit self) -> Check {
   began = @elapsed()
   stop_at = @started + min(began + reading_time, @judge.timeout else forever)
+  @watches.follow(@condition.parts)
   first = @look(stop_at)
   second = @look(stop_at)
 

@@ -1,17 +1,20 @@
 // These tests run the loop on a fake disk, in simulated time, while another task changes the files.
 import file_details
 import io
+import sim
 import system { Disks, FakeDisk }
 import tasks
+import unix { FakeWatch }
 import ./parse
 
-with Fs, Disk, Disks, FileInfo, FileControl = FakeDisk.new()
+with Fs, Disk, Disks, FileInfo, FileControl = FakeDisk.new(), Watch = FakeWatch.new()
 
 fn append(path: Path, text: Str) { file_details.append(path, text, 0o644) }
 fn touch(path: Path) { append(path, "") }
 fn pause(time: Duration) { _ = tasks.sleep(time) }
 
 fn wait(line: Str, hold: Elapsed = 0s) -> Outcome {
+  sim.set_max_delay(0ms)  // As on Linux, reading events that are already queued takes no wait.
   var waiter = Waiter.start(parse.parse(line.words().map(word => copy word)), hold, 20s)
   waiter.run()
 }
@@ -26,8 +29,9 @@ fn wait_during(line: Str, hold: Elapsed = 0s, changes: concurrent fn() fails io.
   ).0
 }
 
+// This is far less than the time between rechecks, so only a watch can be so quick.
 fn Outcome.is_at(self, verdict: Verdict, time: Duration) -> Bool {
-  @verdict == verdict and time <= @elapsed <= time + 110ms
+  @verdict == verdict and time <= @elapsed <= time + 5ms
 }
 
 test "it succeeds when the last part becomes true" {
@@ -76,4 +80,72 @@ test "a file that can't be examined isn't taken to be missing" {
   expect outcome.is_at(:timed_out, 20s) and outcome.findings == [:unreadable(:denied)]
   expect wait("exists . unless exists private/x").verdict == :timed_out
   expect wait("exists . or exists private/x").verdict == :succeeded
+}
+
+test "the watches move down as folders appear, and back up as they go" {
+  outcome = wait_during("exists a/b/c/ready", 0s, () => {
+    for _ in 0..2 {
+      io.remove_tree("a")
+      for folder in ["a", "a/b", "a/b/c"] {
+        pause(100ms)
+        io.make_folders(system.any_path(folder))
+      }
+    }
+
+    pause(100ms)
+    touch("a/b/c/ready")
+  })
+
+  expect outcome.is_at(:succeeded, 1950ms)
+}
+
+fn repoint(link: Path, target: Path) {
+  file_details.make_symlink(target, "new-link")
+  io.rename("new-link", link)
+}
+
+test "the watches follow a link that's repointed at a folder that doesn't exist yet" {
+  io.make_folders("one")
+  repoint("current", "one")
+  outcome = wait_during("exists current/ready", 0s, () => {
+    repoint("current", "two")
+    pause(100ms)
+    touch("one/ready")
+    io.make_folders("two")
+    pause(100ms)
+    touch("two/ready")
+  })
+
+  expect outcome.is_at(:succeeded, 1450ms)
+}
+
+test "renaming a distant ancestor is noticed" {
+  io.make_folders("a/b/c")
+  touch("a/b/c/lock")
+  expect wait_during("absent a/b/c/lock", 0s, () => io.rename("a", "z")).is_at(:succeeded, 1250ms)
+}
+
+test "a folder that becomes readable is noticed" {
+  io.make_folders("private")
+  file_details.chmod("private", 0)
+  outcome = wait_during("absent private/lock", 0s, () => file_details.chmod("private", 0o755))
+  expect outcome.is_at(:succeeded, 1250ms)
+}
+
+test "without watches it polls" {
+  Fs.max_watches = each(0, 1)
+  io.make_folders("a")
+  outcome = wait_during("exists a/ready", 0s, () => touch("a/ready"))
+  expect outcome.verdict == :succeeded and 1250ms <= outcome.elapsed <= 1350ms
+}
+
+test "it recovers when the watcher can't be opened, or breaks" {
+  Watch.open.answer_next(:failed(:too_many))
+  Watch.read.answer_next(:failed(:other))
+  expect wait_during("exists ready", 0s, () => touch("ready")).is_at(:succeeded, 1250ms)
+}
+
+test "a change that isn't reported is found within a second" {
+  outcome = wait_during("exists ready", 0s, () => { Fs.files["ready"] = [] })
+  expect outcome.verdict == :succeeded and 1250ms <= outcome.elapsed <= 2250ms
 }

@@ -1,0 +1,114 @@
+// Keeps an inotify watch on each folder on the way to each file, and sorts out what they report.
+//
+// Every ancestor is watched and not only the nearest, because Linux says nothing to the watches
+// below a folder when that folder is renamed, or when a link above them is repointed.
+import system { FsError }
+import tasks
+import unix
+import ./condition { Part }
+import ./route
+
+// Linux queues 16,384 events by default. This many more than that can only be a flood that's still
+// going on, and the rest of it can be left to the next check.
+const max_events_at_once = 100_000
+
+// What the watches have reported.
+pub data News { needs_check: Bool = false }
+
+// A part of the condition that depends on some name.
+data Interest { part: Size, is_last: Bool, reads_text: Bool }
+
+// The watched folders' ids, and the interests in each name in them.
+type Routes = Map<Int, Map<Text, List<Interest>>>
+
+pub type Watches {
+  watcher: unix.Watcher? = none,
+  routes: Routes = Map(),
+  // Why some folder isn't watched, such as that the user has run out of watches.
+  pub readonly problem: FsError? = none,
+}
+
+pub fn Watches.new() -> Watches { Watches {} }
+
+// Moves the watches to the folders that the parts' paths now lead through. Call this before looking
+// at the files, so that nothing can change unseen between the look and the watch.
+pub fn Watches.follow(edit self, parts: [Part]) {
+  @problem = none
+  if @watcher is none {
+    match Watch.open() {
+      :ok(opened) => @watcher = opened
+      :failed(reason) => @problem = reason
+    }
+  }
+
+  watcher = @watcher else return
+  var routes: Routes = Map()
+  for index, part in parts {
+    route.walk(part.path, part.question is not :absent, step => {
+      // Adding a folder again is harmless, and its path may lead to another folder by now.
+      match Watch.add(watcher, system.any_path(step.folder)) {
+        :ok(id) => {
+          reads_text = step.is_last and part.question is :gains(_)
+          interest = Interest { part: index, is_last: step.is_last, reads_text }
+          routes.get_or_insert(id, Map()).get_or_insert(step.name, []).push(interest)
+        }
+        :failed(:missing) => {}  // It has just gone, which the folder above it will report.
+        :failed(reason) => @problem = reason
+      }
+    })
+  }
+
+  // This fails if the folder has been removed, which ends its watch anyway.
+  for id, _ in @routes {
+    if not routes.has(id) { _ = Watch.remove(watcher, id) }
+  }
+
+  @routes = routes
+}
+
+// Waits for at most `time`, until something happens that calls for a check. Even if `time` is zero,
+// the news has all that was reported before this call.
+pub fn Watches.wait(edit self, time: Duration) -> News {
+  end = Clock.monotonic() + time
+  var news = News {}, overtime_events = 0
+  while overtime_events < max_events_at_once {
+    time_left = if news.needs_check { 0s } else { max(end - Clock.monotonic(), 0s) }
+    changes = @read(time_left)
+    for change in changes { @note(change, edit news) }
+    if time_left > 0s { continue }
+    if changes.is_empty() { break }
+    overtime_events += changes.size
+  }
+
+  news
+}
+
+// Returns no changes if there are none within `time`.
+fn Watches.read(edit self, time: Duration) -> List<unix.Change> {
+  watcher = @watcher else {
+    _ = tasks.sleep(time)
+    return []
+  }
+
+  // A time limit that has passed would skip the read. This way it always gets what's queued.
+  match tasks.cancel_when(() => Watch.read(watcher), () => { _ = tasks.sleep(time) }) {
+    :ok(changes) => changes
+    :canceled | :timed_out => []
+    :failed(_) | :malformed => {
+      self = Watches {}  // The next `follow` starts again.
+      [unix.Change { id: -1, kind: :events_lost }]
+    }
+  }
+}
+
+fn Watches.note(self, change: unix.Change, edit news: News) {
+  if change.kind is :events_lost { news.needs_check = true }
+  names = @routes.get(change.id) else return
+
+  // The folder itself has been moved, unmounted or given other permissions.
+  if change.name.is_empty() { news.needs_check = true }
+
+  interests = names.get(system.decode_file_name(change.name)) else return
+  is_write = change.kind is :written | :closed_after_write
+  if not is_write or interests.any(interest => interest.reads_text) { news.needs_check = true }
+}
