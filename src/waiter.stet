@@ -1,8 +1,8 @@
 // The loop that checks the files until the judge has a verdict.
-import ./condition { Condition, Truth }
+import ./condition { Condition, Question, Truth }
 import ./judge { Check, Elapsed, Judge, Standing, Verdict }
 import ./probes { Finding, Probe }
-import ./watches { Watches }
+import ./watches { News, Watches }
 
 // Some changes are never reported, such as a mount or another machine's write to a network disk, so
 // the files are checked this often regardless.
@@ -29,6 +29,8 @@ pub type Waiter {
   probes: List<Probe>,
   findings: List<Finding>,
   watches: Watches = Watches.new(),
+  // Whether the last check may be out of date already. Before the first, there is none.
+  is_stale: Bool = true,
 }
 
 pub fn Waiter.start(condition: Condition, hold: Elapsed, timeout: Elapsed?) -> Waiter {
@@ -43,42 +45,48 @@ pub fn Waiter.start(condition: Condition, hold: Elapsed, timeout: Elapsed?) -> W
 
 pub fn Waiter.run(edit self) -> Outcome {
   loop {
-    check = @check()
+    news = @watches.wait(@time_to_next_check())
+    check = @check(news)
     if @judge.decide(check) is some(verdict) {
       held_for = @judge.held_for(check.began)
       return Outcome { verdict, elapsed: check.ended, held_for, findings: @findings }
     }
-
-    _ = @watches.wait(@time_to_next_check())
   }
 }
 
 fn Waiter.elapsed(self) -> Elapsed { Clock.monotonic() - @started }
 
 fn Waiter.time_to_next_check(self) -> Duration {
-  if @findings.any(finding => finding.is_unsettled()) { return 0s }
+  if @is_stale { return 0s }
   interval = if @watches.problem is none { recheck_interval } else { poll_interval }
   (@judge.next_due() - @elapsed()).clamp(0s, interval)
 }
 
 // Files can only be examined one at a time, so one round of looks could find a mix of values that
 // never existed. There are two rounds, and the parts that kept their values had them all together.
-fn Waiter.check(edit self) -> Check {
+// `before` is the news since the previous check.
+fn Waiter.check(edit self, before: News) -> Check {
   began = @elapsed()
   stop_at = @started + min(began + reading_time, @judge.timeout else forever)
   @watches.follow(@condition.parts)
   first = @look(stop_at)
   second = @look(stop_at)
+  during = @watches.wait(0s)
 
   var now = List<Truth>(), since_last = List<Truth>()
-  for index, edit finding in @findings {
-    previous = finding.truth()
-    is_steady = first[index] == second[index] or second[index] is not :known(_)
-    finding = if is_steady { second[index] } else { :changing }
+  for index, part in @condition.parts {
+    seen = second[index]
+    has_changed = first[index] != seen or is_doubted(part.question, index, seen, during)
+    finding: Finding = if has_changed and seen is :known(_) { :changing } else { seen }
     now.push(finding.truth())
+
+    had_gap = is_doubted(part.question, index, finding, before)
+    previous = if had_gap { Truth.unknown } else { @findings[index].truth() }
     since_last.push(finding.truth().agreed_with(previous))
+    @findings[index] = finding
   }
 
+  @is_stale = during.needs_check or @findings.any(finding => finding.is_unsettled())
   Check {
     began,
     ended: @elapsed(),
@@ -91,4 +99,14 @@ fn Waiter.look(edit self, stop_at: MonotonicTime) -> List<Finding> {
   var findings = List<Finding>()
   for edit probe in @probes { findings.push(probe.look(stop_at)) }
   findings
+}
+
+// Whether the watches saw a part with another value than the one that a look found.
+fn is_doubted(question: Question, index: Size, finding: Finding, news: News) -> Bool {
+  :known(is_true) = finding else return false
+  match question {
+    :exists => news.contradicts(index, is_present: is_true)
+    :absent => news.contradicts(index, is_present: not is_true)
+    :gains(_) => false  // It can only go from false to true, so it can't change and change back.
+  }
 }

@@ -149,3 +149,131 @@ test "a change that isn't reported is found within a second" {
   outcome = wait_during("exists ready", 0s, () => { Fs.files["ready"] = [] })
   expect outcome.verdict == :succeeded and 1250ms <= outcome.elapsed <= 2250ms
 }
+
+// The changes that each of these tests makes are all over before the waiter next runs.
+test "a lock that's taken and released between two checks restarts the holding period" {
+  outcome = wait_during(
+    each("absent lock", "not exists lock", "exists . unless exists lock"),
+    3s,
+    () => {
+      touch("lock")
+      io.remove("lock")
+    },
+  )
+  expect outcome.is_at(:succeeded, 4250ms)
+}
+
+test "so does a file, or a folder above it, that goes and comes back" {
+  io.make_folders("a/b")
+  touch("a/b/ready")
+  moved = each("a", "a/b", "a/b/ready")
+  outcome = wait_during("exists a/b/ready", 3s, () => {
+    io.rename(system.any_path(moved), "away")
+    io.rename("away", system.any_path(moved))
+  })
+
+  expect outcome.is_at(:succeeded, 4250ms)
+}
+
+test "so does a gap between two alternatives" {
+  touch("a")
+  outcome = wait_during("exists a or exists b", 3s, () => {
+    io.remove("a")
+    touch("b")
+  })
+
+  expect outcome.is_at(:succeeded, 4250ms)
+}
+
+test "so do lost events" {
+  outcome = wait_during("absent lock", 3s, () => Watch.emit(-1, :events_lost, false, 0, ""))
+  expect outcome.is_at(:succeeded, 4250ms)
+}
+
+test "changes that leave the condition true don't restart the holding period" {
+  for folder in ["one", "two"] {
+    io.make_folders("./{folder}")
+    touch("./{folder}/ready")
+  }
+
+  repoint("current", "one")
+  line = "exists current/ready and absent run/lock and ( exists . or exists flag )"
+  outcome = wait_during(line, 3s, () => {
+    io.save("one/ready", "replaced by a rename")
+    repoint("current", "two")
+    io.make_folders("run")
+    touch("flag")
+    io.remove("flag")
+  })
+
+  expect outcome.is_at(:succeeded, 3s)
+}
+
+// Makes changes in the middle of a check. They begin just before the waiter's `at`th look at a
+// file, and go on for `gap` looks.
+shared type Meddler { at: Int, gap: Int, plot: Plot, here: io.Folder, looks: Int = 0 }
+type Plot = get_ready | pass_the_lock | fail_then_get_ready
+
+fn meddler(plot: Plot, at: Int, gap: Int = 1) -> Meddler {
+  Meddler { at, gap, plot, here: io.Folder.open_to_edit(".") }
+}
+
+// `io.rename` may wait, which a provider of FileInfo mustn't.
+fn rename_at_once(folder: io.Folder, from: Str, to: Str) {
+  expect FileControl.rename_new_in(folder.handle, from, folder.handle, to) == :done
+}
+
+Meddler is FileInfo {
+  fn stat(edit self, at: system.At, follow: Bool) -> FileInfo.stat {
+    @meddle() catch e { panic("couldn't change a file: {e}") }
+    FileInfo.stat(at, follow)
+  }
+
+  forward stat_of, id_of, open_parent, read_folder, read_names, read_link_in, disk_space
+  forward get_attribute, read_attributes, check_access, has_writer_in, real_path_of, take_cause
+  forward forget_causes, are_new_files_private
+}
+
+fn Meddler.meddle(edit self) fails io.Error {
+  is_first = @looks == @at
+  is_second = @looks == @at + @gap
+  @looks += 1
+  match @plot {
+    :get_ready => {
+      if is_first { rename_at_once(@here, "staged", "a") }
+      if is_second { touch("a/b/ready") }
+    }
+    :pass_the_lock => if @looks > @at and @looks <= @at + @gap {
+      (from, to) = if (@looks - @at) % 2 == 1 { ("one", "two") } else { ("two", "one") }
+      rename_at_once(@here, from, to)
+    }
+    :fail_then_get_ready => if is_first {
+      touch("failed")
+      touch("ready")
+    }
+  }
+}
+
+test "a condition that becomes true at any point of the startup is seen at once" {
+  io.make_folders("staged/b")
+  with FileInfo = meddler(:get_ready, each(0..3), each(0..3)) {
+    expect wait("exists a/b/ready").is_at(:succeeded, 0s)
+  }
+}
+
+test "parts that are never true together don't add up to success" {
+  touch("one")
+  with FileInfo = meddler(:pass_the_lock, each(0..4), each(1..6)) {
+    expect wait("absent two and absent one").verdict == :timed_out
+  }
+}
+
+test "failure wins wherever in a check both conditions come to be met" {
+  with FileInfo = meddler(:fail_then_get_ready, each(0..6)) {
+    line = each(
+      "exists ready unless exists failed",
+      "absent failed and exists ready unless exists failed",
+    )
+    expect wait(line).is_at(:failed, 0s)
+  }
+}

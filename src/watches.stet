@@ -13,7 +13,18 @@ import ./route
 const max_events_at_once = 100_000
 
 // What the watches have reported.
-pub data News { needs_check: Bool = false }
+pub data News {
+  needs_check: Bool = false,
+  // The parts whose files were there at some time, and those whose files weren't.
+  seen_present: Set<Size> = Set(),
+  seen_gone: Set<Size> = Set(),
+  lost_events: Bool = false,
+}
+
+// Whether this news casts doubt on a part's file having been present all along, or gone all along.
+pub fn News.contradicts(self, part: Size, is_present: Bool) -> Bool {
+  @lost_events or if is_present { @seen_gone.has(part) } else { @seen_present.has(part) }
+}
 
 // A part of the condition that depends on some name.
 data Interest { part: Size, is_last: Bool, reads_text: Bool }
@@ -24,6 +35,8 @@ type Routes = Map<Int, Map<Text, List<Interest>>>
 pub type Watches {
   watcher: unix.Watcher? = none,
   routes: Routes = Map(),
+  // The routes before the last `follow`, which events that are still queued may be about.
+  earlier_routes: Routes = Map(),
   // Why some folder isn't watched, such as that the user has run out of watches.
   pub readonly problem: FsError? = none,
 }
@@ -63,7 +76,7 @@ pub fn Watches.follow(edit self, parts: [Part]) {
     if not routes.has(id) { _ = Watch.remove(watcher, id) }
   }
 
-  @routes = routes
+  @earlier_routes = replace(edit @routes, routes)
 }
 
 // Waits for at most `time`, until something happens that calls for a check. Even if `time` is zero,
@@ -74,12 +87,17 @@ pub fn Watches.wait(edit self, time: Duration) -> News {
   while overtime_events < max_events_at_once {
     time_left = if news.needs_check { 0s } else { max(end - Clock.monotonic(), 0s) }
     changes = @read(time_left)
-    for change in changes { @note(change, edit news) }
+    for change in changes {
+      news.add(change, @routes)
+      news.add(change, @earlier_routes)
+    }
+
     if time_left > 0s { continue }
     if changes.is_empty() { break }
     overtime_events += changes.size
   }
 
+  @earlier_routes.clear()
   news
 }
 
@@ -101,14 +119,27 @@ fn Watches.read(edit self, time: Duration) -> List<unix.Change> {
   }
 }
 
-fn Watches.note(self, change: unix.Change, edit news: News) {
-  if change.kind is :events_lost { news.needs_check = true }
-  names = @routes.get(change.id) else return
+fn News.add(edit self, change: unix.Change, routes: Routes) {
+  if change.kind is :events_lost {
+    @lost_events = true
+    @needs_check = true
+  }
+
+  names = routes.get(change.id) else return
 
   // The folder itself has been moved, unmounted or given other permissions.
-  if change.name.is_empty() { news.needs_check = true }
+  if change.name.is_empty() { @needs_check = true }
 
   interests = names.get(system.decode_file_name(change.name)) else return
-  is_write = change.kind is :written | :closed_after_write
-  if not is_write or interests.any(interest => interest.reads_text) { news.needs_check = true }
+  for interest in interests {
+    match change.kind {
+      :written | :closed_after_write => if not interest.reads_text { continue }
+      :removed | :moved_away => @seen_gone.add(interest.part)
+      // A rename over a name leaves no gap, so replacing a file or a link that way isn't a lapse.
+      :created | :moved_here => if interest.is_last { @seen_present.add(interest.part) }
+      :metadata_changed | :watch_ended | :events_lost | :unreadable => {}
+    }
+
+    @needs_check = true
+  }
 }
