@@ -1,6 +1,7 @@
 // Follows a log by its name, and says whether a phrase has been written to it since the start.
 import file_details
 import io
+import ./origins { Origins }
 import ./search { Phrase, Search }
 
 const chunk_bytes = 1 << 20
@@ -9,7 +10,15 @@ const anchor_bytes = 4096
 // `behind` means that time ran out before all of the new text had been searched.
 pub type Progress = gained | not_gained | behind
 
-pub type Follower { path: Path, phrase: Phrase, cursor: Cursor? = none, has_gained: Bool = false }
+pub type Follower {
+  path: Path,
+  phrase: Phrase,
+  origins: Origins,
+  cursor: Cursor? = none,
+  has_gained: Bool = false,
+  // The log's name has been seen to go since the cursor's file was last found there.
+  was_removed: Bool = false,
+}
 
 // A place in an open file. Only what comes after it is searched.
 type Cursor {
@@ -22,7 +31,7 @@ type Cursor {
 
 // Marks the end of the log, if there is one yet.
 pub fn Follower.start(path: Path, phrase: Phrase) -> Follower {
-  var follower = Follower { path, phrase }
+  var follower = Follower { path, phrase, origins: Origins.start() }
 
   // Every `check` tries again, and reports a failure that lasts.
   follower.mark_end() catch _ {}
@@ -30,8 +39,13 @@ pub fn Follower.start(path: Path, phrase: Phrase) -> Follower {
 }
 
 fn Follower.mark_end(edit self) {
-  if open_if_present(@path) is some(file) { @cursor = Cursor.at_end(file, @phrase) }
+  file = open_if_present(@path) else return
+  @origins.set_original(file)
+  @cursor = Cursor.at_end(file, @phrase)
 }
+
+pub fn Follower.end_startup(edit self) { @origins.end_startup() }
+pub fn Follower.note_removal(edit self) { @was_removed = true }
 
 // Searches what has been written since the last call. It stops at about `stop_at`.
 pub fn Follower.check(edit self, stop_at: MonotonicTime) -> Progress {
@@ -47,9 +61,19 @@ pub fn Follower.check(edit self, stop_at: MonotonicTime) -> Progress {
     return :not_gained
   }
 
-  if @cursor is some(cursor) and is_same_file(cursor.file, file) { return :not_gained }
-  @cursor = Cursor.at_end(file, @phrase)
-  @read_on(stop_at)
+  is_same = @cursor is some(cursor) and is_same_file(cursor.file, file)
+  if not is_same { @switch_to(file) }
+  @was_removed = false
+  if is_same { :not_gained } else { @read_on(stop_at) }
+}
+
+fn Follower.switch_to(edit self, take file: io.File) {
+  // An editor saves by renaming a copy over the file, and the copy has the old text.
+  is_edited_copy = @cursor is some(cursor)
+    and not @was_removed
+    and file_details.metadata_of(cursor.file).links == 0
+  is_fresh = @origins.is_new(file) and not is_edited_copy
+  @cursor = if is_fresh { Cursor.at_start(file, @phrase) } else { Cursor.at_end(file, @phrase) }
 }
 
 fn Follower.read_on(edit self, stop_at: MonotonicTime) -> Progress {
@@ -70,8 +94,12 @@ fn Follower.read_on(edit self, stop_at: MonotonicTime) -> Progress {
   }
 }
 
+fn Cursor.at_start(take file: io.File, phrase: Phrase) -> Cursor {
+  Cursor { file, position: 0, anchor: [], search: Search.new(phrase) }
+}
+
 fn Cursor.at_end(take file: io.File, phrase: Phrase) -> Cursor {
-  var cursor = Cursor { file, position: 0, anchor: [], search: Search.new(phrase) }
+  var cursor = Cursor.at_start(file, phrase)
   cursor.move_to_end()
   cursor
 }

@@ -1,6 +1,8 @@
 import file_details
 import io
-import system { FakeDisk }
+import system { FakeDisk, FileTime }
+import tasks
+import unix
 
 with Fs, Disk, FileInfo, FileControl = FakeDisk.new()
 
@@ -9,6 +11,12 @@ fn append(path: Path, text: Str) { file_details.append(path, text, 0o644) }
 // Starts to follow a log that has this text already.
 fn follow(text: Str) -> Follower {
   append("log", text)
+  start()
+}
+
+// Whatever was written before this is a second older than the start.
+fn start() -> Follower {
+  _ = tasks.sleep(1s)
   Follower.start("log", copy "READY".bytes)
 }
 
@@ -65,7 +73,7 @@ test "a long read stops when time is up, and carries on across chunks" {
 test "a log that can't be read is a failure, and its text is old once it can be" {
   append("log", "READY")
   file_details.chmod("log", 0)
-  var log = Follower.start("log", copy "READY".bytes)
+  var log = start()
   expect log.look() fails io.Error { reason: :denied, .. }
   file_details.chmod("log", 0o644)
   expect log.look() == :not_gained
@@ -73,6 +81,78 @@ test "a log that can't be read is a failure, and its text is old once it can be"
 
 test "a pipe isn't read" {
   file_details.make_pipe("log", 0o644)
-  var log = Follower.start("log", copy "READY".bytes)
+  var log = start()
   expect log.look() fails io.Error { reason: :not_file, .. }
+}
+
+test "all of a log that's made after the start is new" {
+  var log = start()
+  expect log.look() == :not_gained
+  append("log", "READY\n")
+  expect log.look() == :gained
+}
+
+test "after a rotation or a removal, the next log may repeat the last one" {
+  var log = follow("READY\n")
+  if each(true, false) {
+    io.rename("log", "log.1")
+  } else {
+    io.remove("log")
+    log.note_removal()
+  }
+
+  append("log", "READY\n")
+  expect log.look() == :gained
+}
+
+test "a log that has been rotated away is no longer followed" {
+  var log = follow("")
+  io.rename("log", "log.1")
+  expect log.look() == :not_gained
+  append("log.1", "READY\n")
+  expect log.look() == :not_gained
+}
+
+test "an old log that's moved into place brings no new text" {
+  append("old", "READY\n")
+  var log = start()
+  io.rename("old", "log")
+  expect log.look() == :not_gained
+  append("log", "READY\n")
+  expect log.look() == :gained
+}
+
+test "nor does one that has been added to since the start, if the disk says when it was born" {
+  append("old", "READY\n")
+  born = Clock.now().micros() * 1000
+  var log = start()
+  append("old", "more\n")
+  io.rename("old", "log")
+  FileInfo.id_of.answer_next(:ok(unix.FileIdentity { mount: 1, created: born }))
+  expect log.look() == :not_gained
+}
+
+test "nor does the first log, when it goes away and comes back" {
+  var log = follow("READY\n")
+  io.rename("log", "away")
+  expect log.look() == :not_gained
+  append("away", "more\n")
+  io.rename("away", "log")
+  expect log.look() == :not_gained
+}
+
+test "nor does a copy that's renamed over the log" {
+  var log = follow("READY\n")
+  io.save("log", "# A new first line\nREADY\n")
+  expect log.look() == :not_gained
+}
+
+test "a stamp from just before the start is only excused during startup" {
+  var log = start()
+  early = FileTime.of(Clock.now() - 5ms)
+  is_starting = each(true, false)
+  if not is_starting { log.end_startup() }
+  append("log", "READY\n")
+  file_details.set_times("log", early, early)
+  expect (log.look() == :gained) == is_starting
 }

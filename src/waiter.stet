@@ -1,6 +1,7 @@
 // The loop that checks the files until the judge has a verdict.
 import ./condition { Condition, Question, Truth }
 import ./judge { Check, Elapsed, Judge, Standing, Verdict }
+import ./origins { stamp_lag }
 import ./probes { Finding, Probe }
 import ./watches { News, Watches }
 
@@ -31,6 +32,8 @@ pub type Waiter {
   watches: Watches = Watches.new(),
   // Whether the last check may be out of date already. Before the first, there is none.
   is_stale: Bool = true,
+  // Startup ends with the first check that begins after `stamp_lag`.
+  is_starting: Bool = true,
 }
 
 pub fn Waiter.start(condition: Condition, hold: Elapsed, timeout: Elapsed?) -> Waiter {
@@ -47,10 +50,24 @@ pub fn Waiter.run(edit self) -> Outcome {
   loop {
     news = @watches.wait(@time_to_next_check())
     check = @check(news)
+    if @is_starting and check.began >= stamp_lag { @end_startup() }
     if @judge.decide(check) is some(verdict) {
       held_for = @judge.held_for(check.began)
       return Outcome { verdict, elapsed: check.ended, held_for, findings: @findings }
     }
+  }
+}
+
+fn Waiter.end_startup(edit self) {
+  @is_starting = false
+  for edit probe in @probes {
+    if edit probe is :gains(log) { log.end_startup() }
+  }
+}
+
+fn Waiter.note_removals(edit self, news: News) {
+  for index in news.seen_gone {
+    if edit @probes[index] is :gains(log) { log.note_removal() }
   }
 }
 
@@ -59,7 +76,8 @@ fn Waiter.elapsed(self) -> Elapsed { Clock.monotonic() - @started }
 fn Waiter.time_to_next_check(self) -> Duration {
   if @is_stale { return 0s }
   interval = if @watches.problem is none { recheck_interval } else { poll_interval }
-  (@judge.next_due() - @elapsed()).clamp(0s, interval)
+  due = if @is_starting { min(@judge.next_due(), stamp_lag) } else { @judge.next_due() }
+  (due - @elapsed()).clamp(0s, interval)
 }
 
 // Files can only be examined one at a time, so one round of looks could find a mix of values that
@@ -68,10 +86,12 @@ fn Waiter.time_to_next_check(self) -> Duration {
 fn Waiter.check(edit self, before: News) -> Check {
   began = @elapsed()
   stop_at = @started + min(began + reading_time, @judge.timeout else forever)
+  @note_removals(before)
   @watches.follow(@condition.parts)
   first = @look(stop_at)
   second = @look(stop_at)
   during = @watches.wait(0s)
+  @note_removals(during)
 
   var now = List<Truth>(), since_last = List<Truth>()
   for index, part in @condition.parts {

@@ -150,6 +150,31 @@ test "a change that isn't reported is found within a second" {
   expect outcome.verdict == :succeeded and 1250ms <= outcome.elapsed <= 2250ms
 }
 
+test "a log that's made again between two checks may repeat its old text" {
+  append("log", "READY\n")
+  outcome = wait_during("gains log READY", 0s, () => {
+    io.remove("log")
+    append("log", "READY\n")
+  })
+
+  expect outcome.is_at(:succeeded, 1250ms)
+}
+
+test "a rollback to a release with an old log doesn't count, and a new release does" {
+  io.make_folders("one")
+  append("one/log", "READY\n")
+  pause(5ms)
+  outcome = wait_during("gains current/log READY", 0s, () => {
+    repoint("current", "one")
+    pause(1s)
+    io.make_folders("two")
+    append("two/log", "READY\n")
+    repoint("current", "two")
+  })
+
+  expect outcome.is_at(:succeeded, 2250ms)
+}
+
 // The changes that each of these tests makes are all over before the waiter next runs.
 test "a lock that's taken and released between two checks restarts the holding period" {
   outcome = wait_during(
