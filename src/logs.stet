@@ -1,11 +1,16 @@
 // Follows a log by its name, and says whether a phrase has been written to it since the start.
 import file_details
 import io
-import ./origins { Origins }
+import ./mentions { Mentions }
+import ./origins { Origins, is_same_file, is_unlinked }
 import ./search { Phrase, Search }
 
 const chunk_bytes = 1 << 20
 const anchor_bytes = 4096
+
+// How much is read from each end of the old text. Reading it all could hold up the start for
+// minutes.
+const sample_bytes = 256 << 10
 
 // `behind` means that time ran out before all of the new text had been searched.
 pub type Progress = gained | not_gained | behind
@@ -27,6 +32,11 @@ type Cursor {
   // The bytes just before `position`. If they change, the file was rewritten and not added to.
   anchor: List<u8>,
   search: Search,
+  // What the text that was skipped has of the phrase, and whether all of that text was looked at.
+  skipped: Mentions = Mentions.new(),
+  is_fully_sampled: Bool = true,
+  // The text before `position` has changed, and `start_over` hasn't dealt with that yet.
+  is_rewritten: Bool = false,
 }
 
 // Marks the end of the log, if there is one yet.
@@ -40,8 +50,8 @@ pub fn Follower.start(path: Path, phrase: Phrase) -> Follower {
 
 fn Follower.mark_end(edit self) {
   file = open_if_present(@path) else return
-  @origins.set_original(file)
   @cursor = Cursor.at_end(file, @phrase)
+  @origins.set_original(open_if_present(@path))
 }
 
 pub fn Follower.end_startup(edit self) { @origins.end_startup() }
@@ -50,6 +60,7 @@ pub fn Follower.note_removal(edit self) { @was_removed = true }
 // Searches what has been written since the last call. It stops at about `stop_at`.
 pub fn Follower.check(edit self, stop_at: MonotonicTime) -> Progress {
   if @has_gained { return :gained }
+  @origins.release_if_removed()
   named = open_if_present(@path)
 
   // The file that's open is finished first, since it may have been rotated just after a write.
@@ -68,29 +79,30 @@ pub fn Follower.check(edit self, stop_at: MonotonicTime) -> Progress {
 }
 
 fn Follower.switch_to(edit self, take file: io.File) {
-  // An editor saves by renaming a copy over the file, and the copy has the old text.
-  is_edited_copy = @cursor is some(cursor)
-    and not @was_removed
-    and file_details.metadata_of(cursor.file).links == 0
-  is_fresh = @origins.is_new(file) and not is_edited_copy
-  @cursor = if is_fresh { Cursor.at_start(file, @phrase) } else { Cursor.at_end(file, @phrase) }
+  if not @origins.is_new(file) {
+    @cursor = Cursor.at_end(file, @phrase)
+  } else if edit @cursor is some(cursor) and not @was_removed and is_unlinked(cursor.file) {
+    // An editor saves by renaming a copy over the file, and the copy has the old text.
+    cursor.file = file
+    cursor.is_rewritten = true
+  } else {
+    @cursor = Cursor.at_start(file, @phrase)
+  }
 }
 
 fn Follower.read_on(edit self, stop_at: MonotonicTime) -> Progress {
   loop {
     edit cursor = @cursor else return :not_gained
-    match cursor.read_chunk() {
+    match if cursor.is_rewritten { cursor.start_over() } else { cursor.read_chunk() } {
       :at_end => return :not_gained
       :found => {
         @has_gained = true
         @cursor = none
+        @origins.set_original(none)
         return :gained
       }
-      :rewritten => cursor.move_to_end()
-      :more => {}
+      :more => if Clock.monotonic() >= stop_at { return :behind }
     }
-
-    if Clock.monotonic() >= stop_at { return :behind }
   }
 }
 
@@ -104,27 +116,61 @@ fn Cursor.at_end(take file: io.File, phrase: Phrase) -> Cursor {
   cursor
 }
 
+// Leaves the cursor as it was if it fails.
 fn Cursor.move_to_end(edit self) {
   size = @file.size()
-  from = max(size - anchor_bytes, 0)
-  @anchor = read_up_to(@file, from, size - from)
-  @position = from + @anchor.size
+  from = max(size - sample_bytes, 0)
+  tail = read_up_to(@file, from, size - from)
+  var skipped = Mentions.new()
+  skipped.add_from(tail, @search.phrase)
+  if from > 0 {
+    skipped.add_from(read_up_to(@file, 0, sample_bytes), @search.phrase)
+  }
+
+  @position = from + tail.size
+  @anchor = copy tail.last_items(anchor_bytes)
   @search = Search.new(@search.phrase)
+  @skipped = skipped
+  @is_fully_sampled = from == 0
 }
 
-type Reading = found | at_end | more | rewritten
+type Reading = found | at_end | more
+
+// Carries on in a file that may have any mix of the old text and new text.
+fn Cursor.start_over(edit self) -> Reading {
+  if @is_fully_sampled and @skipped.is_empty() {
+    // The old text never had the phrase, so it's new wherever it is.
+    @position = 0
+    @anchor = []
+    @search = Search.new(@search.phrase)
+    @is_rewritten = false
+    return @read_chunk()
+  }
+
+  earlier = @skipped
+  @move_to_end()
+  @is_rewritten = false
+
+  // A large file may have carried over lines that weren't in the samples.
+  if @is_fully_sampled and @skipped.has_more_than(earlier) { :found } else { :at_end }
+}
 
 fn Cursor.read_chunk(edit self) -> Reading {
   unread = @file.size() - @position
-  if unread < 0 { return :rewritten }
+  if unread < 0 { return @note_rewrite() }
 
   // The anchor comes in the same read as the text after it, so that a rewrite can't fall between.
   bytes = read_up_to(@file, @position - @anchor.size, @anchor.size + min(unread, chunk_bytes))
-  added = bytes.strip_prefix(@anchor) else return :rewritten
+  added = bytes.strip_prefix(@anchor) else return @note_rewrite()
   @search.feed(added)
   @position += added.size
   @anchor = copy bytes.last_items(anchor_bytes)
   if @search.is_found { :found } else if unread > chunk_bytes { :more } else { :at_end }
+}
+
+fn Cursor.note_rewrite(edit self) -> Reading {
+  @is_rewritten = true
+  :more
 }
 
 fn read_up_to(file: io.File, at: Int, size: Size) -> List<u8> {
@@ -139,8 +185,4 @@ fn open_if_present(path: Path) -> io.File? {
   file_details.open_regular_file(path) catch io.Error { reason: :missing | :not_folder, .. } {
     none
   }
-}
-
-fn is_same_file(a: io.File, b: io.File) -> Bool {
-  file_details.metadata_of(a).is_same_file(file_details.metadata_of(b))
 }

@@ -156,3 +156,91 @@ test "a stamp from just before the start is only excused during startup" {
   file_details.set_times("log", early, early)
   expect (log.look() == :gained) == is_starting
 }
+
+fn empty_log() { io.open_to_write("log").resize(0) }
+
+// Replaces the log's text before the follower can look, in place or by renaming a copy over it.
+fn rewrite(text: Str) {
+  if each(true, false) { return io.save("log", text) }
+  empty_log()
+  append("log", text)
+}
+
+test "after a log is seen empty, it may repeat its old text" {
+  var log = follow("READY\n")
+  empty_log()
+  expect log.look() == :not_gained
+  append("log", "READY\n")
+  expect log.look() == :gained
+}
+
+test "a rewritten log's new line counts, whether it's shorter, as long or longer" {
+  var log = follow(each("10:00 READY\n", "10:00 start\n"))
+  rewrite(each("READY\n", "10:01 READY\n", "10:01 READY\nand serving\n"))
+  expect log.look() == :gained
+}
+
+test "a rewritten log's old lines don't count" {
+  var log = follow("a\n10:00 READY\nb\n")
+  rewrite(each("10:00 READY\nb\n", "edited\n10:00 READY\nb\n", "a\n10:00 READY\nb\nc\n"))
+  expect log.look() == :not_gained
+  append("log", "10:00 READY\n")
+  expect log.look() == :gained
+}
+
+test "a new log that gets the first one's inode is still new" {
+  var log = follow("READY\n")
+  io.remove("log")
+  expect log.look() == :not_gained
+  append("log", "READY\n")
+  expect log.look() == :gained
+}
+
+fn filler() -> Text { "{".".repeat(1023)}\n".repeat(300) }
+
+test "a large log that's trimmed or edited gains nothing, and one that starts again does" {
+  text = "1 READY\n{filler()}2 READY\n{filler()}3 READY\n"
+  var log = follow(text)
+  (after, expected) = each(
+    ("1 READY\n", Progress.not_gained),
+    ("3 READY\n", :not_gained),
+    (text[8..], Progress.not_gained),
+    ("4 READY\n", :gained),
+  )
+  rewrite(after)
+  expect log.look() == expected
+}
+
+// The model knows which lines are new by when they were written. Lines are numbered, as a real
+// log's are by their times.
+type Action = write_ready | write_other | look | rotate | truncate | drop_first_line | save_copy
+type Actions = List<Action> where it.size <= 12
+
+test "a follower agrees with a model that knows each line's age" (actions: Actions) {
+  var log = follow("0 other\n0 READY\n")
+  var has_gained = false
+  for number, action in actions {
+    // The model says nothing of a line that's destroyed before any look.
+    if has_gained and action is :rotate | :truncate | :drop_first_line {
+      expect log.look() == :gained
+    }
+
+    match action {
+      :write_ready => {
+        append("log", "{number + 1} READY\n")
+        has_gained = true
+      }
+      :write_other => append("log", "{number + 1} other\n")
+      :look => expect (log.look() == :gained) == has_gained
+      :rotate => {
+        io.rename("log", "./log.{number}")
+        append("log", "")
+      }
+      :truncate => empty_log()
+      :drop_first_line => io.save("log", io.read("log").cut('\n').1 else [])
+      :save_copy => io.save("log", io.read("log"))
+    }
+  }
+
+  expect (log.look() == :gained) == has_gained
+}

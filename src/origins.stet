@@ -7,20 +7,23 @@ import system { FileTime }
 // The kernel stamps files from a clock that may be up to this far behind the real one.
 pub const stamp_lag = 20ms
 
-// A removed file's inode is often given to the next one, so its time of birth is kept too.
-data Identity { device: Int, inode: Int, born: FileTime? }
-
 pub type Origins {
   started: Moment,
   // Until `end_startup`, a new file may have a stamp from just before the start.
   is_starting: Bool = true,
-  original: Identity? = none,
+  // This is kept open, since otherwise its inode could be given to a new log.
+  original: io.File? = none,
 }
 
 pub fn Origins.start() -> Origins { Origins { started: Clock.now() } }
 
 // Notes the file that was there at the start, which is old whatever its stamps say.
-pub fn Origins.set_original(edit self, file: io.File) { @original = identify(file) }
+pub fn Origins.set_original(edit self, take file: io.File?) { @original = file }
+
+// Lets the disk free the original once it has been removed, since it can't come back then.
+pub fn Origins.release_if_removed(edit self) {
+  if @original is some(file) and is_unlinked(file) { @original = none }
+}
 
 // Call this after a look at the log that began at least `stamp_lag` after the start. That look has
 // seen any new file whose stamp is too early.
@@ -28,22 +31,24 @@ pub fn Origins.end_startup(edit self) { @is_starting = false }
 
 // Whether all of the file's text was written after the start.
 pub fn Origins.is_new(self, file: io.File) -> Bool {
-  identity = identify(file)
-  if @original == identity { return false }
+  if @original is some(original) and is_same_file(original, file) { return false }
   cutoff = FileTime.of(if @is_starting { @started - stamp_lag } else { @started })
 
   // A file that's unpacked from an archive is born now, but says when its text was written.
   modified = file_details.metadata_of(file).modified
-  modified >= cutoff and (identity.born else modified) >= cutoff
+  modified >= cutoff and (birth_time(file) else modified) >= cutoff
 }
 
-fn identify(file: io.File) -> Identity {
-  metadata = file_details.metadata_of(file)
-  born: FileTime? = match FileInfo.id_of(file.handle) {
+fn birth_time(file: io.File) -> FileTime? {
+  match FileInfo.id_of(file.handle) {
     :ok(id) => id.created.map(nanos => FileTime.from_nanos(nanos))
     :unsupported => none
     :failed(reason) => fail file.error(reason)
   }
-
-  Identity { device: metadata.device, inode: metadata.inode, born }
 }
+
+pub fn is_same_file(a: io.File, b: io.File) -> Bool {
+  file_details.metadata_of(a).is_same_file(file_details.metadata_of(b))
+}
+
+pub fn is_unlinked(file: io.File) -> Bool { file_details.metadata_of(file).links == 0 }
