@@ -1,4 +1,4 @@
-// files-agree [--for DURATION] [--timeout DURATION] CONDITION [unless CONDITION]
+// files-agree [--for DURATION] [--timeout DURATION] [--started FILE] CONDITION [unless CONDITION]
 import cli
 import io
 import system
@@ -20,12 +20,20 @@ data Options {
   words: List<cli.AnyText>,
   hold: Elapsed = 0s,  // how long the condition has to hold without a lapse
   timeout: Elapsed?,   // when to give up, if ever
+  started: cli.File?,  // a new file to create once it's safe to start what's being waited for
 } where hold == 0s or hold < (timeout else forever), "--for has to be shorter than --timeout"
 
 Options is cli.Cli {
   words as "CONDITION"
   hold as "-f --for DURATION"
   timeout as "-t --timeout DURATION"
+  started as "--started FILE"
+}
+
+// A file that's left from an earlier run is refused, since it would have told the script to go
+// ahead too soon.
+fn announce_start(marker: Path?) {
+  if marker is some(path) { io.create_new(path, replacing: none).close() }
 }
 
 fn main() -> u8 {
@@ -35,7 +43,9 @@ fn main() -> u8 {
   }
 
   var waiting = Waiter.start(condition, options.hold, options.timeout)
-  outcome = waiting.run()
+  outcome = waiting.run(() => announce_start(options.started?.path())) catch e {
+    return io.report(2, "files-agree: couldn't create the --started file: {e}")
+  }
 
   // A script acts on the exit code, so that stands even if the explanation is lost.
   io.write_stdout(report.explain(condition, outcome)) catch e {

@@ -48,6 +48,25 @@ test "the exit code stands when nobody reads the explanation" with scenarios {
   })
 }
 
+test "one run can wait for another to have started" with scenarios {
+  with_tool(() => {
+    process = start_command("--started go gains app.log listening")
+    expect run_command("exists go --timeout 1s").exit_code == 0
+    write_file("app.log", "listening\nlistening\n")
+    expect process.wait_for_exit(1s) == 0
+  })
+}
+
+test "the --started file is made even if the wait ends at once, and has to be new" with scenarios {
+  with_tool(() => {
+    expect run_command("--started go exists ready").exit_code == 0
+    expect run_command("--started go exists ready") == CommandResult {
+      exit_code: 2,
+      stderr: "files-agree: couldn't create the --started file: \"go\": it already exists\n",
+    }
+  })
+}
+
 fn refusal(message: Str) -> CommandResult {
   CommandResult { exit_code: 2, stderr: "files-agree: {message} (see --help)\n" }
 }

@@ -46,12 +46,19 @@ pub fn Waiter.start(condition: Condition, hold: Elapsed, timeout: Elapsed?) -> W
   }
 }
 
-pub fn Waiter.run(edit self) -> Outcome {
+// Calls `announce` once, when startup is over or the wait is. Text that's written after that is
+// sure to be taken as new, and text from before `start` as old.
+pub fn Waiter.run<E>(edit self, announce: fn() fails E) -> Outcome {
   loop {
     news = @watches.wait(@time_to_next_check())
     check = @check(news)
-    if @is_starting and check.began >= stamp_lag { @end_startup() }
-    if @judge.decide(check) is some(verdict) {
+    decision = @judge.decide(check)
+    if @is_starting and (check.began >= stamp_lag or decision is not none) {
+      @end_startup()
+      announce()
+    }
+
+    if decision is some(verdict) {
       held_for = @judge.held_for(check.began)
       return Outcome { verdict, elapsed: check.ended, held_for, findings: @findings }
     }

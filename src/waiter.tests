@@ -16,7 +16,7 @@ fn pause(time: Duration) { _ = tasks.sleep(time) }
 fn wait(line: Str, hold: Elapsed = 0s) -> Outcome {
   sim.set_max_delay(0ms)  // As on Linux, reading events that are already queued takes no wait.
   var waiter = Waiter.start(parse.parse(line.words().map(word => copy word)), hold, 20s)
-  waiter.run()
+  waiter.run(() => {})
 }
 
 fn wait_during(line: Str, hold: Elapsed = 0s, changes: concurrent fn() fails io.Error) -> Outcome {
