@@ -19,6 +19,11 @@ pub fn Finding.truth(self) -> Truth {
 // Whether looking again at once could tell more.
 pub fn Finding.is_unsettled(self) -> Bool { self is :changing | :behind }
 
+// Words the reason that a file is unreadable. The library's own text for a loop of links is vague.
+pub fn describe(reason: FsError) -> Text {
+  if reason is :invalid { "its links form a loop, or its path is too long" } else { "{reason}" }
+}
+
 pub type Probe = exists(Path) | absent(Path) | gains(Follower)
 
 // For a log, this is the moment from which text is new.

@@ -68,8 +68,6 @@ fn remark(finding: Finding) -> Text {
     :known(_) => ""
     :changing => " (it changed during the check)"
     :behind => " (not read to its end yet)"
-    // This is how the system's error for a loop of links arrives.
-    :unreadable(:invalid) => " (its links form a loop, or its path is too long)"
-    :unreadable(reason) => " ({reason})"
+    :unreadable(reason) => " ({probes.describe(reason)})"
   }
 }

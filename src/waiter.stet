@@ -1,4 +1,5 @@
 // The loop that checks the files until the judge has a verdict.
+import system
 import ./condition { Condition, Question, Truth }
 import ./judge { Check, Elapsed, Judge, Standing, Verdict }
 import ./origins { stamp_lag }
@@ -34,6 +35,7 @@ pub type Waiter {
   is_stale: Bool = true,
   // Startup ends with the first check that begins after `stamp_lag`.
   is_starting: Bool = true,
+  warnings: Set<Text> = Set(),
 }
 
 pub fn Waiter.start(condition: Condition, hold: Elapsed, timeout: Elapsed?) -> Waiter {
@@ -53,6 +55,7 @@ pub fn Waiter.run<E>(edit self, announce: fn() fails E) -> Outcome {
     news = @watches.wait(@time_to_next_check())
     check = @check(news)
     decision = @judge.decide(check)
+    if decision is none { @warn_of_problems() }
     if @is_starting and (check.began >= stamp_lag or decision is not none) {
       @end_startup()
       announce()
@@ -63,6 +66,24 @@ pub fn Waiter.run<E>(edit self, announce: fn() fails E) -> Outcome {
       return Outcome { verdict, elapsed: check.ended, held_for, findings: @findings }
     }
   }
+}
+
+// With no timeout, a wait that's stuck on one of these would otherwise never say why.
+fn Waiter.warn_of_problems(edit self) {
+  if @watches.problem is some(reason) {
+    cause = if reason is :full | :too_many { "out of inotify watches" } else { "{reason}" }
+    @warn_once("can't watch every folder ({cause}), so checking every {poll_interval}")
+  }
+
+  for index in 0..@findings.size {
+    if @findings[index] is :unreadable(reason) {
+      @warn_once("can't examine \"{@condition.parts[index].path}\" ({probes.describe(reason)})")
+    }
+  }
+}
+
+fn Waiter.warn_once(edit self, message: Str) {
+  if @warnings.add(message) { Log.line("files-agree: {system.unquoted_line(message)}") }
 }
 
 fn Waiter.end_startup(edit self) {

@@ -2,12 +2,14 @@
 import file_details
 import io
 import sim
-import system { Disks, FakeDisk }
+import system { Disks, FakeDisk, FakeLog }
 import tasks
 import unix { FakeWatch }
 import ./parse
 
-with Fs, Disk, Disks, FileInfo, FileControl = FakeDisk.new(), Watch = FakeWatch.new()
+with Fs, Disk, Disks, FileInfo, FileControl = FakeDisk.new(),
+  Watch = FakeWatch.new(),
+  Log = FakeLog.new()
 
 fn append(path: Path, text: Str) { file_details.append(path, text, 0o644) }
 fn touch(path: Path) { append(path, "") }
@@ -137,6 +139,16 @@ test "without watches it polls" {
   io.make_folders("a")
   outcome = wait_during("exists a/ready", 0s, () => touch("a/ready"))
   expect outcome.verdict == :succeeded and 1250ms <= outcome.elapsed <= 1350ms
+}
+
+test "each problem gets one warning" {
+  Fs.max_watches = 0
+  file_details.make_symlink("loop", "loop")
+  expect wait("exists loop").verdict == :timed_out
+  expect Log.lines == [
+    "files-agree: can't watch every folder (out of inotify watches), so checking every 100ms",
+    `files-agree: can't examine "loop" (its links form a loop, or its path is too long)`,
+  ]
 }
 
 test "it recovers when the watcher can't be opened, or breaks" {
