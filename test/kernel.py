@@ -1,0 +1,197 @@
+#!/usr/bin/env python3
+"""Runs the built program against the real kernel: inotify, birth times, races and large inputs."""
+import contextlib
+import itertools
+import os
+import signal
+import subprocess
+import time
+from pathlib import Path
+
+PROGRAM = os.environ["PROGRAM"]
+TOP = Path.cwd()
+markers = itertools.count()
+running = []
+
+
+def launch(words, *options):
+    command = [PROGRAM, "--timeout", "30s", *options, *words]
+    running.append(subprocess.Popen(command, stdout=subprocess.PIPE, text=True))
+    return running[-1]
+
+
+def start(line, *options):
+    """Returns once the program has finished starting."""
+    marker = TOP / f"started-{next(markers)}"
+    process = launch(line.split(), "--started", marker, *options)
+    while not marker.exists():
+        assert process.poll() is None or marker.exists(), "it ended before it had started"
+        time.sleep(0.002)
+    return process
+
+
+def expect_exit(process, code):
+    output, _ = process.communicate(timeout=40)
+    assert process.returncode == code, f"expected {code}, but got {process.returncode}: {output}"
+    return output
+
+
+def expect_waiting(process):
+    time.sleep(0.2)
+    assert process.poll() is None, f"it ended too soon: {process.stdout.read()}"
+
+
+@contextlib.contextmanager
+def stopped(process):
+    """Keeps the program from running, so that several changes fall between two of its checks."""
+    process.send_signal(signal.SIGSTOP)
+    os.waitpid(process.pid, os.WUNTRACED)
+    yield
+    process.send_signal(signal.SIGCONT)
+
+
+def append(path, text=""):
+    os.makedirs(os.path.dirname(path) or ".", exist_ok=True)
+    with open(path, "a") as file:
+        file.write(text)
+
+
+def repoint(link, target):
+    os.symlink(target, "new-link")
+    os.rename("new-link", link)
+
+
+def test_a_deployment_with_a_rollback():
+    append("releases/1/app.log", "listening\n")
+    append("releases/1/ready")
+    process = start("exists current/ready and absent run/lock and gains current/app.log listening")
+    repoint("current", "releases/1")
+    expect_waiting(process)
+    append("run/lock")
+    repoint("current", "releases/2")
+    append("releases/2/app.log", "listening\n")
+    append("releases/2/ready")
+    expect_waiting(process)
+    os.rename("run", "run.old")
+    expect_exit(process, 0)
+
+
+def test_changes_wake_it_sooner_than_the_recheck():
+    delays = []
+    for n in range(5):
+        process = start(f"exists {n}/a/b/ready")
+        os.makedirs(f"{n}/a/b")
+        time.sleep(0.02)
+        began = time.monotonic()
+        append(f"{n}/a/b/ready")
+        expect_exit(process, 0)
+        delays.append(time.monotonic() - began)
+    assert min(delays) < 0.3, delays
+
+
+def test_files_that_appear_during_startup():
+    for n in range(100):
+        process = launch(["exists", f"{n}/a/ready"])
+        time.sleep(n * 30e-6)
+        append(f"{n}/a/ready")
+        expect_exit(process, 0)
+
+
+def test_a_lapse_between_checks_restarts_the_hold():
+    process = start("absent lock", "--for", "2s")
+    time.sleep(0.5)
+    with stopped(process):
+        append("lock")
+        os.remove("lock")
+        lapse = time.monotonic()
+    expect_exit(process, 0)
+    assert time.monotonic() - lapse >= 2
+
+
+def test_a_lapse_that_overflowed_the_queue_restarts_the_hold():
+    queue_size = int(Path("/proc/sys/fs/inotify/max_queued_events").read_text())
+    append("a")
+    process = start("absent lock", "--for", "2s")
+    with stopped(process):
+        for _ in range(min(queue_size, 100_000) // 4 + 1):
+            os.rename("a", "b")
+            os.rename("b", "a")
+        append("lock")
+        os.remove("lock")
+        lapse = time.monotonic()
+    expect_exit(process, 0)
+    assert time.monotonic() - lapse >= 2
+
+
+def test_failure_wins():
+    process = start("exists ready unless gains logs/app.log FATAL")
+    with stopped(process):
+        append("ready")
+        append("logs/app.log", "FATAL\n")
+    expect_exit(process, 1)
+
+
+def test_a_lock_that_is_passed_around_is_never_absent():
+    append("one")
+    process = start("absent one and absent two", "--timeout", "2s")
+    end = time.monotonic() + 10
+    while process.poll() is None and time.monotonic() < end:
+        os.rename("one", "two")
+        os.rename("two", "one")
+    expect_exit(process, 124)
+
+
+def test_edits_bring_no_new_text_and_a_rotation_may():
+    append("log", "starting\nREADY\n")
+    process = start("gains log READY")
+    subprocess.run(["sed", "-i", "s/starting/started/", "log"], check=True)
+    expect_waiting(process)
+    os.utime("log")
+    os.truncate("log", len("started\nREADY"))
+    expect_waiting(process)
+    with stopped(process):
+        os.rename("log", "log.1")
+        append("log", "started\nREADY")
+    expect_exit(process, 0)
+
+
+def test_names_and_phrases_that_are_not_utf8():
+    process = start("gains d\udcff/log \udcfe\udcfd")
+    append("d\udcff/log")
+    expect_waiting(process)
+    Path("d\udcff/log").write_bytes(b"a \xfe\xfd")
+    expect_exit(process, 0)
+
+
+def test_huge_logs():
+    # Neither the old terabyte nor the new one can be read in the time. Both are holes.
+    append("log")
+    os.truncate("log", 1 << 40)
+    process = start("gains log READY")
+    os.truncate("log", (1 << 40) + (200 << 20))
+    append("log", "READY\n")
+    expect_exit(process, 0)
+
+    process = start("gains log READY", "--timeout", "2s")
+    os.truncate("log", 1 << 41)
+    assert "not read to its end yet" in expect_exit(process, 124)
+    os.remove("log")
+
+
+def test_large_conditions():
+    words = [word for n in range(10_000) for word in ["absent", f"a/{n}", "and"]]
+    expect_exit(launch([*words, "exists", "."]), 0)
+    expect_exit(launch(["(", "exists", "x", "or"] * 998 + ["exists", "."] + [")"] * 998), 0)
+
+
+try:
+    for name, test in list(globals().items()):
+        if name.startswith("test_"):
+            print(name, flush=True)
+            (TOP / name).mkdir()
+            os.chdir(TOP / name)
+            test()
+finally:
+    for process in running:
+        process.kill()
+        process.wait()
