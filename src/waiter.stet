@@ -1,5 +1,6 @@
 // The loop that checks the files until the judge has a verdict.
 import system
+import tasks
 import ./condition { Condition, Question, Truth }
 import ./judge { Check, Elapsed, Judge, Standing, Verdict }
 import ./origins { stamp_lag }
@@ -12,6 +13,10 @@ const recheck_interval = 1s
 
 // They're checked this often while a folder can't be watched.
 const poll_interval = 100ms
+
+// The pause after a check that a log's writes called for. A busy log would otherwise take a whole
+// core. Events queue up meanwhile, so no lapse goes unseen.
+const rest_after_writes = 5ms
 
 // How long one check may spend reading logs, so that a huge one doesn't hide the other parts.
 const reading_time = 1s
@@ -33,6 +38,7 @@ pub type Waiter {
   watches: Watches = Watches.new(),
   // Whether the last check may be out of date already. Before the first, there is none.
   is_stale: Bool = true,
+  needs_rest: Bool = false,
   // Startup ends with the first check that begins after `stamp_lag`.
   is_starting: Bool = true,
   warnings: Set<Text> = Set(),
@@ -52,6 +58,7 @@ pub fn Waiter.start(condition: Condition, hold: Elapsed, timeout: Elapsed?) -> W
 // sure to be taken as new, and text from before `start` as old.
 pub fn Waiter.run<E>(edit self, announce: fn() fails E) -> Outcome {
   loop {
+    if @needs_rest { _ = tasks.sleep(rest_after_writes) }
     news = @watches.wait(@time_to_next_check())
     check = @check(news)
     decision = @judge.decide(check)
@@ -134,6 +141,7 @@ fn Waiter.check(edit self, before: News) -> Check {
     @findings[index] = finding
   }
 
+  @needs_rest = before.has_log_writes or during.has_log_writes
   @is_stale = during.needs_check or @findings.any(finding => finding.is_unsettled())
   Check {
     began,

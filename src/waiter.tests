@@ -141,6 +141,18 @@ test "without watches it polls" {
   expect outcome.verdict == :succeeded and 1250ms <= outcome.elapsed <= 1350ms
 }
 
+test "a busy log neither holds up success nor gets a check for each write" {
+  outcome = wait_during("exists . unless gains log FATAL", 1300ms, () => {
+    for _ in 0..200 {
+      append("log", "busy\n")
+      _ = Timer.sleep(500us)
+    }
+  })
+
+  expect outcome.verdict == :succeeded and 1300ms <= outcome.elapsed <= 1310ms
+  expect Watch.add.calls.size < 20
+}
+
 test "each problem gets one warning" {
   Fs.max_watches = 0
   file_details.make_symlink("loop", "loop")

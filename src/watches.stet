@@ -15,6 +15,7 @@ const max_events_at_once = 100_000
 // What the watches have reported.
 pub data News {
   needs_check: Bool = false,
+  has_log_writes: Bool = false,
   // The parts whose files were there at some time, and those whose files weren't.
   seen_present: Set<Size> = Set(),
   seen_gone: Set<Size> = Set(),
@@ -133,7 +134,10 @@ fn News.add(edit self, change: unix.Change, routes: Routes) {
   interests = names.get(system.decode_file_name(change.name)) else return
   for interest in interests {
     match change.kind {
-      :written | :closed_after_write => if not interest.reads_text { continue }
+      :written | :closed_after_write => {
+        if not interest.reads_text { continue }
+        @has_log_writes = true
+      }
       :removed | :moved_away => @seen_gone.add(interest.part)
       // A rename over a name leaves no gap, so replacing a file or a link that way isn't a lapse.
       :created | :moved_here => if interest.is_last { @seen_present.add(interest.part) }
