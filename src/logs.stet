@@ -19,11 +19,15 @@ pub type Follower {
   path: Path,
   phrase: Phrase,
   origins: Origins,
+  // Where the log ended at the start. The first check makes the cursor from this.
+  mark: Mark? = none,
   cursor: Cursor? = none,
   has_gained: Bool = false,
   // The log's name has been seen to go since the cursor's file was last found there.
   was_removed: Bool = false,
 }
+
+type Mark { file: io.File, size: Size }
 
 // A place in an open file. Only what comes after it is searched.
 type Cursor {
@@ -39,7 +43,8 @@ type Cursor {
   is_rewritten: Bool = false,
 }
 
-// Marks the end of the log, if there is one yet.
+// Marks the end of the log, if there is one yet. It reads nothing, so that a slow disk doesn't
+// delay the next log's mark and make some of its new text old.
 pub fn Follower.start(path: Path, phrase: Phrase) -> Follower {
   var follower = Follower { path, phrase, origins: Origins.start() }
 
@@ -50,7 +55,8 @@ pub fn Follower.start(path: Path, phrase: Phrase) -> Follower {
 
 fn Follower.mark_end(edit self) {
   file = open_if_present(@path) else return
-  @cursor = Cursor.at_end(file, @phrase)
+  size = file.size()
+  @mark = Mark { file, size }
   @origins.set_original(open_if_present(@path))
 }
 
@@ -60,6 +66,7 @@ pub fn Follower.note_removal(edit self) { @was_removed = true }
 // Searches what has been written since the last call. It stops at about `stop_at`.
 pub fn Follower.check(edit self, stop_at: MonotonicTime) -> Progress {
   if @has_gained { return :gained }
+  if @mark.take() is some(mark) { @cursor = Cursor.at(mark.file, mark.size, @phrase) }
   @origins.release_if_removed()
   named = open_if_present(@path)
 
@@ -80,7 +87,8 @@ pub fn Follower.check(edit self, stop_at: MonotonicTime) -> Progress {
 
 fn Follower.switch_to(edit self, take file: io.File) {
   if not @origins.is_new(file) {
-    @cursor = Cursor.at_end(file, @phrase)
+    size = file.size()
+    @cursor = Cursor.at(file, size, @phrase)
   } else if edit @cursor is some(cursor) and not @was_removed and is_unlinked(cursor.file) {
     // An editor saves by renaming a copy over the file, and the copy has the old text.
     cursor.file = file
@@ -110,15 +118,14 @@ fn Cursor.at_start(take file: io.File, phrase: Phrase) -> Cursor {
   Cursor { file, position: 0, anchor: [], search: Search.new(phrase) }
 }
 
-fn Cursor.at_end(take file: io.File, phrase: Phrase) -> Cursor {
+fn Cursor.at(take file: io.File, position: Size, phrase: Phrase) -> Cursor {
   var cursor = Cursor.at_start(file, phrase)
-  cursor.move_to_end()
+  cursor.skip_to(position)
   cursor
 }
 
-// Leaves the cursor as it was if it fails.
-fn Cursor.move_to_end(edit self) {
-  size = @file.size()
+// Takes the first `size` bytes to be old. It leaves the cursor as it was if it fails.
+fn Cursor.skip_to(edit self, size: Size) {
   from = max(size - sample_bytes, 0)
   tail = read_up_to(@file, from, size - from)
   var skipped = Mentions.new()
@@ -148,7 +155,7 @@ fn Cursor.start_over(edit self) -> Reading {
   }
 
   earlier = @skipped
-  @move_to_end()
+  @skip_to(@file.size())
   @is_rewritten = false
 
   // A large file may have carried over lines that weren't in the samples.

@@ -11,7 +11,9 @@ fn append(path: Path, text: Str) { file_details.append(path, text, 0o644) }
 // Starts to follow a log that has this text already.
 fn follow(text: Str) -> Follower {
   append("log", text)
-  start()
+  var log = start()
+  expect log.look() == :not_gained
+  log
 }
 
 // Whatever was written before this is a second older than the start.
@@ -28,6 +30,14 @@ test "only text that comes after the start counts" {
   append("log", "starting\n")
   expect log.look() == :not_gained
   append("log", "READY")
+  expect log.look() == :gained
+}
+
+test "text that's written between the start and the first check is new" {
+  append("log", "READY\n")
+  var log = start()
+  expect Disk.read_at.calls.is_empty() and Disk.read_at_yielding.calls.is_empty()
+  append("log", "READY\n")
   expect log.look() == :gained
 }
 
