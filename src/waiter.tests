@@ -317,6 +317,14 @@ test "parts that are never true together don't add up to success" {
   }
 }
 
+test "nor does one change in the middle of a check, when there are no watches to report it" {
+  Fs.max_watches = 0
+  touch("one")
+  with FileInfo = meddler(:pass_the_lock, each(0..4)) {
+    expect wait("absent two and absent one").verdict == :timed_out
+  }
+}
+
 test "failure wins wherever in a check both conditions come to be met" {
   with FileInfo = meddler(:fail_then_get_ready, each(0..6)) {
     line = each(

@@ -35,3 +35,15 @@ test "other files, and writes to a file whose text doesn't matter, don't call fo
   append("log")
   expect watches.wait(0s).needs_check
 }
+
+test "what happened in a folder is still reported after its watch has moved on" {
+  sim.set_max_delay(0ms)
+  parts = [Part { path: "a/lock", question: :absent }]
+  io.make_folders("a")
+  var watches = Watches.new()
+  watches.follow(parts)
+  append("a/lock")
+  io.rename("a", "b")
+  watches.follow(parts)
+  expect watches.wait(0s).contradicts(0, is_present: false)
+}
