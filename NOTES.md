@@ -5,9 +5,13 @@
   that's made and removed within a fraction of a millisecond neither meets the condition nor fails
   the wait, though it does restart a holding period. "Never missed" is taken to be about a condition
   that becomes true during startup and stays true.
+- **When does text start to be new?** When the command notes where each log ends, which is the first
+  thing that it does, a millisecond or so after it's launched. Text from before that is old. A script
+  that launches the writer at the same time has to use `--started`.
 - **Is a copy of old text new?** After a log is rotated, a restarted service often writes the very
   line that it wrote last time, and that has to count. So it does whenever the log was seen to start
-  afresh. Where that wasn't seen, a repeated line is taken to be old.
+  afresh. Where that wasn't seen, a repeated line is taken to be old. The price is that old text
+  counts as new if someone empties the log and copies it back, or copies it to a fresh log.
 
 ## Rules that must always hold
 1. It never reports success unless the whole condition was true at one time.
@@ -18,3 +22,26 @@
 5. Failure wins when both conditions are met in the same check.
 6. A file that can't be examined is never taken to be absent, or to be free of a phrase.
 7. It ends when its time is up, and says which parts were true.
+
+## Other rules
+- A failure condition ends the wait at once. The holding period is only for success.
+- These restart the holding period too, since a lapse can't be ruled out: the condition or the
+  failure condition being unknown, lost inotify events, a name on the path being swapped with another,
+  and one side of an `or` taking over from the other between two checks.
+- Renaming a file or a link over another isn't a lapse.
+- A check that finds success or failure counts even if it comes after the timeout.
+- A phrase is exact bytes, and all of it has to be new. Once it's gained, it stays gained.
+- A log that has been rotated away is read to its end once, and then no longer followed.
+- All of a log that's made after the start is new. An older file that's moved or linked into place
+  counts only from when it's first seen there. On a disk that keeps no birth times, a file's age is
+  judged by its last write.
+- If a log is rewritten, in place or by renaming a copy over it, a line with the phrase is new if no
+  old line was the same up to the end of the phrase. Old lines are known from the first and the last
+  256 KiB of the old text. If the rewritten log is already larger than that, only later text counts,
+  unless the old text was no larger and didn't have the phrase.
+- A pipe, a device or a folder isn't read as a log, so its `gains` is unknown.
+- A file that can't be examined, or a folder that can't be watched, gets one warning on standard error.
+- An empty path or phrase is refused, and so are nesting over 1,000 deep, a `--for` that isn't shorter
+  than `--timeout`, and a `--started` file that exists already.
+- The exit code stands even if the explanation can't be printed. A signal ends the command with no
+  explanation.
