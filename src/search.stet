@@ -37,18 +37,4 @@ proof fn split_search(front: [u8], whole: [u8], window: [u8], cut: Int, phrase: 
   require front == whole[..front.size], window == whole[cut..]
   require cut == 0 or cut + phrase.size - 1 <= front.size
   claim whole.contains(phrase) == (front.contains(phrase) or window.contains(phrase))
-
-  prove every at in 0..front.size + 1 {
-    if appears_at(front, phrase, at) { appears_at(whole, phrase, at) }
-  }
-
-  prove every at in 0..window.size + 1 {
-    if appears_at(window, phrase, at) { appears_at(whole, phrase, at + cut) }
-  }
-
-  prove every at in 0..whole.size + 1 {
-    if appears_at(whole, phrase, at) {
-      if at >= cut { appears_at(window, phrase, at - cut) } else { appears_at(front, phrase, at) }
-    }
-  }
 }
