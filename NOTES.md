@@ -38,7 +38,8 @@
 - If a log is rewritten, in place or by renaming a copy over it, a line with the phrase is new if no
   old line was the same up to the end of the phrase. Old lines are known from the first and the last
   256 KiB of the old text. If the rewritten log is already larger than that, only later text counts,
-  unless the old text was no larger and didn't have the phrase.
+  unless the old text was no larger and didn't have the phrase. The same goes for a copy that's
+  renamed over a larger log.
 - A pipe, a device or a folder isn't read as a log, so its `gains` is unknown.
 - A file that can't be examined, or a folder that can't be watched, gets one warning on standard error.
 - An empty path or phrase is refused, and so are nesting over 1,000 deep, a `--for` that isn't shorter

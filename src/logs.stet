@@ -86,13 +86,18 @@ pub fn Follower.check(edit self, stop_at: MonotonicTime) -> Progress {
 }
 
 fn Follower.switch_to(edit self, take file: io.File) {
+  size = file.size()
   if not @origins.is_new(file) {
-    size = file.size()
     @cursor = Cursor.at(file, size, @phrase)
   } else if edit @cursor is some(cursor) and not @was_removed and is_unlinked(cursor.file) {
-    // An editor saves by renaming a copy over the file, and the copy has the old text.
-    cursor.file = file
-    cursor.is_rewritten = true
+    // An editor saves by renaming a copy over the file, and the copy has the old text. If that was
+    // too large to sample whole, a filter may have kept any of its lines.
+    if cursor.is_fully_sampled {
+      cursor.file = file
+      cursor.is_rewritten = true
+    } else {
+      cursor = Cursor.at(file, size, @phrase)
+    }
   } else {
     @cursor = Cursor.at_start(file, @phrase)
   }

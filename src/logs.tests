@@ -208,17 +208,27 @@ test "a new log that gets the first one's inode is still new" {
 
 fn filler() -> Text { "{".".repeat(1023)}\n".repeat(300) }
 
-test "a large log that's trimmed or edited gains nothing, and one that starts again does" {
-  text = "1 READY\n{filler()}2 READY\n{filler()}3 READY\n"
-  var log = follow(text)
-  (after, expected) = each(
-    ("1 READY\n", Progress.not_gained),
-    ("3 READY\n", :not_gained),
-    (text[8..], Progress.not_gained),
-    ("4 READY\n", :gained),
-  )
-  rewrite(after)
-  expect log.look() == expected
+fn large_text() -> Text { "1 READY\n{filler()}2 READY\n{filler()}3 READY\n" }
+
+test "a large log that's trimmed or edited gains nothing" {
+  var log = follow(large_text())
+  rewrite(each("1 READY\n", "3 READY\n", large_text()[8..]))
+  expect log.look() == :not_gained
+}
+
+test "nor does a filtered copy of one, though its line wasn't sampled" {
+  var log = follow(large_text())
+  io.save("log", "2 READY\n")
+  expect log.look() == :not_gained
+  append("log", "2 READY\n")
+  expect log.look() == :gained
+}
+
+test "a large log that's emptied and written to between two checks gains its new line" {
+  var log = follow(large_text())
+  empty_log()
+  append("log", "4 READY\n")
+  expect log.look() == :gained
 }
 
 // The model knows which lines are new by when they were written. Lines are numbered, as a real
