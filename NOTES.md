@@ -34,7 +34,8 @@
 - A log that has been rotated away is read to its end once, and then no longer followed.
 - All of a log that's made after the start is new. An older file that's moved or linked into place
   counts only from when it's first seen there. On a disk that keeps no birth times, a file's age is
-  judged by its last write.
+  judged by its last write. A log that's restored by `cp -p` or `tar` is old, unless it's read
+  before they have set its time back.
 - If a log is rewritten, in place or by renaming a copy over it, a line with the phrase is new if no
   old line was the same up to the end of the phrase. Old lines are known from the first and the last
   256 KiB of the old text. If the rewritten log is already larger than that, only later text counts,

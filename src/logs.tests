@@ -142,6 +142,19 @@ test "nor does one that has been added to since the start, if the disk says when
   expect log.look() == :not_gained
 }
 
+test "nor does one that's restored by cp -p or tar, though it's born after the start" {
+  written = FileTime.of(Clock.now())
+  var log = start()
+  if each(true, false) { log.end_startup() }
+  append("log", "READY\n")
+  file_details.set_times("log", written, written)
+  created: Int? = if each(true, false) { Clock.now().micros() * 1000 } else { none }
+  FileInfo.id_of.answer_next(:ok(unix.FileIdentity { mount: 1, created }))
+  expect log.look() == :not_gained
+  append("log", "READY\n")
+  expect log.look() == :gained
+}
+
 test "nor does the first log, when it goes away and comes back" {
   var log = follow("READY\n")
   io.rename("log", "away")

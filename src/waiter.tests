@@ -239,6 +239,15 @@ test "so do lost events" {
   expect outcome.is_at(:succeeded, 4250ms)
 }
 
+test "so does a watcher that breaks, since it takes its events with it" {
+  outcome = wait_during("absent lock", 3s, () => {
+    Watch.read.answer_next(each(:failed(:other), :malformed))
+    touch("unrelated")
+  })
+
+  expect outcome.is_at(:succeeded, 4250ms)
+}
+
 test "changes that leave the condition true don't restart the holding period" {
   for folder in ["one", "two"] {
     io.make_folders("./{folder}")

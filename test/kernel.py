@@ -155,6 +155,17 @@ def test_edits_bring_no_new_text_and_a_rotation_may():
     expect_exit(process, 0)
 
 
+def test_a_restored_log_brings_no_new_text():
+    append("backup/log", "READY\n")
+    os.utime("backup/log", (time.time() - 60,) * 2)
+    process = start("gains log READY")
+    with stopped(process):
+        subprocess.run(["cp", "-p", "backup/log", "log"], check=True)
+    expect_waiting(process)
+    append("log", "READY\n")
+    expect_exit(process, 0)
+
+
 def test_names_and_phrases_that_are_not_utf8():
     process = start("gains d\udcff/log \udcfe\udcfd")
     append("d\udcff/log")
