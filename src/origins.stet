@@ -33,10 +33,20 @@ pub fn Origins.end_startup(edit self) { @is_starting = false }
 pub fn Origins.is_new(self, file: io.File) -> Bool {
   if @original is some(original) and is_same_file(original, file) { return false }
   cutoff = FileTime.of(if @is_starting { @started - stamp_lag } else { @started })
+  is_made_since(cutoff, file_details.metadata_of(file).modified, birth_time(file))
+}
 
+fn is_made_since(cutoff: FileTime, modified: FileTime, born: FileTime?) -> Bool {
   // A file that's unpacked from an archive is born now, but says when its text was written.
-  modified = file_details.metadata_of(file).modified
-  modified >= cutoff and (birth_time(file) else modified) >= cutoff
+  claim if modified < cutoff { not result }
+
+  // An old file is still old after it has been added to.
+  claim if born is some(time) and time < cutoff { not result }
+
+  // Nothing else keeps a file from being new.
+  claim result or modified < cutoff or (born is some(time) and time < cutoff)
+
+  modified >= cutoff and (born else modified) >= cutoff
 }
 
 fn birth_time(file: io.File) -> FileTime? {
