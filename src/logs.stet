@@ -19,15 +19,11 @@ pub type Follower {
   path: Path,
   phrase: Phrase,
   origins: Origins,
-  // Where the log ended at the start. The first check makes the cursor from this.
-  mark: Mark? = none,
   cursor: Cursor? = none,
   has_gained: Bool = false,
   // The log's name has been seen to go since the cursor's file was last found there.
   was_removed: Bool = false,
 }
-
-type Mark { file: io.File, size: Size }
 
 // A place in an open file. Only what comes after it is searched.
 type Cursor {
@@ -39,9 +35,15 @@ type Cursor {
   // What the text that was skipped has of the phrase, and whether all of that text was looked at.
   skipped: Mentions = Mentions.new(),
   is_fully_sampled: Bool = true,
-  // The text before `position` has changed, and `start_over` hasn't dealt with that yet.
-  is_rewritten: Bool = false,
+  stage: Stage = :following,
 }
+
+// A stage only ends once its reads have worked, so a read that fails loses no text.
+type Stage =
+  | marked(Size)  // This many bytes are old, and `skip_to` hasn't sampled them yet.
+  | following
+  // The text before `position` has changed, and `start_over` has yet to deal with that.
+  | rewritten
 
 // Marks the end of the log, if there is one yet. It reads nothing, so that a slow disk doesn't
 // delay the next log's mark and make some of its new text old.
@@ -56,7 +58,7 @@ pub fn Follower.start(path: Path, phrase: Phrase) -> Follower {
 fn Follower.mark_end(edit self) {
   file = open_if_present(@path) else return
   size = file.size()
-  @mark = Mark { file, size }
+  @cursor = Cursor.at(file, size, @phrase)
   @origins.set_original(open_if_present(@path))
 }
 
@@ -66,7 +68,6 @@ pub fn Follower.note_removal(edit self) { @was_removed = true }
 // Searches what has been written since the last call. It stops at about `stop_at`.
 pub fn Follower.check(edit self, stop_at: MonotonicTime) -> Progress {
   if @has_gained { return :gained }
-  if @mark.take() is some(mark) { @cursor = Cursor.at(mark.file, mark.size, @phrase) }
   @origins.release_if_removed()
   named = open_if_present(@path)
 
@@ -94,7 +95,7 @@ fn Follower.switch_to(edit self, take file: io.File) {
     // too large to sample whole, a filter may have kept any of its lines.
     if cursor.is_fully_sampled {
       cursor.file = file
-      cursor.is_rewritten = true
+      cursor.stage = :rewritten
     } else {
       cursor = Cursor.at(file, size, @phrase)
     }
@@ -106,7 +107,7 @@ fn Follower.switch_to(edit self, take file: io.File) {
 fn Follower.read_on(edit self, stop_at: MonotonicTime) -> Progress {
   loop {
     edit cursor = @cursor else return :not_gained
-    match if cursor.is_rewritten { cursor.start_over() } else { cursor.read_chunk() } {
+    match cursor.advance() {
       :at_end => return :not_gained
       :found => {
         @has_gained = true
@@ -124,9 +125,7 @@ fn Cursor.at_start(take file: io.File, phrase: Phrase) -> Cursor {
 }
 
 fn Cursor.at(take file: io.File, position: Size, phrase: Phrase) -> Cursor {
-  var cursor = Cursor.at_start(file, phrase)
-  cursor.skip_to(position)
-  cursor
+  Cursor { ..Cursor.at_start(file, phrase), stage: :marked(position) }
 }
 
 // Takes the first `size` bytes to be old. It leaves the cursor as it was if it fails.
@@ -144,9 +143,15 @@ fn Cursor.skip_to(edit self, size: Size) {
   @search = Search.new(@search.phrase)
   @skipped = skipped
   @is_fully_sampled = from == 0
+  @stage = :following
 }
 
 type Reading = found | at_end | more
+
+fn Cursor.advance(edit self) -> Reading {
+  if @stage is :marked(size) { @skip_to(size) }
+  if @stage is :rewritten { @start_over() } else { @read_chunk() }
+}
 
 // Carries on in a file that may have any mix of the old text and new text.
 fn Cursor.start_over(edit self) -> Reading {
@@ -155,13 +160,12 @@ fn Cursor.start_over(edit self) -> Reading {
     @position = 0
     @anchor = []
     @search = Search.new(@search.phrase)
-    @is_rewritten = false
+    @stage = :following
     return @read_chunk()
   }
 
   earlier = @skipped
   @skip_to(@file.size())
-  @is_rewritten = false
 
   // A large file may have carried over lines that weren't in the samples.
   if @is_fully_sampled and @skipped.has_more_than(earlier) { :found } else { :at_end }
@@ -181,7 +185,7 @@ fn Cursor.read_chunk(edit self) -> Reading {
 }
 
 fn Cursor.note_rewrite(edit self) -> Reading {
-  @is_rewritten = true
+  @stage = :rewritten
   :more
 }
 

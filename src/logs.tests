@@ -89,6 +89,17 @@ test "a log that can't be read is a failure, and its text is old once it can be"
   expect log.look() == :not_gained
 }
 
+test "a call that fails loses no new text, and makes no old text new" {
+  append("log", "READY\n")
+  var log = start()
+  has_gained = each(true, false)
+  append("log", if has_gained { "READY\n" } else { "other\n" })
+  Fs.failing_calls = [each(0..12)]
+  _ = log.look() catch _ { :behind }
+  Fs.failing_calls = []
+  expect log.look() == if has_gained { :gained } else { :not_gained }
+}
+
 test "a pipe isn't read" {
   file_details.make_pipe("log", 0o644)
   var log = start()
