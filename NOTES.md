@@ -12,6 +12,11 @@
   line that it wrote last time, and that has to count. So it does whenever the log was seen to start
   afresh. Where that wasn't seen, a repeated line is taken to be old. The price is that old text
   counts as new if someone empties the log and copies it back, or copies it to a fresh log.
+- **What did a log gain while it couldn't be read?** We assume that what's past its earlier size was
+  added, so old text counts as new if a rewrite in that time pushes it further down. Where the phrase
+  can't be ruled out, `gains` stays unknown, which can keep a wait from ever succeeding. But a log
+  that comes and goes unseen behind a closed folder doesn't count, or else a folder that's made
+  private and opened a moment later would hold up the wait for good.
 
 ## Rules that must always hold
 1. It never reports success unless the whole condition was true at one time.
@@ -41,8 +46,12 @@
   256 KiB of the old text. If the rewritten log is already larger than that, only later text counts,
   unless the old text was no larger and didn't have the phrase. The same goes for a copy that's
   renamed over a larger log.
+- Text that's added to a log while it can't be read counts once it can be. Until the phrase is gained,
+  the part stays unknown if the log was removed, replaced or cut short before it could be read, or if
+  it was written to and has the phrase in a place that may be old.
 - A pipe, a device or a folder isn't read as a log, so its `gains` is unknown.
-- A file that can't be examined, or a folder that can't be watched, gets one warning on standard error.
+- A file that can't be examined, a log whose text may have been missed, or a folder that can't be
+  watched, gets one warning on standard error.
 - An empty path or phrase is refused, and so are nesting over 1,000 deep, a `--for` that isn't shorter
   than `--timeout`, and a `--started` file that exists already.
 - The exit code stands even if the explanation can't be printed. A signal ends the command with no

@@ -1,6 +1,7 @@
 // Follows a log by its name, and says whether a phrase has been written to it since the start.
 import file_details
 import io
+import ./blackout { Blackout, Unread }
 import ./mentions { Mentions }
 import ./origins { Origins, is_same_file, is_unlinked }
 import ./search { Phrase, Search }
@@ -12,13 +13,15 @@ const anchor_bytes = 4096
 // minutes.
 const sample_bytes = 256 << 10
 
-// `behind` means that time ran out before all of the new text had been searched.
-pub type Progress = gained | not_gained | behind
+// `behind` means that time ran out before all of the new text had been searched. `unsure` means
+// that the phrase may have been written while the log couldn't be read.
+pub type Progress = gained | not_gained | behind | unsure
 
 pub type Follower {
   path: Path,
   phrase: Phrase,
   origins: Origins,
+  blackout: Blackout,
   cursor: Cursor? = none,
   has_gained: Bool = false,
   // The log's name has been seen to go since the cursor's file was last found there.
@@ -36,7 +39,12 @@ type Cursor {
   skipped: Mentions = Mentions.new(),
   is_fully_sampled: Bool = true,
   stage: Stage = :following,
+  sweep: Sweep? = none,
 }
+
+// A search of the whole of a file that was written to before it could be read. That may have been a
+// rewrite, so the phrase is only known not to be new if it's nowhere.
+type Sweep { position: Size = 0, end: Int, search: Search }
 
 // A stage only ends once its reads have worked, so a read that fails loses no text.
 type Stage =
@@ -48,10 +56,16 @@ type Stage =
 // Marks the end of the log, if there is one yet. It reads nothing, so that a slow disk doesn't
 // delay the next log's mark and make some of its new text old.
 pub fn Follower.start(path: Path, phrase: Phrase) -> Follower {
-  var follower = Follower { path, phrase, origins: Origins.start() }
+  origins = Origins.start()
+  var follower = Follower {
+    path,
+    phrase,
+    origins,
+    blackout: Blackout.new(origins.earliest_stamp()),
+  }
 
   // Every `check` tries again, and reports a failure that lasts.
-  follower.mark_end() catch _ {}
+  follower.mark_end() catch _ { follower.note_unreadable(is_original: true) }
   follower
 }
 
@@ -63,13 +77,31 @@ fn Follower.mark_end(edit self) {
 }
 
 pub fn Follower.end_startup(edit self) { @origins.end_startup() }
-pub fn Follower.note_removal(edit self) { @was_removed = true }
+
+pub fn Follower.note_removal(edit self) {
+  @was_removed = true
+
+  // A file that isn't open may have its inode given to the next one, so a look can't tell.
+  if @blackout.unread is not none { @blackout.note_gone() }
+}
 
 // Searches what has been written since the last call. It stops at about `stop_at`.
 pub fn Follower.check(edit self, stop_at: MonotonicTime) -> Progress {
+  claim if old @has_gained { succeeds and result == :gained }
+  claim if succeeds and result == :not_gained { not @blackout.may_have_missed }
+
   if @has_gained { return :gained }
+  progress = @catch_up(stop_at)
+  if progress is :not_gained and @blackout.may_have_missed { :unsure } else { progress }
+}
+
+fn Follower.catch_up(edit self, stop_at: MonotonicTime) -> Progress {
+  named = open_if_present(@path) catch e {
+    @note_unreadable(is_original: false)
+    fail e
+  }
+
   @origins.release_if_removed()
-  named = open_if_present(@path)
 
   // The file that's open is finished first, since it may have been rotated just after a write.
   progress = @read_on(stop_at)
@@ -77,19 +109,36 @@ pub fn Follower.check(edit self, stop_at: MonotonicTime) -> Progress {
 
   file = take named else {
     @cursor = none
+    @blackout.note_gone()
     return :not_gained
   }
 
   is_same = @cursor is some(cursor) and is_same_file(cursor.file, file)
-  if not is_same { @switch_to(file) }
+  if is_same { @blackout.note_gone() } else { @switch_to(file) }
   @was_removed = false
   if is_same { :not_gained } else { @read_on(stop_at) }
 }
 
+// Finds out what it can of a log that couldn't be opened.
+fn Follower.note_unreadable(edit self, is_original: Bool) {
+  found = file_details.metadata(@path, follow: true) catch _ { return @blackout.note_hidden() }
+  file = found else return @blackout.note_gone()
+
+  // A cursor keeps its own place, and a folder has no text.
+  is_followed = @cursor is some(cursor)
+    and (file_details.metadata_of(cursor.file).is_same_file(file) catch _ { false })
+  if is_followed or file.kind is :folder {
+    @blackout.note_gone()
+  } else {
+    @blackout.note_file(file, is_original)
+  }
+}
+
 fn Follower.switch_to(edit self, take file: io.File) {
-  size = file.size()
-  if not @origins.is_new(file) {
-    @cursor = Cursor.at(file, size, @phrase)
+  has_new_stamps = @origins.is_new(file)
+  unread = @blackout.end(file_details.metadata_of(file))
+  if unread.is_old or not has_new_stamps {
+    @cursor = Cursor.after_old_text(file, unread, @phrase)
   } else if edit @cursor is some(cursor) and not @was_removed and is_unlinked(cursor.file) {
     // An editor saves by renaming a copy over the file, and the copy has the old text. If that was
     // too large to sample whole, a filter may have kept any of its lines.
@@ -97,7 +146,7 @@ fn Follower.switch_to(edit self, take file: io.File) {
       cursor.file = file
       cursor.stage = :rewritten
     } else {
-      cursor = Cursor.at(file, size, @phrase)
+      cursor = Cursor.after_old_text(file, unread, @phrase)
     }
   } else {
     @cursor = Cursor.at_start(file, @phrase)
@@ -115,6 +164,7 @@ fn Follower.read_on(edit self, stop_at: MonotonicTime) -> Progress {
         @origins.set_original(none)
         return :gained
       }
+      :found_in_doubt => @blackout.note_missed_text()
       :more => if Clock.monotonic() >= stop_at { return :behind }
     }
   }
@@ -126,6 +176,15 @@ fn Cursor.at_start(take file: io.File, phrase: Phrase) -> Cursor {
 
 fn Cursor.at(take file: io.File, position: Size, phrase: Phrase) -> Cursor {
   Cursor { ..Cursor.at_start(file, phrase), stage: :marked(position) }
+}
+
+fn Cursor.after_old_text(take file: io.File, unread: Unread, phrase: Phrase) -> Cursor {
+  var cursor = Cursor.at(file, unread.old_size, phrase)
+  if unread.was_written {
+    cursor.sweep = Sweep { end: unread.last_seen.size, search: Search.new(phrase) }
+  }
+
+  cursor
 }
 
 // Takes the first `size` bytes to be old. It leaves the cursor as it was if it fails.
@@ -146,11 +205,23 @@ fn Cursor.skip_to(edit self, size: Size) {
   @stage = :following
 }
 
-type Reading = found | at_end | more
+type Reading = found | found_in_doubt | at_end | more
 
 fn Cursor.advance(edit self) -> Reading {
   if @stage is :marked(size) { @skip_to(size) }
-  if @stage is :rewritten { @start_over() } else { @read_chunk() }
+  reading = if @stage is :rewritten { @start_over() } else { @read_chunk() }
+  if reading is :at_end { @sweep_chunk() } else { reading }
+}
+
+fn Cursor.sweep_chunk(edit self) -> Reading {
+  edit sweep = @sweep else return :at_end
+  bytes = read_up_to(@file, sweep.position, min(sweep.end - sweep.position, chunk_bytes))
+  sweep.search.feed(bytes)
+  sweep.position += bytes.size
+  is_found = sweep.search.is_found
+  if not is_found and bytes.size == chunk_bytes { return :more }
+  @sweep = none
+  if is_found { :found_in_doubt } else { :at_end }
 }
 
 // Carries on in a file that may have any mix of the old text and new text.

@@ -288,3 +288,123 @@ test "a follower agrees with a model that knows each line's age" (actions: Actio
 
   expect (log.look() == :gained) == has_gained
 }
+
+// Starts to follow a log that has this text already, and can't be opened until `uncover`.
+fn follow_unreadable(text: Str) -> Follower {
+  append("log", text)
+  file_details.chmod("log", 0o200)
+  var log = start()
+  log.fail_to_look()
+  log
+}
+
+fn Follower.fail_to_look(edit self) { expect @look() fails io.Error { reason: :denied, .. } }
+fn uncover() { file_details.chmod("log", 0o644) }
+
+test "a phrase that's written while the log can't be read is found once it can be" {
+  var log = follow_unreadable(each("", "other\n", "READY\n"))
+  append("log", "READY\n")
+  if each(true, false) { log.fail_to_look() }
+  uncover()
+  expect log.look() == :gained
+}
+
+test "so is one that's written before the first look at such a log" {
+  append("log", "")
+  file_details.chmod("log", 0o200)
+  var log = start()
+  append("log", "READY\n")
+  uncover()
+  expect log.look() == :gained
+}
+
+test "so is one in a log that's locked later, made later or moved in later" {
+  append("old", "other\n")
+  var log = follow("")
+  match each("locked", "made", "moved") {
+    "made" => io.rename("log", "log.1")
+    "moved" => io.rename("old", "log")
+    else => {}
+  }
+
+  append("log", "")
+  file_details.chmod("log", 0o200)
+  log.fail_to_look()
+  append("log", "READY\n")
+  uncover()
+  expect log.look() == :gained
+}
+
+test "a log that was written to in the dark is free of a phrase that's nowhere in it" {
+  var log = follow_unreadable(".".repeat(each(0, 10, chunk_bytes, chunk_bytes + 10)))
+  append("log", "other\n")
+  uncover()
+  expect log.look() == :not_gained
+}
+
+test "but an earlier mention may be from a rewrite, so it's neither old nor new" {
+  var log = follow_unreadable(each("READY\n", "REA", "{filler().repeat(4)}READY\n{filler()}"))
+  append("log", "DY\n")
+  uncover()
+  expect log.look() == :unsure and log.look() == :unsure
+  append("log", "READY\n")
+  expect log.look() == :gained
+}
+
+test "a rewrite in the dark that keeps the log's size is noticed" {
+  var log = follow_unreadable("other\n")
+  file_details.chmod("log", 0o644)
+  io.open_to_write("log").write_at(0, "READY")
+  expect log.look() == :unsure
+}
+
+test "a log that goes or is cut short before it can be read may have had the phrase" {
+  var log = follow_unreadable("other\n")
+  append("log", "READY\n")
+  match each("removed", "rotated", "remade", "emptied") {
+    "removed" => io.remove("log")
+    "rotated" => {
+      io.rename("log", "log.1")
+      append("log", "a longer line than both of those\n")
+    }
+    "remade" => {
+      io.remove("log")
+      log.note_removal()
+      append("log", "a longer line than both of those\n")
+    }
+    else => {
+      uncover()
+      empty_log()
+    }
+  }
+
+  expect log.look() == :unsure
+  append("log", "READY\n")
+  expect log.look() == :gained
+}
+
+test "a log that's restored in the dark is old, though it was seen to grow" {
+  written = FileTime.of(Clock.now())
+  var log = start()
+  file_details.append("log", "", 0o200)
+  log.fail_to_look()
+  append("log", "READY\n")
+  file_details.set_times("log", written, written)
+  uncover()
+  expect log.look() == :not_gained
+}
+
+test "behind a closed folder, a log that has been written to isn't free of a phrase in it" {
+  append("log", "READY\n")
+  Fs.denied = ["log"]
+  var log = start()
+  log.fail_to_look()
+  Fs.denied = []
+  is_written = each(true, false)
+  if is_written {
+    append("log", "READY\n")
+    FileInfo.id_of.answer_next(:ok(unix.FileIdentity { mount: 1, created: 0 }))
+  }
+
+  expect log.look() == if is_written { :unsure } else { :not_gained }
+}

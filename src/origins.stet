@@ -17,6 +17,9 @@ pub type Origins {
 
 pub fn Origins.start() -> Origins { Origins { started: Clock.now() } }
 
+// No file that's written after the start has an earlier stamp than this.
+pub fn Origins.earliest_stamp(self) -> FileTime { FileTime.of(@started - stamp_lag) }
+
 // Notes the file that was there at the start, which is old whatever its stamps say.
 pub fn Origins.set_original(edit self, take file: io.File?) { @original = file }
 
@@ -32,7 +35,7 @@ pub fn Origins.end_startup(edit self) { @is_starting = false }
 // Whether all of the file's text was written after the start.
 pub fn Origins.is_new(self, file: io.File) -> Bool {
   if @original is some(original) and is_same_file(original, file) { return false }
-  cutoff = FileTime.of(if @is_starting { @started - stamp_lag } else { @started })
+  cutoff = if @is_starting { @earliest_stamp() } else { FileTime.of(@started) }
   is_made_since(cutoff, file_details.metadata_of(file).modified, birth_time(file))
 }
 

@@ -8,6 +8,7 @@ pub type Finding =
   | known(Bool)
   | changing  // It had different values within one check.
   | behind    // Its log has new text that hasn't been searched yet.
+  | unsure    // Its log may have gained the phrase while it couldn't be read.
   | unreadable(FsError)
 
 pub fn Finding.truth(self) -> Truth {
@@ -49,6 +50,7 @@ fn Probe.try_look(edit self, stop_at: MonotonicTime) -> Finding {
       :gained => :known(true)
       :not_gained => :known(false)
       :behind => :behind
+      :unsure => :unsure
     }
   }
 }

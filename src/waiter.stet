@@ -83,8 +83,11 @@ fn Waiter.warn_of_problems(edit self) {
   }
 
   for index in 0..@findings.size {
-    if @findings[index] is :unreadable(reason) {
-      @warn_once("can't examine \"{@condition.parts[index].path}\" ({probes.describe(reason)})")
+    path = copy @condition.parts[index].path
+    match @findings[index] {
+      :unreadable(reason) => @warn_once("can't examine \"{path}\" ({probes.describe(reason)})")
+      :unsure => @warn_once("can't tell what \"{path}\" gained while it couldn't be read")
+      :known(_) | :changing | :behind => {}
     }
   }
 }

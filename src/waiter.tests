@@ -84,6 +84,34 @@ test "a file that can't be examined isn't taken to be missing" {
   expect wait("exists . or exists private/x").verdict == :succeeded
 }
 
+test "a failure that's logged while the log can't be read still wins" {
+  file_details.append("log", "", 0o200)
+  outcome = wait_during("exists ready unless gains log FATAL", 0s, () => {
+    append("log", "FATAL\n")
+    pause(1s)
+    file_details.chmod("log", 0o644)
+    touch("ready")
+  })
+
+  expect outcome.is_at(:failed, 2250ms)
+}
+
+test "a log that's replaced before it can be read holds up success, with a warning" {
+  file_details.append("log", "", 0o200)
+  outcome = wait_during("exists ready unless gains log FATAL", 0s, () => {
+    append("log", "FATAL\n")
+    io.remove("log")
+    append("log", "other text\n")
+    touch("ready")
+  })
+
+  expect outcome.is_at(:timed_out, 20s) and outcome.findings == [:known(true), :unsure]
+  expect Log.lines == [
+    `files-agree: can't examine "log" (access is denied)`,
+    `files-agree: can't tell what "log" gained while it couldn't be read`,
+  ]
+}
+
 test "the watches move down as folders appear, and back up as they go" {
   outcome = wait_during("exists a/b/c/ready", 0s, () => {
     for _ in 0..2 {

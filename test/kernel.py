@@ -1,6 +1,7 @@
 #!/usr/bin/env python3
 """Runs the built program against the real kernel: inotify, birth times, races and large inputs."""
 import contextlib
+import ctypes
 import itertools
 import os
 import signal
@@ -14,16 +15,24 @@ markers = itertools.count()
 running = []
 
 
-def launch(words, *options):
+def obey_modes():
+    """Has the child give up root's right to read any file, so that a mode can deny it."""
+    pr_capbset_drop, cap_dac_override, cap_dac_read_search = 24, 1, 2
+    if os.geteuid() == 0:
+        for capability in [cap_dac_override, cap_dac_read_search]:
+            assert ctypes.CDLL(None).prctl(pr_capbset_drop, capability, 0, 0, 0) == 0
+
+
+def launch(words, *options, setup=None):
     command = [PROGRAM, "--timeout", "30s", *options, *words]
-    running.append(subprocess.Popen(command, stdout=subprocess.PIPE, text=True))
+    running.append(subprocess.Popen(command, stdout=subprocess.PIPE, text=True, preexec_fn=setup))
     return running[-1]
 
 
-def start(line, *options):
+def start(line, *options, setup=None):
     """Returns once the program has finished starting."""
     marker = TOP / f"started-{next(markers)}"
-    process = launch(line.split(), "--started", marker, *options)
+    process = launch(line.split(), "--started", marker, *options, setup=setup)
     while not marker.exists():
         assert process.poll() is None or marker.exists(), "it ended before it had started"
         time.sleep(0.002)
@@ -129,6 +138,34 @@ def test_failure_wins():
         append("ready")
         append("logs/app.log", "FATAL\n")
     expect_exit(process, 1)
+
+
+def test_a_failure_that_is_logged_while_the_log_cannot_be_read():
+    append("log", "an old FATAL\n")
+    os.chmod("log", 0o200)
+    denied = start("gains log FATAL", "--timeout", "0s", setup=obey_modes)
+    assert "access is denied" in expect_exit(denied, 124)
+
+    process = start("exists ready unless gains log FATAL", setup=obey_modes)
+    append("log", "FATAL\n")
+    expect_waiting(process)
+    os.chmod("log", 0o644)
+    append("ready")
+    expect_exit(process, 1)
+
+
+def test_a_failure_that_is_logged_behind_a_closed_folder():
+    append("logs/app.log", "starting\n")
+    time.sleep(0.05)
+    with open("logs/app.log", "a") as log:
+        os.chmod("logs", 0)
+        process = start(
+            "exists ready unless gains logs/app.log FATAL", "--timeout", "2s", setup=obey_modes
+        )
+        log.write("FATAL\n")
+    os.chmod("logs", 0o755)
+    append("ready")
+    assert "while the log couldn't be read" in expect_exit(process, 124)
 
 
 def test_a_lock_that_is_passed_around_is_never_absent():
