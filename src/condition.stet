@@ -30,7 +30,7 @@ pub data Condition { parts: List<Part>, goal: Formula, failure: Formula? }
 pub type Formula = part(Size) | negation(Formula) | all(List<Formula>) | any(List<Formula>)
 
 // The ordinary meaning of a formula, if the value of every part were known.
-spec fn holds(formula: Formula, facts: [Bool]) -> Bool {
+pub spec fn holds(formula: Formula, facts: [Bool]) -> Bool {
   match formula {
     :part(index) => index < facts.size and facts[index]
     :negation(inner) => not holds(inner, facts)
@@ -40,7 +40,7 @@ spec fn holds(formula: Formula, facts: [Bool]) -> Bool {
 }
 
 // Whether `facts` is one way of filling in the unknown parts.
-spec fn fills_in(facts: [Bool], parts: [Truth]) -> Bool {
+pub spec fn fills_in(facts: [Bool], parts: [Truth]) -> Bool {
   facts.size == parts.size
     and every i in 0..parts.size { parts[i] is :unknown or facts[i] == (parts[i] is :yes) }
 }

@@ -1,13 +1,30 @@
 // Decides when the wait is over. It's told what each check found and when, and uses no clock or
 // file itself. Times are measured from the start of the wait.
-import ./condition { Condition, Truth }
+import ./condition { Condition, Truth, fills_in, holds }
 
 pub type Elapsed = Duration where it >= 0s
 
 // The truth of the two conditions. With no failure condition, `failure` is false.
 pub data Standing { goal: Truth, failure: Truth }
 
+// Whether each definite answer in `standing` is right when the parts have these values.
+pub spec fn is_right(standing: Standing, condition: Condition, facts: [Bool]) -> Bool {
+  has_failed = condition.failure is some(formula) and holds(formula, facts)
+  (standing.goal is :unknown or (standing.goal is :yes) == holds(condition.goal, facts))
+    and (standing.failure is :unknown or (standing.failure is :yes) == has_failed)
+}
+
+pub spec fn is_definite(standing: Standing) -> Bool {
+  standing.goal is not :unknown and standing.failure is not :unknown
+}
+
 pub fn Standing.of(condition: Condition, parts: [Truth]) -> Standing {
+  claim every facts: [Bool] {
+    if fills_in(facts, parts) { is_right(result, condition, facts) }
+  }
+
+  claim if not parts.has(:unknown) { is_definite(result) }
+
   Standing {
     goal: condition.goal.evaluate(parts),
     failure: if condition.failure is some(formula) { formula.evaluate(parts) } else { :no },

@@ -13,6 +13,7 @@ pub type Finding =
 
 pub fn Finding.truth(self) -> Truth {
   claim (result is :unknown) == (self is not :known(_))
+  claim (result is :yes) == (self is :known(true))
 
   if self is :known(is_true) { Truth.of(is_true) } else { :unknown }
 }

@@ -1,8 +1,9 @@
 // The loop that checks the files until the judge has a verdict.
 import system
 import tasks
-import ./condition { Condition, Question, Truth }
-import ./judge { Check, Elapsed, Judge, Standing, Verdict }
+import ./condition { Condition }
+import ./evidence { Evidence, Pass }
+import ./judge { Check, Elapsed, Judge, Verdict }
 import ./origins { stamp_lag }
 import ./probes { Finding, Probe }
 import ./watches { News, Watches }
@@ -118,54 +119,30 @@ fn Waiter.time_to_next_check(self) -> Duration {
   (due - @elapsed()).clamp(0s, interval)
 }
 
-// Files can only be examined one at a time, so one round of looks could find a mix of values that
-// never existed. There are two rounds, and the parts that kept their values had them all together.
 // `before` is the news since the previous check.
 fn Waiter.check(edit self, before: News) -> Check {
   began = @elapsed()
   stop_at = @started + min(began + reading_time, @judge.timeout else forever)
   @note_removals(before)
+  pass = @look_twice(stop_at)
+  weighed = evidence.weigh(@condition, Evidence { previous: @findings, before, pass })
+  @findings = weighed.findings
+  @needs_rest = before.has_log_writes or pass.news.has_log_writes
+  @is_stale = pass.news.needs_check or @findings.any(finding => finding.is_unsettled())
+  Check { began, ended: @elapsed(), now: weighed.now, since_last: weighed.since_last }
+}
+
+fn Waiter.look_twice(edit self, stop_at: MonotonicTime) -> Pass {
   @watches.follow(@condition.parts)
   first = @look(stop_at)
   second = @look(stop_at)
-  during = @watches.wait(0s)
-  @note_removals(during)
-
-  var now = List<Truth>(), since_last = List<Truth>()
-  for index, part in @condition.parts {
-    seen = second[index]
-    has_changed = first[index] != seen or is_doubted(part.question, index, seen, during)
-    finding: Finding = if has_changed and seen is :known(_) { :changing } else { seen }
-    now.push(finding.truth())
-
-    had_gap = is_doubted(part.question, index, finding, before)
-    previous = if had_gap { Truth.unknown } else { @findings[index].truth() }
-    since_last.push(finding.truth().agreed_with(previous))
-    @findings[index] = finding
-  }
-
-  @needs_rest = before.has_log_writes or during.has_log_writes
-  @is_stale = during.needs_check or @findings.any(finding => finding.is_unsettled())
-  Check {
-    began,
-    ended: @elapsed(),
-    now: Standing.of(@condition, now),
-    since_last: Standing.of(@condition, since_last),
-  }
+  news = @watches.wait(0s)
+  @note_removals(news)
+  Pass { first, second, news }
 }
 
 fn Waiter.look(edit self, stop_at: MonotonicTime) -> List<Finding> {
   var findings = List<Finding>()
   for edit probe in @probes { findings.push(probe.look(stop_at)) }
   findings
-}
-
-// Whether the watches saw a part with another value than the one that a look found.
-fn is_doubted(question: Question, index: Size, finding: Finding, news: News) -> Bool {
-  :known(is_true) = finding else return false
-  match question {
-    :exists => news.contradicts(index, is_present: is_true)
-    :absent => news.contradicts(index, is_present: not is_true)
-    :gains(_) => false  // It can only go from false to true, so it can't change and change back.
-  }
 }

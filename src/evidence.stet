@@ -1,0 +1,120 @@
+// Works out what a check has shown, from its looks at the files and the news from the watches.
+// Nothing here looks at a file.
+import ./condition { Condition, Part, Question, Truth }
+import ./judge { Standing, is_definite, is_right }
+import ./probes { Finding }
+import ./watches { News }
+
+// Files can only be examined one at a time, so one round of looks could find a mix of values that
+// never existed. There are two rounds, and the parts that kept their values had them all together.
+// `news` is what the watches reported meanwhile.
+pub data Pass { first: List<Finding>, second: List<Finding>, news: News }
+
+// `previous` is what the previous check found, and `before` is the news from then until this one.
+pub data Evidence { previous: List<Finding>, before: News, pass: Pass }
+
+pub data Weighed { findings: List<Finding>, now: Standing, since_last: Standing }
+
+// A look that got no answer rules out neither value.
+spec fn look_allows(finding: Finding, value: Bool) -> Bool { finding != :known(not value) }
+
+// Whether the watches saw the part with this value, or lost events that might have said so.
+spec fn news_allows(news: News, question: Question, index: Size, value: Bool) -> Bool {
+  match question {
+    :exists =>
+      news.lost_events or (if value { news.seen_present } else { news.seen_gone }).has(index)
+    :absent =>
+      news.lost_events or (if value { news.seen_gone } else { news.seen_present }).has(index)
+    :gains(_) => false
+  }
+}
+
+// Whether anything says that the part may have had this value during the pass.
+spec fn pass_allows(pass: Pass, question: Question, index: Size, value: Bool) -> Bool {
+  look_allows(pass.first[index], value)
+    or look_allows(pass.second[index], value)
+    or news_allows(pass.news, question, index, value)
+}
+
+// The same, for any time from the previous check to the end of this one.
+spec fn evidence_allows(evidence: Evidence, question: Question, index: Size, value: Bool) -> Bool {
+  look_allows(evidence.previous[index], value)
+    or news_allows(evidence.before, question, index, value)
+    or pass_allows(evidence.pass, question, index, value)
+}
+
+// Whether the parts may have had these values together, at some time during the pass.
+spec fn may_be_now(facts: [Bool], parts: [Part], pass: Pass) -> Bool {
+  facts.size == parts.size
+    and every i in 0..parts.size { pass_allows(pass, parts[i].question, i, facts[i]) }
+}
+
+spec fn may_have_been(facts: [Bool], parts: [Part], evidence: Evidence) -> Bool {
+  facts.size == parts.size
+    and every i in 0..parts.size { evidence_allows(evidence, parts[i].question, i, facts[i]) }
+}
+
+pub fn weigh(condition: Condition, evidence: Evidence) -> Weighed {
+  spec parts = condition.parts
+  spec pass = evidence.pass
+  require evidence.previous.size == condition.parts.size
+  require evidence.pass.first.size == condition.parts.size
+  require evidence.pass.second.size == condition.parts.size
+
+  // The harm: a verdict rests on values that the files never had together, or on a file that
+  // couldn't be examined. An answer has to be right for every mix of the values that were seen.
+  claim every facts: [Bool] {
+    if may_be_now(facts, parts, pass) { is_right(result.now, condition, facts) }
+  }
+
+  // The other harm: the holding period goes on through a lapse that something observed.
+  claim every facts: [Bool] {
+    if may_have_been(facts, parts, evidence) { is_right(result.since_last, condition, facts) }
+  }
+
+  // Nothing is doubted without a reason.
+  claim result.findings.size == parts.size
+  claim every i in 0..parts.size, value: Bool {
+    (result.findings[i] == :known(value)) == not pass_allows(pass, parts[i].question, i, not value)
+  }
+
+  claim result.now == Standing.of(condition, result.findings.map(finding => finding.truth()))
+  claim if every i in 0..parts.size {
+    not (evidence_allows(evidence, parts[i].question, i, true)
+      and evidence_allows(evidence, parts[i].question, i, false))
+  } {
+    is_definite(result.since_last)
+  }
+
+  count = condition.parts.size
+  findings = List.filled_by(count, i => evidence.pass.finding(condition.parts[i].question, i))
+  steady = List.filled_by(count, i => evidence.steady_truth(condition.parts[i].question, i))
+  Weighed {
+    now: Standing.of(condition, findings.map(finding => finding.truth())),
+    since_last: Standing.of(condition, steady),
+    findings,
+  }
+}
+
+fn Pass.finding(self, question: Question, index: Size) -> Finding {
+  seen = @second[index]
+  has_changed = @first[index] != seen or is_doubted(question, index, seen, @news)
+  if has_changed and seen is :known(_) { :changing } else { seen }
+}
+
+// The value that a part has kept since the previous check, if it has kept one.
+fn Evidence.steady_truth(self, question: Question, index: Size) -> Truth {
+  finding = @pass.finding(question, index)
+  if is_doubted(question, index, finding, @before) { return :unknown }
+  finding.truth().agreed_with(@previous[index].truth())
+}
+
+// Whether the watches saw a part with another value than the one that a look found.
+fn is_doubted(question: Question, index: Size, finding: Finding, news: News) -> Bool {
+  :known(is_true) = finding else return false
+  match question {
+    :exists => news.contradicts(index, is_present: is_true)
+    :absent => news.contradicts(index, is_present: not is_true)
+    :gains(_) => false  // It can only go from false to true, so it can't change and change back.
+  }
+}
