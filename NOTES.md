@@ -3,8 +3,8 @@
 ## Open questions
 - **Does a state that is over before it can be checked count?** We assume that it doesn't. A marker
   that's made and removed within a fraction of a millisecond neither meets the condition nor fails
-  the wait, though it does restart a holding period. "Never missed" is taken to be about a condition
-  that becomes true during startup and stays true.
+  the wait, though it does restart a holding period, unless its folder came and went with it. "Never
+  missed" is taken to be about a condition that becomes true during startup and stays true.
 - **When does text start to be new?** When the command notes where each log ends, which is the first
   thing that it does, a millisecond or so after it's launched. Text from before that is old. A script
   that launches the writer at the same time has to use `--started`.
@@ -33,7 +33,8 @@
 - These restart the holding period too, since a lapse can't be ruled out: the condition or the
   failure condition being unknown, lost inotify events, a name on the path being swapped with another,
   and one side of an `or` taking over from the other between two checks.
-- Renaming a file or a link over another isn't a lapse.
+- Renaming a file or a link over another isn't a lapse. But if the paths of several parts are changed
+  that way faster than they can be checked, those parts are unknown.
 - A check that finds success or failure counts even if it comes after the timeout.
 - A phrase is exact bytes, and all of it has to be new. Once it's gained, it stays gained.
 - A log that has been rotated away is read to its end once, and then no longer followed.

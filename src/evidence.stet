@@ -11,7 +11,8 @@ import ./watches { News }
 pub data Pass { first: List<Finding>, second: List<Finding>, news: News }
 
 // `previous` is what the previous check found, and `before` is the news from then until this one.
-pub data Evidence { previous: List<Finding>, before: News, pass: Pass }
+// The passes in `abandoned` came before `pass`, and only count for the lapses that they saw.
+pub data Evidence { previous: List<Finding>, before: News, abandoned: List<Pass> = [], pass: Pass }
 
 pub data Weighed { findings: List<Finding>, now: Standing, since_last: Standing }
 
@@ -29,17 +30,25 @@ spec fn news_allows(news: News, question: Question, index: Size, value: Bool) ->
   }
 }
 
-// Whether anything says that the part may have had this value during the pass.
-spec fn pass_allows(pass: Pass, question: Question, index: Size, value: Bool) -> Bool {
+// Whether a look or a watch saw the part with this value during the pass, or couldn't tell.
+spec fn pass_saw(pass: Pass, question: Question, index: Size, value: Bool) -> Bool {
   look_allows(pass.first[index], value)
     or look_allows(pass.second[index], value)
     or news_allows(pass.news, question, index, value)
 }
 
-// The same, for any time from the previous check to the end of this one.
+// A part whose path was rerouted may have had either value between the looks. That's harmless if it
+// was the only one, since the others held still while it was looked at.
+spec fn pass_allows(pass: Pass, question: Question, index: Size, value: Bool) -> Bool {
+  pass_saw(pass, question, index, value)
+    or (pass.news.rerouted.has(index) and pass.news.rerouted.size >= 2)
+}
+
+// Whether the part may have had this value at any time from the previous check to the end of this.
 spec fn evidence_allows(evidence: Evidence, question: Question, index: Size, value: Bool) -> Bool {
   look_allows(evidence.previous[index], value)
     or news_allows(evidence.before, question, index, value)
+    or (any pass in evidence.abandoned { pass_saw(pass, question, index, value) })
     or pass_allows(evidence.pass, question, index, value)
 }
 
@@ -58,8 +67,8 @@ pub fn weigh(condition: Condition, evidence: Evidence) -> Weighed {
   spec parts = condition.parts
   spec pass = evidence.pass
   require evidence.previous.size == condition.parts.size
-  require evidence.pass.first.size == condition.parts.size
-  require evidence.pass.second.size == condition.parts.size
+  require evidence.pass.has_size(condition.parts.size)
+  require evidence.abandoned.all(earlier => earlier.has_size(condition.parts.size))
 
   // The harm: a verdict rests on values that the files never had together, or on a file that
   // couldn't be examined. An answer has to be right for every mix of the values that were seen.
@@ -96,16 +105,29 @@ pub fn weigh(condition: Condition, evidence: Evidence) -> Weighed {
   }
 }
 
+fn Pass.has_size(self, count: Size) -> Bool { @first.size == count and @second.size == count }
+
+// Whether the looks may have been misled though nothing was seen to change. Another pass can tell.
+pub fn Pass.is_inconclusive(self) -> Bool { @news.rerouted.size >= 2 }
+
 fn Pass.finding(self, question: Question, index: Size) -> Finding {
   seen = @second[index]
-  has_changed = @first[index] != seen or is_doubted(question, index, seen, @news)
-  if has_changed and seen is :known(_) { :changing } else { seen }
+  may_mislead = @is_inconclusive() and @news.rerouted.has(index)
+  is_steady = @always_saw(seen, question, index) and not may_mislead
+  if seen is :known(_) and not is_steady { :changing } else { seen }
+}
+
+fn Pass.always_saw(self, finding: Finding, question: Question, index: Size) -> Bool {
+  @first[index] == finding
+    and @second[index] == finding
+    and not is_doubted(question, index, finding, @news)
 }
 
 // The value that a part has kept since the previous check, if it has kept one.
 fn Evidence.steady_truth(self, question: Question, index: Size) -> Truth {
   finding = @pass.finding(question, index)
   if is_doubted(question, index, finding, @before) { return :unknown }
+  if not @abandoned.all(pass => pass.always_saw(finding, question, index)) { return :unknown }
   finding.truth().agreed_with(@previous[index].truth())
 }
 

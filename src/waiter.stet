@@ -22,6 +22,10 @@ const rest_after_writes = 5ms
 // How long one check may spend reading logs, so that a huge one doesn't hide the other parts.
 const reading_time = 1s
 
+// An inconclusive pass is made again, so that one renamed link doesn't restart the holding period.
+// A path that never keeps still mustn't hold up the timeout, though.
+const max_extra_passes = 3
+
 // `findings` has the last check's answer for each part of the condition.
 pub data Outcome {
   verdict: Verdict,
@@ -125,10 +129,18 @@ fn Waiter.check(edit self, before: News) -> Check {
   stop_at = @started + min(began + reading_time, @judge.timeout else forever)
   @note_removals(before)
   pass = @look_twice(stop_at)
-  weighed = evidence.weigh(@condition, Evidence { previous: @findings, before, pass })
+  var seen = Evidence { previous: @findings, before, pass }
+  var weighed = evidence.weigh(@condition, seen)
+  for _ in 0..max_extra_passes {
+    if not seen.pass.is_inconclusive() or weighed.now.failure is :yes { break }
+    abandoned = replace(edit seen.pass, @look_twice(stop_at))
+    seen.abandoned.push(abandoned)
+    weighed = evidence.weigh(@condition, seen)
+  }
+
   @findings = weighed.findings
-  @needs_rest = before.has_log_writes or pass.news.has_log_writes
-  @is_stale = pass.news.needs_check or @findings.any(finding => finding.is_unsettled())
+  @needs_rest = before.has_log_writes or seen.pass.news.has_log_writes
+  @is_stale = seen.pass.news.needs_check or @findings.any(finding => finding.is_unsettled())
   Check { began, ended: @elapsed(), now: weighed.now, since_last: weighed.since_last }
 }
 

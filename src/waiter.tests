@@ -15,9 +15,9 @@ fn append(path: Path, text: Str) { file_details.append(path, text, 0o644) }
 fn touch(path: Path) { append(path, "") }
 fn pause(time: Duration) { _ = tasks.sleep(time) }
 
-fn wait(line: Str, hold: Elapsed = 0s) -> Outcome {
+fn wait(line: Str, hold: Elapsed = 0s, timeout: Elapsed = 20s) -> Outcome {
   sim.set_max_delay(0ms)  // As on Linux, reading events that are already queued takes no wait.
-  var waiter = Waiter.start(parse.parse(line.words().map(word => copy word)), hold, 20s)
+  var waiter = Waiter.start(parse.parse(line.words().map(word => copy word)), hold, timeout)
   waiter.run(() => {})
 }
 
@@ -298,7 +298,7 @@ test "changes that leave the condition true don't restart the holding period" {
 // Makes changes in the middle of a check. They begin just before the waiter's `at`th look at a
 // file, and go on for `gap` looks.
 shared type Meddler { at: Int, gap: Int, plot: Plot, here: io.Folder, looks: Int = 0 }
-type Plot = get_ready | pass_the_lock | fail_then_get_ready
+type Plot = get_ready | pass_the_lock | swap_the_links | fail_then_get_ready
 
 fn meddler(plot: Plot, at: Int, gap: Int = 1) -> Meddler {
   Meddler { at, gap, plot, here: io.Folder.open_to_edit(".") }
@@ -333,6 +333,11 @@ fn Meddler.meddle(edit self) fails io.Error {
       (from, to) = if (@looks - @at) % 2 == 1 { ("one", "two") } else { ("two", "one") }
       rename_at_once(@here, from, to)
     }
+    :swap_the_links => if @looks > @at and @looks <= @at + @gap {
+      target: Path = if (@looks - @at) % 2 == 1 { "two" } else { "one" }
+      expect FileControl.symlink_in(target, @here.handle, "new-link") == :done
+      expect Fs.rename(:path("new-link"), :path("current")) == :done
+    }
     :fail_then_get_ready => if is_first {
       touch("failed")
       touch("ready")
@@ -354,6 +359,26 @@ test "parts that are never true together don't add up to success" {
   }
 }
 
+test "nor do they when it's their folder that moves" {
+  io.make_folders("one")
+  touch("one/lock")
+  with FileInfo = meddler(:pass_the_lock, each(0..6), each(1..8)) {
+    expect wait("absent two/lock and absent one/lock").verdict == :timed_out
+  }
+}
+
+test "nor when a link is repointed to and fro" {
+  for folder in ["one", "two"] {
+    io.make_folders("./{folder}")
+    touch("./{folder}/{folder}")
+  }
+
+  repoint("current", "one")
+  with FileInfo = meddler(:swap_the_links, each(0..10), each(4, 5, 40)) {
+    expect wait("exists current/one and exists current/two").verdict == :timed_out
+  }
+}
+
 test "nor does one change in the middle of a check, when there are no watches to report it" {
   Fs.max_watches = 0
   touch("one")
@@ -369,5 +394,39 @@ test "failure wins wherever in a check both conditions come to be met" {
       "absent failed and exists ready unless exists failed",
     )
     expect wait(line).is_at(:failed, 0s)
+  }
+}
+
+test "a link that's repointed in the middle of a check isn't a lapse" {
+  for folder in ["one", "two"] {
+    io.make_folders("./{folder}")
+    touch("./{folder}/ready")
+  }
+
+  repoint("current", "one")
+
+  // These looks come after the first check, which begins the holding period.
+  with FileInfo = meddler(:swap_the_links, each(16..32), each(1, 2)) {
+    expect wait("exists current/ready and absent current/lock", 3s).is_at(:succeeded, 3s)
+  }
+}
+
+test "a path that never keeps still doesn't hold up the timeout, or a condition on it alone" {
+  for folder in ["one", "two"] { io.make_folders("./{folder}") }
+  repoint("current", "one")
+  with FileInfo = meddler(:swap_the_links, 0, 1000) {
+    expect wait("exists current and exists .", timeout: 0s).is_at(:succeeded, 0s)
+    outcome = wait("absent current/a and absent current/b", timeout: 0s)
+    expect outcome.is_at(:timed_out, 0s) and outcome.findings == [:changing, :changing]
+  }
+}
+
+test "a pass that finds the failure isn't abandoned, though other paths moved" {
+  for folder in ["one", "two"] { io.make_folders("./{folder}") }
+  repoint("current", "one")
+  touch("failed")
+  with FileInfo = meddler(:swap_the_links, 0, 1000) {
+    expect wait("exists current/a or exists current/b unless exists failed").is_at(:failed, 0s)
+    expect Watch.add.calls.size == 7  // One pass: three steps for each link, and one for `failed`.
   }
 }

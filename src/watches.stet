@@ -19,6 +19,9 @@ pub data News {
   // The parts whose files were there at some time, and those whose files weren't.
   seen_present: Set<Size> = Set(),
   seen_gone: Set<Size> = Set(),
+  // The `exists` and `absent` parts on whose paths a name has arrived. That may be a folder or a
+  // link, and no watch says what was behind it.
+  rerouted: Set<Size> = Set(),
   lost_events: Bool = false,
 }
 
@@ -28,7 +31,7 @@ pub fn News.contradicts(self, part: Size, is_present: Bool) -> Bool {
 }
 
 // A part of the condition that depends on some name.
-data Interest { part: Size, is_last: Bool, reads_text: Bool }
+data Interest { part: Size, is_last: Bool, is_log: Bool }
 
 // The watched folders' ids, and the interests in each name in them.
 type Routes = Map<Int, Map<Text, List<Interest>>>
@@ -62,8 +65,8 @@ pub fn Watches.follow(edit self, parts: [Part]) {
       // Adding a folder again is harmless, and its path may lead to another folder by now.
       match Watch.add(watcher, system.any_path(step.folder)) {
         :ok(id) => {
-          reads_text = step.is_last and part.question is :gains(_)
-          interest = Interest { part: index, is_last: step.is_last, reads_text }
+          is_log = part.question is :gains(_)
+          interest = Interest { part: index, is_last: step.is_last, is_log }
           routes.get_or_insert(id, Map()).get_or_insert(step.name, []).push(interest)
         }
         :failed(:missing) => {}  // It has just gone, which the folder above it will report.
@@ -135,12 +138,15 @@ fn News.add(edit self, change: unix.Change, routes: Routes) {
   for interest in interests {
     match change.kind {
       :written | :closed_after_write => {
-        if not interest.reads_text { continue }
+        if not (interest.is_log and interest.is_last) { continue }
         @has_log_writes = true
       }
       :removed | :moved_away => @seen_gone.add(interest.part)
       // A rename over a name leaves no gap, so replacing a file or a link that way isn't a lapse.
-      :created | :moved_here => if interest.is_last { @seen_present.add(interest.part) }
+      :created | :moved_here => {
+        if interest.is_last { @seen_present.add(interest.part) }
+        if not interest.is_log { @rerouted.add(interest.part) }
+      }
       :metadata_changed | :watch_ended | :events_lost | :unreadable => {}
     }
 

@@ -178,6 +178,22 @@ def test_a_lock_that_is_passed_around_is_never_absent():
     expect_exit(process, 124)
 
 
+def test_nor_is_one_whose_folder_or_link_is_passed_around():
+    append("one/lock")
+    append("x/x")
+    append("y/y")
+    repoint("current", "x")
+    line = "( absent one/lock and absent two/lock ) or ( exists current/x and exists current/y )"
+    process = start(line, "--timeout", "3s")
+    end = time.monotonic() + 10
+    while process.poll() is None and time.monotonic() < end:
+        os.rename("one", "two")
+        repoint("current", "y")
+        os.rename("two", "one")
+        repoint("current", "x")
+    expect_exit(process, 124)
+
+
 def test_edits_bring_no_new_text_and_a_rotation_may():
     append("log", "starting\nREADY\n")
     process = start("gains log READY")
