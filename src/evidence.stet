@@ -38,10 +38,12 @@ spec fn pass_saw(pass: Pass, question: Question, index: Size, value: Bool) -> Bo
 }
 
 // A part whose path was rerouted may have had either value between the looks. That's harmless if it
-// was the only one, since the others held still while it was looked at.
+// was the only one, since the others held still while it was looked at. And a log that was
+// removed meanwhile may have been made again, and had its new text taken for a copy of the old.
 spec fn pass_allows(pass: Pass, question: Question, index: Size, value: Bool) -> Bool {
   pass_saw(pass, question, index, value)
     or (pass.news.rerouted.has(index) and pass.news.rerouted.size >= 2)
+    or (question is :gains(_) and pass.news.seen_gone.has(index) and value)
 }
 
 // Whether the part may have had this value at any time from the previous check to the end of this.
@@ -108,12 +110,22 @@ pub fn weigh(condition: Condition, evidence: Evidence) -> Weighed {
 fn Pass.has_size(self, count: Size) -> Bool { @first.size == count and @second.size == count }
 
 // Whether the looks may have been misled though nothing was seen to change. Another pass can tell.
-pub fn Pass.is_inconclusive(self) -> Bool { @news.rerouted.size >= 2 }
+pub fn Pass.is_inconclusive(self, parts: [Part]) -> Bool {
+  for index, part in parts {
+    if @may_mislead(part.question, index) { return true }
+  }
+
+  false
+}
+
+fn Pass.may_mislead(self, question: Question, index: Size) -> Bool {
+  if @news.rerouted.size >= 2 and @news.rerouted.has(index) { return true }
+  question is :gains(_) and @second[index] == :known(false) and @news.seen_gone.has(index)
+}
 
 fn Pass.finding(self, question: Question, index: Size) -> Finding {
   seen = @second[index]
-  may_mislead = @is_inconclusive() and @news.rerouted.has(index)
-  is_steady = @always_saw(seen, question, index) and not may_mislead
+  is_steady = @always_saw(seen, question, index) and not @may_mislead(question, index)
   if seen is :known(_) and not is_steady { :changing } else { seen }
 }
 

@@ -26,6 +26,8 @@ pub type Follower {
   has_gained: Bool = false,
   // The log's name has been seen to go since the cursor's file was last found there.
   was_removed: Bool = false,
+  // The cursor's file was taken for a copy, but the watches may yet report a removal before it.
+  may_be_remade: Bool = false,
 }
 
 // A place in an open file. Only what comes after it is searched.
@@ -78,6 +80,11 @@ fn Follower.mark_end(edit self) {
 
 pub fn Follower.end_startup(edit self) { @origins.end_startup() }
 
+// The watches have reported all that happened before the last look, and the name didn't go.
+pub fn Follower.note_no_removal(edit self) {
+  if not @was_removed { @may_be_remade = false }
+}
+
 pub fn Follower.note_removal(edit self) {
   @was_removed = true
 
@@ -114,9 +121,10 @@ fn Follower.catch_up(edit self, stop_at: MonotonicTime) -> Progress {
   }
 
   is_same = @cursor is some(cursor) and is_same_file(cursor.file, file)
-  if is_same { @blackout.note_gone() } else { @switch_to(file) }
+  is_followed = is_same and not (@may_be_remade and @was_removed)
+  if is_followed { @blackout.note_gone() } else { @switch_to(file) }
   @was_removed = false
-  if is_same { :not_gained } else { @read_on(stop_at) }
+  if is_followed { :not_gained } else { @read_on(stop_at) }
 }
 
 // Finds out what it can of a log that couldn't be opened.
@@ -137,11 +145,13 @@ fn Follower.note_unreadable(edit self, is_original: Bool) {
 fn Follower.switch_to(edit self, take file: io.File) {
   has_new_stamps = @origins.is_new(file)
   unread = @blackout.end(file_details.metadata_of(file))
+  @may_be_remade = false
   if unread.is_old or not has_new_stamps {
     @cursor = Cursor.after_old_text(file, unread, @phrase)
   } else if edit @cursor is some(cursor) and not @was_removed and is_unlinked(cursor.file) {
     // An editor saves by renaming a copy over the file, and the copy has the old text. If that was
     // too large to sample whole, a filter may have kept any of its lines.
+    @may_be_remade = true
     if cursor.is_fully_sampled {
       cursor.file = file
       cursor.stage = :rewritten

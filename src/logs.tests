@@ -181,6 +181,16 @@ test "nor does a copy that's renamed over the log" {
   expect log.look() == :not_gained
 }
 
+test "what looked like a copy is a fresh log just if the very next news has a removal" {
+  var log = follow("READY\n")
+  io.save("log", "READY\n")
+  expect log.look() == :not_gained
+  is_heard = each(true, false)
+  if is_heard { log.note_no_removal() }
+  log.note_removal()
+  expect (log.look() == :gained) == not is_heard
+}
+
 test "a stamp from just before the start is only excused during startup" {
   var log = start()
   early = FileTime.of(Clock.now() - 5ms)

@@ -109,8 +109,10 @@ fn Waiter.end_startup(edit self) {
 }
 
 fn Waiter.note_removals(edit self, news: News) {
-  for index in news.seen_gone {
-    if edit @probes[index] is :gains(log) { log.note_removal() }
+  for index, edit probe in @probes {
+    if edit probe is :gains(log) {
+      if news.seen_gone.has(index) { log.note_removal() } else { log.note_no_removal() }
+    }
   }
 }
 
@@ -132,7 +134,7 @@ fn Waiter.check(edit self, before: News) -> Check {
   var seen = Evidence { previous: @findings, before, pass }
   var weighed = evidence.weigh(@condition, seen)
   for _ in 0..max_extra_passes {
-    if not seen.pass.is_inconclusive() or weighed.now.failure is :yes { break }
+    if not seen.pass.is_inconclusive(@condition.parts) or weighed.now.failure is :yes { break }
     abandoned = replace(edit seen.pass, @look_twice(stop_at))
     seen.abandoned.push(abandoned)
     weighed = evidence.weigh(@condition, seen)

@@ -212,6 +212,19 @@ test "a log that's made again between two checks may repeat its old text" {
   expect outcome.is_at(:succeeded, 1250ms)
 }
 
+test "a copy that's renamed over the log stays old when its folder goes and comes back" {
+  io.make_folders("logs")
+  append("logs/log", "READY\n")
+  outcome = wait_during("gains logs/log READY", 0s, () => {
+    io.save("logs/log", "READY\n")
+    pause(1s)
+    io.rename("logs", "away")
+    io.rename("away", "logs")
+  })
+
+  expect outcome.is_at(:timed_out, 20s)
+}
+
 test "a rollback to a release with an old log doesn't count, and a new release does" {
   io.make_folders("one")
   append("one/log", "READY\n")
@@ -298,7 +311,7 @@ test "changes that leave the condition true don't restart the holding period" {
 // Makes changes in the middle of a check. They begin just before the waiter's `at`th look at a
 // file, and go on for `gap` looks.
 shared type Meddler { at: Int, gap: Int, plot: Plot, here: io.Folder, looks: Int = 0 }
-type Plot = get_ready | pass_the_lock | swap_the_links | fail_then_get_ready
+type Plot = get_ready | pass_the_lock | swap_the_links | fail_then_get_ready | remake_the_log
 
 fn meddler(plot: Plot, at: Int, gap: Int = 1) -> Meddler {
   Meddler { at, gap, plot, here: io.Folder.open_to_edit(".") }
@@ -341,6 +354,10 @@ fn Meddler.meddle(edit self) fails io.Error {
     :fail_then_get_ready => if is_first {
       touch("failed")
       touch("ready")
+    }
+    :remake_the_log => if is_first {
+      expect FileControl.remove_in(@here.handle, "log") == :done
+      append("log", "READY\n")
     }
   }
 }
@@ -428,5 +445,20 @@ test "a pass that finds the failure isn't abandoned, though other paths moved" {
   with FileInfo = meddler(:swap_the_links, 0, 1000) {
     expect wait("exists current/a or exists current/b unless exists failed").is_at(:failed, 0s)
     expect Watch.add.calls.size == 7  // One pass: three steps for each link, and one for `failed`.
+  }
+}
+
+// The first two looks mark the log's end.
+test "a log that's made again in the middle of a check may repeat its old text" {
+  append("log", "READY\n")
+  with FileInfo = meddler(:remake_the_log, each(2..12)) {
+    expect wait("gains log READY and exists .").verdict == :succeeded
+  }
+}
+
+test "and that check doesn't take it to be free of the phrase" {
+  append("log", "READY\n")
+  with FileInfo = meddler(:remake_the_log, each(2..6)) {
+    expect wait("exists . unless gains log READY").is_at(:failed, 0s)
   }
 }
