@@ -260,9 +260,20 @@ fn Cursor.read_chunk(edit self) -> Reading {
   bytes = read_up_to(@file, @position - @anchor.size, @anchor.size + min(unread, chunk_bytes))
   added = bytes.strip_prefix(@anchor) else return @note_rewrite()
   @search.feed(added)
+  @note_split_mention(bytes)
   @position += added.size
   @anchor = copy bytes.last_items(anchor_bytes)
   if @search.is_found { :found } else if unread > chunk_bytes { :more } else { :at_end }
+}
+
+// A phrase that begins in the old text and ends in the new isn't new, even after a rewrite.
+// `bytes` are the anchor and what follows it.
+fn Cursor.note_split_mention(edit self, bytes: [u8]) {
+  reach = @search.phrase.size - 1
+  head = bytes.first_items(@anchor.size + reach)
+  if not @search.is_found and head[max(@anchor.size - reach, 0)..].contains(@search.phrase) {
+    @skipped.add_from(head, @search.phrase)
+  }
 }
 
 fn Cursor.note_rewrite(edit self) -> Reading {

@@ -232,6 +232,19 @@ test "a rewritten log's old lines don't count" {
   expect log.look() == :gained
 }
 
+test "a phrase that's partly old doesn't become new in a rewrite" {
+  var log = follow("10:00 R")
+  for piece in if each(true, false) { ["EADY", "\n"] } else { ["EA", "DY\n"] } {
+    append("log", piece)
+    expect log.look() == :not_gained
+  }
+
+  rewrite("edited\n10:00 READY\n")
+  expect log.look() == :not_gained
+  rewrite("10:01 READY\n")
+  expect log.look() == :gained
+}
+
 test "a new log that gets the first one's inode is still new" {
   var log = follow("READY\n")
   io.remove("log")
