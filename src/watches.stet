@@ -86,6 +86,10 @@ pub fn Watches.follow(edit self, parts: [Part]) {
 // Waits for at most `time`, until something happens that calls for a check. Even if `time` is zero,
 // the news has all that was reported before this call.
 pub fn Watches.wait(edit self, time: Duration) -> News {
+  claim every Watches.read(_, _) returned changes {
+    if changes.any(change => change.kind is :events_lost) { result.lost_events }
+  }
+
   end = Clock.monotonic() + time
   var news = News {}, overtime_events = 0
   while overtime_events < max_events_at_once {
@@ -107,6 +111,11 @@ pub fn Watches.wait(edit self, time: Duration) -> News {
 
 // Returns no changes if there are none within `time`.
 fn Watches.read(edit self, time: Duration) -> List<unix.Change> {
+  // A watcher that breaks takes its queued events with it, and that's never passed off as quiet.
+  claim if Watch.read returned :failed(_) or Watch.read returned :malformed {
+    any change in result { change.kind is :events_lost }
+  }
+
   watcher = @watcher else {
     _ = tasks.sleep(time)
     return []
@@ -123,7 +132,38 @@ fn Watches.read(edit self, time: Duration) -> List<unix.Change> {
   }
 }
 
+spec fn interests_in(change: unix.Change, routes: Routes) -> [Interest] {
+  names = routes.get(change.id) else return []
+  names.get(system.decode_file_name(change.name)) else []
+}
+
+// Whether the news says all that this event means for one part that depends on its name.
+spec fn reports(news: News, kind: unix.ChangeKind, interest: Interest) -> Bool {
+  match kind {
+    :removed | :moved_away => news.needs_check and news.seen_gone.has(interest.part)
+    :created | :moved_here => news.needs_check
+      and (not interest.is_last or news.seen_present.has(interest.part))
+      and (interest.is_log or news.rerouted.has(interest.part))
+    :written | :closed_after_write => news.needs_check or not (interest.is_log and interest.is_last)
+    else => news.needs_check
+  }
+}
+
+spec fn includes(news: News, earlier: News) -> Bool {
+  (news.needs_check or not earlier.needs_check)
+    and (news.lost_events or not earlier.lost_events)
+    and news.seen_present.has_all(earlier.seen_present)
+    and news.seen_gone.has_all(earlier.seen_gone)
+    and news.rerouted.has_all(earlier.rerouted)
+}
+
 fn News.add(edit self, change: unix.Change, routes: Routes) {
+  claim if change.kind is :events_lost { @lost_events and @needs_check }
+  claim every interest in interests_in(change, routes) { reports(self, change.kind, interest) }
+
+  // A later event never cancels an earlier one, as a removal would a creation.
+  claim includes(self, old self)
+
   if change.kind is :events_lost {
     @lost_events = true
     @needs_check = true
