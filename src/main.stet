@@ -37,6 +37,15 @@ fn announce_start(marker: Path?) {
 }
 
 fn main() -> u8 {
+  // Once the wait is over, nothing but its verdict decides the exit code.
+  claim every Waiter.run(_, _) returned outcome {
+    result == match outcome.verdict {
+      :succeeded => 0
+      :failed => 1
+      :timed_out => 124
+    }
+  }
+
   options = cli.read<Options>("files-agree") catch e { return cli.report(e) }
   condition = parse.parse(options.words.map(word => word.text())) catch mistake {
     return cli.report(cli.invalid("files-agree", system.unquoted_line(mistake.message)))

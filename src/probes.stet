@@ -39,6 +39,8 @@ pub fn Probe.start(part: Part) -> Probe {
 }
 
 pub fn Probe.look(edit self, stop_at: MonotonicTime) -> Finding {
+  claim if Probe.try_look failed _ { result is :unreadable(_) }
+
   @try_look(stop_at) catch e { :unreadable(e.reason) }
 }
 

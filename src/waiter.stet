@@ -3,7 +3,7 @@ import system
 import tasks
 import ./condition { Condition }
 import ./evidence { Evidence, Pass }
-import ./judge { Check, Elapsed, Judge, Verdict }
+import ./judge { Check, Elapsed, Judge, Standing, Verdict }
 import ./origins { stamp_lag }
 import ./probes { Finding, Probe }
 import ./watches { News, Watches }
@@ -62,6 +62,24 @@ pub fn Waiter.start(condition: Condition, hold: Elapsed, timeout: Elapsed?) -> W
 // Calls `announce` once, when startup is over or the wait is. Text that's written after that is
 // sure to be taken as new, and text from before `start` as old.
 pub fn Waiter.run<E>(edit self, announce: fn() fails E) -> Outcome {
+  // No news is dropped on its way to a check, nor a check on its way to the judge.
+  claim before Waiter.check(_, given) { last Watches.wait returned news and identical(news, given) }
+  claim before Judge.decide(_, given) { last Waiter.check returned check and check == given }
+  claim if succeeds {
+    last Judge.decide returned some(verdict) and verdict == result.verdict
+  }
+
+  // The findings that explain the verdict bear it out.
+  claim if succeeds {
+    standing = Standing.of(@condition, result.findings.map(finding => finding.truth()))
+    match result.verdict {
+      :succeeded => standing.goal is :yes and standing.failure is :no
+      :failed => standing.failure is :yes
+      :timed_out =>
+        standing.failure is not :yes and @judge.timeout is some(limit) and result.elapsed >= limit
+    }
+  }
+
   loop {
     if @needs_rest { _ = tasks.sleep(rest_after_writes) }
     news = @watches.wait(@time_to_next_check())
@@ -127,6 +145,21 @@ fn Waiter.time_to_next_check(self) -> Duration {
 
 // `before` is the news since the previous check.
 fn Waiter.check(edit self, before: News) -> Check {
+  // What's weighed is all that was seen, and the judge is told just what came of it.
+  claim before evidence.weigh(_, seen) {
+    seen.previous == old @findings
+      and identical(seen.before, before)
+      and seen.abandoned.size + 1 == Waiter.look_twice.calls.size
+      and last Waiter.look_twice returned pass
+      and identical(pass, seen.pass)
+  }
+
+  claim last evidence.weigh returned weighed
+    and result.now == weighed.now
+    and result.since_last == weighed.since_last
+    and @findings == weighed.findings
+  claim result.now == Standing.of(@condition, @findings.map(finding => finding.truth()))
+
   began = @elapsed()
   stop_at = @started + min(began + reading_time, @judge.timeout else forever)
   @note_removals(before)
@@ -147,6 +180,14 @@ fn Waiter.check(edit self, before: News) -> Check {
 }
 
 fn Waiter.look_twice(edit self, stop_at: MonotonicTime) -> Pass {
+  // The watches are in place before either look, and are heard after both.
+  claim before Waiter.look(_, _) { Watches.follow called }
+  claim before Watches.wait(_, _) { Waiter.look.calls.size == 2 }
+  claim last Watches.wait returned news and identical(news, result.news)
+  claim after Watches.wait(_, _) returned news {
+    any Waiter.note_removals(_, given) returned _ { identical(news, given) }
+  }
+
   @watches.follow(@condition.parts)
   first = @look(stop_at)
   second = @look(stop_at)
