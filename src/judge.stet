@@ -129,6 +129,9 @@ pub fn Judge.held_for(self, now: Elapsed) -> Duration? {
 
 // The next time at which a check could end the wait even though no file has changed.
 pub fn Judge.next_due(self) -> Duration {
+  claim if @timeout is some(limit) { result <= limit }
+  claim if @held_since is some(since) { result <= since + @hold }
+
   hold_ends = if @held_since is some(since) { since + @hold } else { forever }
   min(hold_ends, @timeout else forever)
 }

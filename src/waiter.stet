@@ -69,6 +69,10 @@ pub fn Waiter.run<E>(edit self, announce: fn() fails E) -> Outcome {
     last Judge.decide returned some(verdict) and verdict == result.verdict
   }
 
+  claim before Watches.wait(_, time) {
+    time == 0s or (last Waiter.time_to_next_check returned planned and time == planned)
+  }
+
   // The findings that explain the verdict bear it out.
   claim if succeeds {
     standing = Standing.of(@condition, result.findings.map(finding => finding.truth()))
@@ -82,7 +86,7 @@ pub fn Waiter.run<E>(edit self, announce: fn() fails E) -> Outcome {
 
   loop {
     if @needs_rest { _ = tasks.sleep(rest_after_writes) }
-    news = @watches.wait(@time_to_next_check())
+    news = @watches.wait(@time_to_next_check(@elapsed()))
     check = @check(news)
     decision = @judge.decide(check)
     if decision is none { @warn_of_problems() }
@@ -136,11 +140,16 @@ fn Waiter.note_removals(edit self, news: News) {
 
 fn Waiter.elapsed(self) -> Elapsed { Clock.monotonic() - @started }
 
-fn Waiter.time_to_next_check(self) -> Duration {
+fn Waiter.time_to_next_check(self, now: Elapsed) -> Duration {
+  // It never sleeps past the timeout, on news that hasn't been looked into, or for over a second.
+  claim if @judge.timeout is some(limit) { result == 0s or result <= limit - now }
+  claim if @is_stale { result == 0s }
+  claim 0s <= result <= 1s
+
   if @is_stale { return 0s }
   interval = if @watches.problem is none { recheck_interval } else { poll_interval }
   due = if @is_starting { min(@judge.next_due(), stamp_lag) } else { @judge.next_due() }
-  (due - @elapsed()).clamp(0s, interval)
+  (due - now).clamp(0s, interval)
 }
 
 // `before` is the news since the previous check.
@@ -159,6 +168,9 @@ fn Waiter.check(edit self, before: News) -> Check {
     and result.since_last == weighed.since_last
     and @findings == weighed.findings
   claim result.now == Standing.of(@condition, @findings.map(finding => finding.truth()))
+
+  // A change that came too late for the looks gets another check.
+  claim last Waiter.look_twice returned pass and (@is_stale or not pass.news.needs_check)
 
   began = @elapsed()
   stop_at = @started + min(began + reading_time, @judge.timeout else forever)
