@@ -462,3 +462,166 @@ test "and that check doesn't take it to be free of the phrase" {
     expect wait("exists . unless gains log READY").is_at(:failed, 0s)
   }
 }
+
+// A plain model of the whole wait. It's told of each change as it's made, and looks at no file.
+table Ask      | words: Str {
+  ready        | "exists one/ready"
+  linked_ready | "exists current/ready"
+  not_ready    | "absent current/ready"
+  unlocked     | "absent lock"
+  logged       | "gains log DONE"
+}
+
+data Literal { ask: Ask, is_negated: Bool }
+type Requirements = List<Literal> where 1 <= it.size <= 2
+type Alternatives = List<Requirements> where 1 <= it.size <= 2
+
+type Change =
+  | flip_ready
+  | flip_lock
+  | flip_link
+  | flip_log_mode
+  | move_folder_away
+  | write_phrase
+  | write_other
+  | rotate_log
+
+type Changes = List<Change> where it.size <= 10
+
+data World {
+  is_ready: Bool = false,
+  is_locked: Bool = true,
+  is_linked: Bool = true,
+  is_log_readable: Bool = true,
+  is_logged: Bool = false,
+  is_logged_known: Bool = false,
+}
+
+// Makes the change both on the disk and in the model.
+fn World.apply(edit self, change: Change, step: Int) {
+  match change {
+    :flip_ready => {
+      io.make_folders("one")
+      if @is_ready { io.remove("one/ready") } else { touch("one/ready") }
+      @is_ready = not @is_ready
+    }
+    :flip_lock => {
+      if @is_locked { io.remove("lock") } else { touch("lock") }
+      @is_locked = not @is_locked
+    }
+    :flip_link => {
+      repoint("current", if @is_linked { "nowhere" } else { "one" })
+      @is_linked = not @is_linked
+    }
+    :flip_log_mode => {
+      file_details.chmod("log", if @is_log_readable { 0o200 } else { 0o644 })
+      @is_log_readable = not @is_log_readable
+    }
+    :move_folder_away => if io.exists("one") {
+      io.rename("one", "./one.{step}")
+      @is_ready = false
+    }
+    :write_phrase => {
+      append("log", "DONE\n")
+      @is_logged = true
+    }
+    :write_other => append("log", "other\n")
+    :rotate_log => {
+      io.rename("log", "./log.{step}")
+      append("log", "")
+      @is_log_readable = true
+    }
+  }
+
+  if @is_log_readable and @is_logged { @is_logged_known = true }
+}
+
+// Returns none if the file can't be examined.
+fn World.answer(self, ask: Ask) -> Bool? {
+  match ask {
+    :ready => @is_ready
+    :linked_ready => @is_ready and @is_linked
+    :not_ready => not (@is_ready and @is_linked)
+    :unlocked => not @is_locked
+    :logged => if @is_log_readable or @is_logged_known { @is_logged } else { none }
+  }
+}
+
+fn is_surely(value: Bool, literal: Literal, worlds: [World]) -> Bool {
+  worlds.all(world => world.answer(literal.ask) == (value != literal.is_negated))
+}
+
+fn is_met(alternatives: [Requirements], worlds: [World]) -> Bool {
+  alternatives.any(terms => terms.all(literal => is_surely(true, literal, worlds)))
+}
+
+fn is_ruled_out(alternatives: [Requirements], worlds: [World]) -> Bool {
+  alternatives.all(terms => terms.any(literal => is_surely(false, literal, worlds)))
+}
+
+fn spell(alternatives: [Requirements]) -> Text {
+  alternatives
+    .map(terms => {
+      terms.map(term => "{if term.is_negated { "not " } else { "" }}{term.ask.words}").join(" and ")
+    })
+    .join(" or ")
+}
+
+// `worlds` has the world at the start, and then after each change. They're `step_time` apart.
+fn predict(
+  goal: [Requirements],
+  failure: [Requirements],
+  hold: Duration,
+  worlds: [World],
+) -> (Verdict, Duration) {
+  var since: Duration? = none
+  for step, world in worlds {
+    now = step_time * step
+    if since is some(start) and start + hold < now { break }
+    if is_met(failure, [world]) { return (:failed, now) }
+
+    both = worlds[max(step - 1, 0)..step + 1]
+    if not (is_met(goal, [world]) and is_ruled_out(failure, [world])) {
+      since = none
+    } else if since is none or not (is_met(goal, both) and is_ruled_out(failure, both)) {
+      since = now
+    }
+  }
+
+  if since is some(start) { (:succeeded, start + hold) } else { (:timed_out, 5s) }
+}
+
+const step_time = 300ms
+
+test "a wait ends how and when a plain model says" (
+  goal: Alternatives,
+  unless: Requirements?,
+  is_held: Bool,
+  changes: Changes,
+) {
+  touch("lock")
+  repoint("current", "one")
+  append("log", "DONE\n")
+  pause(1s)
+
+  failure: List<Requirements> = if unless is some(terms) { [terms] } else { [] }
+  line = if failure.is_empty() { spell(goal) } else { "{spell(goal)} unless {spell(failure)}" }
+  hold = if is_held { 750ms } else { 0s }
+  (outcome, worlds) = tasks.all(
+    () => wait(line, hold, timeout: 5s),
+    () => {
+      var world = World {}
+      var worlds: List<World> = [world]
+      for step, change in changes {
+        pause(step_time)
+        world.apply(change, step)
+        worlds.push(world)
+      }
+
+      worlds
+    },
+  )
+
+  (verdict, time) = predict(goal, failure, hold, worlds)
+  expect outcome.is_at(verdict, time)
+}
