@@ -12,11 +12,12 @@
   line that it wrote last time, and that has to count. So it does whenever the log was seen to start
   afresh. Where that wasn't seen, a repeated line is taken to be old. The price is that old text
   counts as new if someone empties the log and copies it back, or copies it to a fresh log.
-- **What did a log gain while it couldn't be read?** We assume that what's past its earlier size was
-  added, so old text counts as new if a rewrite in that time pushes it further down. Where the phrase
-  can't be ruled out, `gains` stays unknown, which can keep a wait from ever succeeding. But a log
-  that comes and goes unseen behind a closed folder doesn't count, or else a folder that's made
-  private and opened a moment later would hold up the wait for good.
+- **What did a log gain while it couldn't be read?** Unless it's seen to shrink, we assume that
+  what's past its earlier size was added. So if it's emptied and refilled between two checks in that
+  time, the text that was wiped is missed, and old text that's pushed further down counts as new.
+  Where the phrase can't be ruled out, `gains` stays unknown, which can keep a wait from ever
+  succeeding. But a log that comes and goes unseen behind a closed folder doesn't count, or else a
+  folder that's made private and opened a moment later would hold up the wait for good.
 
 ## Rules that must always hold
 1. It never reports success unless the whole condition was true at one time.
@@ -37,7 +38,8 @@
   that way faster than they can be checked, those parts are unknown.
 - A check that finds success or failure counts even if it comes after the timeout.
 - A phrase is exact bytes, and all of it has to be new. Once it's gained, it stays gained.
-- A log that has been rotated away is read to its end once, and then no longer followed.
+- A log that has been rotated away is read to its end, and no longer followed once its name leads
+  nowhere or to a log that can be read.
 - All of a log that's made after the start is new. An older file that's moved or linked into place
   counts only from when it's first seen there. On a disk that keeps no birth times, a file's age is
   judged by its last write. A log that's restored by `cp -p` or `tar` is old, unless it's read

@@ -105,6 +105,9 @@ pub fn Follower.check(edit self, stop_at: MonotonicTime) -> Progress {
 fn Follower.catch_up(edit self, stop_at: MonotonicTime) -> Progress {
   named = open_if_present(@path) catch e {
     @note_unreadable(is_original: false)
+
+    // A file that's open can still be read, and may be emptied before its name can be opened again.
+    if @read_on(stop_at) is :gained { return :gained }
     fail e
   }
 

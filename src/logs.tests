@@ -358,6 +358,14 @@ test "so is one in a log that's locked later, made later or moved in later" {
   expect log.look() == :gained
 }
 
+test "a log that's open already is still read after it has been locked" {
+  var log = follow("")
+  file_details.chmod("log", 0o200)
+  log.fail_to_look()
+  append("log", "READY\n")
+  expect log.look() == :gained
+}
+
 test "a log that was written to in the dark is free of a phrase that's nowhere in it" {
   var log = follow_unreadable(".".repeat(each(0, 10, chunk_bytes, chunk_bytes + 10)))
   append("log", "other\n")
@@ -430,4 +438,54 @@ test "behind a closed folder, a log that has been written to isn't free of a phr
   }
 
   expect log.look() == if is_written { :unsure } else { :not_gained }
+}
+
+type DarkAction = write_ready | write_other | look | rotate | truncate | lock | unlock
+type DarkActions = List<DarkAction> where it.size <= 10
+
+test "whenever a log can be read, no answer about it is wrong" (
+  has_old_mention: Bool,
+  starts_locked: Bool,
+  actions: DarkActions,
+) {
+  append("log", if has_old_mention { "0 READY\n" } else { "0 other\n" })
+  if starts_locked { file_details.chmod("log", 0o200) }
+  var log = start()
+  var has_gained = false, is_locked = starts_locked
+  _ = log.look() catch _ { :unsure }
+  for number, action in actions + [DarkAction.unlock, :look] {
+    // A look, though it may fail, comes between a write and whatever destroys it.
+    if action is :rotate | :truncate {
+      _ = log.look() catch _ { :unsure }
+    }
+
+    match action {
+      :write_ready => {
+        append("log", "{number + 1} READY\n")
+        has_gained = true
+      }
+      :write_other => append("log", "{number + 1} other\n")
+      :look => {
+        progress = log.look() catch _ { :unsure }
+        expect progress != if has_gained { :not_gained } else { :gained }
+      }
+      :rotate => {
+        io.rename("log", "./log.{number}")
+        file_details.append("log", "", if is_locked { 0o200 } else { 0o644 })
+      }
+      :truncate => {
+        uncover()
+        empty_log()
+        if not is_locked { continue }
+        file_details.chmod("log", 0o200)
+
+        // Emptying and refilling a locked log between two looks can't be told from adding to it.
+        _ = log.look() catch _ { :unsure }
+      }
+      :lock | :unlock => {
+        is_locked = action is :lock
+        file_details.chmod("log", if is_locked { 0o200 } else { 0o644 })
+      }
+    }
+  }
 }

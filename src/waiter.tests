@@ -494,7 +494,6 @@ data World {
   is_linked: Bool = true,
   is_log_readable: Bool = true,
   is_logged: Bool = false,
-  is_logged_known: Bool = false,
 }
 
 // Makes the change both on the disk and in the model.
@@ -532,8 +531,6 @@ fn World.apply(edit self, change: Change, step: Int) {
       @is_log_readable = true
     }
   }
-
-  if @is_log_readable and @is_logged { @is_logged_known = true }
 }
 
 // Returns none if the file can't be examined.
@@ -543,7 +540,8 @@ fn World.answer(self, ask: Ask) -> Bool? {
     :linked_ready => @is_ready and @is_linked
     :not_ready => not (@is_ready and @is_linked)
     :unlocked => not @is_locked
-    :logged => if @is_log_readable or @is_logged_known { @is_logged } else { none }
+    // The log was opened while it could be, so its text is still seen.
+    :logged => if @is_log_readable or @is_logged { @is_logged } else { none }
   }
 }
 
