@@ -134,6 +134,27 @@ test "a log that has been rotated away is no longer followed" {
   expect log.look() == :not_gained
 }
 
+// The fake disk keeps no birth times.
+fn born_now() {
+  created = Clock.now().micros() * 1000
+  FileInfo.id_of.answer_next(:ok(unix.FileIdentity { mount: 1, created }))
+}
+
+test "a log is new if the disk says that it was born after the start, but not if that fails" {
+  var log = start()
+  append("log", "READY\n")
+  FileInfo.id_of.answer_next(:failed(:other))
+  expect log.look() fails io.Error { reason: :other, .. }
+  born_now()
+  expect log.look() == :gained
+}
+
+test "a file in place of the log's folder is the same as no log" {
+  append("logs", "READY\n")
+  var log = Follower.start("logs/log", copy "READY".bytes)
+  expect log.look() == :not_gained
+}
+
 test "an old log that's moved into place brings no new text" {
   append("old", "READY\n")
   var log = start()
@@ -166,6 +187,16 @@ test "nor does one that's restored by cp -p or tar, though it's born after the s
   expect log.look() == :gained
 }
 
+test "that goes for one that was last written just before the start, too" {
+  var log = start()
+  written = FileTime.of(Clock.now() - 5ms)
+  log.end_startup()
+  append("log", "READY\n")
+  file_details.set_times("log", written, written)
+  born_now()
+  expect log.look() == :not_gained
+}
+
 test "nor does the first log, when it goes away and comes back" {
   var log = follow("READY\n")
   io.rename("log", "away")
@@ -188,7 +219,16 @@ test "what looked like a copy is a fresh log just if the very next news has a re
   is_heard = each(true, false)
   if is_heard { log.note_no_removal() }
   log.note_removal()
+  log.note_no_removal()
   expect (log.look() == :gained) == not is_heard
+}
+
+test "a removal that's over doesn't make a later copy a fresh log" {
+  var log = follow("READY\n")
+  log.note_removal()
+  expect log.look() == :not_gained
+  io.save("log", "READY\n")
+  expect log.look() == :not_gained
 }
 
 test "a stamp from just before the start is only excused during startup" {
@@ -260,6 +300,12 @@ fn large_text() -> Text { "1 READY\n{filler()}2 READY\n{filler()}3 READY\n" }
 test "a large log that's trimmed or edited gains nothing" {
   var log = follow(large_text())
   rewrite(each("1 READY\n", "3 READY\n", large_text()[8..]))
+  expect log.look() == :not_gained
+}
+
+test "nor does one whose only mention wasn't sampled, and is moved to where it is" {
+  var log = follow("{filler()}2 READY\n{filler()}")
+  rewrite("2 READY\n{filler()}")
   expect log.look() == :not_gained
 }
 
@@ -376,6 +422,7 @@ test "a log that was written to in the dark is free of a phrase that's nowhere i
 test "but an earlier mention may be from a rewrite, so it's neither old nor new" {
   var log = follow_unreadable(each("READY\n", "REA", "{filler().repeat(4)}READY\n{filler()}"))
   append("log", "DY\n")
+  if each(true, false) { log.fail_to_look() }
   uncover()
   expect log.look() == :unsure and log.look() == :unsure
   append("log", "READY\n")
@@ -412,6 +459,37 @@ test "a log that goes or is cut short before it can be read may have had the phr
   expect log.look() == :unsure
   append("log", "READY\n")
   expect log.look() == :gained
+}
+
+test "a log that's cut short in the dark doesn't make its old text new" {
+  var log = follow_unreadable("READY\nstopping\n")
+  uncover()
+  io.open_to_write("log").resize(6)
+  expect log.look() == :unsure
+}
+
+test "a locked log that's there at the start is old, however lately it was written" {
+  file_details.append("log", "READY\n", 0o200)
+  var log = Follower.start("log", copy "READY".bytes)
+  uncover()
+  expect log.look() == :not_gained
+}
+
+test "a locked log that stood in for a while may have had the phrase" {
+  var log = follow("")
+  io.rename("log", "away")
+  file_details.append("log", "READY\n", 0o200)
+  log.fail_to_look()
+  io.rename("away", "log")
+  expect log.look() == :unsure
+}
+
+test "a folder that stood in had no text to miss" {
+  io.make_folders("log")
+  var log = start()
+  expect log.look() fails io.Error { reason: :is_folder, .. }
+  io.remove("log")
+  expect log.look() == :not_gained
 }
 
 test "a log that's restored in the dark is old, though it was seen to grow" {
