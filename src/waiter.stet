@@ -163,6 +163,12 @@ fn Waiter.check(edit self, before: News) -> Check {
       and identical(pass, seen.pass)
   }
 
+  claim before evidence.weigh(_, seen) {
+    every Waiter.look_twice(_, _) returned pass {
+      identical(pass, seen.pass) or any earlier in seen.abandoned { identical(pass, earlier) }
+    }
+  }
+
   claim last evidence.weigh returned weighed
     and result.now == weighed.now
     and result.since_last == weighed.since_last
@@ -171,9 +177,10 @@ fn Waiter.check(edit self, before: News) -> Check {
 
   // A change that came too late for the looks gets another check.
   claim last Waiter.look_twice returned pass and (@is_stale or not pass.news.needs_check)
+  claim if @findings.has(:changing) or @findings.has(:behind) { @is_stale }
 
   began = @elapsed()
-  stop_at = @started + min(began + reading_time, @judge.timeout else forever)
+  stop_at = @started + reading_ends(began, @judge.timeout)
   @note_removals(before)
   pass = @look_twice(stop_at)
   var seen = Evidence { previous: @findings, before, pass }
@@ -189,6 +196,14 @@ fn Waiter.check(edit self, before: News) -> Check {
   @needs_rest = before.has_log_writes or seen.pass.news.has_log_writes
   @is_stale = seen.pass.news.needs_check or @findings.any(finding => finding.is_unsettled())
   Check { began, ended: @elapsed(), now: weighed.now, since_last: weighed.since_last }
+}
+
+// When a check that began at `began` has to stop reading logs.
+fn reading_ends(began: Elapsed, timeout: Elapsed?) -> Duration {
+  claim result <= began + 1s
+  claim if timeout is some(limit) { result <= limit }
+
+  min(began + reading_time, timeout else forever)
 }
 
 fn Waiter.look_twice(edit self, stop_at: MonotonicTime) -> Pass {

@@ -181,6 +181,23 @@ test "a busy log neither holds up success nor gets a check for each write" {
   expect Watch.add.calls.size < 20
 }
 
+test "a log that hasn't been read to its end by the timeout isn't free of the phrase" {
+  touch("log")
+  condition = parse.parse(["exists", ".", "unless", "gains", "log", "FATAL"])
+  var waiter = Waiter.start(condition, 0s, 0s)
+  append("log", ".".repeat(3 << 20) + "FATAL")
+  outcome = waiter.run(() => {})
+  expect outcome.verdict == :timed_out and outcome.findings == [:known(true), :behind]
+}
+
+test "the start is announced once, when a new log's stamp can no longer be too early" {
+  var waiter = Waiter.start(parse.parse(["gains", "log", "READY"]), 0s, 2s)
+  started = Clock.monotonic()
+  var times = List<Duration>()
+  _ = waiter.run(() => times.push(Clock.monotonic() - started))
+  expect times is [time] and 20ms <= time <= 100ms
+}
+
 test "each problem gets one warning" {
   Fs.max_watches = 0
   file_details.make_symlink("loop", "loop")

@@ -159,6 +159,7 @@ spec fn includes(news: News, earlier: News) -> Bool {
 
 fn News.add(edit self, change: unix.Change, routes: Routes) {
   claim if change.kind is :events_lost { @lost_events and @needs_check }
+  claim if routes.has(change.id) and change.name.is_empty() { @needs_check }
   claim every interest in interests_in(change, routes) { reports(self, change.kind, interest) }
 
   // A later event never cancels an earlier one, as a removal would a creation.

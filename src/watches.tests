@@ -47,3 +47,48 @@ test "what happened in a folder is still reported after its watch has moved on" 
   watches.follow(parts)
   expect watches.wait(0s).contradicts(0, is_present: false)
 }
+
+const lock = Part { path: "lock", question: :absent }
+
+test "the news has every batch of events that was queued" {
+  sim.set_max_delay(0ms)
+  var watches = Watches.new()
+  watches.follow([lock])
+  append("lock")
+  Watch.read.answer_next(:ok([unix.Change { id: 99, kind: :written }]))
+  expect watches.wait(0s).contradicts(0, is_present: false)
+}
+
+shared type Flood { batches: Int = 0 }
+
+Flood is Watch {
+  fn read(edit self, _watcher: unix.Watcher) -> Watch.read {
+    @batches += 1
+    expect @batches <= 10
+    :ok(List.filled(20_000, unix.Change { id: 99, kind: :written }))
+  }
+
+  forward open, add, add_tree, remove, close
+}
+
+test "an endless flood of events doesn't hold up a check" {
+  with Watch = Flood {} {
+    var watches = Watches.new()
+    watches.follow([lock])
+    expect not watches.wait(0s).needs_check
+  }
+}
+
+test "a broken watcher is replaced, and a problem that's over is forgotten" {
+  var watches = Watches.new()
+  Watch.add.answer_next(:failed(:full))
+  watches.follow([lock])
+  expect watches.problem == :full
+  watches.follow([lock])
+  expect watches.problem is none
+
+  Watch.read.answer_next(:failed(:other))
+  expect watches.wait(1s).lost_events
+  watches.follow([lock])
+  expect Watch.open.calls.size == 2
+}
