@@ -42,7 +42,7 @@ pub fn Blackout.note_gone(edit self) {
 
 // Notes a file at the log's name. `is_original` says that this look is the start itself.
 pub fn Blackout.note_file(edit self, file: Metadata, is_original: Bool = false) {
-  claim @unread is some(now) and now.last_seen == file
+  claim @unread is some(now) and now.last_seen == file and not @is_hidden
 
   // Text is given up on just if the file has been replaced or cut short.
   claim @may_have_missed

@@ -72,10 +72,12 @@ Flood is Watch {
 }
 
 test "an endless flood of events doesn't hold up a check" {
+  sim.set_max_delay(0ms)
   with Watch = Flood {} {
     var watches = Watches.new()
     watches.follow([lock])
     expect not watches.wait(0s).needs_check
+    expect Watch.batches == 5
   }
 }
 
