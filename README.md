@@ -18,8 +18,9 @@ Join parts with `not`, `and` and `or`, which bind in that order, and group them 
 After `unless` comes the failure condition. Each path and phrase is one argument. If one looks like
 an option of this command, put `--` before the condition.
 
-A part is *unknown* while its file can't be examined. The wait succeeds only if the condition is
-true, and the failure condition false, whatever the unknown parts may be.
+A part is *unknown* while its file can't be examined, or if its log may have gained the phrase while
+it couldn't be read. The wait succeeds only if the condition is true, and the failure condition
+false, whatever the unknown parts may be.
 
 | Option | |
 |-|-|
@@ -59,24 +60,54 @@ Linux doesn't report, and ten times a second if a folder can't be watched.
 | In src/ | |
 |-|-|
 | condition, parse | Conditions, and how they're read and evaluated |
+| evidence | What a check's looks and events add up to |
 | judge | Success, failure, the timeout and the holding period |
 | route, watches | Which folders to watch, and what their events mean |
 | logs, origins, mentions, search | Following a log, and telling new text from old |
+| blackout | Keeping track of a log while it can't be read |
 | probes, waiter | Looking at the files, and the loop |
 | report, main | The explanation and the command line |
 
 ## What's proved
-- When a compound condition is evaluated as true or false, that's right whatever its unknown parts
-  really are. If no part is unknown, it gets one of those two answers.
-- Given what each check found: failure wins over success and the timeout. Success needs the condition
-  true and the failure condition false, with no lapse found within the holding period, and it comes at
-  the first check after that period. Otherwise the wait times out at the first check after its time
-  is up, and never sooner.
-- A phrase is found just if it's in the text that was handed to the search, however that text was
-  cut into pieces.
+The proofs start from what the looks at the files found and what the watches reported. That those
+match the disk is only tested. The rules' numbers are those in NOTES.md.
+
+- **What a check concludes (rules 1, 5 and 6).** A check looks at every part twice, between setting
+  the watches and hearing them. If it says that the condition or the failure condition is true or
+  false, that's right for every mix of the values that those looks and the watches saw, and whatever
+  a part with no answer really is. If no part is in doubt, it gets one of those two answers.
+- **Lapses (rule 4).** The same goes for what it says of the time since the previous check, counting
+  that check's findings, all the news since, and lost events. Success needs the condition true and the
+  failure condition false, with no lapse found within the holding period, and it comes at the first
+  check after that period.
+- **The verdict (rules 5 and 7).** Failure wins over success and the timeout. Otherwise the wait times
+  out at the first check after its time is up, and never sooner. The pause that it plans between
+  checks is at most a second, and doesn't go past the timeout. That a check itself ends is only tested.
+- **Nothing is dropped on the way.** The news that the loop gets is weighed, the result goes to the
+  judge, and the verdict decides the exit code. The findings that are handed to the explanation bear
+  out a success or a failure.
+- **Events (rule 4).** An event that's added to the news marks every part that's listed for its name,
+  and undoes no earlier one. A watcher that breaks counts as lost events. Listing the right parts, and
+  adding every other event, is only tested.
+- **Logs (rules 3 and 6).** A phrase is found just if it's in the text that was handed to the search,
+  however that was cut into pieces, and it then stays gained. A file's stamps don't make it new if
+  either is from before the cutoff. While a log can't be opened, its mark stays put as it grows, unless
+  its time is set back to before the start. If it's noted to be gone, replaced or shorter, it's never
+  again said to be free of the phrase. Choosing the cutoff, noting those changes and picking the text
+  to search are only tested.
+
+## What's checked at run time
+That a check's times are in order, and that it has a finding for every part. Indexes and arithmetic
+keep their guards where the compiler can't prove them safe.
 
 ## What's only tested
-Reading the command line, the explanation, and all that touches the system. That includes what a
-check finds, noticing a lapse between checks, not missing a change during startup, and choosing which
-of a log's text is new. The tests use a simulated disk, with changes in the middle of a check, and
-test/kernel.py uses the real one.
+Reading the command line, the explanation's words, and all that touches the system. That includes what
+a look finds, which folders are watched, not missing a change during startup (rule 2), and choosing
+which of a log's text is new.
+
+So rule 1 also rests on the watches reporting a part that changes and changes back within one check.
+Where there are no watches, it holds only if no part does that.
+
+The tests use a simulated disk, with changes and failures in the middle of a check. They compare the
+whole wait, and the following of a log, with plain models on generated changes. test/kernel.py uses the
+real kernel, with races, denied permissions and large inputs. Mounts and network disks aren't tested.
