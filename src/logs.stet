@@ -29,6 +29,12 @@ pub type Follower {
   // The cursor's file was taken for a copy, but the watches may yet report a removal before it.
   may_be_remade: Bool = false,
 }
+  claim every method {
+    if old @has_gained { @has_gained }
+  }
+  claim every method {
+    if old @blackout.may_have_missed { @blackout.may_have_missed }
+  }
 
 // A place in an open file. Only what comes after it is searched.
 type Cursor {
@@ -95,6 +101,7 @@ pub fn Follower.note_removal(edit self) {
 // Searches what has been written since the last call. It stops at about `stop_at`.
 pub fn Follower.check(edit self, stop_at: MonotonicTime) -> Progress {
   claim if old @has_gained { succeeds and result == :gained }
+  claim if succeeds and result == :gained { @has_gained }
   claim if succeeds and result == :not_gained { not @blackout.may_have_missed }
 
   if @has_gained { return :gained }

@@ -210,6 +210,7 @@ fn Waiter.look_twice(edit self, stop_at: MonotonicTime) -> Pass {
   // The watches are in place before either look, and are heard after both.
   claim before Waiter.look(_, _) { Watches.follow called }
   claim before Watches.wait(_, _) { Waiter.look.calls.size == 2 }
+  claim every Waiter.look(_, _) returned found { found == result.first or found == result.second }
   claim last Watches.wait returned news and identical(news, result.news)
   claim after Watches.wait(_, _) returned news {
     any Waiter.note_removals(_, given) returned _ { identical(news, given) }
