@@ -206,10 +206,29 @@ test "nor does the first log, when it goes away and comes back" {
   expect log.look() == :not_gained
 }
 
+test "nor does a copy of it, when that goes away and comes back" {
+  var log = follow("READY\n")
+  io.save("log", "READY\n")
+  expect log.look() == :not_gained
+  io.rename("log", "away")
+  expect log.look() == :not_gained
+  io.rename("away", "log")
+  expect log.look() == :not_gained
+}
+
 test "nor does a copy that's renamed over the log" {
   var log = follow("READY\n")
   io.save("log", "# A new first line\nREADY\n")
   expect log.look() == :not_gained
+}
+
+test "what a log gained while it was away counts once it's back" {
+  var log = follow("")
+  io.rename("log", "away")
+  expect log.look() == :not_gained
+  append("away", "READY\n")
+  io.rename("away", "log")
+  expect log.look() == :gained
 }
 
 test "what looked like a copy is a fresh log just if the very next news has a removal" {
