@@ -377,6 +377,54 @@ test "a follower agrees with a model that knows each line's age" (actions: Actio
   expect (log.look() == :gained) == has_gained
 }
 
+type Move = write_ready | write_other | write_to_spare | look | save_copy | swap | go_and_return
+type Moves = List<Move> where it.size <= 10
+
+// Two files with old text take turns at the log's name, as in a release and its rollback.
+test "a line keeps its age wherever its file goes" (moves: Moves) {
+  append("spare", "spare READY\n")
+  var log = follow("first READY\n")
+  var is_in_log = false, is_in_spare = false, was_spare_seen = false
+  for number, move in moves {
+    match move {
+      :write_ready => {
+        append("log", "{number} READY\n")
+        is_in_log = true
+      }
+      :write_other => append("log", "{number} other\n")
+      // A file only counts from when it's first seen at the name.
+      :write_to_spare => if was_spare_seen {
+        append("spare", "{number} READY\n")
+        is_in_spare = true
+      }
+      :look => {}
+      :save_copy => io.save("log", io.read("log"))
+      :swap => {
+        io.rename("log", "away")
+        io.rename("spare", "log")
+        io.rename("away", "spare")
+        log.note_removal()
+        swap(edit is_in_log, edit is_in_spare)
+        was_spare_seen = true
+      }
+      :go_and_return => {
+        io.rename("log", "away")
+        log.note_removal()
+        expect (log.look() == :gained) == is_in_log
+        io.rename("away", "log")
+      }
+    }
+
+    if move is :write_ready | :write_other | :write_to_spare { continue }
+
+    // The file that has just left is read to its end.
+    has_gained = is_in_log or (move is :swap and is_in_spare)
+    expect log.look() == if has_gained { :gained } else { :not_gained }
+    log.note_no_removal()
+    if has_gained { return }
+  }
+}
+
 // Starts to follow a log that has this text already, and can't be opened until `uncover`.
 fn follow_unreadable(text: Str) -> Follower {
   append("log", text)
