@@ -40,6 +40,8 @@
 - A phrase is exact bytes, and all of it has to be new. Once it's gained, it stays gained.
 - A log that has been rotated away is read to its end, and no longer followed once its name leads
   nowhere or to a log that can be read.
+- A log that leaves its name and comes back carries on where it left off, so what it gained meanwhile
+  counts.
 - All of a log that's made after the start is new. An older file that's moved or linked into place
   counts only from when it's first seen there. On a disk that keeps no birth times, a file's age is
   judged by its last write. A log that's restored by `cp -p` or `tar` is old, unless it's read

@@ -23,6 +23,9 @@ pub type Follower {
   origins: Origins,
   blackout: Blackout,
   cursor: Cursor? = none,
+  // Files with old text that have left the name, and may come back. They're kept open, since
+  // otherwise their inodes could be given to a new log.
+  set_aside: List<Cursor> = [],
   has_gained: Bool = false,
   // The log's name has been seen to go since the cursor's file was last found there.
   was_removed: Bool = false,
@@ -43,6 +46,7 @@ type Cursor {
   // The bytes just before `position`. If they change, the file was rewritten and not added to.
   anchor: List<u8>,
   search: Search,
+  is_all_new: Bool,
   // What the text that was skipped has of the phrase, and whether all of that text was looked at.
   skipped: Mentions = Mentions.new(),
   is_fully_sampled: Bool = true,
@@ -81,7 +85,6 @@ fn Follower.mark_end(edit self) {
   file = open_if_present(@path) else return
   size = file.size()
   @cursor = Cursor.at(file, size, @phrase)
-  @origins.set_original(open_if_present(@path))
 }
 
 pub fn Follower.end_startup(edit self) { @origins.end_startup() }
@@ -118,14 +121,15 @@ fn Follower.catch_up(edit self, stop_at: MonotonicTime) -> Progress {
     fail e
   }
 
-  @origins.release_if_removed()
+  // This lets the disk free a file that has been removed, since it can't come back.
+  @set_aside.retain(cursor => not is_unlinked(cursor.file))
 
   // The file that's open is finished first, since it may have been rotated just after a write.
   progress = @read_on(stop_at)
   if progress is not :not_gained { return progress }
 
   file = take named else {
-    @cursor = none
+    @replace_cursor(none)
     @blackout.note_gone()
     return :not_gained
   }
@@ -154,10 +158,13 @@ fn Follower.note_unreadable(edit self, is_original: Bool) {
 
 fn Follower.switch_to(edit self, take file: io.File) {
   has_new_stamps = @origins.is_new(file)
+  returning = @set_aside.find_where(cursor => is_same_file(cursor.file, file))
   unread = @blackout.end(file_details.metadata_of(file))
   @may_be_remade = false
-  if unread.is_old or not has_new_stamps {
-    @cursor = Cursor.after_old_text(file, unread, @phrase)
+  if returning is some(index) {
+    @replace_cursor(@set_aside.remove(index))
+  } else if unread.is_old or not has_new_stamps {
+    @replace_cursor(Cursor.after_old_text(file, unread, @phrase))
   } else if edit @cursor is some(cursor) and not @was_removed and is_unlinked(cursor.file) {
     // An editor saves by renaming a copy over the file, and the copy has the old text. If that was
     // too large to sample whole, a filter may have kept any of its lines.
@@ -169,8 +176,14 @@ fn Follower.switch_to(edit self, take file: io.File) {
       cursor = Cursor.after_old_text(file, unread, @phrase)
     }
   } else {
-    @cursor = Cursor.at_start(file, @phrase)
+    @replace_cursor(Cursor.at_start(file, @phrase))
   }
+}
+
+// A file that's all new isn't kept, since it can be read again from its start.
+fn Follower.replace_cursor(edit self, take next: Cursor?) {
+  previous = replace(edit @cursor, next) else return
+  if not previous.is_all_new { @set_aside.push(previous) }
 }
 
 fn Follower.read_on(edit self, stop_at: MonotonicTime) -> Progress {
@@ -181,7 +194,7 @@ fn Follower.read_on(edit self, stop_at: MonotonicTime) -> Progress {
       :found => {
         @has_gained = true
         @cursor = none
-        @origins.set_original(none)
+        @set_aside.clear()
         return :gained
       }
       :found_in_doubt => @blackout.note_missed_text()
@@ -191,11 +204,11 @@ fn Follower.read_on(edit self, stop_at: MonotonicTime) -> Progress {
 }
 
 fn Cursor.at_start(take file: io.File, phrase: Phrase) -> Cursor {
-  Cursor { file, position: 0, anchor: [], search: Search.new(phrase) }
+  Cursor { file, position: 0, anchor: [], search: Search.new(phrase), is_all_new: true }
 }
 
 fn Cursor.at(take file: io.File, position: Size, phrase: Phrase) -> Cursor {
-  Cursor { ..Cursor.at_start(file, phrase), stage: :marked(position) }
+  Cursor { ..Cursor.at_start(file, phrase), is_all_new: false, stage: :marked(position) }
 }
 
 fn Cursor.after_old_text(take file: io.File, unread: Unread, phrase: Phrase) -> Cursor {

@@ -231,6 +231,20 @@ test "what a log gained while it was away counts once it's back" {
   expect log.look() == :gained
 }
 
+test "rotated logs are only kept open if they have old text, and until they're removed" {
+  var log = follow("old\n")
+  for number in 0..5 {
+    io.rename("log", "./log.{number}")
+    append("log", "new\n")
+    expect log.look() == :not_gained
+  }
+
+  expect Fs.open_count() == 2
+  io.remove("log.0")
+  expect log.look() == :not_gained and Fs.open_count() == 1
+  expect log.look() == :not_gained  // The follower, and so its files, have to last until here.
+}
+
 test "what looked like a copy is a fresh log just if the very next news has a removal" {
   var log = follow("READY\n")
   io.save("log", "READY\n")

@@ -11,8 +11,6 @@ pub type Origins {
   started: Moment,
   // Until `end_startup`, a new file may have a stamp from just before the start.
   is_starting: Bool = true,
-  // This is kept open, since otherwise its inode could be given to a new log.
-  original: io.File? = none,
 }
 
 pub fn Origins.start() -> Origins { Origins { started: Clock.now() } }
@@ -20,21 +18,12 @@ pub fn Origins.start() -> Origins { Origins { started: Clock.now() } }
 // No file that's written after the start has an earlier stamp than this.
 pub fn Origins.earliest_stamp(self) -> FileTime { FileTime.of(@started - stamp_lag) }
 
-// Notes the file that was there at the start, which is old whatever its stamps say.
-pub fn Origins.set_original(edit self, take file: io.File?) { @original = file }
-
-// Lets the disk free the original once it has been removed, since it can't come back then.
-pub fn Origins.release_if_removed(edit self) {
-  if @original is some(file) and is_unlinked(file) { @original = none }
-}
-
 // Call this after a look at the log that began at least `stamp_lag` after the start. That look has
 // seen any new file whose stamp is too early.
 pub fn Origins.end_startup(edit self) { @is_starting = false }
 
-// Whether all of the file's text was written after the start.
+// Whether the file's stamps say that all of its text was written after the start.
 pub fn Origins.is_new(self, file: io.File) -> Bool {
-  if @original is some(original) and is_same_file(original, file) { return false }
   cutoff = if @is_starting { @earliest_stamp() } else { FileTime.of(@started) }
   is_made_since(cutoff, file_details.metadata_of(file).modified, birth_time(file))
 }
