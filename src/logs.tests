@@ -24,6 +24,12 @@ fn start() -> Follower {
 
 fn Follower.look(edit self) -> Progress { @check(MonotonicTime.distant_future()) }
 
+// As `sed -i` does. If the name is a link, that's what is replaced.
+fn replace_by_copy(text: [u8]) {
+  file_details.append("copy", text, 0o644)
+  io.rename("copy", "log")
+}
+
 test "only text that comes after the start counts" {
   var log = follow("READY\n")
   expect log.look() == :not_gained
@@ -204,6 +210,25 @@ test "nor does the first log, when it goes away and comes back" {
   append("away", "more\n")
   io.rename("away", "log")
   expect log.look() == :not_gained
+}
+
+test "nor does one that's renamed over a log with a second name, or over a link to a log" {
+  append("real", "READY\n")
+  if each(true, false) {
+    file_details.make_hard_link("real", "log")
+  } else {
+    file_details.make_symlink("real", "log")
+  }
+
+  var log = follow("")
+  replace_by_copy("READY\n")
+  expect log.look() == :not_gained
+}
+
+test "nor does one that's renamed over a log that couldn't be read" {
+  var log = follow_unreadable("READY\n")
+  replace_by_copy("READY\n")
+  expect log.look() == :unsure
 }
 
 test "nor does a copy of it, when that goes away and comes back" {

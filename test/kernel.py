@@ -208,6 +208,18 @@ def test_edits_bring_no_new_text_and_a_rotation_may():
     expect_exit(process, 0)
 
 
+def test_nor_does_an_edit_of_a_linked_log():
+    for make_link in [os.link, os.symlink]:
+        append("real", "READY\n")
+        make_link("real", "log")
+        process = start("gains log READY")
+        subprocess.run(["sed", "-i", "1i edited", "log"], check=True)
+        expect_waiting(process)
+        append("log", "READY\n")
+        expect_exit(process, 0)
+        os.remove("log")
+
+
 def test_a_restored_log_brings_no_new_text():
     append("backup/log", "READY\n")
     os.utime("backup/log", (time.time() - 60,) * 2)
