@@ -416,6 +416,45 @@ test "a follower agrees with a model that knows each line's age" (actions: Actio
   expect (log.look() == :gained) == has_gained
 }
 
+type Setup = plain | hard_link | link | link_to_link | locked
+type Successor = copy_renamed_over | fresh_after_rotation | fresh_behind_link
+
+// Both files have the same text, so only the way that the second one arrived can say if it's new.
+test "a copy is old and a fresh log is new, however the log is named" {
+  setup = each(Setup.all)
+  if setup is :hard_link | :link | :link_to_link { append("real", "READY\n") }
+  match setup {
+    :plain => append("log", "READY\n")
+    :hard_link => file_details.make_hard_link("real", "log")
+    :link => file_details.make_symlink("real", "log")
+    :link_to_link => {
+      file_details.make_symlink("real", "middle")
+      file_details.make_symlink("middle", "log")
+    }
+    :locked => file_details.append("log", "READY\n", 0o200)
+  }
+
+  var log = start()
+  _ = log.look() catch _ { :unsure }
+  successor = each(Successor.all)
+  match successor {
+    :copy_renamed_over => replace_by_copy("READY\n")
+    :fresh_after_rotation => {
+      io.rename("log", "log.1")
+      log.note_removal()
+      append("log", "READY\n")
+    }
+    :fresh_behind_link => {
+      if setup is not :link | :link_to_link { return }
+      append("next", "READY\n")
+      file_details.make_symlink("next", "new-link")
+      io.rename("new-link", "log")
+    }
+  }
+
+  expect (log.look() == :gained) == (successor is not :copy_renamed_over)
+}
+
 type Move = write_ready | write_other | write_to_spare | look | save_copy | swap | go_and_return
 type Moves = List<Move> where it.size <= 10
 
