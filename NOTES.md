@@ -53,7 +53,7 @@
   renamed over a larger log.
 - Text that's added to a log while it can't be read counts once it can be. Until the phrase is gained,
   the part stays unknown if the log was removed, replaced or cut short before it could be read, or if
-  it was written to and has the phrase in a place that may be old.
+  it was written to, or had another file renamed over it, and has the phrase in a place that may be old.
 - A pipe, a device or a folder isn't read as a log, so its `gains` is unknown.
 - A file that can't be examined, a log whose text may have been missed, or a folder that can't be
   watched, gets one warning on standard error.

@@ -8,7 +8,7 @@ pub data Unread {
   last_seen: Metadata,
   // The text before this is taken to be old, and whatever follows it to have been added.
   old_size: Size,
-  // It held old text when it was found, whatever its stamps say by now.
+  // It may have held old text when it was found, whatever its stamps say.
   is_old: Bool,
   // It has been written to, and that may have put new text before `old_size` too.
   was_written: Bool,
@@ -72,6 +72,12 @@ pub fn Blackout.note_file(edit self, file: Metadata, is_original: Bool = false) 
   if @unread is some(earlier) {
     is_same = earlier.last_seen.is_same_file(file)
     if not is_same or file.size < earlier.last_seen.size { @may_have_missed = true }
+    if not is_same and not is_untouched and earlier.last_seen.size > 0 {
+      // No removal has been noted, so this may be a copy of the last file.
+      unread.is_old = true
+      unread.was_written = true
+    }
+
     if is_same and not is_untouched {
       unread.old_size = min(earlier.old_size, size)
       unread.is_old = earlier.is_old

@@ -3,7 +3,7 @@ import file_details
 import io
 import ./blackout { Blackout, Unread }
 import ./mentions { Mentions }
-import ./origins { Origins, is_same_file, is_unlinked }
+import ./origins { Origins, is_renamed_over, is_same_file, is_unlinked, place_of_link }
 import ./search { Phrase, Search }
 
 const chunk_bytes = 1 << 20
@@ -27,6 +27,8 @@ pub type Follower {
   // otherwise their inodes could be given to a new log.
   set_aside: List<Cursor> = [],
   has_gained: Bool = false,
+  // Where the link was, if the name was one when the cursor's file was found there.
+  link: Text? = none,
   // The log's name has been seen to go since the cursor's file was last found there.
   was_removed: Bool = false,
   // The cursor's file was taken for a copy, but the watches may yet report a removal before it.
@@ -82,6 +84,7 @@ pub fn Follower.start(path: Path, phrase: Phrase) -> Follower {
 }
 
 fn Follower.mark_end(edit self) {
+  @link = place_of_link(@path)
   file = open_if_present(@path) else return
   size = file.size()
   @cursor = Cursor.at(file, size, @phrase)
@@ -159,13 +162,16 @@ fn Follower.note_unreadable(edit self, is_original: Bool) {
 fn Follower.switch_to(edit self, take file: io.File) {
   has_new_stamps = @origins.is_new(file)
   returning = @set_aside.find_where(cursor => is_same_file(cursor.file, file))
+  is_copy = not @was_removed and @cursor is some(last) and is_renamed_over(last.file, file, @link)
+  link = place_of_link(@path)
   unread = @blackout.end(file_details.metadata_of(file))
+  @link = link
   @may_be_remade = false
   if returning is some(index) {
     @replace_cursor(@set_aside.remove(index))
   } else if unread.is_old or not has_new_stamps {
     @replace_cursor(Cursor.after_old_text(file, unread, @phrase))
-  } else if edit @cursor is some(cursor) and not @was_removed and is_unlinked(cursor.file) {
+  } else if is_copy and edit @cursor is some(cursor) {
     // An editor saves by renaming a copy over the file, and the copy has the old text. If that was
     // too large to sample whole, a filter may have kept any of its lines.
     @may_be_remade = true

@@ -26,6 +26,11 @@ fn Follower.look(edit self) -> Progress { @check(MonotonicTime.distant_future())
 
 // As `sed -i` does. If the name is a link, that's what is replaced.
 fn replace_by_copy(text: [u8]) {
+  // Linux says that an open file's name has gone, where the fake disk would give its other name.
+  if file_details.metadata("log", follow: false)?.links == 2 {
+    FileInfo.real_path_of.answer_next(:failed(:missing))
+  }
+
   file_details.append("copy", text, 0o644)
   io.rename("copy", "log")
 }

@@ -1,5 +1,5 @@
 // Tells a log that was made after the start from an older one that has only been moved or linked
-// into place, as a rollback does.
+// into place, as a rollback does, and from a copy that has been renamed over the last one.
 import file_details
 import io
 import system { FileTime }
@@ -47,6 +47,22 @@ fn birth_time(file: io.File) -> FileTime? {
     :unsupported => none
     :failed(reason) => fail file.error(reason)
   }
+}
+
+// Whether `next` has taken the very name that `last` had, or that the link to it had. After a
+// rotation `last` has a name of its own, and a link that's repointed is still a link.
+pub fn is_renamed_over(last: io.File, next: io.File, link: Text?) -> Bool {
+  if is_unlinked(last) or FileInfo.real_path_of(last.handle) is :failed(:missing) { return true }
+  link is some(place) and FileInfo.real_path_of(next.handle) == :ok(place)
+}
+
+// The real path of the link itself, or none if `path` doesn't name one.
+pub fn place_of_link(path: Path) -> Text? {
+  if file_details.metadata(path, follow: false)?.kind != :link { return none }
+  spelling = path.display()
+  name_at = if spelling.find_last('/') is some(slash) { slash + 1 } else { 0 }
+  folder = io.real_path(system.any_path(if name_at == 0 { "." } else { spelling[..name_at] }))
+  "{folder.trim_suffix("/")}/{spelling[name_at..]}"
 }
 
 pub fn is_same_file(a: io.File, b: io.File) -> Bool {

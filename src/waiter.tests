@@ -465,10 +465,10 @@ test "a pass that finds the failure isn't abandoned, though other paths moved" {
   }
 }
 
-// The first look marks the log's end.
+// The second look marks the log's end.
 test "a log that's made again in the middle of a check may repeat its old text" {
   append("log", "READY\n")
-  with FileInfo = meddler(:remake_the_log, each(1..12)) {
+  with FileInfo = meddler(:remake_the_log, each(2..13)) {
     expect wait("gains log READY and exists .").verdict == :succeeded
   }
 }
