@@ -387,6 +387,35 @@ test "a large log that's emptied and written to between two checks gains its new
   expect log.look() == :gained
 }
 
+test "a line that's added to a copy of the log counts, though the log is large or had that line" {
+  old_text = each(filler(), large_text(), "4 READY\n")
+  var log = follow(old_text)
+  replace_by_copy("{old_text}4 READY\n")
+  expect log.look() == :gained
+}
+
+test "a new line counts though the rewritten log is large by the next check" {
+  var log = follow("1 READY\n")
+  rewrite("2 READY\n{filler()}")
+  expect log.look() == :gained
+}
+
+// A writer that didn't open the log to append keeps its place when the log is emptied.
+test "a large log that's emptied under its writer isn't free of the line that comes next" {
+  var log = follow(filler())
+  empty_log()
+  io.open_to_write("log").write_at(filler().size, "READY\n")
+  expect log.look() == :unsure
+}
+
+test "nor is one that's emptied and written to between its mark and the first check" {
+  append("log", each("some old text\n", filler()))
+  var log = start()
+  empty_log()
+  append("log", "READY\n")
+  expect log.look() == :unsure
+}
+
 // The model knows which lines are new by when they were written. Lines are numbered, as a real
 // log's are by their times.
 type Action = write_ready | write_other | look | rotate | truncate | drop_first_line | save_copy
