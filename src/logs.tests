@@ -450,6 +450,47 @@ test "a follower agrees with a model that knows each line's age" (actions: Actio
   expect (log.look() == :gained) == has_gained
 }
 
+type Edit = add_ready | add_filler | put_ready_first | drop_first_line
+type Route = in_place | by_copy
+data Revision { edit_made: Edit, route: Route, is_looked_at: Bool }
+type Revisions = List<Revision> where it.size <= 5
+
+test "at any size, a new line is never denied and an old one never counts" (
+  has_old_mention: Bool,
+  is_large: Bool,
+  revisions: Revisions,
+) {
+  padding = if is_large { filler() } else { "" }
+  var text = "{padding}{if has_old_mention { "0 READY" } else { "0 other" }}\n{padding}"
+  var log = follow(text), was_written = false
+  for number, revision in revisions {
+    text = match revision.edit_made {
+      :add_ready => "{text}{number}: new READY\n"
+      :add_filler => text + filler()
+      :put_ready_first => "{number}: new READY\n{text}"
+      :drop_first_line => copy (text.cut('\n').1 else "")
+    }
+
+    if revision.route is :by_copy {
+      replace_by_copy(text)
+    } else {
+      empty_log()
+      append("log", text)
+    }
+
+    has_new_line = text.contains("new READY")
+    was_written = was_written or has_new_line
+    if not revision.is_looked_at and number < revisions.size - 1 { continue }
+    match log.look() {
+      :gained => expect was_written
+      :not_gained => expect not has_new_line
+      // There's only room for doubt if some of the old text was never read.
+      :unsure => expect is_large and (has_old_mention or was_written)
+      :behind => panic("the look had no time limit")
+    }
+  }
+}
+
 type Setup = plain | hard_link | link | link_to_link | locked
 type Successor = copy_renamed_over | fresh_after_rotation | fresh_behind_link
 
