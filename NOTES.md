@@ -46,11 +46,15 @@
   counts only from when it's first seen there. On a disk that keeps no birth times, a file's age is
   judged by its last write. A log that's restored by `cp -p` or `tar` is old, unless it's read
   before they have set its time back.
-- If a log is rewritten, in place or by renaming a copy over it, a line with the phrase is new if no
-  old line was the same up to the end of the phrase. Old lines are known from the first and the last
-  256 KiB of the old text. If the rewritten log is already larger than that, only later text counts,
-  unless the old text was no larger and didn't have the phrase. The same goes for a copy that's
-  renamed over a larger log.
+- A log whose last 4 KiB are still in their place has been added to, even if it's now a copy that was
+  renamed over the name.
+- If a log is rewritten, in place or by such a copy, a line with the phrase is new if no old line was
+  the same up to the end of the phrase. A phrase that's only half there by the next check is taken to
+  be partly old.
+- Old lines are known from the first and the last 256 KiB of the old text. If it was larger than
+  256 KiB, or shrank before those could be read, any other line with the phrase in a rewrite leaves
+  the part unknown until the phrase is gained. But a large log that shrinks in place to 256 KiB or
+  less is taken to have been emptied, so there such a line is new.
 - Text that's added to a log while it can't be read counts once it can be. Until the phrase is gained,
   the part stays unknown if the log was removed, replaced or cut short before it could be read, or if
   it was written to, or had another file renamed over it, and has the phrase in a place that may be old.

@@ -20,7 +20,8 @@ pub type Blackout {
   pub readonly unread: Unread? = none,
   // The last look couldn't even tell what was at the name.
   is_hidden: Bool = false,
-  // Some text may have been written that can never be told to be free of the phrase.
+  // Some text may have been written that can never be told to be free of the phrase. A rewrite that
+  // leaves such a doubt is noted here too.
   pub readonly may_have_missed: Bool = false,
 }
   claim if @unread is some(file) { file.old_size <= file.last_seen.size }

@@ -14,7 +14,7 @@ const anchor_bytes = 4096
 const sample_bytes = 256 << 10
 
 // `behind` means that time ran out before all of the new text had been searched. `unsure` means
-// that the phrase may have been written while the log couldn't be read.
+// that the phrase may have been written while the log couldn't be read, or in a rewrite.
 pub type Progress = gained | not_gained | behind | unsure
 
 pub type Follower {
@@ -56,16 +56,22 @@ type Cursor {
   sweep: Sweep? = none,
 }
 
-// A search of the whole of a file that was written to before it could be read. That may have been a
-// rewrite, so the phrase is only known not to be new if it's nowhere.
-type Sweep { position: Size = 0, end: Int, search: Search }
+// A search of the text before the cursor, where a rewrite may have put new lines. The mentions in
+// `known` are old. Any other is new if `knows_all`, and otherwise may be either.
+type Sweep { position: Size = 0, end: Int, known: Mentions, knows_all: Bool }
 
 // A stage only ends once its reads have worked, so a read that fails loses no text.
 type Stage =
-  | marked(Size)  // This many bytes are old, and `skip_to` hasn't sampled them yet.
+  | marked(Size)  // This many bytes are old, and `take_samples` hasn't read them yet.
   | following
+  // The file is a copy that has been renamed over the one that was read so far.
+  | copied
   // The text before `position` has changed, and `start_over` has yet to deal with that.
-  | rewritten
+  | rewritten(Rewrite)
+
+// A log that has shrunk in place has most likely been emptied and written to. One that has shrunk
+// in some other way may have kept any of its old lines, as a filter does.
+type Rewrite = in_place | other
 
 // Marks the end of the log, if there is one yet. It reads nothing, so that a slow disk doesn't
 // delay the next log's mark and make some of its new text old.
@@ -172,15 +178,10 @@ fn Follower.switch_to(edit self, take file: io.File) {
   } else if unread.is_old or not has_new_stamps {
     @replace_cursor(Cursor.after_old_text(file, unread, @phrase))
   } else if is_copy and edit @cursor is some(cursor) {
-    // An editor saves by renaming a copy over the file, and the copy has the old text. If that was
-    // too large to sample whole, a filter may have kept any of its lines.
+    // An editor saves by renaming a copy over the file, and the copy has the old text.
     @may_be_remade = true
-    if cursor.is_fully_sampled {
-      cursor.file = file
-      cursor.stage = :rewritten
-    } else {
-      cursor = Cursor.after_old_text(file, unread, @phrase)
-    }
+    cursor.file = file
+    cursor.stage = :copied
   } else {
     @replace_cursor(Cursor.at_start(file, @phrase))
   }
@@ -204,8 +205,10 @@ fn Follower.read_on(edit self, stop_at: MonotonicTime) -> Progress {
         return :gained
       }
       :found_in_doubt => @blackout.note_missed_text()
-      :more => if Clock.monotonic() >= stop_at { return :behind }
+      :more => {}
     }
+
+    if Clock.monotonic() >= stop_at { return :behind }
   }
 }
 
@@ -220,7 +223,8 @@ fn Cursor.at(take file: io.File, position: Size, phrase: Phrase) -> Cursor {
 fn Cursor.after_old_text(take file: io.File, unread: Unread, phrase: Phrase) -> Cursor {
   var cursor = Cursor.at(file, unread.old_size, phrase)
   if unread.was_written {
-    cursor.sweep = Sweep { end: unread.last_seen.size, search: Search.new(phrase) }
+    // That may have been a rewrite, so the phrase is only known not to be new if it's nowhere.
+    cursor.sweep = Sweep { end: unread.last_seen.size, known: Mentions.new(), knows_all: false }
   }
 
   cursor
@@ -247,24 +251,58 @@ fn Cursor.skip_to(edit self, size: Size) {
 type Reading = found | found_in_doubt | at_end | more
 
 fn Cursor.advance(edit self) -> Reading {
-  if @stage is :marked(size) { @skip_to(size) }
-  reading = if @stage is :rewritten { @start_over() } else { @read_chunk() }
+  if @stage is :marked(size) { @take_samples(size) }
+  if @stage is :copied { @compare_copy() }
+  reading = if @stage is :rewritten(how) { @start_over(how) } else { @read_chunk() }
   if reading is :at_end { @sweep_chunk() } else { reading }
+}
+
+fn Cursor.take_samples(edit self, size: Size) {
+  @skip_to(size)
+  if @position == size { return }
+
+  // The log has shrunk since it was marked, so there's no telling what its old text was.
+  @skipped = Mentions.new()
+  @is_fully_sampled = false
+  @stage = :rewritten(:other)
+}
+
+// A copy that has the anchor in its place is read on from there, as if the log had been added to.
+fn Cursor.compare_copy(edit self) {
+  if read_up_to(@file, @position - @anchor.size, @anchor.size) != @anchor {
+    @stage = :rewritten(:other)
+    return
+  }
+
+  if @is_fully_sampled {
+    @sweep = Sweep { end: @position, known: @skipped, knows_all: true }
+  }
+
+  @stage = :following
 }
 
 fn Cursor.sweep_chunk(edit self) -> Reading {
   edit sweep = @sweep else return :at_end
-  bytes = read_up_to(@file, sweep.position, min(sweep.end - sweep.position, chunk_bytes))
-  sweep.search.feed(bytes)
-  sweep.position += bytes.size
-  is_found = sweep.search.is_found
-  if not is_found and bytes.size == chunk_bytes { return :more }
-  @sweep = none
-  if is_found { :found_in_doubt } else { :at_end }
+
+  // The chunks overlap, so that each mention is whole in one of them.
+  size = chunk_bytes + @search.phrase.size
+  bytes = read_up_to(@file, sweep.position, min(sweep.end - sweep.position, size))
+  var mentions = Mentions.new()
+  mentions.add_from(bytes, @search.phrase)
+  is_found = mentions.has_more_than(sweep.known)
+  if is_found and sweep.knows_all { return :found }
+  if is_found or bytes.size < size {
+    @sweep = none
+    return if is_found { :found_in_doubt } else { :at_end }
+  }
+
+  sweep.position += (bytes[..chunk_bytes].find_last('\n') else chunk_bytes) + 1
+  :more
 }
 
 // Carries on in a file that may have any mix of the old text and new text.
-fn Cursor.start_over(edit self) -> Reading {
+fn Cursor.start_over(edit self, how: Rewrite) -> Reading {
+  @sweep = none
   if @is_fully_sampled and @skipped.is_empty() {
     // The old text never had the phrase, so it's new wherever it is.
     @position = 0
@@ -274,11 +312,19 @@ fn Cursor.start_over(edit self) -> Reading {
     return @read_chunk()
   }
 
-  earlier = @skipped
+  known = @skipped
+  knows_all = @is_fully_sampled
   @skip_to(@file.size())
+  if @is_fully_sampled {
+    if not @skipped.has_more_than(known) { return :at_end }
+    return if knows_all or how is :in_place { :found } else { :found_in_doubt }
+  }
 
-  // A large file may have carried over lines that weren't in the samples.
-  if @is_fully_sampled and @skipped.has_more_than(earlier) { :found } else { :at_end }
+  // The file is too large to judge by its samples, and those may have new lines in them.
+  @sweep = Sweep { end: @position, known, knows_all }
+  @skipped = known
+  @is_fully_sampled = knows_all
+  :at_end
 }
 
 fn Cursor.read_chunk(edit self) -> Reading {
@@ -306,7 +352,7 @@ fn Cursor.note_split_mention(edit self, bytes: [u8]) {
 }
 
 fn Cursor.note_rewrite(edit self) -> Reading {
-  @stage = :rewritten
+  @stage = :rewritten(:in_place)
   :more
 }
 

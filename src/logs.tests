@@ -362,20 +362,23 @@ fn large_text() -> Text { "1 READY\n{filler()}2 READY\n{filler()}3 READY\n" }
 
 test "a large log that's trimmed or edited gains nothing" {
   var log = follow(large_text())
-  rewrite(each("1 READY\n", "3 READY\n", large_text()[8..]))
-  expect log.look() == :not_gained
+  text = each("1 READY\n", "3 READY\n", large_text()[8..], large_text().replace("2 READY", ""))
+  rewrite(text)
+
+  // The line in the middle wasn't sampled, so it can't be told from a new one.
+  expect log.look() == if text.contains("2 READY") { :unsure } else { :not_gained }
 }
 
 test "nor does one whose only mention wasn't sampled, and is moved to where it is" {
   var log = follow("{filler()}2 READY\n{filler()}")
   rewrite("2 READY\n{filler()}")
-  expect log.look() == :not_gained
+  expect log.look() == :unsure
 }
 
 test "nor does a filtered copy of one, though its line wasn't sampled" {
   var log = follow(large_text())
   io.save("log", "2 READY\n")
-  expect log.look() == :not_gained
+  expect log.look() == :unsure
   append("log", "2 READY\n")
   expect log.look() == :gained
 }
@@ -397,6 +400,31 @@ test "a line that's added to a copy of the log counts, though the log is large o
 test "a new line counts though the rewritten log is large by the next check" {
   var log = follow("1 READY\n")
   rewrite("2 READY\n{filler()}")
+  expect log.look() == :gained
+}
+
+test "a sweep judges a line whole, wherever its chunks meet" {
+  var log = follow("10:00 READY\n")
+  hour = each(10, 11)
+  rewrite("{".".repeat(chunk_bytes - each(0..14))}\n{hour}:00 READY\n{filler()}")
+  expect log.look() == if hour == 10 { :not_gained } else { :gained }
+}
+
+test "a new line isn't lost if the log is rewritten again before the sweep reaches it" {
+  var log = follow("1 READY\n")
+  text = "{filler().repeat(8)}2 READY\n"
+  replace_by_copy(text)
+  expect log.check(MonotonicTime.distant_past()) == :behind
+  empty_log()
+  append("log", "edited\n{text}")
+  expect log.look() == :gained
+}
+
+test "a copy's new line counts though the copy ends as the log did" {
+  var log = follow("START\n")
+  append("log", filler())
+  expect log.look() == :not_gained
+  replace_by_copy("READY\n{filler()}")
   expect log.look() == :gained
 }
 

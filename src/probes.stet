@@ -8,7 +8,7 @@ pub type Finding =
   | known(Bool)
   | changing  // It had different values within one check.
   | behind    // Its log has new text that hasn't been searched yet.
-  | unsure    // Its log may have gained the phrase while it couldn't be read.
+  | unsure    // Its log may have gained the phrase while it couldn't be read, or in a rewrite.
   | unreadable(FsError)
 
 pub fn Finding.truth(self) -> Truth {

@@ -68,7 +68,7 @@ fn remark(finding: Finding) -> Text {
     :known(_) => ""
     :changing => " (it changed during the check)"
     :behind => " (not read to its end yet)"
-    :unsure => " (it may have been written while the log couldn't be read)"
+    :unsure => " (it may have been written while the log couldn't be read, or in a rewrite)"
     :unreadable(reason) => " ({probes.describe(reason)})"
   }
 }

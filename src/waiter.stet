@@ -113,7 +113,7 @@ fn Waiter.warn_of_problems(edit self) {
     path = copy @condition.parts[index].path
     match @findings[index] {
       :unreadable(reason) => @warn_once("can't examine \"{path}\" ({probes.describe(reason)})")
-      :unsure => @warn_once("can't tell what \"{path}\" gained while it couldn't be read")
+      :unsure => @warn_once("can't tell what \"{path}\" gained while unreadable, or in a rewrite")
       :known(_) | :changing | :behind => {}
     }
   }

@@ -108,7 +108,7 @@ test "a log that's replaced before it can be read holds up success, with a warni
   expect outcome.is_at(:timed_out, 20s) and outcome.findings == [:known(true), :unsure]
   expect Log.lines == [
     `files-agree: can't examine "log" (access is denied)`,
-    `files-agree: can't tell what "log" gained while it couldn't be read`,
+    `files-agree: can't tell what "log" gained while unreadable, or in a rewrite`,
   ]
 }
 

@@ -220,6 +220,16 @@ def test_nor_does_an_edit_of_a_linked_log():
         os.remove("log")
 
 
+def test_a_failure_in_a_copy_of_a_large_log():
+    append("log", "an old FATAL\n" + "other\n" * 1_000_000)
+    process = start("exists ready unless gains log FATAL")
+    subprocess.run("cp log copy && mv copy log", shell=True, check=True)
+    expect_waiting(process)
+    subprocess.run("cp log copy && echo FATAL >> copy && mv copy log", shell=True, check=True)
+    append("ready")
+    expect_exit(process, 1)
+
+
 def test_a_restored_log_brings_no_new_text():
     append("backup/log", "READY\n")
     os.utime("backup/log", (time.time() - 60,) * 2)
