@@ -335,6 +335,12 @@ test "a rewritten log's old lines don't count" {
   expect log.look() == :gained
 }
 
+test "an old line doesn't become new when tail -c cuts off its start" {
+  var log = follow("a\n10:00 READY\nb\n")
+  rewrite("00 READY\nb\n")
+  expect log.look() == :unsure
+}
+
 test "a phrase that's partly old doesn't become new in a rewrite" {
   var log = follow("10:00 R")
   for piece in if each(true, false) { ["EADY", "\n"] } else { ["EA", "DY\n"] } {
