@@ -341,6 +341,14 @@ test "an old line doesn't become new when tail -c cuts off its start" {
   expect log.look() == :unsure
 }
 
+test "no stretch of a log's old text is ever new, wherever it's cut" {
+  text = "1 READY\n2 READY, READY\nx\n"
+  var log = follow(text)
+  from = each(0..text.size)
+  rewrite(text[from..each(from..=text.size)])
+  expect log.look() != :gained
+}
+
 test "a phrase that's partly old doesn't become new in a rewrite" {
   var log = follow("10:00 R")
   for piece in if each(true, false) { ["EADY", "\n"] } else { ["EA", "DY\n"] } {
