@@ -50,7 +50,7 @@
   renamed over the name.
 - If a log is rewritten, in place or by such a copy, a line with the phrase is new if no old line was
   the same up to the end of the phrase. A phrase that's only half there by the next check is taken to
-  be partly old.
+  be partly old. If the only such line could be the end of an old one, the part is unknown.
 - Old lines are known from the first and the last 256 KiB of the old text. If it was larger than
   256 KiB, or shrank before those could be read, any other line with the phrase in a rewrite leaves
   the part unknown until the phrase is gained. But a large log that shrinks in place to 256 KiB or

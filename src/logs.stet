@@ -290,7 +290,7 @@ fn Cursor.sweep_chunk(edit self) -> Reading {
   var mentions = Mentions.new()
   mentions.add_from(bytes, @search.phrase)
   is_found = mentions.has_more_than(sweep.known)
-  if is_found and sweep.knows_all { return :found }
+  if is_found and sweep.knows_all and not mentions.may_be_cut_from(sweep.known) { return :found }
   if is_found or bytes.size < size {
     @sweep = none
     return if is_found { :found_in_doubt } else { :at_end }
@@ -317,6 +317,7 @@ fn Cursor.start_over(edit self, how: Rewrite) -> Reading {
   @skip_to(@file.size())
   if @is_fully_sampled {
     if not @skipped.has_more_than(known) { return :at_end }
+    if @skipped.may_be_cut_from(known) { return :found_in_doubt }
     return if knows_all or how is :in_place { :found } else { :found_in_doubt }
   }
 

@@ -322,9 +322,11 @@ test "after a log is seen empty, it may repeat its old text" {
 }
 
 test "a rewritten log's new line counts, whether it's shorter, as long or longer" {
-  var log = follow(each("10:00 READY\n", "10:00 start\n"))
-  rewrite(each("READY\n", "10:01 READY\n", "10:01 READY\nand serving\n"))
-  expect log.look() == :gained
+  old_text = each("10:00 READY\n", "10:00 start\n")
+  var log = follow(old_text)
+  text = each("READY\n", "1 READY\n", "10:01 READY\n", "10:01 READY\nand serving\n")
+  rewrite(text)
+  expect log.look() == if old_text.ends_with(text) { :unsure } else { :gained }
 }
 
 test "a rewritten log's old lines don't count" {
