@@ -270,6 +270,16 @@ test "a lock that's taken and released between two checks restarts the holding p
   expect outcome.is_at(:succeeded, 4250ms)
 }
 
+test "so does a folder that comes and goes, however its path is spelled" {
+  path = "{each("", "./", "././")}lock{each("", "/", "/.", "/./", "//./.")}"
+  outcome = wait_during("absent {path}", 3s, () => {
+    file_details.make_folder("lock", 0o755, durable: false)
+    io.remove("lock", durable: false)
+  })
+
+  expect outcome.is_at(:succeeded, 4250ms)
+}
+
 test "so does a file, or a folder above it, that goes and comes back" {
   io.make_folders("a/b")
   touch("a/b/ready")
