@@ -18,9 +18,9 @@ pub fn walk(path: Str, follows_last_link: Bool, visit: fn(Step)) {
   var names = names_last_first(path), links = 0
   while names.pop() is some(name) {
     if name == "." { continue }
-    is_last = names.is_empty()
+    is_last = names.all(later => later == ".")
     visit(Step { folder, name, is_last })
-    if is_last and not follows_last_link { return }
+    if names.is_empty() and not follows_last_link { return }
 
     here = if folder == "/" { "/{name}" } else { "{folder}/{name}" }
 
