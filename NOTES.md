@@ -2,16 +2,28 @@
 
 ## Open questions
 - **Does a state that is over before it can be checked count?** We assume that it doesn't. A marker
-  that's made and removed within a fraction of a millisecond neither meets the condition nor fails
-  the wait, though it does restart a holding period, unless its folder came and went with it. "Never
-  missed" is taken to be about a condition that becomes true during startup and stays true.
+  that's made and removed between two checks neither meets the condition nor fails the wait, though
+  it does restart a holding period, unless its folder came with it. That gap is usually a fraction of
+  a millisecond, but it's 5 ms beside a busy log, and a second or more while a huge one is read. Nor
+  does a log count that comes and goes in it, or a link that's repointed and put back. "Never missed"
+  is taken to be about a condition that becomes true during startup and stays true.
 - **When does text start to be new?** When the command notes where each log ends, which is the first
   thing that it does, a millisecond or so after it's launched. Text from before that is old. A script
-  that launches the writer at the same time has to use `--started`.
+  that launches the writer at the same time has to use `--started`. Each `gains` is marked in turn,
+  so one write in those microseconds can be new for one part and old for another.
 - **Is a copy of old text new?** After a log is rotated, a restarted service often writes the very
   line that it wrote last time, and that has to count. So it does whenever the log was seen to start
   afresh. Where that wasn't seen, a repeated line is taken to be old. The price is that old text
-  counts as new if someone empties the log and copies it back, or copies it to a fresh log.
+  counts as new if someone empties the log and copies it back (`cat tmp > log`), or copies it to a
+  fresh log (`sed -i.bak`). The alternative is to leave a repeated line unknown, and then a restarted
+  service whose lines have no times would never be seen to be ready.
+- **Does text count that's written over the middle of a log?** We assume that logs aren't written that
+  way. A change in place that leaves the last 4 KiB where they were isn't noticed, and nor is one in
+  such a copy of a log whose old text was over 256 KiB. So a log that's allocated in advance can't be
+  followed. The alternative is to read the whole log again after every write.
+- **Does a rotated log still count?** We assume that it doesn't, so a FATAL is missed if the service
+  writes it to log.1 before it reopens its log. The alternative is to follow both, and then the old
+  process could satisfy a wait for the new one.
 - **What did a log gain while it couldn't be read?** Unless it's seen to shrink, we assume that
   what's past its earlier size was added. So if it's emptied and refilled between two checks in that
   time, the text that was wiped is missed, and old text that's pushed further down counts as new.
@@ -45,7 +57,7 @@
 - All of a log that's made after the start is new. An older file that's moved or linked into place
   counts only from when it's first seen there. On a disk that keeps no birth times, a file's age is
   judged by its last write. A log that's restored by `cp -p` or `tar` is old, unless it's read
-  before they have set its time back.
+  before they have set its time back, or is copied into a log that's there already.
 - A log whose last 4 KiB are still in their place has been added to, even if it's now a copy that was
   renamed over the name.
 - If a log is rewritten, in place or by such a copy, a line with the phrase is new if no old line was
@@ -57,7 +69,8 @@
   less is taken to have been emptied, so there such a line is new.
 - Text that's added to a log while it can't be read counts once it can be. Until the phrase is gained,
   the part stays unknown if the log was removed, replaced or cut short before it could be read, or if
-  it was written to, or had another file renamed over it, and has the phrase in a place that may be old.
+  it was written to, or had another file renamed over it, and has the phrase in a place that may be
+  old.
 - A pipe, a device or a folder isn't read as a log, so its `gains` is unknown.
 - A file that can't be examined, a log whose text may have been missed, or a folder that can't be
   watched, gets one warning on standard error.

@@ -19,8 +19,8 @@ After `unless` comes the failure condition. Each path and phrase is one argument
 an option of this command, put `--` before the condition.
 
 A part is *unknown* while its file can't be examined, or if its log may have gained the phrase while
-it couldn't be read. The wait succeeds only if the condition is true, and the failure condition
-false, whatever the unknown parts may be.
+it couldn't be read, or in a rewrite that left a line's age in doubt. The wait succeeds only if the
+condition is true, and the failure condition false, whatever the unknown parts may be.
 
 | Option | |
 |-|-|
@@ -72,10 +72,11 @@ Linux doesn't report, and ten times a second if a folder can't be watched.
 The proofs start from what the looks at the files found and what the watches reported. That those
 match the disk is only tested. The rules' numbers are those in NOTES.md.
 
-- **What a check concludes (rules 1, 5 and 6).** A check looks at every part twice, between setting
-  the watches and hearing them. If it says that the condition or the failure condition is true or
-  false, that's right for every mix of the values that those looks and the watches saw, and whatever
-  a part with no answer really is. If no part is in doubt, it gets one of those two answers.
+- **What a check concludes (rules 1, 5 and 6).** A check makes two rounds of looks, between setting
+  the watches and hearing them. That a round looks afresh at every part is only tested. If a check
+  says that the condition or the failure condition is true or false, that's right for every mix of
+  the values that those looks and the watches saw, and whatever a part with no answer really is. If
+  no part is in doubt, it gets one of those two answers.
 - **Lapses (rule 4).** The same goes for what it says of the time since the previous check, counting
   that check's findings, all the news since, and lost events. Success needs the condition true and the
   failure condition false, with no lapse found within the holding period, and it comes at the first
@@ -101,9 +102,9 @@ That a check's times are in order, and that it has a finding for every part. Ind
 keep their guards where the compiler can't prove them safe.
 
 ## What's only tested
-Reading the command line, the explanation's words, and all that touches the system. That includes what
-a look finds, which folders are watched, not missing a change during startup (rule 2), and choosing
-which of a log's text is new.
+Reading the command line, handing `--for` and `--timeout` to the judge, the explanation's words, and
+all that touches the system. That includes what a look finds, which folders are watched, not missing
+a change during startup (rule 2), and choosing which of a log's text is new.
 
 So rule 1 also rests on the watches reporting a part that changes and changes back within one check.
 Where there are no watches, it holds only if no part does that.
