@@ -82,3 +82,30 @@ test "a mistake on the command line is refused" with scenarios {
     expect run_command("--for=-1s exists ready").exit_code == 2
   })
 }
+
+fn help_refusal() -> CommandResult {
+  refusal("to use -h or --help as a path or a phrase, put -- before the condition")
+}
+
+test "-h or --help beside a condition is refused" with scenarios {
+  with_tool(() => {
+    expect run_command("-t 1s exists later unless gains app.log --help") == help_refusal()
+    expect run_command("exists -h") == help_refusal()
+    expect run_command("--help -t 0s exists ready") == help_refusal()
+    expect run_command("-t 0s absent ready -h") == help_refusal()
+  })
+}
+
+test "after --, they're ordinary paths and phrases" with scenarios {
+  with_tool(() => {
+    write_file("log", "Try --help\n")
+    write_file("-h", "")
+    expect run_command("-t 0s -- gains log --help") == CommandResult {
+      exit_code: 124,
+      stdout: "timed out after 0.00s: the condition is false\n  false    gains \"log\" \"--help\"\n",
+    }
+
+    expect run_command("-t 0s -- exists -h")
+      == CommandResult { exit_code: 0, stdout: "succeeded after 0.00s\n  true     exists \"-h\"\n" }
+  })
+}
