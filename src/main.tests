@@ -109,3 +109,22 @@ test "after --, they're ordinary paths and phrases" with scenarios {
       == CommandResult { exit_code: 0, stdout: "succeeded after 0.00s\n  true     exists \"-h\"\n" }
   })
 }
+
+test "help is printed just if no word of a condition is given, wherever it's asked for"
+    with scenarios {
+  options = each("", "-t 1s", "--timeout=2s --for 1s", "-f 1s --started=go", "--started exists")
+  condition = each("", "exists", "absent ready", "--bogus", "-- -t")
+  line = if each(true, false) { "{options} {condition}" } else { "{condition} {options}" }
+  var words = line.words().map(word => copy word)
+  words.insert(each(0..=(words.find("--") else words.size)), each("-h", "--help"))
+  with_tool(() => {
+    outcome = run_command(words.join(" "))
+    if not condition.is_empty() {
+      expect outcome == help_refusal()
+    } else if ["-t -", "-f -", "--for -", "--started -"].any(gap => words.join(" ").contains(gap)) {
+      expect outcome.exit_code == 2 and outcome.stdout == ""  // An option has lost its value.
+    } else {
+      expect outcome.exit_code == 0 and outcome.stdout.starts_with("usage: files-agree")
+    }
+  })
+}
