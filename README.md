@@ -16,7 +16,8 @@ To build it, run `stet release -o out/files-agree`.
 
 Join parts with `not`, `and` and `or`, which bind in that order, and group them with `\(` and `\)`.
 After `unless` comes the failure condition. Each path and phrase is one argument. If one looks like
-an option of this command, put `--` before the condition.
+an option of this command, put `--` before the condition. Without that, `-h` or `--help` beside any
+word of a condition is refused, so that the help can't pass for success.
 
 A part is *unknown* while its file can't be examined, or if its log may have gained the phrase while
 it couldn't be read, or in a rewrite that left a line's age in doubt. The wait succeeds only if the

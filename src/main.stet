@@ -30,6 +30,28 @@ Options is cli.Cli {
   started as "--started FILE"
 }
 
+const option_names: List<Text> = ["-f", "--for", "-t", "--timeout", "--started"]
+
+// `cli.read` stops at the first -h or --help and exits with 0, which a script would take for
+// success. So the whole command line is looked over first.
+fn has_help_and_condition(arguments: [system.Setting]) -> Bool {
+  end = arguments.find_where(argument => argument == "--") else arguments.size
+  var has_help = false, has_condition = end + 1 < arguments.size, is_value = false
+  for argument in arguments[..end] {
+    (name, joined_value) = argument.cut('=')
+    is_option = not is_value and option_names.has(name)
+    if argument == "-h" or argument == "--help" {
+      has_help = true
+    } else if not is_option and not is_value {
+      has_condition = true
+    }
+
+    is_value = is_option and joined_value is none
+  }
+
+  has_help and has_condition
+}
+
 // A file that's left from an earlier run is refused, since it would have told the script to go
 // ahead too soon.
 fn announce_start(marker: Path?) {
@@ -44,6 +66,11 @@ fn main() -> u8 {
       :failed => 1
       :timed_out => 124
     }
+  }
+
+  if has_help_and_condition(Env.args()) {
+    advice: LogLine = "to use -h or --help as a path or a phrase, put -- before the condition"
+    return cli.report(cli.invalid("files-agree", advice))
   }
 
   options = cli.read<Options>("files-agree") catch e { return cli.report(e) }

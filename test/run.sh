@@ -20,3 +20,4 @@ expect_exit 1 exists ready unless exists ready
 expect_exit 124 --timeout 100ms exists later
 expect_exit 2 exists
 expect_exit 0 --help
+expect_exit 2 exists -h
