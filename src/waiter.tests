@@ -431,6 +431,14 @@ test "nor does one change in the middle of a check, when there are no watches to
   }
 }
 
+test "nor does a lock that's passed to and fro in a folder that can't be watched" {
+  Fs.max_watches = 0
+  touch("one")
+  with FileInfo = meddler(:pass_the_lock, 1, 4) {
+    expect wait("absent two and absent one").verdict == :timed_out
+  }
+}
+
 test "failure wins wherever in a check both conditions come to be met" {
   with FileInfo = meddler(:fail_then_get_ready, each(0..6)) {
     line = each(

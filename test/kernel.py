@@ -194,6 +194,23 @@ def test_nor_is_one_whose_folder_or_link_is_passed_around():
     expect_exit(process, 124)
 
 
+def test_nor_is_one_in_a_folder_that_cannot_be_watched():
+    append("d/a")
+    os.chmod("d", 0o311)  # To its owner, this is what 711 is to anyone else.
+    for _ in range(10):
+        process = start("absent d/a and absent d/b", "--timeout", "300ms", setup=obey_modes)
+        end = time.monotonic() + 10
+        while process.poll() is None and time.monotonic() < end:
+            os.rename("d/a", "d/b")
+            os.rename("d/b", "d/a")
+        expect_exit(process, 124)
+
+    process = start("absent d/a and absent d/b", setup=obey_modes)
+    os.remove("d/a")
+    expect_exit(process, 0)
+    os.chmod("d", 0o755)
+
+
 def test_edits_bring_no_new_text_and_a_rotation_may():
     append("log", "starting\nREADY\n")
     process = start("gains log READY")
