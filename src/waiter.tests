@@ -439,6 +439,42 @@ test "nor does a lock that's passed to and fro in a folder that can't be watched
   }
 }
 
+type Blindness = no_watcher | no_watches | one_watch | first_folders_denied
+
+fn hinder_watches(blindness: Blindness) {
+  match blindness {
+    :no_watcher => for _ in 0..200 { Watch.open.answer_next(:failed(:too_many)) }
+    :no_watches => Fs.max_watches = 0
+    :one_watch => Fs.max_watches = 1
+    :first_folders_denied => for _ in 0..6 { Watch.add.answer_next(:failed(:denied)) }
+  }
+}
+
+// Each condition is false both before and after every change.
+test "whatever moves and whatever is watched, a condition that's never true doesn't end the wait" {
+  io.make_folders("one")
+  touch("one/lock")
+  repoint("current", "one")
+  pause(each(0s, 5s))  // A change needn't alter the stamp of a folder that has only just changed.
+  (plot, line) = each(
+    (Plot.pass_the_lock, "absent two and absent one"),
+    (Plot.pass_the_lock, "exists one/lock and exists two/lock"),
+    (Plot.pass_the_lock, "exists never unless absent two and absent one"),
+    (Plot.swap_the_links, "exists current/lock and absent current/lock"),
+  )
+  hinder_watches(each(Blindness.all))
+  with FileInfo = meddler(plot, each(0..14), each(4, 9)) {
+    expect wait(line, timeout: 50ms).verdict == :timed_out
+  }
+}
+
+test "a true condition succeeds once a folder that can't be watched is quiet" {
+  hinder_watches(each(Blindness.all))
+  touch("one")
+  outcome = wait_during("absent one and absent two", 0s, () => io.remove("one"))
+  expect outcome.verdict == :succeeded and 1250ms <= outcome.elapsed <= 1375ms
+}
+
 test "failure wins wherever in a check both conditions come to be met" {
   with FileInfo = meddler(:fail_then_get_ready, each(0..6)) {
     line = each(
