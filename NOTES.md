@@ -48,6 +48,9 @@
   and one side of an `or` taking over from the other between two checks.
 - Renaming a file or a link over another isn't a lapse. But if the paths of several parts are changed
   that way faster than they can be checked, those parts are unknown.
+- A folder that can't be watched is busy if any name in it comes or goes during a check or in the 20 ms
+  before, or 2 s more on a disk whose times are whole seconds. If the paths of two or more `exists` or
+  `absent` parts lead through busy folders, those parts are unknown.
 - A check that finds success or failure counts even if it comes after the timeout.
 - A phrase is exact bytes, and all of it has to be new. Once it's gained, it stays gained.
 - A log that has been rotated away is read to its end, and no longer followed once its name leads

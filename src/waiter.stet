@@ -15,9 +15,9 @@ const recheck_interval = 1s
 // They're checked this often while a folder can't be watched.
 const poll_interval = 100ms
 
-// The pause after a check that a log's writes called for. A busy log would otherwise take a whole
-// core. Events queue up meanwhile, so no lapse goes unseen.
-const rest_after_writes = 5ms
+// The pause after a check that a log's writes called for, or that a busy folder with no watch left
+// in doubt. Either would otherwise take a whole core. Events queue up meanwhile, so none is lost.
+const rest_when_busy = 5ms
 
 // How long one check may spend reading logs, so that a huge one doesn't hide the other parts.
 const reading_time = 1s
@@ -85,7 +85,7 @@ pub fn Waiter.run<E>(edit self, announce: fn() fails E) -> Outcome {
   }
 
   loop {
-    if @needs_rest { _ = tasks.sleep(rest_after_writes) }
+    if @needs_rest { _ = tasks.sleep(rest_when_busy) }
     news = @watches.wait(@time_to_next_check(@elapsed()))
     check = @check(news)
     decision = @judge.decide(check)
@@ -193,7 +193,9 @@ fn Waiter.check(edit self, before: News) -> Check {
   }
 
   @findings = weighed.findings
-  @needs_rest = before.has_log_writes or seen.pass.news.has_log_writes
+  @needs_rest = before.has_log_writes
+    or seen.pass.news.has_log_writes
+    or (@watches.problem is not none and @findings.has(:changing))
   @is_stale = seen.pass.news.needs_check or @findings.any(finding => finding.is_unsettled())
   Check { began, ended: @elapsed(), now: weighed.now, since_last: weighed.since_last }
 }

@@ -475,6 +475,26 @@ test "a true condition succeeds once a folder that can't be watched is quiet" {
   expect outcome.verdict == :succeeded and 1250ms <= outcome.elapsed <= 1375ms
 }
 
+fn keep_busy() {
+  for _ in 0..100 {
+    io.save("other", "")
+    pause(10ms)
+  }
+}
+
+test "while it's busy, several parts in it are unknown, but a lone one or a log isn't" {
+  Fs.max_watches = 0
+  (line, time) =
+    each(("exists ready and absent lock", 2260ms), ("exists ready and gains log READY", 1250ms))
+  outcome = wait_during(line, 0s, () => {
+    touch("ready")
+    append("log", "READY\n")
+    keep_busy()
+  })
+
+  expect outcome.verdict == :succeeded and time <= outcome.elapsed <= time + 100ms
+}
+
 test "failure wins wherever in a check both conditions come to be met" {
   with FileInfo = meddler(:fail_then_get_ready, each(0..6)) {
     line = each(

@@ -7,6 +7,7 @@ import tasks
 import unix
 import ./condition { Part }
 import ./route
+import ./unwatched { Snapshot }
 
 // Linux queues 16,384 events by default. This many more than that can only be a flood that's still
 // going on, and the rest of it can be left to the next check.
@@ -19,8 +20,8 @@ pub data News {
   // The parts whose files were there at some time, and those whose files weren't.
   seen_present: Set<Size> = Set(),
   seen_gone: Set<Size> = Set(),
-  // The `exists` and `absent` parts on whose paths a name has arrived. That may be a folder or a
-  // link, and no watch says what was behind it.
+  // The `exists` and `absent` parts on whose paths a name has arrived, or may have in a folder that
+  // can't be watched. That may be a folder or a link, and no watch says what was behind it.
   rerouted: Set<Size> = Set(),
   lost_events: Bool = false,
 }
@@ -36,11 +37,16 @@ data Interest { part: Size, is_last: Bool, is_log: Bool }
 // The watched folders' ids, and the interests in each name in them.
 type Routes = Map<Int, Map<Text, List<Interest>>>
 
+// A folder that has no watch, and the `exists` and `absent` parts whose paths lead through it.
+type Unwatched { snapshot: Snapshot, parts: Set<Size> = Set() }
+
 pub type Watches {
   watcher: unix.Watcher? = none,
   routes: Routes = Map(),
   // The routes before the last `follow`, which events that are still queued may be about.
   earlier_routes: Routes = Map(),
+  // These are by their paths, and only cover the time from a `follow` to the next `wait`.
+  unwatched: Map<Text, Unwatched> = Map(),
   // Why some folder isn't watched, such as that the user has run out of watches.
   pub readonly problem: FsError? = none,
 }
@@ -58,22 +64,25 @@ pub fn Watches.follow(edit self, parts: [Part]) {
     }
   }
 
-  watcher = @watcher else return
   var routes: Routes = Map()
   for index, part in parts {
+    is_log = part.question is :gains(_)
     route.walk(part.path, part.question is not :absent, step => {
-      // Adding a folder again is harmless, and its path may lead to another folder by now.
-      match Watch.add(watcher, system.any_path(step.folder)) {
-        :ok(id) => {
-          is_log = part.question is :gains(_)
-          interest = Interest { part: index, is_last: step.is_last, is_log }
-          routes.get_or_insert(id, Map()).get_or_insert(step.name, []).push(interest)
-        }
-        :failed(:missing) => {}  // It has just gone, which the folder above it will report.
-        :failed(reason) => @problem = reason
+      folder = system.any_path(step.folder)
+      if @add(folder) is some(id) {
+        interest = Interest { part: index, is_last: step.is_last, is_log }
+        routes.get_or_insert(id, Map()).get_or_insert(step.name, []).push(interest)
+      } else if not is_log {
+        edit entry = @unwatched.get_or_insert_by(step.folder, () => Unwatched {
+          snapshot: Snapshot.of(folder),
+        })
+
+        entry.parts.add(index)
       }
     })
   }
+
+  watcher = @watcher else return
 
   // This fails if the folder has been removed, which ends its watch anyway.
   for id, _ in @routes {
@@ -81,6 +90,19 @@ pub fn Watches.follow(edit self, parts: [Part]) {
   }
 
   @earlier_routes = replace(edit @routes, routes)
+}
+
+// Returns the id of the folder's watch, if it can have one. Adding a folder again is harmless, and
+// its path may lead to another folder by now.
+fn Watches.add(edit self, folder: Path) -> Int? {
+  watcher = try @watcher
+  match Watch.add(watcher, folder) {
+    :ok(id) => return id
+    :failed(:missing) => {}  // It has just gone, which the folder above it will report.
+    :failed(reason) => @problem = reason
+  }
+
+  none
 }
 
 // Waits for at most `time`, until something happens that calls for a check. Even if `time` is zero,
@@ -105,6 +127,11 @@ pub fn Watches.wait(edit self, time: Duration) -> News {
     overtime_events += changes.size
   }
 
+  for _, folder in @unwatched {
+    if not folder.snapshot.is_current() { news.rerouted.add_all(folder.parts) }
+  }
+
+  @unwatched.clear()
   @earlier_routes.clear()
   news
 }
