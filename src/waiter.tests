@@ -242,6 +242,30 @@ test "a copy that's renamed over the log stays old when its folder goes and come
   expect outcome.is_at(:timed_out, 20s)
 }
 
+// As `sed -i.bak` does, if `gap` is zero.
+fn edit_with_backup(gap: Duration = 0s) {
+  append("copy", io.read_text("log").replace("key=1", "key=x"))
+  io.rename("log", "log.bak", durable: false)
+  if gap > 0s { pause(gap) }
+  io.rename("copy", "log", durable: false)
+}
+
+test "an edit with a backup leaves the old lines old, and one that's repeated later counts" {
+  append("log", "10:00 READY\nkey=1\n")
+  (line, verdict) = each(
+    ("gains log READY", Verdict.succeeded),
+    ("exists never unless gains log READY", Verdict.failed),
+  )
+  gap = each(0s, 100ms)
+  outcome = wait_during(line, 0s, () => {
+    edit_with_backup(gap)
+    pause(1s)
+    append("log", "10:00 READY\n")
+  })
+
+  expect outcome.is_at(verdict, 2250ms + gap)
+}
+
 test "a rollback to a release with an old log doesn't count, and a new release does" {
   io.make_folders("one")
   append("one/log", "READY\n")

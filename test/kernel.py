@@ -225,6 +225,17 @@ def test_edits_bring_no_new_text_and_a_rotation_may():
     expect_exit(process, 0)
 
 
+def test_nor_does_an_edit_with_a_backup():
+    for edit in ["sed -i.bak s/key=1/key=x/ log", "cp log t; mv log log.bak; sleep .1; mv t log"]:
+        for line, code in [("gains log READY", 0), ("exists never unless gains log READY", 1)]:
+            Path("log").write_text("10:00 READY\nkey=1\n")
+            process = start(line)
+            subprocess.run(edit, shell=True, check=True)
+            expect_waiting(process)
+            append("log", "10:00 READY\n")
+            expect_exit(process, code)
+
+
 def test_nor_does_an_edit_of_a_linked_log():
     for make_link in [os.link, os.symlink]:
         append("real", "READY\n")
