@@ -266,6 +266,119 @@ test "an edit with a backup leaves the old lines old, and one that's repeated la
   expect outcome.is_at(verdict, 2250ms + gap)
 }
 
+// The ways for another file with the same text to take the log's name.
+table Handover           | is_fresh: Bool = false {
+  renamed_over
+  backed_up
+  backed_up_slowly
+  backup_removed_meanwhile
+  // A writer makes a log of its own between the two renames.
+  raced_by_writer
+  raced_slowly
+  created_after_rotation | true
+  created_after_removal  | true
+  renamed_after_removal  | true
+  behind_new_link        | true
+  in_new_folder          | true
+}
+
+fn rename(from: Path, to: Path) { io.rename(from, to, durable: false) }
+
+// No time passes, and so no check is made, except in a `pause`.
+fn hand_over(how: Handover) {
+  append("copy", "10:00 READY\n")
+  match how {
+    :renamed_over => {}
+    :created_after_removal | :renamed_after_removal => io.remove("logs/log", durable: false)
+    :in_new_folder => {
+      rename("logs", "./logs.{io.list_names(".").size}")
+      file_details.make_folder("logs", 0o755, durable: false)
+    }
+    else => rename("logs/log", "logs/log.bak")
+  }
+
+  if how is :backup_removed_meanwhile { io.remove("logs/log.bak", durable: false) }
+  if how is :raced_by_writer | :raced_slowly { append("logs/log", "other\n") }
+  if how is :backed_up_slowly | :backup_removed_meanwhile | :raced_slowly { pause(150ms) }
+  match how {
+    :created_after_rotation | :created_after_removal | :in_new_folder => {
+      append("logs/log", "10:00 READY\n")
+      io.remove("copy", durable: false)
+    }
+    :behind_new_link => {
+      target = "next.{io.list_names("logs").size}"
+      rename("copy", "logs/{target}")
+      file_details.make_symlink(system.any_path(target), "logs/link")
+      rename("logs/link", "logs/log")
+    }
+    else => rename("copy", "logs/log")
+  }
+}
+
+fn make_old_log(is_linked: Bool, mode: Int = 0o644) {
+  io.make_folders("logs")
+  file_details.append(if is_linked { "logs/real" } else { "logs/log" }, "10:00 READY\n", mode)
+  if is_linked { file_details.make_symlink("real", "logs/log") }
+}
+
+type Handovers = List<Handover> where 1 <= it.size <= 4
+
+test "a repeated line counts just when a log starts afresh" (
+  handovers: Handovers,
+  is_linked: Bool,
+) {
+  make_old_log(is_linked)
+  outcome = wait_during("gains logs/log READY", 0s, () => {
+    for how in handovers { _ = tasks.all(() => hand_over(how), () => pause(1s)) }
+  })
+
+  if handovers.find_where(how => how.is_fresh) is some(step) {
+    expect outcome.is_at(:succeeded, 1250ms + 1s * step)
+  } else {
+    expect outcome.findings == [:known(false)]
+  }
+}
+
+test "two handovers with no check between them may leave a line unknown, but never misjudged" {
+  make_old_log(each(true, false))
+  (first, second) = (each(Handover.all), each(Handover.all))
+  outcome = wait_during("gains logs/log READY", 0s, () => {
+    hand_over(first)
+    hand_over(second)
+  })
+
+  // A fresh log that comes and goes between two checks needn't count.
+  if second.is_fresh { expect outcome.findings != [:known(false)] }
+  if second.is_fresh and second is not :in_new_folder { expect outcome.verdict == :succeeded }
+  if not first.is_fresh and not second.is_fresh { expect outcome.verdict == :timed_out }
+}
+
+test "after a log that couldn't be read, a fresh log counts and a copy is unknown" {
+  make_old_log(each(true, false), mode: 0o200)
+  how = each(Handover.all)
+  outcome = wait_during("gains logs/log READY", 0s, () => hand_over(how))
+  expect outcome.findings[0] == if how.is_fresh { :known(true) } else { :unsure }
+}
+
+test "with no watch, a repeated line only counts if the looks show a fresh start" {
+  make_old_log(is_linked: false)
+  Fs.max_watches = 0
+  how = each(Handover.all)
+  outcome = wait_during("gains logs/log READY", 0s, () => hand_over(how))
+  expect outcome.findings[0] == match how {
+    // A look that finds neither a log nor its backup has seen a removal.
+    :behind_new_link | :backup_removed_meanwhile => :known(true)
+    :renamed_over | :created_after_removal | :renamed_after_removal => :known(false)
+    else => :unsure
+  }
+}
+
+test "an edit with a backup doesn't restart the holding period" {
+  make_old_log(each(true, false))
+  how = each(Handover.backed_up, Handover.backed_up_slowly)
+  expect wait_during("not gains logs/log READY", 3s, () => hand_over(how)).is_at(:succeeded, 3s)
+}
+
 test "a rollback to a release with an old log doesn't count, and a new release does" {
   io.make_folders("one")
   append("one/log", "READY\n")
