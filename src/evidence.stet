@@ -7,8 +7,9 @@ import ./watches { News }
 
 // Files can only be examined one at a time, so one round of looks could find a mix of values that
 // never existed. There are two rounds, and the parts that kept their values had them all together.
-// `news` is what the watches reported meanwhile.
-pub data Pass { first: List<Finding>, second: List<Finding>, news: News }
+// `news` is what the watches reported meanwhile. The parts in `misjudged` have logs that the looks
+// took for copies, which the news didn't bear out.
+pub data Pass { first: List<Finding>, second: List<Finding>, news: News, misjudged: Set<Size> }
 
 // `previous` is what the previous check found, and `before` is the news from then until this one.
 // The passes in `abandoned` came before `pass`, and only count for the lapses that they saw.
@@ -39,11 +40,12 @@ spec fn pass_saw(pass: Pass, question: Question, index: Size, value: Bool) -> Bo
 
 // A part whose path was rerouted may have had either value between the looks. That's harmless if it
 // was the only one, since the others held still while it was looked at. And a log that was
-// removed meanwhile may have been made again, and had its new text taken for a copy of the old.
+// misjudged, or removed meanwhile and made again, may have new text that the looks passed over.
 spec fn pass_allows(pass: Pass, question: Question, index: Size, value: Bool) -> Bool {
   pass_saw(pass, question, index, value)
     or (pass.news.rerouted.has(index) and pass.news.rerouted.size >= 2)
     or (question is :gains(_) and pass.news.seen_gone.has(index) and value)
+    or (question is :gains(_) and pass.misjudged.has(index) and value)
 }
 
 // Whether the part may have had this value at any time from the previous check to the end of this.
@@ -120,7 +122,9 @@ pub fn Pass.is_inconclusive(self, parts: [Part]) -> Bool {
 
 fn Pass.may_mislead(self, question: Question, index: Size) -> Bool {
   if @news.rerouted.size >= 2 and @news.rerouted.has(index) { return true }
-  question is :gains(_) and @second[index] == :known(false) and @news.seen_gone.has(index)
+  question is :gains(_)
+    and @second[index] is :known(false) | :unsure
+    and (@news.seen_gone.has(index) or @misjudged.has(index))
 }
 
 fn Pass.finding(self, question: Question, index: Size) -> Finding {

@@ -1,10 +1,16 @@
 // Follows a log by its name, and says whether a phrase has been written to it since the start.
 import file_details
 import io
+import system
+import ./arrival { Arrival }
 import ./blackout { Blackout, Unread }
 import ./mentions { Mentions }
-import ./origins { Origins, is_renamed_over, is_same_file, is_unlinked, place_of_link }
+import ./origins {
+  Origins, Place, has_lost_name, is_same_file, is_unlinked, is_younger, leads_to, places_of,
+  was_short_lived,
+}
 import ./search { Phrase, Search }
+import ./unwatched { is_folder_quiet }
 
 const chunk_bytes = 1 << 20
 const anchor_bytes = 4096
@@ -18,7 +24,7 @@ const sample_bytes = 256 << 10
 pub type Progress = gained | not_gained | behind | unsure
 
 pub type Follower {
-  path: Path,
+  path: Text,
   phrase: Phrase,
   origins: Origins,
   blackout: Blackout,
@@ -27,12 +33,13 @@ pub type Follower {
   // otherwise their inodes could be given to a new log.
   set_aside: List<Cursor> = [],
   has_gained: Bool = false,
-  // Where the link was, if the name was one when the cursor's file was found there.
-  link: Text? = none,
-  // The log's name has been seen to go since the cursor's file was last found there.
-  was_removed: Bool = false,
-  // The cursor's file was taken for a copy, but the watches may yet report a removal before it.
-  may_be_remade: Bool = false,
+  // Where the name and its links led when the log was last found there.
+  places: List<Place> = [],
+  // What the watches have said since then.
+  arrival: Arrival = :unheard,
+  // The log that has left the name, until it's settled whether the next file is a copy of it.
+  predecessor: Predecessor? = none,
+  presumption: Presumption = :settled,
 }
   claim every method {
     if old @has_gained { @has_gained }
@@ -40,6 +47,23 @@ pub type Follower {
   claim every method {
     if old @blackout.may_have_missed { @blackout.may_have_missed }
   }
+
+// A look can find a file before the watches say how it came. So one that may be a copy is presumed
+// to be, which makes no old text new. If the news then overturns that, the next look starts again.
+type Presumption = settled | awaiting_news | overturned
+
+// A log with old text that had the name. It has no bookmark if it could never be read. `guess` is
+// how the next file is taken to have come if no watch says.
+type Predecessor { bookmark: Bookmark?, guess: Arrival = :unclear, has_lost_name: Bool = false }
+
+// What a cursor needs to carry on in a copy of its file, which may have been closed by then.
+type Bookmark {
+  position: Size,
+  anchor: List<u8>,
+  search: Search,
+  skipped: Mentions,
+  is_fully_sampled: Bool,
+}
 
 // A place in an open file. Only what comes after it is searched.
 type Cursor {
@@ -54,17 +78,23 @@ type Cursor {
   is_fully_sampled: Bool = true,
   stage: Stage = :following,
   sweep: Sweep? = none,
+  // The log that was renamed away before this one was made. A writer can make one between an
+  // editor's two renames, so a copy of that log may still be on its way.
+  displaced: Predecessor? = none,
 }
 
 // A search of the text before the cursor, where a rewrite may have put new lines. The mentions in
 // `known` are old. Any other is new if `knows_all`, and otherwise may be either.
 type Sweep { position: Size = 0, end: Int, known: Mentions, knows_all: Bool }
 
+// Any mention before `end` may be old or new.
+fn Sweep.for_doubt(end: Int) -> Sweep { Sweep { end, known: Mentions.new(), knows_all: false } }
+
 // A stage only ends once its reads have worked, so a read that fails loses no text.
 type Stage =
   | marked(Size)  // This many bytes are old, and `take_samples` hasn't read them yet.
   | following
-  // The file is a copy that has been renamed over the one that was read so far.
+  // The file is a copy that has taken the name of the one that was read so far.
   | copied
   // The text before `position` has changed, and `start_over` has yet to deal with that.
   | rewritten(Rewrite)
@@ -75,7 +105,7 @@ type Rewrite = in_place | other
 
 // Marks the end of the log, if there is one yet. It reads nothing, so that a slow disk doesn't
 // delay the next log's mark and make some of its new text old.
-pub fn Follower.start(path: Path, phrase: Phrase) -> Follower {
+pub fn Follower.start(path: Str, phrase: Phrase) -> Follower {
   origins = Origins.start()
   var follower = Follower {
     path,
@@ -90,24 +120,47 @@ pub fn Follower.start(path: Path, phrase: Phrase) -> Follower {
 }
 
 fn Follower.mark_end(edit self) {
-  @link = place_of_link(@path)
-  file = open_if_present(@path) else return
+  @places = places_of(@path)
+  file = open_if_present(@name()) else return
   size = file.size()
   @cursor = Cursor.at(file, size, @phrase)
 }
 
 pub fn Follower.end_startup(edit self) { @origins.end_startup() }
 
-// The watches have reported all that happened before the last look, and the name didn't go.
-pub fn Follower.note_no_removal(edit self) {
-  if not @was_removed { @may_be_remade = false }
+// The operator named it on the command line.
+fn Follower.name(self) -> Path { system.any_path(@path) }
+
+// A file that isn't open may have its inode given to the next one, so a look can't tell.
+pub fn Follower.note_removal(edit self) {
+  if @blackout.unread is not none { @note_no_unread_file() }
 }
 
-pub fn Follower.note_removal(edit self) {
-  @was_removed = true
+// Call this once the watches have reported all that happened before the last look.
+pub fn Follower.hear(edit self, arrival: Arrival) {
+  @arrival = @arrival.then(arrival)
+  if @presumption is not :awaiting_news { return }
+  if @likely_arrival() is :renamed {
+    // The arrival is kept, since the news may have told of the next copy too.
+    @predecessor = none
+    @presumption = :settled
+  } else {
+    @presumption = :overturned
+  }
+}
 
-  // A file that isn't open may have its inode given to the next one, so a look can't tell.
-  if @blackout.unread is not none { @blackout.note_gone() }
+// Whether the last look may have taken new text for old. The next one puts that right.
+pub fn Follower.is_misjudged(self) -> Bool { @presumption is :overturned }
+
+fn Follower.likely_arrival(self) -> Arrival {
+  if @arrival is :unheard and @predecessor is some(last) { last.guess } else { @arrival }
+}
+
+// The cursor's file is the log, and how it came no longer matters.
+fn Follower.settle(edit self) {
+  @arrival = :unheard
+  @predecessor = none
+  @presumption = :settled
 }
 
 // Searches what has been written since the last call. It stops at about `stop_at`.
@@ -122,7 +175,7 @@ pub fn Follower.check(edit self, stop_at: MonotonicTime) -> Progress {
 }
 
 fn Follower.catch_up(edit self, stop_at: MonotonicTime) -> Progress {
-  named = open_if_present(@path) catch e {
+  named = open_if_present(@name()) catch e {
     @note_unreadable(is_original: false)
 
     // A file that's open can still be read, and may be emptied before its name can be opened again.
@@ -138,53 +191,128 @@ fn Follower.catch_up(edit self, stop_at: MonotonicTime) -> Progress {
   if progress is not :not_gained { return progress }
 
   file = take named else {
-    @replace_cursor(none)
-    @blackout.note_gone()
+    @note_vacancy()
     return :not_gained
   }
 
-  is_same = @cursor is some(cursor) and is_same_file(cursor.file, file)
-  is_followed = is_same and not (@may_be_remade and @was_removed)
-  if is_followed { @blackout.note_gone() } else { @switch_to(file) }
-  @was_removed = false
-  if is_followed { :not_gained } else { @read_on(stop_at) }
+  // If a link has been repointed since the file was opened, these are some other file's places.
+  places = places_of(@path)
+  if places != @places and not leads_to(@name(), file) { return :behind }
+
+  is_followed = @cursor is some(cursor) and is_same_file(cursor.file, file)
+  if is_followed and not @is_misjudged() {
+    @places = places
+    @blackout.note_gone()
+    if @presumption is :settled { @settle() }
+    return :not_gained
+  }
+
+  if is_followed { @judge_again(file) } else { @switch_to(file, places) }
+  @places = places
+  @read_on(stop_at)
+}
+
+fn Follower.note_vacancy(edit self) {
+  if @predecessor is none and @cursor is some(last) { @predecessor = last.as_predecessor() }
+
+  // While the folder is busy, this may be the gap in a second edit, which has replaced the backup.
+  if edit @predecessor is some(last) and last.has_lost_name and is_folder_quiet(@path) {
+    last.guess = :after_removal
+  }
+
+  @replace_cursor(none)
+  @presumption = :settled
+  @note_no_unread_file()
+}
+
+// If a file that couldn't be read had the name, it has gone.
+fn Follower.note_no_unread_file(edit self) {
+  if @blackout.unread is some(unread) and unread.last_seen.size > 0 {
+    @settle()
+    @predecessor = Predecessor { bookmark: none }
+  }
+
+  @blackout.note_gone()
 }
 
 // Finds out what it can of a log that couldn't be opened.
 fn Follower.note_unreadable(edit self, is_original: Bool) {
-  found = file_details.metadata(@path, follow: true) catch _ { return @blackout.note_hidden() }
-  file = found else return @blackout.note_gone()
+  found = file_details.metadata(@name(), follow: true) catch _ { return @blackout.note_hidden() }
+  file = found else return @note_no_unread_file()
 
   // A cursor keeps its own place, and a folder has no text.
   is_followed = @cursor is some(cursor)
     and (file_details.metadata_of(cursor.file).is_same_file(file) catch _ { false })
   if is_followed or file.kind is :folder {
-    @blackout.note_gone()
+    @note_no_unread_file()
   } else {
     @blackout.note_file(file, is_original)
+    places = places_of(@path) catch _ { return }
+
+    // A file that's somewhere else is no more a copy than one that follows a removal.
+    if @is_elsewhere(places) { @arrival = :after_removal }
+    @places = places
   }
 }
 
-fn Follower.switch_to(edit self, take file: io.File) {
+fn Follower.switch_to(edit self, take file: io.File, places: [Place]) {
   has_new_stamps = @origins.is_new(file)
   returning = @set_aside.find_where(cursor => is_same_file(cursor.file, file))
-  is_copy = not @was_removed and @cursor is some(last) and is_renamed_over(last.file, file, @link)
-  link = place_of_link(@path)
+  original = @possible_original(file, places)
   unread = @blackout.end(file_details.metadata_of(file))
-  @link = link
-  @may_be_remade = false
   if returning is some(index) {
     @replace_cursor(@set_aside.remove(index))
   } else if unread.is_old or not has_new_stamps {
     @replace_cursor(Cursor.after_old_text(file, unread, @phrase))
-  } else if is_copy and edit @cursor is some(cursor) {
-    // An editor saves by renaming a copy over the file, and the copy has the old text.
-    @may_be_remade = true
-    cursor.file = file
-    cursor.stage = :copied
+  } else if original is some(last) {
+    // An editor saves by renaming a copy onto the name, and the copy has the old text.
+    @replace_cursor(match last.bookmark {
+      some(bookmark) => Cursor.in_copy(file, bookmark)
+      none => Cursor.after_old_text(file, unread, @phrase)
+    })
+
+    @predecessor = last
+    @presumption = :awaiting_news
+    return
   } else {
     @replace_cursor(Cursor.at_start(file, @phrase))
   }
+
+  @settle()
+}
+
+// An editor's copy takes the very name that the log had, or that a link to it had.
+fn Follower.is_elsewhere(self, places: [Place]) -> Bool {
+  places.last() is some(place) and not @places.has(place)
+}
+
+// The log whose old text may have been copied into a file that has been found at these places.
+fn Follower.possible_original(self, file: io.File, places: [Place]) -> Predecessor? {
+  if @is_elsewhere(places) { return none }
+  if @predecessor is not none { return @predecessor }
+  last = try @cursor
+
+  // A file that's as old as the last one isn't a copy of it.
+  if last.displaced is not none and not is_younger(file, last.file) { return last.displaced }
+  var original = try last.as_predecessor()
+  has_replaced_link = places.last() != @places.last()
+  if original.has_lost_name or has_replaced_link { original.guess = :renamed }
+  original
+}
+
+// The cursor's file was presumed to be a copy, and the news hasn't borne that out.
+fn Follower.judge_again(edit self, take file: io.File) {
+  arrival = @likely_arrival()
+  edit cursor = @cursor else panic("only an open file is presumed to be a copy")
+  if arrival is :unclear and not cursor.has_no_old_mention() {
+    cursor.sweep = Sweep.for_doubt(cursor.position)
+  } else {
+    cursor = Cursor.at_start(file, @phrase)
+  }
+
+  if arrival is :created | :unclear { cursor.displaced = @predecessor }
+  @blackout.note_gone()
+  @settle()
 }
 
 // A file that's all new isn't kept, since it can be read again from its start.
@@ -224,11 +352,43 @@ fn Cursor.after_old_text(take file: io.File, unread: Unread, phrase: Phrase) -> 
   var cursor = Cursor.at(file, unread.old_size, phrase)
   if unread.was_written {
     // That may have been a rewrite, so the phrase is only known not to be new if it's nowhere.
-    cursor.sweep = Sweep { end: unread.last_seen.size, known: Mentions.new(), knows_all: false }
+    cursor.sweep = Sweep.for_doubt(unread.last_seen.size)
   }
 
   cursor
 }
+
+fn Cursor.in_copy(take file: io.File, take bookmark: Bookmark) -> Cursor {
+  Bookmark { position, anchor, search, skipped, is_fully_sampled } = take bookmark
+  Cursor {
+    file,
+    position,
+    anchor,
+    search,
+    skipped,
+    is_fully_sampled,
+    is_all_new: false,
+    stage: :copied,
+  }
+}
+
+// Call this once the file has left the name. Returns none if it's all new, since a copy of it would
+// be too.
+fn Cursor.as_predecessor(self) -> Predecessor? {
+  if @displaced is not none and was_short_lived(@file) { return @displaced }
+  if @is_all_new { return none }
+  bookmark = Bookmark {
+    position: @position,
+    anchor: @anchor,
+    search: @search,
+    skipped: @skipped,
+    is_fully_sampled: @is_fully_sampled,
+  }
+
+  Predecessor { bookmark, has_lost_name: has_lost_name(@file) }
+}
+
+fn Cursor.has_no_old_mention(self) -> Bool { @is_fully_sampled and @skipped.is_empty() }
 
 // Takes the first `size` bytes to be old. It leaves the cursor as it was if it fails.
 fn Cursor.skip_to(edit self, size: Size) {
@@ -303,7 +463,7 @@ fn Cursor.sweep_chunk(edit self) -> Reading {
 // Carries on in a file that may have any mix of the old text and new text.
 fn Cursor.start_over(edit self, how: Rewrite) -> Reading {
   @sweep = none
-  if @is_fully_sampled and @skipped.is_empty() {
+  if @has_no_old_mention() {
     // The old text never had the phrase, so it's new wherever it is.
     @position = 0
     @anchor = []

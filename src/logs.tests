@@ -22,7 +22,12 @@ fn start() -> Follower {
   Follower.start("log", copy "READY".bytes)
 }
 
-fn Follower.look(edit self) -> Progress { @check(MonotonicTime.distant_future()) }
+// As a check does, this hears the watches after it looks, and looks again if they call for that.
+fn Follower.look(edit self, news: Arrival = :unheard) -> Progress {
+  progress = @check(MonotonicTime.distant_future())
+  @hear(news)
+  if @is_misjudged() { @check(MonotonicTime.distant_future()) } else { progress }
+}
 
 // As `sed -i` does. If the name is a link, that's what is replaced.
 fn replace_by_copy(text: [u8]) {
@@ -128,9 +133,10 @@ test "after a rotation or a removal, the next log may repeat the last one" {
   var log = follow("READY\n")
   if each(true, false) {
     io.rename("log", "log.1")
+    log.hear(:created)
   } else {
     io.remove("log")
-    log.note_removal()
+    log.hear(:after_removal)
   }
 
   append("log", "READY\n")
@@ -275,20 +281,83 @@ test "rotated logs are only kept open if they have old text, and until they're r
   expect log.look() == :not_gained  // The follower, and so its files, have to last until here.
 }
 
-test "what looked like a copy is a fresh log just if the very next news has a removal" {
+test "what looked like a copy is a fresh log just if the very next news says so" {
   var log = follow("READY\n")
   io.save("log", "READY\n")
-  expect log.look() == :not_gained
   is_heard = each(true, false)
-  if is_heard { log.note_no_removal() }
-  log.note_removal()
-  log.note_no_removal()
-  expect (log.look() == :gained) == not is_heard
+  if is_heard { expect log.look() == :not_gained }
+  expect (log.look(news: each(:after_removal, :created)) == :gained) == not is_heard
+}
+
+test "a copy isn't taken for the fresh log that the news before the look told of" {
+  var log = follow("READY\n")
+  io.rename("log", "log.bak")
+  append("log", "other\n")
+  log.hear(:created)
+  io.save("log", "READY\n")
+  expect log.look(news: :renamed) == :unsure
+}
+
+test "a copy's new line counts after a backup, and so does one that the backup brings back" {
+  var log = follow("1 READY\n")
+  io.rename("log", "log.bak")
+  if each(true, false) { expect log.look() == :not_gained }
+  is_in_copy = each(true, false)
+  io.save("log", if is_in_copy { each("2 READY\n", "1 READY\n1 READY\n") } else { "1 READY\n" })
+  expect log.look(news: :renamed) == if is_in_copy { :gained } else { :not_gained }
+  append("log.bak", "1 READY\n")
+  io.rename("log.bak", "log")
+  expect log.look(news: :renamed) == :gained
+}
+
+fn back_up_and_copy() {
+  io.rename("log", "log.bak")
+  io.save("log", "READY\n")
+}
+
+test "a second edit with a backup is known for one if it's heard of along with the first" {
+  var log = follow("READY\n")
+  back_up_and_copy()
+  expect log.look(news: :renamed) == :not_gained
+  back_up_and_copy()
+  expect log.look() == :not_gained
+}
+
+test "with no watch, the gap in a second edit isn't taken for a removal" {
+  var log = follow("READY\n")
+  back_up_and_copy()
+  io.rename("log", "log.bak")
+  expect log.look() == :not_gained
+  io.save("log", "READY\n")
+  expect log.look() == :unsure
+}
+
+test "a writer's log that's seen in the gap doesn't make a second edit's copy new" {
+  var log = follow("READY\n")
+  io.rename("log", "log.bak")
+  append("log", "other\n")
+  expect log.look(news: :created) == :not_gained
+  replace_by_copy("READY\n")
+  _ = tasks.sleep(1s)
+  io.rename("log", "log.bak")
+  if each(true, false) { expect log.look(news: :renamed) == :not_gained }
+  io.save("log", "READY\n")
+  expect log.look(news: :renamed) == :not_gained
+}
+
+test "a later copy of a fresh log may repeat a line of the rotated one" {
+  var log = follow("READY\n")
+  io.rename("log", "log.1")
+  append("log", "starting\n")
+  expect log.look(news: :created) == :not_gained
+  _ = tasks.sleep(1s)
+  io.save("log", "starting\nREADY\n")
+  expect log.look(news: :renamed) == :gained
 }
 
 test "a removal that's over doesn't make a later copy a fresh log" {
   var log = follow("READY\n")
-  log.note_removal()
+  log.hear(:after_removal)
   expect log.look() == :not_gained
   io.save("log", "READY\n")
   expect log.look() == :not_gained
@@ -367,6 +436,9 @@ test "a phrase that's partly old doesn't become new in a rewrite" {
 test "a new log that gets the first one's inode is still new" {
   var log = follow("READY\n")
   io.remove("log")
+
+  // Either a watch reports the removal, or the folder is seen quiet without the log.
+  if each(true, false) { log.hear(:after_removal) } else { _ = tasks.sleep(3s) }
   expect log.look() == :not_gained
   append("log", "READY\n")
   expect log.look() == :gained
@@ -562,6 +634,7 @@ test "a copy is old and a fresh log is new, however the log is named" {
       io.rename("log", "log.1")
       log.note_removal()
       append("log", "READY\n")
+      log.hear(:created)
     }
     :fresh_behind_link => {
       if setup is not :link | :link_to_link { return }
@@ -617,7 +690,6 @@ test "a line keeps its age wherever its file goes" (moves: Moves) {
     // The file that has just left is read to its end.
     has_gained = is_in_log or (move is :swap and is_in_spare)
     expect log.look() == if has_gained { :gained } else { :not_gained }
-    log.note_no_removal()
     if has_gained { return }
   }
 }
@@ -704,7 +776,11 @@ test "a log that goes or is cut short before it can be read may have had the phr
   var log = follow_unreadable("other\n")
   append("log", "READY\n")
   match each("removed", "rotated", "remade", "emptied") {
-    "removed" => io.remove("log")
+    "removed" => {
+      io.remove("log")
+      log.note_removal()
+      log.hear(:after_removal)
+    }
     "rotated" => {
       io.rename("log", "log.1")
       append("log", "a longer line than both of those\n")

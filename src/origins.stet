@@ -1,8 +1,9 @@
 // Tells a log that was made after the start from an older one that has only been moved or linked
-// into place, as a rollback does, and from a copy that has been renamed over the last one.
+// into place, as a rollback does, and says whether it's where the last one was.
 import file_details
 import io
 import system { FileTime }
+import ./route
 
 // The kernel stamps files from a clock that may be up to this far behind the real one.
 pub const stamp_lag = 20ms
@@ -49,20 +50,42 @@ fn birth_time(file: io.File) -> FileTime? {
   }
 }
 
-// Whether `next` has taken the very name that `last` had, or that the link to it had. After a
-// rotation `last` has a name of its own, and a link that's repointed is still a link.
-pub fn is_renamed_over(last: io.File, next: io.File, link: Text?) -> Bool {
-  if is_unlinked(last) or FileInfo.real_path_of(last.handle) is :failed(:missing) { return true }
-  link is some(place) and FileInfo.real_path_of(next.handle) == :ok(place)
+// Whether `file` was made after `other`, as it must have been to be a copy of it.
+pub fn is_younger(file: io.File, other: io.File) -> Bool { made_at(file) > made_at(other) }
+
+// Whether a file that has left its name had it for next to no time.
+pub fn was_short_lived(file: io.File) -> Bool {
+  file_details.metadata_of(file).changed.moment() - made_at(file).moment() <= stamp_lag
 }
 
-// The real path of the link itself, or none if `path` doesn't name one.
-pub fn place_of_link(path: Path) -> Text? {
-  if file_details.metadata(path, follow: false)?.kind != :link { return none }
-  spelling = path.display()
-  name_at = if spelling.find_last('/') is some(slash) { slash + 1 } else { 0 }
-  folder = io.real_path(system.any_path(if name_at == 0 { "." } else { spelling[..name_at] }))
-  "{folder.trim_suffix("/")}/{spelling[name_at..]}"
+fn made_at(file: io.File) -> FileTime {
+  birth_time(file) else file_details.metadata_of(file).modified
+}
+
+// Whether the name that the file had has been removed or taken. After a rotation it has a new one.
+pub fn has_lost_name(file: io.File) -> Bool {
+  is_unlinked(file) or FileInfo.real_path_of(file.handle) is :failed(:missing)
+}
+
+// A name in a folder, however the path to that is spelled.
+pub data Place { device: Int, folder_inode: Int, name: Text }
+
+// The place that `path` names and, if that's a link, each place that it leads on to.
+pub fn places_of(path: Str) -> List<Place> {
+  var steps = List<route.Step>()
+  route.walk(path, follows_last_link: true, visit: step => if step.is_last { steps.push(step) })
+  var places = List<Place>()
+  for step in steps {
+    folder = file_details.metadata(system.any_path(step.folder), follow: true) else continue
+    places.push(Place { device: folder.device, folder_inode: folder.inode, name: step.name })
+  }
+
+  places
+}
+
+pub fn leads_to(path: Path, file: io.File) -> Bool {
+  found = file_details.metadata(path, follow: true) else return false
+  found.is_same_file(file_details.metadata_of(file))
 }
 
 pub fn is_same_file(a: io.File, b: io.File) -> Bool {

@@ -34,7 +34,7 @@ pub fn Probe.start(part: Part) -> Probe {
   match part.question {
     :exists => :exists(path)
     :absent => :absent(path)
-    :gains(phrase) => :gains(Follower.start(path, system.raw_name_bytes(phrase)))
+    :gains(phrase) => :gains(Follower.start(part.path, system.raw_name_bytes(phrase)))
   }
 }
 

@@ -4,6 +4,7 @@ import file_details
 import system { FileTime }
 import unix { Metadata }
 import ./origins { stamp_lag }
+import ./route
 
 // A disk that keeps no fractions of a second may round a stamp down by this much.
 const coarsest_stamp = 2s
@@ -21,6 +22,13 @@ pub fn Snapshot.is_current(self) -> Bool {
   after.is_same_file(before)
     and after.changed == before.changed
     and not may_be_stamped(before.changed, @taken, Clock.now())
+}
+
+// Whether no name has come or gone just now in the last folder that the path reaches.
+pub fn is_folder_quiet(path: Str) -> Bool {
+  var folder = "."
+  route.walk(path, follows_last_link: true, visit: step => { folder = step.folder })
+  Snapshot.of(system.any_path(folder)).is_current()
 }
 
 // Whether a change between these times could be given this stamp. If the folder had that already,

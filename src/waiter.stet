@@ -130,12 +130,18 @@ fn Waiter.end_startup(edit self) {
   }
 }
 
-fn Waiter.note_removals(edit self, news: News) {
+// Returns the parts whose logs this news shows to have been misjudged.
+fn Waiter.tell_logs(edit self, news: News) -> Set<Size> {
+  var misjudged = Set<Size>()
   for index, edit probe in @probes {
     if edit probe is :gains(log) {
-      if news.seen_gone.has(index) { log.note_removal() } else { log.note_no_removal() }
+      if news.seen_gone.has(index) { log.note_removal() }
+      log.hear(news.arrival(index))
+      if log.is_misjudged() { misjudged.add(index) }
     }
   }
+
+  misjudged
 }
 
 fn Waiter.elapsed(self) -> Elapsed { Clock.monotonic() - @started }
@@ -181,7 +187,7 @@ fn Waiter.check(edit self, before: News) -> Check {
 
   began = @elapsed()
   stop_at = @started + reading_ends(began, @judge.timeout)
-  @note_removals(before)
+  _ = @tell_logs(before)  // The looks that come next put those right.
   pass = @look_twice(stop_at)
   var seen = Evidence { previous: @findings, before, pass }
   var weighed = evidence.weigh(@condition, seen)
@@ -215,15 +221,17 @@ fn Waiter.look_twice(edit self, stop_at: MonotonicTime) -> Pass {
   claim every Waiter.look(_, _) returned found { found == result.first or found == result.second }
   claim last Watches.wait returned news and identical(news, result.news)
   claim after Watches.wait(_, _) returned news {
-    any Waiter.note_removals(_, given) returned _ { identical(news, given) }
+    any Waiter.tell_logs(_, given) returned misjudged {
+      identical(news, given) and identical(misjudged, result.misjudged)
+    }
   }
 
   @watches.follow(@condition.parts)
   first = @look(stop_at)
   second = @look(stop_at)
   news = @watches.wait(0s)
-  @note_removals(news)
-  Pass { first, second, news }
+  misjudged = @tell_logs(news)
+  Pass { first, second, news, misjudged }
 }
 
 fn Waiter.look(edit self, stop_at: MonotonicTime) -> List<Finding> {

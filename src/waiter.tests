@@ -335,7 +335,9 @@ test "a repeated line counts just when a log starts afresh" (
   if handovers.find_where(how => how.is_fresh) is some(step) {
     expect outcome.is_at(:succeeded, 1250ms + 1s * step)
   } else {
-    expect outcome.findings == [:known(false)]
+    // A writer's log that no check saw may have had the line, and been what was copied.
+    expect outcome.findings[0]
+      == if handovers.has(:raced_by_writer) { :unsure } else { :known(false) }
   }
 }
 
@@ -350,7 +352,10 @@ test "two handovers with no check between them may leave a line unknown, but nev
   // A fresh log that comes and goes between two checks needn't count.
   if second.is_fresh { expect outcome.findings != [:known(false)] }
   if second.is_fresh and second is not :in_new_folder { expect outcome.verdict == :succeeded }
-  if not first.is_fresh and not second.is_fresh { expect outcome.verdict == :timed_out }
+
+  // Once the writer's log has lasted a while, a copy that's made later is taken to be of that.
+  saw_fresh_log = first.is_fresh or first is :raced_slowly
+  if not saw_fresh_log and not second.is_fresh { expect outcome.verdict == :timed_out }
 }
 
 test "after a log that couldn't be read, a fresh log counts and a copy is unknown" {
@@ -367,7 +372,7 @@ test "with no watch, a repeated line only counts if the looks show a fresh start
   outcome = wait_during("gains logs/log READY", 0s, () => hand_over(how))
   expect outcome.findings[0] == match how {
     // A look that finds neither a log nor its backup has seen a removal.
-    :behind_new_link | :backup_removed_meanwhile => :known(true)
+    :behind_new_link | :in_new_folder | :backup_removed_meanwhile => :known(true)
     :renamed_over | :created_after_removal | :renamed_after_removal => :known(false)
     else => :unsure
   }
@@ -676,17 +681,17 @@ test "a pass that finds the failure isn't abandoned, though other paths moved" {
   }
 }
 
-// The second look marks the log's end.
+// The third look marks the log's end.
 test "a log that's made again in the middle of a check may repeat its old text" {
   append("log", "READY\n")
-  with FileInfo = meddler(:remake_the_log, each(2..13)) {
+  with FileInfo = meddler(:remake_the_log, each(3..22)) {
     expect wait("gains log READY and exists .").verdict == :succeeded
   }
 }
 
 test "and that check doesn't take it to be free of the phrase" {
   append("log", "READY\n")
-  with FileInfo = meddler(:remake_the_log, each(2..6)) {
+  with FileInfo = meddler(:remake_the_log, each(3..12)) {
     expect wait("exists . unless gains log READY").is_at(:failed, 0s)
   }
 }

@@ -5,6 +5,7 @@
 import system { FsError }
 import tasks
 import unix
+import ./arrival { Arrival }
 import ./condition { Part }
 import ./route
 import ./unwatched { Snapshot }
@@ -23,7 +24,16 @@ pub data News {
   // The `exists` and `absent` parts on whose paths a name has arrived, or may have in a folder that
   // can't be watched. That may be a folder or a link, and no watch says what was behind it.
   rerouted: Set<Size> = Set(),
+  // How the latest file came to be at each `gains` part's path.
+  arrivals: Map<Size, Arrival> = Map(),
   lost_events: Bool = false,
+}
+
+pub fn News.arrival(self, part: Size) -> Arrival {
+  heard = @arrivals.get(part) else return :unheard
+
+  // The events that were lost may have told of a fresh log.
+  if @lost_events and heard is :renamed { :unheard } else { heard }
 }
 
 // Whether this news casts doubt on a part's file having been present all along, or gone all along.
@@ -218,6 +228,19 @@ fn News.add(edit self, change: unix.Change, routes: Routes) {
       :metadata_changed | :watch_ended | :events_lost | :unreadable => {}
     }
 
+    if interest.is_log {
+      edit so_far = @arrivals.get_or_insert(interest.part, :unheard)
+      so_far = so_far.then(arrival_by(change.kind, interest.is_last))
+    }
+
     @needs_check = true
   }
+}
+
+table arrival_by(kind: unix.ChangeKind, is_last: Bool) -> Arrival {
+  :moved_here             | true  => :renamed
+  :created                | true  => :created
+  :removed                | true  => :after_removal
+  :removed or :moved_away | false => :in_new_folder
+  _                       | _     => :unheard
 }
