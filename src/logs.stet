@@ -35,6 +35,7 @@ pub type Follower {
   has_gained: Bool = false,
   // Where the name and its links led when the log was last found there.
   places: List<Place> = [],
+  may_have_moved: Bool = true,
   // What the watches have said since then.
   arrival: Arrival = :unheard,
   // The log that has left the name, until it's settled whether the next file is a copy of it.
@@ -136,6 +137,9 @@ pub fn Follower.note_removal(edit self) {
   if @blackout.unread is not none { @note_no_unread_file() }
 }
 
+// The same file may now be reached by other folders or links.
+pub fn Follower.note_path_change(edit self) { @may_have_moved = true }
+
 // Call this once the watches have reported all that happened before the last look.
 pub fn Follower.hear(edit self, arrival: Arrival) {
   @arrival = @arrival.then(arrival)
@@ -195,20 +199,24 @@ fn Follower.catch_up(edit self, stop_at: MonotonicTime) -> Progress {
     return :not_gained
   }
 
-  // If a link has been repointed since the file was opened, these are some other file's places.
-  places = places_of(@path)
-  if places != @places and not leads_to(@name(), file) { return :behind }
-
   is_followed = @cursor is some(cursor) and is_same_file(cursor.file, file)
-  if is_followed and not @is_misjudged() {
+  if not is_followed or @may_have_moved {
+    // If a link has been repointed since the file was opened, these are some other file's places.
+    places = places_of(@path)
+    if places != @places and not leads_to(@name(), file) { return :behind }
+    if not is_followed {
+      @switch_to(file, places)
+      return @read_on(stop_at)
+    }
+
     @places = places
-    @blackout.note_gone()
-    if @presumption is :settled { @settle() }
-    return :not_gained
+    @may_have_moved = false
   }
 
-  if is_followed { @judge_again(file) } else { @switch_to(file, places) }
-  @places = places
+  @blackout.note_gone()
+  if @presumption is :settled { @settle() }
+  if not @is_misjudged() { return :not_gained }
+  @judge_again(file)
   @read_on(stop_at)
 }
 
@@ -260,6 +268,7 @@ fn Follower.switch_to(edit self, take file: io.File, places: [Place]) {
   returning = @set_aside.find_where(cursor => is_same_file(cursor.file, file))
   original = @possible_original(file, places)
   unread = @blackout.end(file_details.metadata_of(file))
+  @places = places
   if returning is some(index) {
     @replace_cursor(@set_aside.remove(index))
   } else if unread.is_old or not has_new_stamps {
@@ -311,7 +320,6 @@ fn Follower.judge_again(edit self, take file: io.File) {
   }
 
   if arrival is :created | :unclear { cursor.displaced = @predecessor }
-  @blackout.note_gone()
   @settle()
 }
 
@@ -372,8 +380,7 @@ fn Cursor.in_copy(take file: io.File, take bookmark: Bookmark) -> Cursor {
   }
 }
 
-// Call this once the file has left the name. Returns none if it's all new, since a copy of it would
-// be too.
+// For a file that has left the name. It's none if that was all new, since a copy would be too.
 fn Cursor.as_predecessor(self) -> Predecessor? {
   if @displaced is not none and was_short_lived(@file) { return @displaced }
   if @is_all_new { return none }

@@ -132,10 +132,12 @@ fn Waiter.end_startup(edit self) {
 
 // Returns the parts whose logs this news shows to have been misjudged.
 fn Waiter.tell_logs(edit self, news: News) -> Set<Size> {
+  is_blind = news.lost_events or @watches.problem is not none
   var misjudged = Set<Size>()
   for index, edit probe in @probes {
     if edit probe is :gains(log) {
       if news.seen_gone.has(index) { log.note_removal() }
+      if is_blind or news.arrivals.has(index) { log.note_path_change() }
       log.hear(news.arrival(index))
       if log.is_misjudged() { misjudged.add(index) }
     }

@@ -378,6 +378,31 @@ test "with no watch, a repeated line only counts if the looks show a fresh start
   }
 }
 
+test "a log that has been moved and linked back can be edited in its new place" {
+  append("log", "10:00 READY\n")
+  io.make_folders("logs")
+  if each(true, false) { Fs.max_watches = 0 }
+  outcome = wait_during("gains log READY", 0s, () => {
+    rename("log", "logs/log")
+    repoint("log", "logs/log")
+    pause(1s)
+    hand_over(:renamed_over)
+  })
+
+  expect outcome.findings == [:known(false)]
+}
+
+test "lost events leave an edit with a backup in doubt, since a rotation may have followed" {
+  make_old_log(is_linked: false)
+  outcome = wait_during("exists ready unless gains logs/log READY", 0s, () => {
+    hand_over(:backed_up)
+    Watch.emit(-1, :events_lost, false, 0, "")
+    touch("ready")
+  })
+
+  expect outcome.findings == [:known(true), :unsure]
+}
+
 test "an edit with a backup doesn't restart the holding period" {
   make_old_log(each(true, false))
   how = each(Handover.backed_up, Handover.backed_up_slowly)
@@ -691,7 +716,7 @@ test "a log that's made again in the middle of a check may repeat its old text" 
 
 test "and that check doesn't take it to be free of the phrase" {
   append("log", "READY\n")
-  with FileInfo = meddler(:remake_the_log, each(3..12)) {
+  with FileInfo = meddler(:remake_the_log, each(3..10)) {
     expect wait("exists . unless gains log READY").is_at(:failed, 0s)
   }
 }

@@ -24,7 +24,7 @@ pub data News {
   // The `exists` and `absent` parts on whose paths a name has arrived, or may have in a folder that
   // can't be watched. That may be a folder or a link, and no watch says what was behind it.
   rerouted: Set<Size> = Set(),
-  // How the latest file came to be at each `gains` part's path.
+  // How the latest file came to be at a `gains` part's path, for each path that has changed.
   arrivals: Map<Size, Arrival> = Map(),
   lost_events: Bool = false,
 }
