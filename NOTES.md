@@ -1,41 +1,14 @@
 # Notes
 
 ## Open questions
-- **Does a state that is over before it can be checked count?** We assume that it doesn't. A marker
-  that's made and removed between two checks neither meets the condition nor fails the wait, though
-  it does restart a holding period, unless its folder came with it. That gap is usually a fraction of
-  a millisecond, but it's 5 ms beside a busy log, and a second or more while a huge one is read. Nor
-  does a log count that comes and goes in it, or a link that's repointed and put back. "Never missed"
-  is taken to be about a condition that becomes true during startup and stays true.
-- **When does text start to be new?** When the command notes where each log ends, which is the first
-  thing that it does, a millisecond or so after it's launched. Text from before that is old. A script
-  that launches the writer at the same time has to use `--started`. Each `gains` is marked in turn,
-  so one write in those microseconds can be new for one part and old for another.
-- **Is a copy of old text new?** After a log is rotated, a restarted service often writes the very
-  line that it wrote last time, and that has to count. So it does whenever the log was seen to start
-  afresh. Where that wasn't seen, a repeated line is taken to be old. The price is that old text
-  counts as new if someone empties the log and copies it back (`cat tmp > log`), or copies it to a
-  fresh log (`sed -i.bak`). The alternative is to leave a repeated line unknown, and then a restarted
-  service whose lines have no times would never be seen to be ready.
-- **Does text count that's written over the middle of a log?** We assume that logs aren't written that
-  way. A change in place that leaves the last 4 KiB where they were isn't noticed, and nor is one in
-  such a copy of a log whose old text was over 256 KiB. So a log that's allocated in advance can't be
-  followed. The alternative is to read the whole log again after every write.
-- **Does a rotated log still count?** We assume that it doesn't, so a FATAL is missed if the service
-  writes it to log.1 before it reopens its log. The alternative is to follow both, and then the old
-  process could satisfy a wait for the new one.
-- **What did a log gain while it couldn't be read?** Unless it's seen to shrink, we assume that
-  what's past its earlier size was added. So if it's emptied and refilled between two checks in that
-  time, the text that was wiped is missed, and old text that's pushed further down counts as new.
-  Where the phrase can't be ruled out, `gains` stays unknown, which can keep a wait from ever
-  succeeding. But a log that comes and goes unseen behind a closed folder doesn't count, or else a
-  folder that's made private and opened a moment later would hold up the wait for good.
+None.
 
 ## Rules that must always hold
-1. It never reports success unless the whole condition was true at one time.
+1. Exit 0 from a command line with a condition means that the whole condition was true at one time.
 2. A condition that becomes true while the command is starting is never missed, even if its folders
    or links don't exist yet.
-3. Text that was already in a log never satisfies a request for new text.
+3. Text that was already in a log never satisfies a request for new text. An old line that `sed -i`
+   leaves unchanged stays old, with or without a backup.
 4. Any lapse that it observes restarts the holding period.
 5. Failure wins when both conditions are met in the same check.
 6. A file that can't be examined is never taken to be absent, or to be free of a phrase.
@@ -43,6 +16,8 @@
 
 ## Other rules
 - A failure condition ends the wait at once. The holding period is only for success.
+- A state, a log or a link's target that comes and goes between two checks needn't count. A lapse
+  that's observed still restarts the holding period. Rule 2 is about a condition that stays true.
 - These restart the holding period too, since a lapse can't be ruled out: the condition or the
   failure condition being unknown, lost inotify events, a name on the path being swapped with another,
   and one side of an `or` taking over from the other between two checks.
@@ -52,9 +27,24 @@
   before, or 2 s more on a disk whose times are whole seconds. If the paths of two or more `exists` or
   `absent` parts lead through busy folders, those parts are unknown.
 - A check that finds success or failure counts even if it comes after the timeout.
+- Text is new from when its log's end is marked. That's the first thing that the command does, for
+  each `gains` in turn. A script that launches the writer uses `--started`.
 - A phrase is exact bytes, and all of it has to be new. Once it's gained, it stays gained.
-- A log that has been rotated away is read to its end, and no longer followed once its name leads
-  nowhere or to a log that can be read.
+- A log is followed by its name. One that has been rotated away is read to its end, and later writes
+  to it don't count once the name leads nowhere or to a log that can be read.
+- Whatever is written to a log that was seen to start afresh is new, even a repeated line or a copy
+  (`cat tmp > log`). That's a log that was seen empty, or a fresh one that's created at the name,
+  follows a removal, or is reached by a new folder or a repointed link. Where the fresh start wasn't
+  seen, a repeated line is old.
+- A fresh file that's renamed onto the log's name, after the old log was renamed away, is judged like
+  one that's renamed over it. That holds even if a writer made a log in between, unless that one
+  lasted over 20 ms and is older than the file.
+- After a log is renamed away, a repeated line in the next file is unknown if there's no telling how
+  that came: no watch reported it, a folder above it went too, or it replaced a log that no check saw.
+  With no watch, a removal is seen if a check finds the log removed and its folder not busy.
+- Text that's copied into a log from another file is new, even by `cp -p`.
+- Text that's written over the middle of a log needn't be noticed. It isn't if the last 4 KiB stay
+  where they were, in place or in a copy of a log whose old text was over 256 KiB.
 - A log that leaves its name and comes back carries on where it left off, so what it gained meanwhile
   counts.
 - All of a log that's made after the start is new. An older file that's moved or linked into place
@@ -74,7 +64,9 @@
   the part stays unknown if the log was removed, replaced or cut short before it could be read, or if
   it was written to, or had another file renamed over it, and has the phrase in a place that may be
   old.
-- A pipe, a device or a folder isn't read as a log, so its `gains` is unknown.
+- Unless a log that can't be read is seen to shrink, what's past its earlier size is taken to have
+  been added. A log that comes and goes unseen behind a closed folder doesn't count.
+ or a folder isn't read as a log, so its `gains` is unknown.
 - A file that can't be examined, a log whose text may have been missed, or a folder that can't be
   watched, gets one warning on standard error.
 - An empty path or phrase is refused, and so are nesting over 1,000 deep, a `--for` that isn't shorter

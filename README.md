@@ -53,18 +53,36 @@ when that has happened:
 The log is followed by its name, through rotation, truncation and repointed links. NOTES.md says
 what counts as new text in each case.
 
+## Limits
+These can end in a wrong exit code.
+
+| Limit | What a script can do |
+|-|-|
+| A file, a log or a link's target that comes and goes between two checks can be missed | Leave it in place until the wait ends |
+| Text that's written before the log's end is marked is old | Launch the writer after `--started` |
+| A service that's started with `> log` and at once repeats its old FATAL, or READY, can be missed | Start it with `>> log`, which avoids this |
+| So can an old line that's repeated just after an edit, before the next check | Put times in the lines, or edit before the wait |
+| Old text is new if it's copied in (`cat tmp > log`, `cp -p` into an existing log), or if an edit changes its line before the phrase | Edit and restore logs before the wait |
+| Later writes to a rotated log are missed | Have the service reopen its log, or don't rotate during the wait |
+| Text that's written over the middle of a log can be missed | Only append |
+| A log that can't be read is misjudged if it's emptied and refilled, or comes and goes behind a closed folder | Keep logs and their folders readable |
+| In a folder that can't be watched, a lapse between two checks is missed, and a log that's removed and remade between them is taken for a copy | Make the folder readable, and allow enough inotify watches |
+| Parts that were never true together can pass if a change shows in neither a watch nor an unwatched folder's change time, as with mounts, /proc, network disks or a clock that's set back | Keep the files on a local disk, or wait for a single marker |
+| A true condition can time out as unknown: if two or more `exists` or `absent` parts lead through unwatched folders that keep changing, or if a line's age can't be told, as when it's repeated after a rotation in an unwatched folder | Make the folder readable, and only append to logs |
+
 ## How it works
 It keeps an inotify watch on every folder that a path leads through, down to the nearest that exists,
 and starts each watch before it looks in that folder. It also checks once a second, for changes that
-Linux doesn't report, and ten times a second if a folder can't be watched.
+Linux doesn't report, and ten times a second if a folder can't be watched. Such a folder's change time
+says whether it kept still during a check.
 
 | In src/ | |
 |-|-|
 | condition, parse | Conditions, and how they're read and evaluated |
 | evidence | What a check's looks and events add up to |
 | judge | Success, failure, the timeout and the holding period |
-| route, watches | Which folders to watch, and what their events mean |
-| logs, origins, mentions, search | Following a log, and telling new text from old |
+| route, watches, unwatched | Which folders to watch, what their events mean, and doing without |
+| logs, origins, arrival, mentions, search | Following a log, and telling new text from old |
 | blackout | Keeping track of a log while it can't be read |
 | probes, waiter | Looking at the files, and the loop |
 | report, main | The explanation and the command line |
@@ -96,7 +114,7 @@ match the disk is only tested. The rules' numbers are those in NOTES.md.
   either is from before the cutoff. While a log can't be opened, its mark stays put as it grows, unless
   its time is set back to before the start. If it's noted to be gone, replaced or shorter, it's never
   again said to be free of the phrase. Choosing the cutoff, noting those changes and picking the text
-  to search are only tested.
+  to search are only tested. So is telling an editor's copy from a fresh log.
 
 ## What's checked at run time
 That a check's times are in order, and that it has a finding for every part. Indexes and arithmetic
@@ -108,7 +126,7 @@ all that touches the system. That includes what a look finds, which folders are 
 a change during startup (rule 2), and choosing which of a log's text is new.
 
 So rule 1 also rests on the watches reporting a part that changes and changes back within one check.
-Where there are no watches, it holds only if no part does that.
+Where there's no watch, it rests on the folder's change time showing that, which is only tested.
 
 The tests use a simulated disk, with changes and failures in the middle of a check. They compare the
 whole wait, and the following of a log, with plain models on generated changes. test/kernel.py uses the
