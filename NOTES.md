@@ -1,7 +1,10 @@
 # Notes
 
 ## Open questions
-None.
+- Rules 3 and 9 clash if the command itself moves or links an *older* log into place, and appends to
+  it before a check has seen it there. Nothing says where its old text ended, so rule 3 wins, and that
+  text is old. Is that right? The other choice is to call the part unknown, which would keep
+  `unless gains` from ever being false after a rollback to a log that has the phrase.
 
 ## Rules that must always hold
 1. Exit 0 from a command line with a condition means that the whole condition was true at one time.
@@ -12,7 +15,13 @@ None.
 4. Any lapse that it observes restarts the holding period.
 5. Failure wins when both conditions are met in the same check.
 6. A file that can't be examined is never taken to be absent, or to be free of a phrase.
-7. It ends when its time is up, and says which parts were true.
+7. It ends when its time is up, and says which parts were true. Stopping a command may then take the
+   grace period.
+8. With `--run`, exit 0 means that the command was launched once, and that the whole condition was
+   true afterwards, at a time when the command hadn't failed.
+9. What the command appends to a log is new text, however soon it's written.
+10. A wait that doesn't succeed leaves none of the command's process group running, and no other
+    process is ever signaled.
 
 ## Other rules
 - A failure condition ends the wait at once. The holding period is only for success.
@@ -28,7 +37,7 @@ None.
   `absent` parts lead through busy folders, those parts are unknown.
 - A check that finds success or failure counts even if it comes after the timeout.
 - Text is new from when its log's end is marked. That's the first thing that the command does, for
-  each `gains` in turn. A script that launches the writer uses `--started`.
+  each `gains` in turn. A script launches the writer by `--run`, or after `--started`.
 - A phrase is exact bytes, and all of it has to be new. Once it's gained, it stays gained.
 - A log is followed by its name. One that has been rotated away is read to its end, and later writes
   to it don't count once the name leads nowhere or to a log that can be read.
@@ -66,10 +75,26 @@ None.
   old.
 - Unless a log that can't be read is seen to shrink, what's past its earlier size is taken to have
   been added. A log that comes and goes unseen behind a closed folder doesn't count.
- or a folder isn't read as a log, so its `gains` is unknown.
+- A pipe, a device or a folder isn't read as a log, so its `gains` is unknown.
 - A file that can't be examined, a log whose text may have been missed, or a folder that can't be
   watched, gets one warning on standard error.
 - An empty path or phrase is refused, and so are nesting over 1,000 deep, a `--for` that isn't shorter
   than `--timeout`, and a `--started` file that exists already.
-- The exit code stands even if the explanation can't be printed. A signal ends the command with no
+- The exit code stands even if the explanation can't be printed. A signal ends the wait with no
   explanation.
+- The command of `--run` is launched just after `--started` would create its file, unless the wait has
+  failed or its time is up by then. That file is created either way. Only checks that begin after the
+  launch count towards success or the holding period.
+- The command also gets any descriptors above 2 that files-agree was given, as it would from a shell.
+- A command that fails wins over success and the timeout in the same check, and the files are checked
+  after it has ended. A true failure condition keeps its own headline. If that's found just as the
+  command ends, the report may still say that it's running.
+- A wait that times out before the launch, with the condition true and the failure condition false,
+  says `the command wasn't launched` in its headline.
+- SIGQUIT stops the command's group too, since Ctrl-\ doesn't reach its session. A signal that was
+  ignored when files-agree started stays ignored. One that comes while the group is being stopped
+  doesn't change the grace period, but ends files-agree afterwards in place of the exit code.
+- A process that has exited doesn't count as running, even if nobody has reaped it. One that's still
+  running 5 s after SIGKILL, as another user's may be, gets a warning and is left.
+- Refused, by a line that names `--run`: an empty command, a second `--run`, `--run` with
+  `--timeout 0s`, and `running` or `--grace` without `--run`.
