@@ -44,17 +44,22 @@ pub type Waiter {
   // Whether the last check may be out of date already. Before the first, there is none.
   is_stale: Bool = true,
   needs_rest: Bool = false,
-  // Startup ends with the first check that begins after `stamp_lag`.
+  // Startup ends with the first check that begins after this, which is `stamp_lag` after the last
+  // log was marked.
+  startup_time: Duration,
   is_starting: Bool = true,
   warnings: Set<Text> = Set(),
 }
 
 pub fn Waiter.start(condition: Condition, hold: Elapsed, timeout: Elapsed?) -> Waiter {
+  started = Clock.monotonic()
+  marks = condition.parts.map(part => Probe.start(part))
   Waiter {
     condition,
-    started: Clock.monotonic(),
+    started,
+    startup_time: Clock.monotonic() - started + stamp_lag,
     judge: Judge.new(hold, timeout),
-    probes: condition.parts.map(part => Probe.start(part)),
+    probes: marks,
     findings: List.filled(condition.parts.size, Finding.changing),
   }
 }
@@ -90,7 +95,7 @@ pub fn Waiter.run<E>(edit self, announce: fn() fails E) -> Outcome {
     check = @check(news)
     decision = @judge.decide(check)
     if decision is none { @warn_of_problems() }
-    if @is_starting and (check.began >= stamp_lag or decision is not none) {
+    if @is_starting and (check.began >= @startup_time or decision is not none) {
       @end_startup()
       announce()
     }
@@ -156,7 +161,7 @@ fn Waiter.time_to_next_check(self, now: Elapsed) -> Duration {
 
   if @is_stale { return 0s }
   interval = if @watches.problem is none { recheck_interval } else { poll_interval }
-  due = if @is_starting { min(@judge.next_due(), stamp_lag) } else { @judge.next_due() }
+  due = if @is_starting { min(@judge.next_due(), @startup_time) } else { @judge.next_due() }
   (due - now).clamp(0s, interval)
 }
 

@@ -198,6 +198,32 @@ test "the start is announced once, when a new log's stamp can no longer be too e
   expect times is [time] and 20ms <= time <= 100ms
 }
 
+// Makes the first look at a file take a while, as a slow disk does.
+shared type SlowStart { has_stalled: Bool = false }
+
+SlowStart is FileInfo {
+  fn stat(edit self, at: system.At, follow: Bool) -> FileInfo.stat {
+    if not @has_stalled { sim.block_core(50ms) }
+    @has_stalled = true
+    FileInfo.stat(at, follow)
+  }
+
+  forward stat_of, id_of, open_parent, read_folder, read_names, read_link_in, disk_space
+  forward get_attribute, read_attributes, check_access, has_writer_in, real_path_of, take_cause
+  forward forget_causes, are_new_files_private
+}
+
+test "that time counts from the last log's mark, however long the others took" {
+  condition = parse.parse(["gains", "slow", "READY", "or", "gains", "log", "READY"])
+  with FileInfo = SlowStart {} {
+    var waiter = Waiter.start(condition, 0s, 2s)
+    marked = Clock.monotonic()
+    var times = List<Duration>()
+    _ = waiter.run(() => times.push(Clock.monotonic() - marked))
+    expect times is [time] and 20ms <= time <= 100ms
+  }
+}
+
 test "each problem gets one warning" {
   Fs.max_watches = 0
   file_details.make_symlink("loop", "loop")
