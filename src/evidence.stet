@@ -3,13 +3,22 @@
 import ./condition { Condition, Part, Question, Truth }
 import ./judge { Standing, is_definite, is_right }
 import ./probes { Finding }
+import ./stage { Stage }
 import ./watches { News }
 
 // Files can only be examined one at a time, so one round of looks could find a mix of values that
 // never existed. There are two rounds, and the parts that kept their values had them all together.
 // `news` is what the watches reported meanwhile. The parts in `misjudged` have logs that the looks
 // took for copies, which the news didn't bear out.
-pub data Pass { first: List<Finding>, second: List<Finding>, news: News, misjudged: Set<Size> }
+pub data Pass {
+  first: List<Finding>,
+  second: List<Finding>,
+  news: News,
+  misjudged: Set<Size>,
+  // How far the command had got before the looks, and whether it has ended since the last pass.
+  stage: Stage,
+  saw_end: Bool,
+}
 
 // `previous` is what the previous check found, and `before` is the news from then until this one.
 // The passes in `abandoned` came before `pass`, and only count for the lapses that they saw.

@@ -1,6 +1,7 @@
 // Decides when the wait is over. It's told what each check found and when, and uses no clock or
 // file itself. Times are measured from the start of the wait.
 import ./condition { Condition, Truth, fills_in, holds }
+import ./stage { Stage }
 
 pub type Elapsed = Duration where it >= 0s
 
@@ -39,11 +40,24 @@ fn Standing.is_good(self) -> Bool {
 }
 
 // `now` was so at some time between `began` and `ended`. `since_last` was so the whole time from
-// the previous check to this one, as far as anything was observed.
-pub data Check { began: Elapsed, ended: Elapsed, now: Standing, since_last: Standing }
-  where began <= ended
+// the previous check to this one, as far as anything was observed. The files were looked at
+// after the command had reached `stage`.
+pub data Check {
+  began: Elapsed,
+  ended: Elapsed,
+  now: Standing,
+  since_last: Standing,
+  stage: Stage = :no_command,
+} where began <= ended
 
-spec fn saw_lapse(check: Check) -> Bool { not (check.now.is_good() and check.since_last.is_good()) }
+// A check counts for nothing before the launch, or once the command has failed.
+fn Check.is_good(self) -> Bool {
+  claim result == (@now.is_good() and @stage is :no_command | :running(_) | :exited(0))
+
+  @now.is_good() and @stage is not :not_launched and not @stage.has_failed()
+}
+
+spec fn saw_lapse(check: Check) -> Bool { not (check.is_good() and check.since_last.is_good()) }
 
 pub table Verdict | exit_code: u8 {
   succeeded       | 0
@@ -80,11 +94,14 @@ pub fn Judge.decide(edit self, check: Check) -> Verdict? {
   claim @hold == old @hold and @timeout == old @timeout
 
   // Failure wins, over success and over the timeout.
-  claim (result == :failed) == (check.now.failure is :yes)
+  claim (result == :failed)
+    == (check.now.failure is :yes
+      or check.stage is :killed(_)
+      or (check.stage is :exited(code) and code != 0))
 
   // The holding period starts at the first good check after a lapse, and at no other time.
   claim @held_since
-    == if not check.now.is_good() {
+    == if not check.is_good() {
       none
     } else if saw_lapse(check) or old @held_since is none {
       some(check.ended)
@@ -106,7 +123,10 @@ pub fn Judge.decide(edit self, check: Check) -> Verdict? {
     }
   }
 
-  if not check.now.is_good() {
+  // Or though its service was never launched, or has crashed.
+  claim if result == :succeeded { check.stage is :no_command | :running(_) | :exited(0) }
+
+  if not check.is_good() {
     @held_since = none
   } else if @held_since is none or not check.since_last.is_good() {
     @held_since = check.ended
@@ -115,7 +135,7 @@ pub fn Judge.decide(edit self, check: Check) -> Verdict? {
   @last_ended = check.ended
   @history = proof_only(@history + [check])
 
-  if check.now.failure is :yes { return :failed }
+  if check.now.failure is :yes or check.stage.has_failed() { return :failed }
   if @held_for(check.began) is some(held) and held >= @hold { return :succeeded }
   if @timeout is some(limit) and check.began >= limit { return :timed_out }
   none

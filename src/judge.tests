@@ -37,3 +37,17 @@ test "the time that a slow check takes doesn't count as holding" {
   expect judge.decide(Check { began: 7s, ended: 9s, now: good, since_last: good }) is none
   expect judge.decide(instant(9s, good)) == :succeeded
 }
+
+test "a command that has failed wins over success and over the timeout" {
+  var judge = Judge.new(0s, 1s)
+  stage = each(Stage.exited(3), Stage.killed(9))
+  expect judge.decide(Check { ..instant(each(0s, 1s), each(good, not_yet)), stage }) == :failed
+}
+
+test "the holding period starts after the launch, and goes on after exit 0" {
+  var judge = Judge.new(2s, none)
+  expect judge.decide(Check { ..instant(0s, good), stage: :not_launched }) is none
+  expect judge.decide(Check { ..instant(1s, good), stage: :running(7) }) is none
+  expect judge.decide(Check { ..instant(2s, good), stage: :exited(0) }) is none
+  expect judge.decide(Check { ..instant(3s, good), stage: :exited(0) }) == :succeeded
+}

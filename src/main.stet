@@ -1,7 +1,8 @@
-// files-agree [--for DURATION] [--timeout DURATION] [--started FILE] CONDITION [unless CONDITION]
+// files-agree [OPTIONS] CONDITION [unless CONDITION]
 import cli
 import io
 import system
+import ./job { CannotLaunch }
 import ./judge { Elapsed }
 import ./parse
 import ./report
@@ -15,27 +16,42 @@ import ./waiter { Waiter }
 //   gains PATH PHRASE  PHRASE has been written to PATH since this command started
 // After the word unless comes a second condition, which ends the wait with a failure.
 //
-// Exits with 0 on success, 1 on that failure, 124 at the timeout and 2 if it can't start.
+// Exits with 0 on success, 1 on that failure or if the --run command fails, 124 at the timeout and
+// 2 if it can't start.
 data Options {
   words: List<cli.AnyText>,
   hold: Elapsed = 0s,  // how long the condition has to hold without a lapse
   timeout: Elapsed?,   // when to give up, if ever
   started: cli.File?,  // a new file to create once it's safe to start what's being waited for
-} where hold == 0s or hold < (timeout else forever), "--for has to be shorter than --timeout"
+  run: Text?,          // a shell command to launch, once, at that point
+}
+  where run != "", "--run needs a command that isn't empty",
+    run is none or timeout != 0s, "--run needs a --timeout that's longer than 0s",
+    hold == 0s or hold < (timeout else forever), "--for has to be shorter than --timeout"
 
 Options is cli.Cli {
   words as "CONDITION"
   hold as "-f --for DURATION"
   timeout as "-t --timeout DURATION"
   started as "--started FILE"
+  run as "--run COMMAND"
 }
 
-const option_names: List<Text> = ["-f", "--for", "-t", "--timeout", "--started"]
+const option_names: List<Text> = ["-f", "--for", "-t", "--timeout", "--started", "--run"]
+
+fn end_of_options(arguments: [system.Setting]) -> Size {
+  arguments.find_where(argument => argument == "--") else arguments.size
+}
+
+// `cli.read` keeps the last use of an option, which would drop a command in silence.
+fn has_second_run(arguments: [system.Setting]) -> Bool {
+  arguments[..end_of_options(arguments)].count(argument => argument.cut('=').0 == "--run") > 1
+}
 
 // `cli.read` stops at the first -h or --help and exits with 0, which a script would take for
 // success. So the whole command line is looked over first.
 fn has_help_and_condition(arguments: [system.Setting]) -> Bool {
-  end = arguments.find_where(argument => argument == "--") else arguments.size
+  end = end_of_options(arguments)
   var has_help = false, has_condition = end + 1 < arguments.size, is_value = false
   for argument in arguments[..end] {
     (name, joined_value) = argument.cut('=')
@@ -74,13 +90,21 @@ fn main() -> u8 {
   }
 
   options = cli.read<Options>("files-agree") catch e { return cli.report(e) }
+  if has_second_run(Env.args()) {
+    return cli.report(cli.invalid("files-agree", "--run was given twice"))
+  }
+
   condition = parse.parse(options.words.map(word => word.text())) catch mistake {
     return cli.report(cli.invalid("files-agree", system.unquoted_line(mistake.message)))
   }
 
-  var waiting = Waiter.start(condition, options.hold, options.timeout)
+  var waiting = Waiter.start(condition, options.hold, options.timeout, options.run)
   outcome = waiting.run(() => announce_start(options.started?.path())) catch e {
-    return io.report(2, "files-agree: couldn't create the --started file: {e}")
+    return match e {
+      io.Error(error) => io.report(2, "files-agree: couldn't create the --started file: {error}")
+      CannotLaunch(error) =>
+        io.report(2, "files-agree: couldn't start /bin/sh for --run: {error.reason}")
+    }
   }
 
   // A script acts on the exit code, so that stands even if the explanation is lost.

@@ -1,5 +1,7 @@
 // These tests run the real main on a simulated machine.
+import exec { Script }
 import server/scenarios { CommandResult, run_command, start_command, write_file }
+import ./shell { expect_launch }
 
 fn with_tool(scene: fn()) {
   scenarios.run(main, autostart: false, files: [("ready", ""), ("app.log", "listening\n")], scene)
@@ -126,5 +128,39 @@ test "help is printed just if no word of a condition is given, wherever it's ask
     } else {
       expect outcome.exit_code == 0 and outcome.stdout.starts_with("usage: files-agree")
     }
+  })
+}
+
+test "a command that fails ends the wait" with scenarios {
+  with_tool(() => {
+    expect_launch(Script { steps: [:sleep(300ms)], code: 3 })
+    outcome = run_command("--run ./app -f 2s exists ready")
+    expect outcome.exit_code == 1
+    expect outcome.stdout.ends_with(
+      "s: the command failed\n  true     exists \"ready\"\ncommand: exited with 3\n"
+    )
+  })
+}
+
+test "a shell that can't be started is exit 2" with scenarios {
+  with_tool(() => {
+    expect_launch(Script {})
+    Exec.spawn.answer_next(:failed(:missing))
+    expect run_command("--run ./app exists ready") == CommandResult {
+      exit_code: 2,
+      stderr: "files-agree: couldn't start /bin/sh for --run: no such file or folder\n",
+    }
+  })
+}
+
+test "a misuse of --run is refused, and neither that nor help launches anything" with scenarios {
+  with_tool(() => {
+    expect run_command("--run '' exists ready") == refusal("--run needs a command that isn't empty")
+    expect run_command("--run a --run=b exists ready") == refusal("--run was given twice")
+    expect run_command("-t 0s {each("", "-f 1s")} --run 'touch ready' exists ready")
+      == refusal("--run needs a --timeout that's longer than 0s")
+    expect run_command("--run a exists ready -h") == help_refusal()
+    expect run_command("--run a --help").stdout.starts_with("usage: files-agree")
+    expect Exec.calls.is_empty()
   })
 }

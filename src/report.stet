@@ -15,16 +15,31 @@ pub fn explain(condition: Condition, outcome: Outcome) -> Text {
     page.add_formula(failure, 0)
   }
 
-  page.text
+  page.text + command_line(outcome)
+}
+
+fn command_line(outcome: Outcome) -> Text {
+  state = match outcome.stage {
+    :no_command => return ""
+    :not_launched => "not launched"
+    :running(pid) => if outcome.verdict is :succeeded { "running as {pid}" } else { "running" }
+    :exited(code) => "exited with {code}"
+    :killed(signal) => "killed by signal {signal}"
+  }
+
+  "command: {state}\n"
 }
 
 fn headline(outcome: Outcome, standing: Standing) -> Text {
   after = "after {seconds(outcome.elapsed)}"
   match outcome.verdict {
     :succeeded => "succeeded {after}"
-    :failed => "failed {after}: the failure condition is true"
+    :failed if standing.failure is :yes => "failed {after}: the failure condition is true"
+    :failed => "failed {after}: the command failed"
     :timed_out => if outcome.held_for is some(held) {
       "timed out {after}: the condition has held for only {seconds(held)}"
+    } else if standing.goal is :yes and standing.failure is :no {
+      "timed out {after}: the command wasn't launched"
     } else if standing.goal is :yes {
       "timed out {after}: the failure condition is {standing.failure.word}"
     } else {

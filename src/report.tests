@@ -1,4 +1,6 @@
+import ./judge { Verdict }
 import ./parse
+import ./stage { Stage }
 
 fn explain_timeout(line: Str, findings: [Finding], held_for: Duration? = none) -> Text {
   outcome = Outcome { verdict: :timed_out, elapsed: 5s, held_for, findings }
@@ -38,4 +40,23 @@ test "a timeout says why a true condition wasn't enough" {
 
 test "a name can't add a line to the report" {
   expect explain_timeout("exists a\nsucceeded", [:known(false)]).lines().size == 2
+}
+
+// The first and the last line of the report, when `exists a` is true.
+fn ends_of_report(verdict: Verdict, stage: Stage, has_failure: Bool) -> Text {
+  condition = parse.parse(["exists", "a", "unless", "exists", "b"])
+  findings: List<Finding> = [:known(true), :known(has_failure)]
+  report = explain(condition, Outcome { verdict, elapsed: 310ms, held_for: none, findings, stage })
+  lines = report.lines()
+  "{lines[0]} | {lines[lines.size - 1]}"
+}
+
+test ends_of_report {
+  :succeeded, :running(42), false  => "succeeded after 0.31s | command: running as 42"
+  :succeeded, :exited(0), false    => "succeeded after 0.31s | command: exited with 0"
+  :failed, :exited(3), false       => "failed after 0.31s: the command failed | command: exited with 3"
+  :failed, :killed(9), false       => "failed after 0.31s: the command failed | command: killed by signal 9"
+  :failed, :exited(3), true        => "failed after 0.31s: the failure condition is true | command: exited with 3"
+  :failed, :running(42), true      => "failed after 0.31s: the failure condition is true | command: running"
+  :timed_out, :not_launched, false => "timed out after 0.31s: the command wasn't launched | command: not launched"
 }

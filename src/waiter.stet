@@ -3,9 +3,11 @@ import system
 import tasks
 import ./condition { Condition }
 import ./evidence { Evidence, Pass }
+import ./job { Job }
 import ./judge { Check, Elapsed, Judge, Standing, Verdict }
 import ./origins { stamp_lag }
 import ./probes { Finding, Probe }
+import ./stage { Stage }
 import ./watches { News, Watches }
 
 // Some changes are never reported, such as a mount or another machine's write to a network disk, so
@@ -32,12 +34,14 @@ pub data Outcome {
   elapsed: Duration,
   held_for: Duration?,
   findings: List<Finding>,
+  stage: Stage = :no_command,
 }
 
 pub type Waiter {
   condition: Condition,
   started: MonotonicTime,
   judge: Judge,
+  job: Job,
   probes: List<Probe>,
   findings: List<Finding>,
   watches: Watches = Watches.new(),
@@ -51,7 +55,12 @@ pub type Waiter {
   warnings: Set<Text> = Set(),
 }
 
-pub fn Waiter.start(condition: Condition, hold: Elapsed, timeout: Elapsed?) -> Waiter {
+pub fn Waiter.start(
+  condition: Condition,
+  hold: Elapsed,
+  timeout: Elapsed?,
+  command: Text? = none,
+) -> Waiter {
   started = Clock.monotonic()
   marks = condition.parts.map(part => Probe.start(part))
   Waiter {
@@ -59,13 +68,14 @@ pub fn Waiter.start(condition: Condition, hold: Elapsed, timeout: Elapsed?) -> W
     started,
     startup_time: Clock.monotonic() - started + stamp_lag,
     judge: Judge.new(hold, timeout),
+    job: Job.new(command),
     probes: marks,
     findings: List.filled(condition.parts.size, Finding.changing),
   }
 }
 
 // Calls `announce` once, when startup is over or the wait is. Text that's written after that is
-// sure to be taken as new, and text from before `start` as old.
+// sure to be taken as new, and text from before `start` as old. The command is launched next.
 pub fn Waiter.run<E>(edit self, announce: fn() fails E) -> Outcome {
   // No news is dropped on its way to a check, nor a check on its way to the judge.
   claim before Waiter.check(_, given) { last Watches.wait returned news and identical(news, given) }
@@ -83,7 +93,7 @@ pub fn Waiter.run<E>(edit self, announce: fn() fails E) -> Outcome {
     standing = Standing.of(@condition, result.findings.map(finding => finding.truth()))
     match result.verdict {
       :succeeded => standing.goal is :yes and standing.failure is :no
-      :failed => standing.failure is :yes
+      :failed => standing.failure is :yes or result.stage.has_failed()
       :timed_out =>
         standing.failure is not :yes and @judge.timeout is some(limit) and result.elapsed >= limit
     }
@@ -91,19 +101,35 @@ pub fn Waiter.run<E>(edit self, announce: fn() fails E) -> Outcome {
 
   loop {
     if @needs_rest { _ = tasks.sleep(rest_when_busy) }
-    news = @watches.wait(@time_to_next_check(@elapsed()))
+    time = @time_to_next_check(@elapsed())
+    news = @job.until_end(() => @watches.wait(time))
     check = @check(news)
     decision = @judge.decide(check)
     if decision is none { @warn_of_problems() }
     if @is_starting and (check.began >= @startup_time or decision is not none) {
       @end_startup()
       announce()
+      if decision is none { @launch() }
     }
 
     if decision is some(verdict) {
       held_for = @judge.held_for(check.began)
-      return Outcome { verdict, elapsed: check.ended, held_for, findings: @findings }
+      return Outcome {
+        verdict,
+        elapsed: check.ended,
+        held_for,
+        findings: @findings,
+        stage: check.stage,
+      }
     }
+  }
+}
+
+// Time may have run out since the check began, and then the next one ends the wait.
+fn Waiter.launch(edit self) {
+  if @job.stage is :not_launched and @elapsed() < (@judge.timeout else forever) {
+    @job.launch()
+    @is_stale = true
   }
 }
 
@@ -198,8 +224,7 @@ fn Waiter.check(edit self, before: News) -> Check {
   pass = @look_twice(stop_at)
   var seen = Evidence { previous: @findings, before, pass }
   var weighed = evidence.weigh(@condition, seen)
-  for _ in 0..max_extra_passes {
-    if not seen.pass.is_inconclusive(@condition.parts) or weighed.now.failure is :yes { break }
+  while weighed.now.failure is not :yes and needs_another_pass(seen, @condition) {
     abandoned = replace(edit seen.pass, @look_twice(stop_at))
     seen.abandoned.push(abandoned)
     weighed = evidence.weigh(@condition, seen)
@@ -210,7 +235,19 @@ fn Waiter.check(edit self, before: News) -> Check {
     or seen.pass.news.has_log_writes
     or (@watches.problem is not none and @findings.has(:changing))
   @is_stale = seen.pass.news.needs_check or @findings.any(finding => finding.is_unsettled())
-  Check { began, ended: @elapsed(), now: weighed.now, since_last: weighed.since_last }
+  Check {
+    began,
+    ended: @elapsed(),
+    now: weighed.now,
+    since_last: weighed.since_last,
+    stage: seen.pass.stage,
+  }
+}
+
+// The command's end always gets one, so that its last words count. It can only end once.
+fn needs_another_pass(seen: Evidence, condition: Condition) -> Bool {
+  seen.pass.saw_end
+    or (seen.abandoned.size < max_extra_passes and seen.pass.is_inconclusive(condition.parts))
 }
 
 // When a check that began at `began` has to stop reading logs.
@@ -234,11 +271,14 @@ fn Waiter.look_twice(edit self, stop_at: MonotonicTime) -> Pass {
   }
 
   @watches.follow(@condition.parts)
+  earlier_stage = @job.stage
+  stage = @job.poll()
   first = @look(stop_at)
   second = @look(stop_at)
+  saw_end = @job.poll() != earlier_stage
   news = @watches.wait(0s)
   misjudged = @tell_logs(news)
-  Pass { first, second, news, misjudged }
+  Pass { first, second, news, misjudged, stage, saw_end }
 }
 
 fn Waiter.look(edit self, stop_at: MonotonicTime) -> List<Finding> {

@@ -1,4 +1,5 @@
 // These tests run the loop on a fake disk, in simulated time, while another task changes the files.
+import exec { FakeExec, FakeStreams, Script, Scripts }
 import file_details
 import io
 import sim
@@ -6,18 +7,22 @@ import system { Disks, FakeDisk, FakeLog }
 import tasks
 import unix { FakeWatch }
 import ./parse
+import ./shell { expect_launch }
 
 with Fs, Disk, Disks, FileInfo, FileControl = FakeDisk.new(),
   Watch = FakeWatch.new(),
-  Log = FakeLog.new()
+  Log = FakeLog.new(),
+  Exec, Scripts = FakeExec.new(),
+  Net = FakeStreams.new()
 
 fn append(path: Path, text: Str) { file_details.append(path, text, 0o644) }
 fn touch(path: Path) { append(path, "") }
 fn pause(time: Duration) { _ = tasks.sleep(time) }
 
-fn wait(line: Str, hold: Elapsed = 0s, timeout: Elapsed = 20s) -> Outcome {
+fn wait(line: Str, hold: Elapsed = 0s, timeout: Elapsed = 20s, command: Text? = none) -> Outcome {
   sim.set_max_delay(0ms)  // As on Linux, reading events that are already queued takes no wait.
-  var waiter = Waiter.start(parse.parse(line.words().map(word => copy word)), hold, timeout)
+  var waiter =
+    Waiter.start(parse.parse(line.words().map(word => copy word)), hold, timeout, command)
   waiter.run(() => {})
 }
 
@@ -744,6 +749,87 @@ test "and that check doesn't take it to be free of the phrase" {
   append("log", "READY\n")
   with FileInfo = meddler(:remake_the_log, each(3..10)) {
     expect wait("exists . unless gains log READY").is_at(:failed, 0s)
+  }
+}
+
+// The command is launched at 20 ms, when startup is over.
+fn run_app(
+  line: Str,
+  lasts: Duration,
+  code: Int = 0,
+  hold: Elapsed = 0s,
+  timeout: Elapsed = 20s,
+) -> Outcome {
+  expect_launch(Script { steps: [:sleep(lasts)], code })
+  wait(line, hold, timeout, "./app")
+}
+
+test "a condition that's true already doesn't skip the launch, and is held from then" {
+  hold = each(0s, 2s)
+  outcome = run_app("exists .", 1h, hold: hold)
+  expect outcome.is_at(:succeeded, 20ms + hold) and outcome.stage is :running(_)
+  expect Exec.calls == [["/bin/sh", "-c", "./app"]]
+}
+
+test "nothing is launched if the wait fails or times out first" {
+  expect wait("exists . unless exists .", command: "./app").is_at(:failed, 0s)
+  outcome = wait("exists .", timeout: each(5ms, 20ms), command: "./app")
+  expect outcome.verdict == :timed_out and outcome.stage is :not_launched
+  expect Exec.calls.is_empty()
+}
+
+test "nor if the start can't be announced, or time runs out while it is" {
+  condition = parse.parse(["exists", "."])
+  var refused = Waiter.start(condition, 0s, 1s, "./app")
+  expect refused.run(() => fail io.error("go", :exists)) fails io.Error { reason: :exists, .. }
+  var late = Waiter.start(condition, 0s, 1s, "./app")
+  expect late.run(() => pause(1s)).verdict == :timed_out
+  expect Exec.calls.is_empty()
+}
+
+test "a command that fails ends the wait at once, even in the holding period" {
+  if each(true, false) { hinder_watches(each(Blindness.all)) }
+  outcome = run_app(each("exists never", "exists ."), 330ms, code: 3, hold: 2s)
+  expect outcome.is_at(:failed, 350ms) and outcome.stage == :exited(3)
+}
+
+test "after exit 0 the wait goes on, with no lapse and no busy loop" {
+  outcome = run_app("exists .", 330ms, hold: 2s)
+  expect outcome.is_at(:succeeded, 2020ms) and outcome.stage == :exited(0)
+  expect Watch.add.calls.size < 20
+}
+
+// Just before the waiter's `at`th look at a file after the launch, the command logs its last words
+// and is killed.
+shared type Crasher { at: Int, looks: Int = 0 }
+
+Crasher is FileInfo {
+  fn stat(edit self, at: system.At, follow: Bool) -> FileInfo.stat {
+    if Scripts.child_with_pid(first_pid) is some(child) {
+      if @looks == @at {
+        append("log", "FATAL\n") catch e { panic("couldn't change a file: {e}") }
+        expect Exec.signal(child, :kill, false) == :done
+      }
+
+      @looks += 1
+    }
+
+    FileInfo.stat(at, follow)
+  }
+
+  forward stat_of, id_of, open_parent, read_folder, read_names, read_link_in, disk_space
+  forward get_attribute, read_attributes, check_access, has_writer_in, real_path_of, take_cause
+  forward forget_causes, are_new_files_private
+}
+
+const first_pid = 4_000_000  // This is where the fake starts counting.
+
+test "wherever in a check the command is killed, that wins and its last words are read" {
+  touch("log")
+  with FileInfo = Crasher { at: each(0..4) } {
+    outcome = run_app("gains log FATAL or exists .", 1h)
+    expect outcome.is_at(:failed, 20ms) and outcome.stage == :killed(9)
+    expect outcome.findings == [:known(true), :known(true)]
   }
 }
 

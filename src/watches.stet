@@ -116,7 +116,7 @@ fn Watches.add(edit self, folder: Path) -> Int? {
 }
 
 // Waits for at most `time`, until something happens that calls for a check. Even if `time` is zero,
-// the news has all that was reported before this call.
+// the news has all that was reported before this call. If it's canceled, the rest stays queued.
 pub fn Watches.wait(edit self, time: Duration) -> News {
   claim every Watches.read(_, _) returned changes {
     if changes.any(change => change.kind is :events_lost) { result.lost_events }
@@ -124,7 +124,7 @@ pub fn Watches.wait(edit self, time: Duration) -> News {
 
   end = Clock.monotonic() + time
   var news = News {}, overtime_events = 0
-  while overtime_events < max_events_at_once {
+  while overtime_events < max_events_at_once and not tasks.is_canceled() {
     time_left = if news.needs_check { 0s } else { max(end - Clock.monotonic(), 0s) }
     changes = @read(time_left)
     for change in changes {

@@ -1,0 +1,13 @@
+// How far the command of --run has got. Nothing here touches a process.
+
+pub type Stage =
+  | no_command  // There's no --run.
+  | not_launched
+  | running(pid: Int)
+  | exited(code: Int)
+  | killed(signal: Int)
+
+pub table Stage.has_failed(self) -> Bool {
+  :no_command or :not_launched or :running(_) or :exited(0) => false
+  :exited(_) or :killed(_)                                  => true
+}

@@ -1,0 +1,82 @@
+#!/usr/bin/env python3
+"""Runs the built program with --run, on real processes. Every command here ends by itself."""
+import os
+import re
+import signal
+import subprocess
+import time
+from pathlib import Path
+
+PROGRAM = os.environ["PROGRAM"]
+TOP = Path.cwd()
+
+
+def start(command, line, **options):
+    """The command shares standard error, and would keep a pipe open, so that goes to a file."""
+    with open("errors", "w") as errors:
+        arguments = [PROGRAM, "--timeout", "20s", "--run", command, *line.split()]
+        return subprocess.Popen(
+            arguments, stdout=subprocess.PIPE, stderr=errors, text=True, **options
+        )
+
+
+def expect_exit(process, code):
+    output, _ = process.communicate(timeout=40)
+    assert process.returncode == code, f"expected {code}, but got {process.returncode}: {output}"
+    return output
+
+
+def run(command, line, code, **options):
+    """Returns the report without its times."""
+    return re.sub(r" after [\d.]+s", "", expect_exit(start(command, line, **options), code))
+
+
+def test_what_the_command_gets():
+    Path("input").write_text("not for the command\n")
+    command = 'cat; echo "$PWD $COLOR $STET_X \udcff"; echo two >&2; echo three; touch done'
+    with open("input") as given:
+        run(command, "exists done", 0, stdin=given, env={**os.environ, "COLOR": "red", "STET_X": "x"})
+    assert Path("errors").read_bytes() == os.fsencode(f"{Path.cwd()} red x \udcff\ntwo\nthree\n")
+
+
+def test_success_leaves_the_command_running_in_its_own_session():
+    report = run("test -e go && echo UP >> log; exec sleep 10", "--started go gains log UP", 0)
+    pid = int(re.fullmatch(r"command: running as (\d+)", report.splitlines()[-1])[1])
+    time.sleep(0.1)
+    assert os.getsid(pid) == os.getpgid(pid) == pid
+    assert Path(f"/proc/{pid}/stat").read_text().split()[2] != "Z"
+    os.killpg(pid, signal.SIGKILL)
+
+
+def test_a_quick_line_is_never_missed():
+    for n in range(40):
+        run("echo UP >> log", "gains log UP", 0)
+        run(f"mkdir {n}; echo UP >> {n}/log", f"gains {n}/log UP", 0)
+
+
+def test_a_timeout_after_exit_0():
+    Path("log").write_text("UP\n")
+    assert run("echo UP >> log", "-t 1s gains log UP and exists ready", 124) == (
+        "timed out: the condition is false\n"
+        "  false    all of\n"
+        '  true       gains "log" "UP"\n'
+        '  false      exists "ready"\n'
+        "command: exited with 0\n"
+    )
+
+
+def test_last_words_count():
+    for _ in range(40):
+        assert run("echo UP >> log; kill -9 $$", "-f 10s gains log UP", 1) == (
+            'failed: the command failed\n  true     gains "log" "UP"\ncommand: killed by signal 9\n'
+        )
+        report = run("echo FATAL >> log; exit 3", "exists never unless gains log FATAL", 1)
+        assert report.startswith("failed: the failure condition is true\n"), report
+
+
+for name, test in list(globals().items()):
+    if name.startswith("test_"):
+        print(name, flush=True)
+        (TOP / name).mkdir()
+        os.chdir(TOP / name)
+        test()
