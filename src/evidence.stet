@@ -36,7 +36,7 @@ spec fn news_allows(news: News, question: Question, index: Size, value: Bool) ->
       news.lost_events or (if value { news.seen_present } else { news.seen_gone }).has(index)
     :absent =>
       news.lost_events or (if value { news.seen_gone } else { news.seen_present }).has(index)
-    :gains(_) => false
+    :gains(_) | :running => false
   }
 }
 
@@ -50,11 +50,13 @@ spec fn pass_saw(pass: Pass, question: Question, index: Size, value: Bool) -> Bo
 // A part whose path was rerouted may have had either value between the looks. That's harmless if it
 // was the only one, since the others held still while it was looked at. And a log that was
 // misjudged, or removed meanwhile and made again, may have new text that the looks passed over.
+// The looks at `running` only say how it was when the pass began.
 spec fn pass_allows(pass: Pass, question: Question, index: Size, value: Bool) -> Bool {
   pass_saw(pass, question, index, value)
     or (pass.news.rerouted.has(index) and pass.news.rerouted.size >= 2)
     or (question is :gains(_) and pass.news.seen_gone.has(index) and value)
     or (question is :gains(_) and pass.misjudged.has(index) and value)
+    or (question is :running and pass.saw_end)
 }
 
 // Whether the part may have had this value at any time from the previous check to the end of this.
@@ -131,6 +133,7 @@ pub fn Pass.is_inconclusive(self, parts: [Part]) -> Bool {
 
 fn Pass.may_mislead(self, question: Question, index: Size) -> Bool {
   if @news.rerouted.size >= 2 and @news.rerouted.has(index) { return true }
+  if question is :running { return @saw_end }
   question is :gains(_)
     and @second[index] is :known(false) | :unsure
     and (@news.seen_gone.has(index) or @misjudged.has(index))
@@ -162,6 +165,6 @@ fn is_doubted(question: Question, index: Size, finding: Finding, news: News) -> 
   match question {
     :exists => news.contradicts(index, is_present: is_true)
     :absent => news.contradicts(index, is_present: not is_true)
-    :gains(_) => false  // It can only go from false to true, so it can't change and change back.
+    :gains(_) | :running => false  // These only change one way, so they can't change back.
   }
 }

@@ -14,6 +14,7 @@ import ./waiter { Waiter }
 //   exists PATH        PATH leads to a file or a folder
 //   absent PATH        nothing is at PATH, not even a broken link
 //   gains PATH PHRASE  PHRASE has been written to PATH since this command started
+//   running            the process that --run launched hasn't ended
 // After the word unless comes a second condition, which ends the wait with a failure.
 //
 // Exits with 0 on success, 1 on that failure or if the --run command fails, 124 at the timeout and
@@ -94,7 +95,8 @@ fn main() -> u8 {
     return cli.report(cli.invalid("files-agree", "--run was given twice"))
   }
 
-  condition = parse.parse(options.words.map(word => word.text())) catch mistake {
+  words = options.words.map(word => word.text())
+  condition = parse.parse(words, has_command: options.run is not none) catch mistake {
     return cli.report(cli.invalid("files-agree", system.unquoted_line(mistake.message)))
   }
 

@@ -159,6 +159,7 @@ test "a misuse of --run is refused, and neither that nor help launches anything"
     expect run_command("--run a --run=b exists ready") == refusal("--run was given twice")
     expect run_command("-t 0s {each("", "-f 1s")} --run 'touch ready' exists ready")
       == refusal("--run needs a --timeout that's longer than 0s")
+    expect run_command("-t 1s exists ready unless not running") == refusal(`"running" needs --run`)
     expect run_command("--run a exists ready -h") == help_refusal()
     expect run_command("--run a --help").stdout.starts_with("usage: files-agree")
     expect Exec.calls.is_empty()

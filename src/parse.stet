@@ -5,15 +5,15 @@
 //     alternatives = requirements {"or" requirements}
 //     requirements = term {"and" term}
 //     term         = "not" term | "(" alternatives ")"
-//                  | "exists" PATH | "absent" PATH | "gains" PATH PHRASE
+//                  | "exists" PATH | "absent" PATH | "gains" PATH PHRASE | "running"
 import ./condition { Condition, Formula, Part, Question }
 
 pub data Mistake { message: Text }
 
-type Parser { words: List<Text>, at: Size = 0, parts: List<Part> = [] }
+type Parser { words: List<Text>, has_command: Bool, at: Size = 0, parts: List<Part> = [] }
 
-pub fn parse(words: [Text]) -> Condition fails Mistake {
-  var parser = Parser { words }
+pub fn parse(words: [Text], has_command: Bool = false) -> Condition fails Mistake {
+  var parser = Parser { words, has_command }
   parser.condition() catch TooDeep(_) {
     fail Mistake { message: "the condition is nested too deeply" }
   }
@@ -59,7 +59,21 @@ fn Parser.term(edit self) -> Formula {
 fn Parser.part(edit self) -> Part {
   if @eat("exists") { return Part { path: @operand("a path"), question: :exists } }
   if @eat("absent") { return Part { path: @operand("a path"), question: :absent } }
-  if not @eat("gains") { fail @expected(`"exists", "absent" or "gains"`) }
+  if @eat("running") {
+    if not @has_command { fail Mistake { message: `"running" needs --run` } }
+    return Part { path: none, question: :running }
+  }
+
+  if not @eat("gains") {
+    fail @expected(
+      if @has_command {
+        `"exists", "absent", "gains" or "running"`
+      } else {
+        `"exists", "absent" or "gains"`
+      }
+    )
+  }
+
   path = @operand("a path")
   Part { path, question: :gains(@operand("a phrase")) }
 }

@@ -44,3 +44,16 @@ test "deep nesting is refused, and a long list isn't" {
   expect mistake("( ".repeat(5000)) == "the condition is nested too deeply"
   expect parse_line("exists a and ".repeat(5000) + "exists a").parts.size == 5001
 }
+
+test "running takes no path, needs a command, and is an ordinary path or phrase" {
+  expect parse(["not", "running", "or", "gains", "running", "running"], has_command: true).parts
+    == [
+      Part { path: none, question: :running },
+      Part { path: "running", question: :gains("running") },
+    ]
+  expect mistake("exists running") == "no mistake"
+  expect mistake("exists a unless not running") == `"running" needs --run`
+  expect parse(["runing"], has_command: true) fails Mistake {
+    message: `expected "exists", "absent", "gains" or "running", but found "runing"`,
+  }
+}

@@ -1,8 +1,9 @@
-// Answers one part of a condition by looking at its file.
+// Answers one part of a condition by looking at its file, or at how far the command has got.
 import file_details
 import system { FsError }
 import ./condition { Part, Truth }
 import ./logs { Follower }
+import ./stage { Stage }
 
 pub type Finding =
   | known(Bool)
@@ -10,6 +11,7 @@ pub type Finding =
   | behind    // Its log has new text that hasn't been searched yet.
   | unsure    // Its log may have gained the phrase while it couldn't be read, or in a rewrite.
   | unreadable(FsError)
+  | not_launched
 
 pub fn Finding.truth(self) -> Truth {
   claim (result is :unknown) == (self is not :known(_))
@@ -26,25 +28,33 @@ pub fn describe(reason: FsError) -> Text {
   if reason is :invalid { "its links form a loop, or its path is too long" } else { "{reason}" }
 }
 
-pub type Probe = exists(Path) | absent(Path) | gains(Follower)
+pub table is_running(stage: Stage) -> Finding {
+  :no_command or :not_launched => :not_launched
+  :running(_)                  => :known(true)
+  :exited(_) or :killed(_)     => :known(false)
+}
+
+pub type Probe = exists(Path) | absent(Path) | gains(Follower) | running
 
 // For a log, this is the moment from which text is new.
 pub fn Probe.start(part: Part) -> Probe {
-  path = system.any_path(part.path)  // The operator named it on the command line.
+  name = part.path else return :running
+  path = system.any_path(name)  // The operator named it on the command line.
   match part.question {
     :exists => :exists(path)
     :absent => :absent(path)
-    :gains(phrase) => :gains(Follower.start(part.path, system.raw_name_bytes(phrase)))
+    :gains(phrase) => :gains(Follower.start(name, system.raw_name_bytes(phrase)))
+    :running => panic("`running` has no path")
   }
 }
 
-pub fn Probe.look(edit self, stop_at: MonotonicTime) -> Finding {
+pub fn Probe.look(edit self, stop_at: MonotonicTime, stage: Stage) -> Finding {
   claim if Probe.try_look failed _ { result is :unreadable(_) }
 
-  @try_look(stop_at) catch e { :unreadable(e.reason) }
+  @try_look(stop_at, stage) catch e { :unreadable(e.reason) }
 }
 
-fn Probe.try_look(edit self, stop_at: MonotonicTime) -> Finding {
+fn Probe.try_look(edit self, stop_at: MonotonicTime, stage: Stage) -> Finding {
   match edit self {
     :exists(path) => :known(file_details.metadata(path, follow: true) is not none)
     // Some programs take a lock by making a link to nothing, so a link isn't followed here.
@@ -55,5 +65,6 @@ fn Probe.try_look(edit self, stop_at: MonotonicTime) -> Finding {
       :behind => :behind
       :unsure => :unsure
     }
+    :running => is_running(stage)
   }
 }

@@ -6,8 +6,17 @@ import ./probes { Finding }
 import ./waiter { Outcome }
 
 pub fn explain(condition: Condition, outcome: Outcome) -> Text {
-  truths = outcome.findings.map(finding => finding.truth())
-  var page = Page { parts: condition.parts, findings: outcome.findings, truths }
+  // `running` is shown to match the last line, even if the command ended during the check.
+  findings = List.filled_by(condition.parts.size, i => {
+    if condition.parts[i].question is :running {
+      probes.is_running(outcome.stage)
+    } else {
+      outcome.findings[i]
+    }
+  })
+
+  truths = findings.map(finding => finding.truth())
+  var page = Page { parts: condition.parts, findings, truths }
   page.text = "{headline(outcome, Standing.of(condition, truths))}\n"
   page.add_formula(condition.goal, 0)
   if condition.failure is some(failure) {
@@ -69,10 +78,12 @@ fn Page.add_formula(edit self, formula: Formula, depth: Size) {
 }
 
 fn describe(part: Part) -> Text {
+  operand = if part.path is some(path) { " {quoted(path)}" } else { "" }
   match part.question {
-    :exists => "exists {quoted(part.path)}"
-    :absent => "absent {quoted(part.path)}"
-    :gains(phrase) => "gains {quoted(part.path)} {quoted(phrase)}"
+    :exists => "exists{operand}"
+    :absent => "absent{operand}"
+    :gains(phrase) => "gains{operand} {quoted(phrase)}"
+    :running => "running"
   }
 }
 
@@ -80,7 +91,7 @@ fn quoted(word: Str) -> Text { "\"{printf.replace_control_chars(word)}\"" }
 
 fn remark(finding: Finding) -> Text {
   match finding {
-    :known(_) => ""
+    :known(_) | :not_launched => ""
     :changing => " (it changed during the check)"
     :behind => " (not read to its end yet)"
     :unsure => " (it may have been written while the log couldn't be read, or in a rewrite)"

@@ -60,3 +60,15 @@ test ends_of_report {
   :failed, :running(42), true      => "failed after 0.31s: the failure condition is true | command: running"
   :timed_out, :not_launched, false => "timed out after 0.31s: the command wasn't launched | command: not launched"
 }
+
+test "running has no remark, and agrees with the command's state" {
+  condition = parse.parse(["running", "unless", "exists", "b"], has_command: true)
+  (stage, finding, line) = each(
+    (Stage.not_launched, Finding.not_launched, "  unknown  running"),
+    (Stage.running(42), Finding.changing, "  true     running"),
+    (Stage.killed(9), Finding.changing, "  false    running"),
+  )
+  findings: List<Finding> = [finding, :known(true)]
+  outcome = Outcome { verdict: :failed, elapsed: 0s, held_for: none, findings, stage }
+  expect explain(condition, outcome).lines()[1] == line
+}

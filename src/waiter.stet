@@ -141,11 +141,11 @@ fn Waiter.warn_of_problems(edit self) {
   }
 
   for index in 0..@findings.size {
-    path = copy @condition.parts[index].path
+    path = copy @condition.parts[index].path else continue
     match @findings[index] {
       :unreadable(reason) => @warn_once("can't examine \"{path}\" ({probes.describe(reason)})")
       :unsure => @warn_once("can't tell what \"{path}\" gained while unreadable, or in a rewrite")
-      :known(_) | :changing | :behind => {}
+      :known(_) | :changing | :behind | :not_launched => {}
     }
   }
 }
@@ -283,6 +283,6 @@ fn Waiter.look_twice(edit self, stop_at: MonotonicTime) -> Pass {
 
 fn Waiter.look(edit self, stop_at: MonotonicTime) -> List<Finding> {
   var findings = List<Finding>()
-  for edit probe in @probes { findings.push(probe.look(stop_at)) }
+  for edit probe in @probes { findings.push(probe.look(stop_at, @job.stage)) }
   findings
 }

@@ -21,8 +21,8 @@ fn pause(time: Duration) { _ = tasks.sleep(time) }
 
 fn wait(line: Str, hold: Elapsed = 0s, timeout: Elapsed = 20s, command: Text? = none) -> Outcome {
   sim.set_max_delay(0ms)  // As on Linux, reading events that are already queued takes no wait.
-  var waiter =
-    Waiter.start(parse.parse(line.words().map(word => copy word)), hold, timeout, command)
+  condition = parse.parse(line.words().map(word => copy word), command is not none)
+  var waiter = Waiter.start(condition, hold, timeout, command)
   waiter.run(() => {})
 }
 
@@ -799,6 +799,20 @@ test "after exit 0 the wait goes on, with no lapse and no busy loop" {
   expect Watch.add.calls.size < 20
 }
 
+test "running is unknown before the launch, true until the command ends, and then false" {
+  expect wait("running", timeout: 5ms, command: "./app").findings == [:not_launched]
+  expect run_app("running", 330ms).is_at(:succeeded, 20ms)
+}
+
+test "so a job can be waited for, and a service that quits in the holding period fails" {
+  (line, hold, code, verdict) = each(
+    ("exists . and not running", 0s, 0, Verdict.succeeded),
+    ("exists . and not running", 0s, 3, Verdict.failed),
+    ("exists . unless not running", 2s, 0, Verdict.failed),
+  )
+  expect run_app(line, 330ms, code, hold).is_at(verdict, 350ms)
+}
+
 // Just before the waiter's `at`th look at a file after the launch, the command logs its last words
 // and is killed.
 shared type Crasher { at: Int, looks: Int = 0 }
@@ -833,6 +847,14 @@ test "wherever in a check the command is killed, that wins and its last words ar
   }
 }
 
+test "a failure condition isn't made of `running` and a file that only changed at the end" {
+  touch("log")
+  with FileInfo = Crasher { at: each(0..4) } {
+    outcome = run_app("exists never unless running and gains log FATAL", 1h)
+    expect outcome.findings == [:known(false), :known(false), :known(true)]
+  }
+}
+
 // A plain model of the whole wait. It's told of each change as it's made, and looks at no file.
 table Ask      | words: Str {
   ready        | "exists one/ready"
@@ -840,6 +862,7 @@ table Ask      | words: Str {
   not_ready    | "absent current/ready"
   unlocked     | "absent lock"
   logged       | "gains log DONE"
+  running      | "running"
 }
 
 data Literal { ask: Ask, is_negated: Bool }
@@ -864,6 +887,8 @@ data World {
   is_linked: Bool = true,
   is_log_readable: Bool = true,
   is_logged: Bool = false,
+  is_launched: Bool = false,
+  exit_code: Int? = none,
 }
 
 // Makes the change both on the disk and in the model.
@@ -912,6 +937,7 @@ fn World.answer(self, ask: Ask) -> Bool? {
     :unlocked => not @is_locked
     // The log was opened while it could be, so its text is still seen.
     :logged => if @is_log_readable or @is_logged { @is_logged } else { none }
+    :running => if @is_launched { @exit_code is none } else { none }
   }
 }
 
@@ -935,20 +961,21 @@ fn spell(alternatives: [Requirements]) -> Text {
     .join(" or ")
 }
 
-// `worlds` has the world at the start, and then after each change. They're `step_time` apart.
+// `worlds` has the world at the start, and then after each change, with the time of each.
 fn predict(
   goal: [Requirements],
   failure: [Requirements],
   hold: Duration,
-  worlds: [World],
+  has_command: Bool,
+  worlds: [(Duration, World)],
 ) -> (Verdict, Duration) {
   var since: Duration? = none
-  for step, world in worlds {
-    now = step_time * step
+  for step, (now, world) in worlds {
     if since is some(start) and start + hold < now { break }
-    if is_met(failure, [world]) { return (:failed, now) }
+    if is_met(failure, [world]) or (world.exit_code else 0) != 0 { return (:failed, now) }
+    if has_command and not world.is_launched { continue }
 
-    both = worlds[max(step - 1, 0)..step + 1]
+    both = [worlds[max(step - 1, 0)].1, world]
     if not (is_met(goal, [world]) and is_ruled_out(failure, [world])) {
       since = none
     } else if since is none or not (is_met(goal, both) and is_ruled_out(failure, both)) {
@@ -960,12 +987,43 @@ fn predict(
 }
 
 const step_time = 300ms
+const launch_time = 20ms
+
+// A command that exits between two changes, or else outlasts the wait.
+data App { exits_after_step: Step, has_error: Bool }
+type Step = Int where 0 <= it <= 11
+
+fn App.lasts(self) -> Duration {
+  if @exits_after_step == 11 { 1h } else { step_time * @exits_after_step + 110ms }
+}
+
+fn App.code(self) -> Int {
+  if @has_error { 3 } else { 0 }
+}
+
+// Adds the launch and the exit to a history of the files.
+fn App.add_to(self, worlds: [(Duration, World)]) -> List<(Duration, World)> {
+  end = launch_time + @lasts()
+  times = (worlds.map(((time, _)) => time) + [launch_time, end]).filter(time => time < 5s).sorted()
+  times.map(now => {
+    (_, files) = worlds.last_where(((time, _)) => time <= now) else panic("the first is at 0s")
+    (
+      now,
+      World {
+        ..files,
+        is_launched: now >= launch_time,
+        exit_code: if now >= end { @code() } else { none },
+      },
+    )
+  })
+}
 
 test "a wait ends how and when a plain model says" (
   goal: Alternatives,
   unless: Requirements?,
   is_held: Bool,
   changes: Changes,
+  wanted_app: App?,
 ) {
   touch("lock")
   repoint("current", "one")
@@ -975,21 +1033,32 @@ test "a wait ends how and when a plain model says" (
   failure: List<Requirements> = if unless is some(terms) { [terms] } else { [] }
   line = if failure.is_empty() { spell(goal) } else { "{spell(goal)} unless {spell(failure)}" }
   hold = if is_held { 750ms } else { 0s }
+  app: App? = if line.contains("running") {
+    wanted_app else App { exits_after_step: 1, has_error: false }
+  } else {
+    wanted_app
+  }
+
+  if app is some(given) and not is_met(failure, [World {}]) {
+    expect_launch(Script { steps: [:sleep(given.lasts())], code: given.code() })
+  }
+
   (outcome, worlds) = tasks.all(
-    () => wait(line, hold, timeout: 5s),
+    () => wait(line, hold, timeout: 5s, command: app.map(_ => "./app")),
     () => {
       var world = World {}
-      var worlds: List<World> = [world]
+      var worlds: List<(Duration, World)> = [(0s, world)]
       for step, change in changes {
         pause(step_time)
         world.apply(change, step)
-        worlds.push(world)
+        worlds.push((step_time * (step + 1), world))
       }
 
       worlds
     },
   )
 
-  (verdict, time) = predict(goal, failure, hold, worlds)
+  history = if app is some(given) { given.add_to(worlds) } else { worlds }
+  (verdict, time) = predict(goal, failure, hold, app is not none, history)
   expect outcome.is_at(verdict, time)
 }

@@ -76,8 +76,9 @@ pub fn Watches.follow(edit self, parts: [Part]) {
 
   var routes: Routes = Map()
   for index, part in parts {
+    path = part.path else continue
     is_log = part.question is :gains(_)
-    route.walk(part.path, part.question is not :absent, step => {
+    route.walk(path, part.question is not :absent, step => {
       folder = system.any_path(step.folder)
       if @add(folder) is some(id) {
         interest = Interest { part: index, is_last: step.is_last, is_log }

@@ -74,6 +74,34 @@ def test_last_words_count():
         assert report.startswith("failed: the failure condition is true\n"), report
 
 
+def test_nothing_is_launched_after_a_failure():
+    Path("failed").touch()
+    assert run("touch launched", "running unless exists failed", 1) == (
+        "failed: the failure condition is true\n"
+        "  unknown  running\n"
+        "unless\n"
+        '  true     exists "failed"\n'
+        "command: not launched\n"
+    )
+    time.sleep(0.2)
+    assert not Path("launched").exists()
+
+
+def test_running_ends_with_the_commands_own_process():
+    Path("running").touch()
+    assert run("echo hello", "-f 500ms -t 1s exists running and running", 124) == (
+        "timed out: the condition is false\n"
+        "  false    all of\n"
+        '  true       exists "running"\n'
+        "  false      running\n"
+        "command: exited with 0\n"
+    )
+    assert Path("errors").read_text() == "hello\n"
+    for n in range(40):
+        run(f"touch {n}", f"exists {n} and not running", 0)
+        run(f"touch {n}.bad; exit 3", f"exists {n}.bad and not running", 1)
+
+
 for name, test in list(globals().items()):
     if name.startswith("test_"):
         print(name, flush=True)
