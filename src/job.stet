@@ -1,8 +1,16 @@
-// Launches the command of --run, and finds out when and how it ends.
+// Launches the command of --run, finds out when and how it ends, and stops its process group.
 import exec
 import system { FsError }
 import tasks
+import ./groups
 import ./stage { Stage }
+
+// How often /proc is read while the group is being stopped.
+const poll_interval = 10ms
+
+// SIGKILL doesn't end another user's process, or one that's stuck on a disk, and the wait has to
+// end.
+const time_to_die = 5s
 
 pub data CannotLaunch { reason: FsError }
 
@@ -40,6 +48,8 @@ pub fn Job.launch(edit self) fails CannotLaunch {
     :failed(reason) => fail CannotLaunch { reason }
   }
 
+  // Until the child is reaped, its number can't be given to some other process group.
+  Exec.defer_reaping(child, true)
   @child = child
   @stage = :running(Exec.pid(child))
 }
@@ -71,4 +81,34 @@ pub fn Job.until_end<R>(self, wait: fn() -> R) -> R {
   } else {
     wait()
   }
+}
+
+// Returns once none of the command's process group is running.
+pub fn Job.stop(self, grace: Duration) {
+  child = @child else return
+  group = Exec.pid(child)
+
+  // A signal only fails if it reaches no process that it may, and /proc shows any that are left.
+  _ = Exec.signal(child, :term, group: true)
+  _ = comes_true(grace, () => groups.activity_of(group) is :ended)
+
+  // This is sent regardless, since /proc can miss a process that keeps forking, or hide one.
+  _ = Exec.signal(child, :kill, group: true)
+  if not comes_true(
+    time_to_die,
+    () => Exec.has_ended(child) and groups.activity_of(group) is not :running,
+  ) {
+    Log.line("files-agree: some of process group {group} is still running after SIGKILL")
+  }
+}
+
+fn comes_true(time: Duration, is_true: fn() -> Bool) -> Bool {
+  end = Clock.monotonic() + time
+  while not is_true() {
+    time_left = end - Clock.monotonic()
+    if time_left <= 0s { return false }
+    _ = tasks.sleep(min(time_left, poll_interval))
+  }
+
+  true
 }

@@ -25,9 +25,12 @@ data Options {
   timeout: Elapsed?,   // when to give up, if ever
   started: cli.File?,  // a new file to create once it's safe to start what's being waited for
   run: Text?,          // a shell command to launch, once, at that point
+  // how long it gets between SIGTERM and SIGKILL if the wait doesn't succeed (5s by default)
+  grace: Elapsed?,
 }
   where run != "", "--run needs a command that isn't empty",
     run is none or timeout != 0s, "--run needs a --timeout that's longer than 0s",
+    grace is none or run is not none, "--grace needs --run",
     hold == 0s or hold < (timeout else forever), "--for has to be shorter than --timeout"
 
 Options is cli.Cli {
@@ -36,9 +39,11 @@ Options is cli.Cli {
   timeout as "-t --timeout DURATION"
   started as "--started FILE"
   run as "--run COMMAND"
+  grace as "--grace DURATION"
 }
 
-const option_names: List<Text> = ["-f", "--for", "-t", "--timeout", "--started", "--run"]
+const option_names: List<Text> = ["-f", "--for", "-t", "--timeout", "--started", "--run", "--grace"]
+const default_grace = 5s
 
 fn end_of_options(arguments: [system.Setting]) -> Size {
   arguments.find_where(argument => argument == "--") else arguments.size
@@ -114,5 +119,6 @@ fn main() -> u8 {
     Log.line("files-agree: couldn't print the explanation: {e}")
   }
 
+  if outcome.verdict is not :succeeded { waiting.job.stop(options.grace else default_grace) }
   outcome.verdict.exit_code
 }

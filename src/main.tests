@@ -160,8 +160,29 @@ test "a misuse of --run is refused, and neither that nor help launches anything"
     expect run_command("-t 0s {each("", "-f 1s")} --run 'touch ready' exists ready")
       == refusal("--run needs a --timeout that's longer than 0s")
     expect run_command("-t 1s exists ready unless not running") == refusal(`"running" needs --run`)
+    expect run_command("--grace 5s exists ready") == refusal("--grace needs --run")
     expect run_command("--run a exists ready -h") == help_refusal()
-    expect run_command("--run a --help").stdout.starts_with("usage: files-agree")
+    expect run_command("--run a --grace 1s --help").stdout.starts_with("usage: files-agree")
     expect Exec.calls.is_empty()
+  })
+}
+
+test "success leaves the command running" with scenarios {
+  with_tool(() => {
+    expect_launch(Script { steps: [:sleep(1h)] })
+    expect run_command("--run ./app exists ready").exit_code == 0
+    expect Exec.signals.is_empty()
+  })
+}
+
+test "a timeout is reported before the group is stopped, which takes 5 s by default"
+    with scenarios {
+  (option, grace) = each(("", 5s), ("--grace 2s", 2s))
+  with_tool(() => {
+    expect_launch(Script { steps: [:sleep(1h)], ignores_signals: true })
+    process = start_command("--run ./app -t 1s {option} exists never")
+    expect process.wait_for_exit(900ms + grace) is none and Exec.signals == [:term]
+    expect process.stdout().ends_with("command: running\n")
+    expect process.wait_for_exit(200ms) == 124 and Exec.signals == [:term, :kill]
   })
 }

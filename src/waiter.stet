@@ -41,7 +41,7 @@ pub type Waiter {
   condition: Condition,
   started: MonotonicTime,
   judge: Judge,
-  job: Job,
+  pub readonly job: Job,
   probes: List<Probe>,
   findings: List<Finding>,
   watches: Watches = Watches.new(),

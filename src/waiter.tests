@@ -7,7 +7,7 @@ import system { Disks, FakeDisk, FakeLog }
 import tasks
 import unix { FakeWatch }
 import ./parse
-import ./shell { expect_launch }
+import ./shell { expect_launch, first_pid }
 
 with Fs, Disk, Disks, FileInfo, FileControl = FakeDisk.new(),
   Watch = FakeWatch.new(),
@@ -835,8 +835,6 @@ Crasher is FileInfo {
   forward get_attribute, read_attributes, check_access, has_writer_in, real_path_of, take_cause
   forward forget_causes, are_new_files_private
 }
-
-const first_pid = 4_000_000  // This is where the fake starts counting.
 
 test "wherever in a check the command is killed, that wins and its last words are read" {
   touch("log")

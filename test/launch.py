@@ -1,14 +1,20 @@
 #!/usr/bin/env python3
 """Runs the built program with --run, on real processes. Every command here ends by itself."""
+import ctypes
 import os
 import re
 import signal
 import subprocess
+import sys
 import time
 from pathlib import Path
 
 PROGRAM = os.environ["PROGRAM"]
 TOP = Path.cwd()
+
+# Orphans come here and are never reaped, as in a container with no init. They mustn't hold it up.
+PR_SET_CHILD_SUBREAPER = 36
+assert ctypes.CDLL(None).prctl(PR_SET_CHILD_SUBREAPER, 1, 0, 0, 0) == 0
 
 
 def start(command, line, **options):
@@ -31,6 +37,22 @@ def run(command, line, code, **options):
     return re.sub(r" after [\d.]+s", "", expect_exit(start(command, line, **options), code))
 
 
+def is_running(pid):
+    """Whether any thread of the process is."""
+    stats = [task.read_text() for task in Path(f"/proc/{pid}/task").glob("*/stat")]
+    return any(stat.rpartition(")")[2].split()[0] != "Z" for stat in stats)
+
+
+def pid_in(name):
+    return int(Path(name).read_text())
+
+
+def timed(command, line, code):
+    began = time.monotonic()
+    run(command, line, code)
+    return time.monotonic() - began
+
+
 def test_what_the_command_gets():
     Path("input").write_text("not for the command\n")
     command = 'cat; echo "$PWD $COLOR $STET_X \udcff"; echo two >&2; echo three; touch done'
@@ -44,7 +66,7 @@ def test_success_leaves_the_command_running_in_its_own_session():
     pid = int(re.fullmatch(r"command: running as (\d+)", report.splitlines()[-1])[1])
     time.sleep(0.1)
     assert os.getsid(pid) == os.getpgid(pid) == pid
-    assert Path(f"/proc/{pid}/stat").read_text().split()[2] != "Z"
+    assert is_running(pid)
     os.killpg(pid, signal.SIGKILL)
 
 
@@ -100,6 +122,61 @@ def test_running_ends_with_the_commands_own_process():
     for n in range(40):
         run(f"touch {n}", f"exists {n} and not running", 0)
         run(f"touch {n}.bad; exit 3", f"exists {n}.bad and not running", 1)
+
+
+def test_a_group_that_ignores_sigterm_is_killed():
+    command = "trap '' TERM; sleep 15 & echo $! > child; wait"
+    began = time.monotonic()
+    assert run(command, "-t 1s --grace 200ms running and exists ready", 124) == (
+        "timed out: the condition is false\n"
+        "  false    all of\n"
+        "  true       running\n"
+        '  false      exists "ready"\n'
+        "command: running\n"
+    )
+    assert 1.2 <= time.monotonic() - began < 5 and not is_running(pid_in("child"))
+
+
+def test_children_that_are_left_get_their_grace_but_no_more_than_they_need():
+    child = "trap 'sleep .3; touch tidied; exit' TERM; touch up; sleep 15 & wait"
+    command = f"({child}) & echo $! > child; until test -e up; do sleep .01; done; exit 3"
+    assert timed(command, "--grace 15s exists never", 1) < 10
+    assert Path("tidied").exists() and not is_running(pid_in("child"))
+
+
+def test_so_does_one_that_is_only_forked_by_sigterm():
+    for n in range(20):
+        command = f"trap '((sleep .05; touch {n}) &) & exit' TERM; sleep 15 & sleep .02; touch up.{n}; wait"
+        run(command, f"exists never unless exists up.{n}", 1)
+        assert Path(str(n)).exists()
+
+
+def test_so_does_one_whose_first_thread_has_exited():
+    Path("app.py").write_text(
+        "import ctypes, signal, threading, time\n"
+        "signal.signal(signal.SIGTERM, signal.SIG_IGN)\n"
+        "touch = lambda name: open(name, 'w').close()\n"
+        "steps = lambda: [time.sleep(.1), touch('up'), time.sleep(.3), touch('tidied'), time.sleep(15)]\n"
+        "threading.Thread(target=steps).start()\n"
+        "ctypes.CDLL(None).pthread_exit(None)\n"
+    )
+    run(f"'{sys.executable}' app.py & echo $! > child", "--grace 2s exists never unless exists up", 1)
+    assert Path("tidied").exists() and not is_running(pid_in("child"))
+
+
+def test_a_process_that_leaves_the_group_is_left_alone():
+    command = "setsid sh -c 'echo $$ > pid; mv pid escaped; exec sleep 15' & wait"
+    assert timed(command, "--grace 15s exists never unless exists escaped", 1) < 10
+    assert is_running(pid_in("escaped"))
+    os.kill(pid_in("escaped"), signal.SIGKILL)
+
+
+def test_the_group_is_stopped_when_nobody_reads_the_report():
+    reader, writer = os.pipe()
+    os.close(reader)
+    line = ["--run", "echo $$ > pid; mv pid up; exec sleep 15", *"exists never unless exists up".split()]
+    assert subprocess.run([PROGRAM, *line], stdout=writer, stderr=writer, timeout=40).returncode == 1
+    assert not is_running(pid_in("up"))
 
 
 for name, test in list(globals().items()):
