@@ -42,7 +42,9 @@ pub fn Job.launch(edit self) fails CannotLaunch {
     passes_inherited_fds: true,
   }
 
-  child = match exec.start_detached(exec.any_program("/bin/sh", ["-c", line]), options) {
+  // A start that's canceled would kill the command, with no grace period.
+  shell = exec.any_program("/bin/sh", ["-c", line])
+  child = match tasks.uncanceled(forever, () => exec.start_detached(shell, options)) {
     :started(started) => started
     :not_runnable => fail CannotLaunch { reason: :invalid }
     :failed(reason) => fail CannotLaunch { reason }
@@ -64,7 +66,7 @@ fn withheld_variables() -> List<exec.Variable> {
 
 pub fn Job.poll(edit self) -> Stage {
   if @stage is :running(_) and @child is some(child) and Exec.has_ended(child) {
-    @stage = match exec.wait_for_end(child) {
+    @stage = match tasks.uncanceled(forever, () => exec.wait_for_end(child)) {
       :exited(code) => :exited(code)
       :killed(signal) => :killed(signal)
       :gone | :timed_out => panic("a child that has ended has a status")

@@ -2,11 +2,13 @@
 import cli
 import io
 import system
+import ./condition { Condition }
+import ./interrupts { Interrupts }
 import ./job { CannotLaunch }
 import ./judge { Elapsed }
 import ./parse
 import ./report
-import ./waiter { Waiter }
+import ./waiter { Interrupted, Waiter }
 
 // Waits until a condition on files has held for a given time.
 //
@@ -81,14 +83,15 @@ fn announce_start(marker: Path?) {
 }
 
 fn main() -> u8 {
-  // Once the wait is over, nothing but its verdict decides the exit code.
-  claim every Waiter.run(_, _) returned outcome {
-    result == match outcome.verdict {
-      :succeeded => 0
-      :failed => 1
-      :timed_out => 124
+  // Once the wait is over, nothing but its verdict or a signal decides the exit code.
+  claim Signals.exit_with_signal called
+    or every Waiter.run(_, _) returned outcome {
+      result == match outcome.verdict {
+        :succeeded => 0
+        :failed => 1
+        :timed_out => 124
+      }
     }
-  }
 
   if has_help_and_condition(Env.args()) {
     advice: LogLine = "to use -h or --help as a path or a phrase, put -- before the condition"
@@ -106,11 +109,34 @@ fn main() -> u8 {
   }
 
   var waiting = Waiter.start(condition, options.hold, options.timeout, options.run)
+  if options.run is none {
+    wait_and_explain(edit waiting, condition, options)
+  } else {
+    see_through(edit waiting, condition, options)
+  }
+}
+
+// Waits, and then stops the command unless the program is about to exit with 0.
+fn see_through(edit waiting: Waiter, condition: Condition, options: Options) -> u8 {
+  var interrupts = Interrupts.hold_back()
+    else return io.report(2, "files-agree: couldn't catch signals, as --run has to")
+
+  exit_code = interrupts.cancel_on_signal(() => wait_and_explain(edit waiting, condition, options))
+  if exit_code == 0 and interrupts.received() is none { return 0 }
+
+  waiting.job.stop(options.grace else default_grace)
+  signal = interrupts.received() else return exit_code
+  Signals.exit_with_signal(signal)
+  signal.exit_code()
+}
+
+fn wait_and_explain(edit waiting: Waiter, condition: Condition, options: Options) -> u8 {
   outcome = waiting.run(() => announce_start(options.started?.path())) catch e {
     return match e {
       io.Error(error) => io.report(2, "files-agree: couldn't create the --started file: {error}")
       CannotLaunch(error) =>
         io.report(2, "files-agree: couldn't start /bin/sh for --run: {error.reason}")
+      Interrupted(_) => 2  // The signal ends the program before this is used.
     }
   }
 
@@ -119,6 +145,5 @@ fn main() -> u8 {
     Log.line("files-agree: couldn't print the explanation: {e}")
   }
 
-  if outcome.verdict is not :succeeded { waiting.job.stop(options.grace else default_grace) }
   outcome.verdict.exit_code
 }

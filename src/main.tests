@@ -1,5 +1,6 @@
 // These tests run the real main on a simulated machine.
 import exec { Script }
+import unix { SignalKind }
 import server/scenarios { CommandResult, run_command, start_command, write_file }
 import ./shell { expect_launch }
 
@@ -184,5 +185,42 @@ test "a timeout is reported before the group is stopped, which takes 5 s by defa
     expect process.wait_for_exit(900ms + grace) is none and Exec.signals == [:term]
     expect process.stdout().ends_with("command: running\n")
     expect process.wait_for_exit(200ms) == 124 and Exec.signals == [:term, :kill]
+  })
+}
+
+test "a signal stops the group in the same way, however often it comes, and then ends the program"
+    with scenarios {
+  signal = each(SignalKind.int, SignalKind.term, SignalKind.hup, SignalKind.quit)
+  with_tool(() => {
+    expect_launch(Script { steps: [:sleep(1h)], ignores_signals: true })
+    process = start_command("--run ./app --grace 7s exists never")
+    expect process.wait_for_exit(500ms) is none
+    for _ in 0..23 {
+      process.signal(signal)
+      expect process.wait_for_exit(300ms) is none and Exec.signals == [:term]
+    }
+
+    expect process.wait_for_exit(200ms) == Int(signal.exit_code())
+    expect Exec.signals == [:term, :kill] and process.stdout() == "" and process.stderr() == ""
+  })
+}
+
+test "so does one that comes while the group is being stopped" with scenarios {
+  with_tool(() => {
+    expect_launch(Script { steps: [:sleep(1h)], ignores_signals: true })
+    process = start_command("--run ./app -t 1s exists never")
+    expect process.wait_for_exit(3s) is none
+    process.signal(:int)
+    expect process.wait_for_exit(2900ms) is none
+    expect process.wait_for_exit(200ms) == 130 and Exec.signals == [:term, :kill]
+  })
+}
+
+test "after a signal during startup, nothing is launched" with scenarios {
+  with_tool(() => {
+    process = start_command("--run ./app exists ready")
+    expect process.wait_for_exit(10ms) is none
+    process.signal(:term)
+    expect process.wait_for_exit(5ms) == 143 and Exec.calls.is_empty()
   })
 }

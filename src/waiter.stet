@@ -37,6 +37,9 @@ pub data Outcome {
   stage: Stage = :no_command,
 }
 
+// The task was canceled, so there's no verdict.
+pub data Interrupted {}
+
 pub type Waiter {
   condition: Condition,
   started: MonotonicTime,
@@ -103,7 +106,9 @@ pub fn Waiter.run<E>(edit self, announce: fn() fails E) -> Outcome {
     if @needs_rest { _ = tasks.sleep(rest_when_busy) }
     time = @time_to_next_check(@elapsed())
     news = @job.until_end(() => @watches.wait(time))
+    if tasks.is_canceled() { fail Interrupted {} }
     check = @check(news)
+    if tasks.is_canceled() { fail Interrupted {} }  // The check may not have heard all the news.
     decision = @judge.decide(check)
     if decision is none { @warn_of_problems() }
     if @is_starting and (check.began >= @startup_time or decision is not none) {

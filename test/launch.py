@@ -47,6 +47,13 @@ def pid_in(name):
     return int(Path(name).read_text())
 
 
+def wait_for(name):
+    end = time.monotonic() + 20
+    while not Path(name).exists():
+        assert time.monotonic() < end, f"{name} never came"
+        time.sleep(0.002)
+
+
 def timed(command, line, code):
     began = time.monotonic()
     run(command, line, code)
@@ -177,6 +184,60 @@ def test_the_group_is_stopped_when_nobody_reads_the_report():
     line = ["--run", "echo $$ > pid; mv pid up; exec sleep 15", *"exists never unless exists up".split()]
     assert subprocess.run([PROGRAM, *line], stdout=writer, stderr=writer, timeout=40).returncode == 1
     assert not is_running(pid_in("up"))
+
+
+STOP_SIGNALS = [signal.SIGINT, signal.SIGTERM, signal.SIGHUP]
+
+
+def set_stop_signals(action):
+    return lambda: [signal.signal(number, action) for number in STOP_SIGNALS]
+
+
+def test_a_repeated_signal_stops_the_group_and_then_the_program():
+    for number in STOP_SIGNALS:
+        command = f"trap '' TERM; sleep 15 & echo $! > pid; mv pid {number}; wait"
+        process = start(command, "--grace 600ms exists never", preexec_fn=set_stop_signals(signal.SIG_DFL))
+        wait_for(str(number))
+        began = time.monotonic()
+        while process.poll() is None:
+            process.send_signal(number)
+            time.sleep(0.05)
+        assert expect_exit(process, -number) == ""
+        assert 0.6 <= time.monotonic() - began < 10 and not is_running(pid_in(str(number)))
+
+
+def test_a_signal_that_was_ignored_stays_ignored():
+    process = start("touch up", "exists go", preexec_fn=set_stop_signals(signal.SIG_IGN))
+    wait_for("up")
+    for number in STOP_SIGNALS:
+        process.send_signal(number)
+    time.sleep(0.1)
+    Path("go").touch()
+    expect_exit(process, 0)
+
+
+def test_a_signal_is_heeded_while_a_huge_log_is_read():
+    process = start("truncate -s 1T log; touch up; exec sleep 15", "gains log UP")
+    wait_for("up")
+    time.sleep(0.1)
+    began = time.monotonic()
+    process.terminate()
+    assert expect_exit(process, -signal.SIGTERM) == "" and time.monotonic() - began < 10
+    os.remove("log")
+
+
+def test_a_signal_at_any_time_leaves_the_command_running_just_if_the_wait_succeeded():
+    for n in range(100):
+        process = start(f"echo $$ > pid; mv pid {n}; exec sleep 15", f"exists {n}")
+        time.sleep(0.015 + n * 0.0002)
+        process.terminate()
+        process.communicate(timeout=40)
+        assert process.returncode in [0, -signal.SIGTERM], process.returncode
+        time.sleep(0.01)
+        is_left = Path(str(n)).exists() and is_running(pid_in(str(n)))
+        assert is_left == (process.returncode == 0), (n, process.returncode)
+        if is_left:
+            os.kill(pid_in(str(n)), signal.SIGKILL)
 
 
 for name, test in list(globals().items()):
