@@ -6,3 +6,4 @@ limits src/main.stet
   may edit $--started
   may run /bin/sh -c *
   only src/job may use exec.any_program
+  only src/job may use programs

@@ -20,13 +20,21 @@ pub type Job {
   pub readonly stage: Stage,
   child: exec.ChildId? = none,
 }
+  claim (@child is not none) == @stage.is_launched()
 
 pub fn Job.new(command: Text?) -> Job {
+  claim result.stage == if command is none { :no_command } else { :not_launched }
+
   Job { command, stage: if command is none { :no_command } else { :not_launched } }
 }
 
 pub fn Job.launch(edit self) fails CannotLaunch {
   require @stage is :not_launched
+
+  claim exec.start_detached.calls.size <= 1
+  claim if succeeds {
+    exec.start_detached returned :started(_) and @stage is :running(_)
+  }
 
   line = @command else panic("only a command can be waiting for its launch")
   errors = match Exec.standard_stream(:error) {
@@ -65,6 +73,18 @@ fn withheld_variables() -> List<exec.Variable> {
 }
 
 pub fn Job.poll(edit self) -> Stage {
+  claim result == @stage
+
+  // A command only ever goes from running to ended, and the status is the one that it ended with.
+  claim result == old @stage
+    or (old @stage is :running(_) and match result {
+      :exited(code) => last exec.wait_for_end returned :exited(given) and given == code
+      :killed(_) => exec.wait_for_end returned :killed(_)
+      else => false
+    })
+
+  claim if old @stage is :running(_) and result is :running(_) { Exec.has_ended returned false }
+
   if @stage is :running(_) and @child is some(child) and Exec.has_ended(child) {
     @stage = match tasks.uncanceled(forever, () => exec.wait_for_end(child)) {
       :exited(code) => :exited(code)
@@ -87,6 +107,12 @@ pub fn Job.until_end<R>(self, wait: fn() -> R) -> R {
 
 // Returns once none of the command's process group is running.
 pub fn Job.stop(self, grace: Duration) {
+  claim before Exec.signal(_, kind, to_group) {
+    to_group and kind == if Exec.signal.calls.size == 0 { :term } else { :kill }
+  }
+
+  claim Exec.signal.calls.size == if @stage.is_launched() { 2 } else { 0 }
+
   child = @child else return
   group = Exec.pid(child)
 

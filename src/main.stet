@@ -4,7 +4,7 @@ import io
 import system
 import ./condition { Condition }
 import ./interrupts { Interrupts }
-import ./job { CannotLaunch }
+import ./job { CannotLaunch, Job }
 import ./judge { Elapsed }
 import ./parse
 import ./report
@@ -118,6 +118,14 @@ fn main() -> u8 {
 
 // Waits, and then stops the command unless the program is about to exit with 0.
 fn see_through(edit waiting: Waiter, condition: Condition, options: Options) -> u8 {
+  // The harm: a wait that didn't succeed leaves the command running, or one that did stops it.
+  claim if Waiter.run called { (Job.stop called) == (result != 0) }
+  claim if result == 0 {
+    last Waiter.run returned outcome and outcome.verdict is :succeeded
+  }
+
+  claim Waiter.run.calls.size <= 1
+
   var interrupts = Interrupts.hold_back()
     else return io.report(2, "files-agree: couldn't catch signals, as --run has to")
 

@@ -7,6 +7,8 @@ pub type Stage =
   | exited(code: Int)
   | killed(signal: Int)
 
+pub spec fn Stage.is_launched(self) -> Bool { self is :running(_) | :exited(_) | :killed(_) }
+
 pub table Stage.has_failed(self) -> Bool {
   :no_command or :not_launched or :running(_) or :exited(0) => false
   :exited(_) or :killed(_)                                  => true

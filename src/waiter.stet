@@ -91,6 +91,14 @@ pub fn Waiter.run<E>(edit self, announce: fn() fails E) -> Outcome {
     time == 0s or (last Waiter.time_to_next_check returned planned and time == planned)
   }
 
+  // The harm: a script goes ahead though its command was never launched, or has failed.
+  claim Job.launch.calls.size <= 1
+  claim if succeeds and result.verdict is :succeeded and old @job.stage is :not_launched {
+    Job.launch returned _
+      and result.stage is :running(_) | :exited(0)
+      and result.stage == @job.stage
+  }
+
   // The findings that explain the verdict bear it out.
   claim if succeeds {
     standing = Standing.of(@condition, result.findings.map(finding => finding.truth()))
@@ -103,6 +111,11 @@ pub fn Waiter.run<E>(edit self, announce: fn() fails E) -> Outcome {
   }
 
   loop {
+    invariant Job.launch.calls.size <= if @is_starting { 0 } else { 1 }
+    invariant if old @job.stage is :not_launched {
+      @job.stage is :not_launched or (@job.stage.is_launched() and Job.launch returned _)
+    }
+
     if @needs_rest { _ = tasks.sleep(rest_when_busy) }
     time = @time_to_next_check(@elapsed())
     news = @job.until_end(() => @watches.wait(time))
@@ -219,6 +232,14 @@ fn Waiter.check(edit self, before: News) -> Check {
     and @findings == weighed.findings
   claim result.now == Standing.of(@condition, @findings.map(finding => finding.truth()))
 
+  // Only a failure is concluded from looks that the command's end may have overtaken.
+  claim result.now.failure is :yes or result.stage == @job.stage
+  claim if old @job.stage.is_launched() {
+    @job.stage.is_launched()
+  } else {
+    @job.stage == old @job.stage and result.stage == @job.stage
+  }
+
   // A change that came too late for the looks gets another check.
   claim last Waiter.look_twice returned pass and (@is_stale or not pass.news.needs_check)
   claim if @findings.has(:changing) or @findings.has(:behind) { @is_stale }
@@ -230,6 +251,8 @@ fn Waiter.check(edit self, before: News) -> Check {
   var seen = Evidence { previous: @findings, before, pass }
   var weighed = evidence.weigh(@condition, seen)
   while weighed.now.failure is not :yes and needs_another_pass(seen, @condition) {
+    invariant seen.abandoned.size + 1 == Waiter.look_twice.calls.size
+
     abandoned = replace(edit seen.pass, @look_twice(stop_at))
     seen.abandoned.push(abandoned)
     weighed = evidence.weigh(@condition, seen)
@@ -269,6 +292,17 @@ fn Waiter.look_twice(edit self, stop_at: MonotonicTime) -> Pass {
   claim before Watches.wait(_, _) { Waiter.look.calls.size == 2 }
   claim every Waiter.look(_, _) returned found { found == result.first or found == result.second }
   claim last Watches.wait returned news and identical(news, result.news)
+
+  // The command is polled before the looks, and again after them.
+  claim before Waiter.look(_, _) { Job.poll.calls.size == 1 }
+  claim last Job.poll returned stage and stage == @job.stage and Job.poll.calls.size == 2
+  claim result.saw_end or result.stage == @job.stage
+  claim if old @job.stage.is_launched() {
+    @job.stage.is_launched()
+  } else {
+    @job.stage == old @job.stage and result.stage == @job.stage
+  }
+
   claim after Watches.wait(_, _) returned news {
     any Waiter.tell_logs(_, given) returned misjudged {
       identical(news, given) and identical(misjudged, result.misjudged)
