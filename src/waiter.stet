@@ -51,8 +51,8 @@ pub type Waiter {
   // Whether the last check may be out of date already. Before the first, there is none.
   is_stale: Bool = true,
   needs_rest: Bool = false,
-  // Startup ends with the first check that begins after this, which is `stamp_lag` after the last
-  // log was marked.
+  // Startup ends with the first check that begins after `stamp_lag` and ends after this, which is
+  // as long after the last log was marked.
   startup_time: Duration,
   is_starting: Bool = true,
   warnings: Set<Text> = Set(),
@@ -124,7 +124,8 @@ pub fn Waiter.run<E>(edit self, announce: fn() fails E) -> Outcome {
     if tasks.is_canceled() { fail Interrupted {} }  // The check may not have heard all the news.
     decision = @judge.decide(check)
     if decision is none { @warn_of_problems() }
-    if @is_starting and (check.began >= @startup_time or decision is not none) {
+    has_lag_passed = check.began >= stamp_lag and check.ended >= @startup_time
+    if @is_starting and (has_lag_passed or decision is not none) {
       @end_startup()
       announce()
       if decision is none { @launch() }
