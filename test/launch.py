@@ -63,8 +63,9 @@ def timed(command, line, code):
 def test_what_the_command_gets():
     Path("input").write_text("not for the command\n")
     command = 'cat; echo "$PWD $COLOR $STET_X \udcff"; echo two >&2; echo three; touch done'
+    variables = {**os.environ, "COLOR": "red", "STET_X": "x"}
     with open("input") as given:
-        run(command, "exists done", 0, stdin=given, env={**os.environ, "COLOR": "red", "STET_X": "x"})
+        run(command, "exists done", 0, stdin=given, env=variables)
     assert Path("errors").read_bytes() == os.fsencode(f"{Path.cwd()} red x \udcff\ntwo\nthree\n")
 
 
@@ -77,9 +78,17 @@ def test_success_leaves_the_command_running_in_its_own_session():
     os.killpg(pid, signal.SIGKILL)
 
 
+def test_and_what_a_launcher_left_behind():
+    report = run("sleep 10 & echo $! > child", "not running", 0)
+    time.sleep(0.1)
+    assert report.endswith("command: exited with 0\n") and is_running(pid_in("child"))
+    os.kill(pid_in("child"), signal.SIGKILL)
+
+
 def test_a_quick_line_is_never_missed():
     for n in range(40):
         run("echo UP >> log", "gains log UP", 0)
+        run("mv log log.1; echo UP >> log", "gains log UP", 0)
         run(f"mkdir {n}; echo UP >> {n}/log", f"gains {n}/log UP", 0)
 
 
@@ -153,7 +162,8 @@ def test_children_that_are_left_get_their_grace_but_no_more_than_they_need():
 
 def test_so_does_one_that_is_only_forked_by_sigterm():
     for n in range(20):
-        command = f"trap '((sleep .05; touch {n}) &) & exit' TERM; sleep 15 & sleep .02; touch up.{n}; wait"
+        trap = f"trap '( (sleep .05; touch {n}) &) & exit' TERM"
+        command = f"{trap}; sleep 15 & sleep .02; touch up.{n}; wait"
         run(command, f"exists never unless exists up.{n}", 1)
         assert Path(str(n)).exists()
 
@@ -162,12 +172,16 @@ def test_so_does_one_whose_first_thread_has_exited():
     Path("app.py").write_text(
         "import ctypes, signal, threading, time\n"
         "signal.signal(signal.SIGTERM, signal.SIG_IGN)\n"
-        "touch = lambda name: open(name, 'w').close()\n"
-        "steps = lambda: [time.sleep(.1), touch('up'), time.sleep(.3), touch('tidied'), time.sleep(15)]\n"
-        "threading.Thread(target=steps).start()\n"
+        "def work():\n"
+        "    for name in ['up', 'tidied']:\n"
+        "        time.sleep(.2)\n"
+        "        open(name, 'w').close()\n"
+        "    time.sleep(15)\n"
+        "threading.Thread(target=work).start()\n"
         "ctypes.CDLL(None).pthread_exit(None)\n"
     )
-    run(f"'{sys.executable}' app.py & echo $! > child", "--grace 2s exists never unless exists up", 1)
+    command = f"'{sys.executable}' app.py & echo $! > child"
+    run(command, "--grace 2s exists never unless exists up", 1)
     assert Path("tidied").exists() and not is_running(pid_in("child"))
 
 
@@ -181,8 +195,9 @@ def test_a_process_that_leaves_the_group_is_left_alone():
 def test_the_group_is_stopped_when_nobody_reads_the_report():
     reader, writer = os.pipe()
     os.close(reader)
-    line = ["--run", "echo $$ > pid; mv pid up; exec sleep 15", *"exists never unless exists up".split()]
-    assert subprocess.run([PROGRAM, *line], stdout=writer, stderr=writer, timeout=40).returncode == 1
+    command = "echo $$ > pid; mv pid up; exec sleep 15"
+    arguments = [PROGRAM, "--run", command, *"exists never unless exists up".split()]
+    assert subprocess.run(arguments, stdout=writer, stderr=writer, timeout=40).returncode == 1
     assert not is_running(pid_in("up"))
 
 
@@ -196,7 +211,8 @@ def set_stop_signals(action):
 def test_a_repeated_signal_stops_the_group_and_then_the_program():
     for number in STOP_SIGNALS:
         command = f"trap '' TERM; sleep 15 & echo $! > pid; mv pid {number}; wait"
-        process = start(command, "--grace 600ms exists never", preexec_fn=set_stop_signals(signal.SIG_DFL))
+        setup = set_stop_signals(signal.SIG_DFL)
+        process = start(command, "--grace 600ms exists never", preexec_fn=setup)
         wait_for(str(number))
         began = time.monotonic()
         while process.poll() is None:
