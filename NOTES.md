@@ -1,10 +1,11 @@
 # Notes
 
 ## Open questions
-- Rules 3 and 9 clash if the command itself moves or links an *older* log into place, and appends to
-  it before a check has seen it there. Nothing says where its old text ended, so rule 3 wins, and that
-  text is old. Is that right? The other choice is to call the part unknown, which would keep
-  `unless gains` from ever being false after a rollback to a log that has the phrase.
+- Rules 3 and 9 clash if the command appends to a log that it has only just put in place, before a
+  check has seen it there: an *older* file that it moved or linked in, or a copy from `sed -i` to which
+  it repeats an old line. Nothing says where the old text ended, so rule 3 wins, and that text is old.
+  Is that right? The other choice is to call the part unknown, which would keep `unless gains` from
+  ever being false after a rollback to a log that has the phrase.
 
 ## Rules that must always hold
 1. Exit 0 from a command line with a condition means that the whole condition was true at one time.
@@ -87,8 +88,9 @@
   launch count towards success or the holding period.
 - The command also gets any descriptors above 2 that files-agree was given, as it would from a shell.
 - A command that fails wins over success and the timeout in the same check, and the files are checked
-  after it has ended. A true failure condition keeps its own headline. If that's found just as the
-  command ends, the report may still say that it's running.
+  after it has ended. That check reads logs for a second at most, like any other. A true failure
+  condition keeps its own headline. If that's found just as the command ends, the report may still say
+  that it's running.
 - A wait that times out before the launch, with the condition true and the failure condition false,
   says `the command wasn't launched` in its headline.
 - SIGQUIT stops the command's group too, since Ctrl-\ doesn't reach its session. A signal that was

@@ -12,7 +12,8 @@ To build it, run `stet release -o out/files-agree`.
 |-|-|
 | `exists PATH` | PATH leads to a file or a folder |
 | `absent PATH` | nothing is at PATH, not even a broken link |
-| `gains PATH PHRASE` | PHRASE has been written to PATH since the command started |
+| `gains PATH PHRASE` | PHRASE has been written to PATH since the wait started |
+| `running` | the process that `--run` launched hasn't ended. Before the launch, it's unknown |
 
 Join parts with `not`, `and` and `or`, which bind in that order, and group them with `\(` and `\)`.
 After `unless` comes the failure condition. Each path and phrase is one argument. If one looks like
@@ -28,9 +29,11 @@ condition is true, and the failure condition false, whatever the unknown parts m
 | `-f`, `--for DURATION` | How long the condition has to hold. A lapse starts the time again. The default is `0s` |
 | `-t`, `--timeout DURATION` | When to give up. The default is never, and `0s` checks once |
 | `--started FILE` | A new file to create once it's safe to start what's being waited for |
+| `--run COMMAND` | A shell command to launch, once, at that point |
+| `--grace DURATION` | How long the command gets between SIGTERM and SIGKILL. The default is `5s` |
 
-It exits with 0 on success, 1 on the failure condition, 124 at the timeout, and 2 if it can't start.
-It prints which parts were true:
+It exits with 0 on success, 1 on the failure condition or if the command fails, 124 at the timeout,
+and 2 if it can't start. It prints which parts were true:
 
     $ files-agree --timeout 1s exists run/ready and absent run/lock
     timed out after 1.00s: the condition is false
@@ -39,27 +42,41 @@ It prints which parts were true:
       true       absent "run/lock"
 
 ## Waiting for a log
-Text that's already in a log doesn't count, so start the wait *before* the service. `--started` says
-when that has happened:
+Text that's already in a log doesn't count, so the wait has to start *before* the service. Let it do
+the launching:
 
-    marker=$(mktemp -d)/started
-    files-agree --started "$marker" --timeout 1m \
-      gains logs/app.log 'Listening on' unless gains logs/app.log FATAL &
-    waiter=$!
-    files-agree --timeout 10s exists "$marker"
-    mkdir -p logs && echo 'Listening on :80' >> logs/app.log  # Start your service here.
-    wait $waiter
+    $ files-agree --run './app >> log 2>&1' -f 2s -t 1m gains log UP unless not running
+    succeeded after 2.31s
+      true     gains "log" "UP"
+    unless
+      false    not
+      true       running
+    command: running as 4242
+
+- **The launch.** The command is run by `/bin/sh -c`, in this folder and environment, with a session
+  and process group of its own and empty input. Its output and errors go to standard error, so
+  redirect them if you capture that. The timeout counts from the start of the wait.
+- **If it ends** with anything but 0, or is killed, the wait fails at once. After exit 0 the wait goes
+  on, since launchers like `systemctl start` return early. `unless not running` fails on that too, and
+  `exists out and not running` waits for a job to finish well.
+- **On success,** everything is left running. The number in the report is the process group's.
+- **On failure or a timeout,** the report is printed, and the group gets SIGTERM, and SIGKILL after
+  `--grace`. files-agree exits once none of the group is running. SIGINT, SIGTERM, SIGHUP or SIGQUIT
+  stops the group in the same way before it ends files-agree.
+
+If something else has to start the service, have it wait for the `--started` file.
 
 The log is followed by its name, through rotation, truncation and repointed links. NOTES.md says
 what counts as new text in each case.
 
 ## Limits
-These can end in a wrong exit code.
+These can end in a wrong exit code, or leave a process running.
 
 | Limit | What a script can do |
 |-|-|
 | A file, a log or a link's target that comes and goes between two checks can be missed | Leave it in place until the wait ends |
-| Text that's written before the log's end is marked is old | Launch the writer after `--started` |
+| Text that's written before the log's end is marked is old | Launch the writer by `--run`, or after `--started` |
+| So is text that's added to an older log that was moved or linked into place, before a check finds it there | Put the log in place before the wait |
 | A service that's started with `> log` and at once repeats its old FATAL, or READY, can be missed | Start it with `>> log`, which avoids this |
 | So can an old line that's repeated just after an edit, before the next check | Put times in the lines, or edit before the wait |
 | Old text is new if it's copied in (`cat tmp > log`, `cp -p` into an existing log), or if an edit changes its line before the phrase | Edit and restore logs before the wait |
@@ -69,12 +86,16 @@ These can end in a wrong exit code.
 | In a folder that can't be watched, a lapse between two checks is missed, and a log that's removed and remade between them is taken for a copy | Make the folder readable, and allow enough inotify watches |
 | Parts that were never true together can pass if a change shows in neither a watch nor an unwatched folder's change time, as with mounts, /proc, network disks or a clock that's set back | Keep the files on a local disk, or wait for a single marker |
 | A true condition can time out as unknown: if two or more `exists` or `absent` parts lead through unwatched folders that keep changing, or if a line's age can't be told, as when it's repeated after a rotation in an unwatched folder | Make the folder readable, and only append to logs |
+| A process that leaves the command's group, as by `setsid` or `systemctl`, isn't stopped. Nor is one that files-agree may not signal, as under `sudo` | Keep the service in the foreground, or stop it yourself |
+| SIGKILL to files-agree leaves the command running, as does any fatal signal but the four above | End it with SIGTERM, and allow for `--grace` |
+| The group isn't stopped while the report or a warning is stuck in a full pipe | Keep reading the output, or send it to a file |
 
 ## How it works
 It keeps an inotify watch on every folder that a path leads through, down to the nearest that exists,
 and starts each watch before it looks in that folder. It also checks once a second, for changes that
 Linux doesn't report, and ten times a second if a folder can't be watched. Such a folder's change time
-says whether it kept still during a check.
+says whether it kept still during a check. The command's end brings a check at once. Its process isn't
+reaped, so no other group can get its number, and /proc says whether any of its group is left.
 
 | In src/ | |
 |-|-|
@@ -85,6 +106,7 @@ says whether it kept still during a check.
 | logs, origins, arrival, mentions, search | Following a log, and telling new text from old |
 | blackout | Keeping track of a log while it can't be read |
 | probes, waiter | Looking at the files, and the loop |
+| stage, job, groups, interrupts | Launching the command, and stopping its group |
 | report, main | The explanation and the command line |
 
 ## What's proved
@@ -104,8 +126,14 @@ match the disk is only tested. The rules' numbers are those in NOTES.md.
   out at the first check after its time is up, and never sooner. The pause that it plans between
   checks is at most a second, and doesn't go past the timeout. That a check itself ends is only tested.
 - **Nothing is dropped on the way.** The news that the loop gets is weighed, the result goes to the
-  judge, and the verdict decides the exit code. The findings that are handed to the explanation bear
-  out a success or a failure.
+  judge, and the verdict decides the exit code unless a signal ends the program. The findings and the
+  command's state that are handed to the explanation bear out a success or a failure.
+- **The command (rules 8 and 10).** It's launched at most once. With `--run`, exit 0 needs a launch,
+  and a good check after which the command was still found running, or to have exited with 0. Checks
+  before the launch don't count towards the holding period, and a check that finds that the command
+  has failed is a failure. After any other end of the wait, a command that was launched is sent SIGTERM
+  and then SIGKILL, as a group, and after exit 0 it isn't. The time between those, seeing that the
+  group has gone, and catching signals are only tested.
 - **Events (rule 4).** An event that's added to the news marks every part that's listed for its name,
   and undoes no earlier one. A watcher that breaks counts as lost events. Listing the right parts, and
   adding every other event, is only tested.
@@ -121,13 +149,15 @@ That a check's times are in order, and that it has a finding for every part. Ind
 keep their guards where the compiler can't prove them safe.
 
 ## What's only tested
-Reading the command line, handing `--for` and `--timeout` to the judge, the explanation's words, and
-all that touches the system. That includes what a look finds, which folders are watched, not missing
-a change during startup (rule 2), and choosing which of a log's text is new.
+Reading the command line, handing its options on, the explanation's words, and all that touches the
+system. That includes what a look finds, which folders are watched, not missing a change during
+startup (rule 2), choosing which of a log's text is new (rule 9), when the command is launched, what
+it's given, and that its last words count.
 
 So rule 1 also rests on the watches reporting a part that changes and changes back within one check.
 Where there's no watch, it rests on the folder's change time showing that, which is only tested.
 
 The tests use a simulated disk, with changes and failures in the middle of a check. They compare the
 whole wait, and the following of a log, with plain models on generated changes. test/kernel.py uses the
-real kernel, with races, denied permissions and large inputs. Mounts and network disks aren't tested.
+real kernel, with races, denied permissions and large inputs, and test/launch.py uses real processes
+and signals. Mounts, network disks and other users' processes aren't tested.
