@@ -154,7 +154,7 @@ def test_a_group_that_ignores_sigterm_is_killed():
 
 
 def test_children_that_are_left_get_their_grace_but_no_more_than_they_need():
-    child = "trap 'sleep .3; touch tidied; exit' TERM; touch up; sleep 15 & wait"
+    child = "sleep 15 & trap 'sleep .3; touch tidied; exit' TERM; touch up; wait"
     command = f"({child}) & echo $! > child; until test -e up; do sleep .01; done; exit 3"
     assert timed(command, "--grace 15s exists never", 1) < 10
     assert Path("tidied").exists() and not is_running(pid_in("child"))
@@ -163,7 +163,7 @@ def test_children_that_are_left_get_their_grace_but_no_more_than_they_need():
 def test_so_does_one_that_is_only_forked_by_sigterm():
     for n in range(20):
         trap = f"trap '( (sleep .05; touch {n}) &) & exit' TERM"
-        command = f"{trap}; sleep 15 & sleep .02; touch up.{n}; wait"
+        command = f"sleep 15 & {trap}; touch up.{n}; wait"
         run(command, f"exists never unless exists up.{n}", 1)
         assert Path(str(n)).exists()
 
