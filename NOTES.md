@@ -1,11 +1,9 @@
 # Notes
 
 ## Open questions
-- Rules 3 and 9 clash if the command appends to a log that it has only just put in place, before a
-  check has seen it there: an *older* file that it moved or linked in, or a copy from `sed -i` to which
-  it repeats an old line. Nothing says where the old text ended, so rule 3 wins, and that text is old.
-  Is that right? The other choice is to call the part unknown, which would keep `unless gains` from
-  ever being false after a rollback to a log that has the phrase.
+- If a marker's path can't be examined at the start, was "no file found"? Rule 6 says that it mustn't
+  be taken to be absent, so the file that's found later is judged by its stamps, as below. Is that
+  right? The other choice would let the last run's marker pass once its folder is opened.
 
 ## Rules that must always hold
 1. Exit 0 from a command line with a condition means that the whole condition was true at one time.
@@ -20,9 +18,14 @@
    grace period.
 8. With `--run`, exit 0 means that the command was launched once, and that the whole condition was
    true afterwards, at a time when the command hadn't failed.
-9. What the command appends to a log is new text, however soon it's written.
+9. What the command appends to a log is new text, however soon it's written. But what's appended to an
+   older log before a check finds it in place is old, as is an old line that's repeated in an editor's
+   copy by then.
 10. A wait that doesn't succeed leaves none of the command's process group running, and no other
     process is ever signaled.
+11. A marker that the command makes or touches is fresh, however soon it does so, unless a touch leaves
+    its time as it was.
+12. A marker that was found at the start and is left alone is never fresh.
 
 ## Other rules
 - A failure condition ends the wait at once. The holding period is only for success.
@@ -34,8 +37,8 @@
 - Renaming a file or a link over another isn't a lapse. But if the paths of several parts are changed
   that way faster than they can be checked, those parts are unknown.
 - A folder that can't be watched is busy if any name in it comes or goes during a check or in the 20 ms
-  before, or 2 s more on a disk whose times are whole seconds. If the paths of two or more `exists` or
-  `absent` parts lead through busy folders, those parts are unknown.
+  before, or 2 s more on a disk whose times are whole seconds. If the paths of two or more `exists`,
+  `absent` or `fresh` parts lead through busy folders, those parts are unknown.
 - A check that finds success or failure counts even if it comes after the timeout.
 - Text is new from when its log's end is marked. That's the first thing that the command does, for
   each `gains` in turn. A script launches the writer by `--run`, or after `--started`.
@@ -77,8 +80,22 @@
 - Unless a log that can't be read is seen to shrink, what's past its earlier size is taken to have
   been added. A log that comes and goes unseen behind a closed folder doesn't count.
 - A pipe, a device or a folder isn't read as a log, so its `gains` is unknown.
-- A file that can't be examined, a log whose text may have been missed, or a folder that can't be
-  watched, gets one warning on standard error.
+- `fresh` follows links, as `exists` does, so it's the target that has to change. A folder's time
+  changes when a name in it comes or goes. A marker whose old time is put back is no longer fresh.
+- Touching a fresh marker, or renaming a new one over it, isn't a lapse. Nor is moving the old one away
+  and back a lapse of `not fresh`. But a file that's made at its name is, even if no check finds it, and
+  so is one that's moved there and removed.
+- A touch may put the old time back, so rule 1 needs one check during which at most one part's path or
+  old marker is changing. Until then, old markers that are touched faster than they can be checked are
+  unknown. After it, touches don't matter while every part keeps its value.
+- The file or folder that `fresh` finds at the start is kept open, so its disk can't be unmounted. One
+  that can't be, such as a socket or an unreadable file, is told from the next by its inode and time. If
+  those match, it's another file if its name was seen to be removed and its change time differs.
+- If a marker's path can't be examined at the start, the first look that works stands in. If it finds
+  nothing, or a file that was written since the start, any file is fresh. Another file is the old
+  marker, and is unknown until it's touched or replaced if its change time is since the start.
+- A file that can't be examined, a log whose text may have been missed, a marker that may be old, or a
+  folder that can't be watched, gets one warning on standard error.
 - An empty path or phrase is refused, and so are nesting over 1,000 deep, a `--for` that isn't shorter
   than `--timeout`, and a `--started` file that exists already.
 - The exit code stands even if the explanation can't be printed. A signal ends the wait with no
