@@ -21,7 +21,7 @@ pub fn Truth.agreed_with(self, other: Truth) -> Truth {
 
 // One question about one file, or about the command of --run.
 pub data Part { path: Text?, question: Question } where (path is none) == (question is :running)
-pub type Question = exists | absent | gains(Text) | running
+pub type Question = exists | absent | fresh | gains(Text) | running
 
 // The wait succeeds on `goal`, and fails on `failure`. Both refer to `parts`.
 pub data Condition { parts: List<Part>, goal: Formula, failure: Formula? }

@@ -15,9 +15,13 @@ import ./waiter { Interrupted, Waiter }
 // A condition is made of these parts, joined by not, and, or and parentheses:
 //   exists PATH        PATH leads to a file or a folder
 //   absent PATH        nothing is at PATH, not even a broken link
+//   fresh PATH         PATH exists, and is new, replaced or touched since this command started
 //   gains PATH PHRASE  PHRASE has been written to PATH since this command started
 //   running            the process that --run launched hasn't ended
 // After the word unless comes a second condition, which ends the wait with a failure.
+//
+// An old marker that's moved or linked into place during the wait is fresh, and a touch that leaves
+// the modification time as it was isn't seen.
 //
 // Exits with 0 on success, 1 on that failure or if the --run command fails, 124 at the timeout and
 // 2 if it can't start.

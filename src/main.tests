@@ -43,6 +43,33 @@ test "it explains how it ended" with scenarios {
   })
 }
 
+test "a marker that's left from the last run isn't fresh, and the report says so" with scenarios {
+  with_tool(() => {
+    write_file("failed", "")
+    expect run_command("-t 0s fresh ready") == CommandResult {
+      exit_code: 124,
+      stdout: """
+        timed out after 0.00s: the condition is false
+          false    fresh "ready" (unchanged since the start)
+
+        """,
+    }
+
+    expect run_command("-t 0s exists ready unless fresh failed") == CommandResult {
+      exit_code: 0,
+      stdout: """
+        succeeded after 0.00s
+          true     exists "ready"
+        unless
+          false    fresh "failed" (unchanged since the start)
+
+        """,
+    }
+
+    expect run_command("-t 0s fresh later").stdout.ends_with("  false    fresh \"later\"\n")
+  })
+}
+
 test "the exit code stands when nobody reads the explanation" with scenarios {
   with_tool(() => {
     process = start_command("--timeout 1s exists later")
@@ -77,7 +104,8 @@ fn refusal(message: Str) -> CommandResult {
 test "a mistake on the command line is refused" with scenarios {
   with_tool(() => {
     expect run_command("absent ''") == refusal(`expected a path after "absent", but found ""`)
-    expect run_command("") == refusal(`expected "exists", "absent" or "gains"`)
+    expect run_command("-t 1s fresh ''") == refusal(`expected a path after "fresh", but found ""`)
+    expect run_command("") == refusal(`expected "exists", "absent", "fresh" or "gains"`)
     expect run_command("exists ready --timout 1s")
       == refusal(`expected "and", "or" or "unless" after "ready", but found "--timout"`)
     expect run_command("--for 5s --timeout 5s exists ready")

@@ -5,7 +5,7 @@
 //     alternatives = requirements {"or" requirements}
 //     requirements = term {"and" term}
 //     term         = "not" term | "(" alternatives ")"
-//                  | "exists" PATH | "absent" PATH | "gains" PATH PHRASE | "running"
+//                  | "exists" PATH | "absent" PATH | "fresh" PATH | "gains" PATH PHRASE | "running"
 import ./condition { Condition, Formula, Part, Question }
 
 pub data Mistake { message: Text }
@@ -59,6 +59,7 @@ fn Parser.term(edit self) -> Formula {
 fn Parser.part(edit self) -> Part {
   if @eat("exists") { return Part { path: @operand("a path"), question: :exists } }
   if @eat("absent") { return Part { path: @operand("a path"), question: :absent } }
+  if @eat("fresh") { return Part { path: @operand("a path"), question: :fresh } }
   if @eat("running") {
     if not @has_command { fail Mistake { message: `"running" needs --run` } }
     return Part { path: none, question: :running }
@@ -67,9 +68,9 @@ fn Parser.part(edit self) -> Part {
   if not @eat("gains") {
     fail @expected(
       if @has_command {
-        `"exists", "absent", "gains" or "running"`
+        `"exists", "absent", "fresh", "gains" or "running"`
       } else {
-        `"exists", "absent" or "gains"`
+        `"exists", "absent", "fresh" or "gains"`
       }
     )
   }

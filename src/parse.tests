@@ -29,12 +29,12 @@ test "a path or a phrase may be any word" {
 }
 
 test mistake {
-  "ready"                           => `expected "exists", "absent" or "gains", but found "ready"`
+  "ready"                           => `expected "exists", "absent", "fresh" or "gains", but found "ready"`
   "exists"                          => `expected a path after "exists"`
   "absent "                         => `expected a path after "absent", but found ""`
   "gains log"                       => `expected a phrase after "log"`
   "gains log "                      => `expected a phrase after "log", but found ""`
-  "exists a and"                    => `expected "exists", "absent" or "gains" after "and"`
+  "exists a and"                    => `expected "exists", "absent", "fresh" or "gains" after "and"`
   "exists a b"                      => `expected "and", "or" or "unless" after "a", but found "b"`
   "( exists a"                      => `expected a closing parenthesis after "a"`
   "exists a unless exists b unless" => `expected "and" or "or" after "b", but found "unless"`
@@ -54,6 +54,11 @@ test "running takes no path, needs a command, and is an ordinary path or phrase"
   expect mistake("exists running") == "no mistake"
   expect mistake("exists a unless not running") == `"running" needs --run`
   expect parse(["runing"], has_command: true) fails Mistake {
-    message: `expected "exists", "absent", "gains" or "running", but found "runing"`,
+    message: `expected "exists", "absent", "fresh", "gains" or "running", but found "runing"`,
   }
+}
+
+test "fresh takes a path, and is an ordinary path or phrase" {
+  expect parse_line("fresh fresh or gains fresh fresh").parts
+    == [Part { path: "fresh", question: :fresh }, Part { path: "fresh", question: :gains("fresh") }]
 }

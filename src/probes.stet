@@ -3,13 +3,16 @@ import file_details
 import system { FsError }
 import ./condition { Part, Truth }
 import ./logs { Follower }
+import ./markers { Marker }
 import ./stage { Stage }
 
 pub type Finding =
   | known(Bool)
   | changing  // It had different values within one check.
   | behind    // Its log has new text that hasn't been searched yet.
-  | unsure    // Its log may have gained the phrase while it couldn't be read, or in a rewrite.
+  // Its log may have gained the phrase while it couldn't be read, or in a rewrite. Or its marker
+  // couldn't be examined at the start.
+  | unsure
   | unreadable(FsError)
   | not_launched
 
@@ -34,15 +37,19 @@ pub table is_running(stage: Stage) -> Finding {
   :exited(_) or :killed(_)     => :known(false)
 }
 
-pub type Probe = exists(Path) | absent(Path) | gains(Follower) | running
+pub type Probe = exists(Path) | absent(Path) | fresh(Marker) | gains(Follower) | running
 
-// For a log, this is the moment from which text is new.
+// For a log, this is the moment from which text is new. A marker is compared with how it is now.
 pub fn Probe.start(part: Part) -> Probe {
   name = part.path else return :running
   path = system.any_path(name)  // The operator named it on the command line.
   match part.question {
     :exists => :exists(path)
     :absent => :absent(path)
+    :fresh => {
+      marker = Marker.start(path)
+      if marker.was_missing() { :exists(path) } else { :fresh(marker) }
+    }
     :gains(phrase) => :gains(Follower.start(name, system.raw_name_bytes(phrase)))
     :running => panic("`running` has no path")
   }
@@ -59,6 +66,11 @@ fn Probe.try_look(edit self, stop_at: MonotonicTime, stage: Stage) -> Finding {
     :exists(path) => :known(file_details.metadata(path, follow: true) is not none)
     // Some programs take a lock by making a link to nothing, so a link isn't followed here.
     :absent(path) => :known(file_details.metadata(path, follow: false) is none)
+    :fresh(marker) => match marker.look() {
+      :retimed | :another => :known(true)
+      :missing | :unchanged => :known(false)
+      :unsure => :unsure
+    }
     :gains(log) => match log.check(stop_at) {
       :gained => :known(true)
       :not_gained => :known(false)

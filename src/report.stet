@@ -16,7 +16,7 @@ pub fn explain(condition: Condition, outcome: Outcome) -> Text {
   })
 
   truths = findings.map(finding => finding.truth())
-  var page = Page { parts: condition.parts, findings, truths }
+  var page = Page { parts: condition.parts, findings, unchanged: outcome.unchanged, truths }
   page.text = "{headline(outcome, Standing.of(condition, truths))}\n"
   page.add_formula(condition.goal, 0)
   if condition.failure is some(failure) {
@@ -59,11 +59,17 @@ fn headline(outcome: Outcome, standing: Standing) -> Text {
 
 fn seconds(time: Duration) -> Text { "{time.round_down(10ms).float_seconds().to_fixed(2)}s" }
 
-type Page { parts: [Part], findings: [Finding], truths: [Truth], text: Text = "" }
+type Page {
+  parts: [Part],
+  findings: [Finding],
+  unchanged: Set<Size>,
+  truths: [Truth],
+  text: Text = "",
+}
 
 fn Page.add_formula(edit self, formula: Formula, depth: Size) {
   label = match formula {
-    :part(index) => describe(@parts[index]) + remark(@findings[index])
+    :part(index) => describe(@parts[index]) + @remark(index)
     :negation(_) => "not"
     :all(_) => "all of"
     :any(_) => "any of"
@@ -82,6 +88,7 @@ fn describe(part: Part) -> Text {
   match part.question {
     :exists => "exists{operand}"
     :absent => "absent{operand}"
+    :fresh => "fresh{operand}"
     :gains(phrase) => "gains{operand} {quoted(phrase)}"
     :running => "running"
   }
@@ -89,11 +96,13 @@ fn describe(part: Part) -> Text {
 
 fn quoted(word: Str) -> Text { "\"{printf.replace_control_chars(word)}\"" }
 
-fn remark(finding: Finding) -> Text {
-  match finding {
+fn Page.remark(self, index: Size) -> Text {
+  match @findings[index] {
+    :known(false) if @unchanged.has(index) => " (unchanged since the start)"
     :known(_) | :not_launched => ""
     :changing => " (it changed during the check)"
     :behind => " (not read to its end yet)"
+    :unsure if @parts[index].question is :fresh => " (it couldn't be examined at the start)"
     :unsure => " (it may have been written while the log couldn't be read, or in a rewrite)"
     :unreadable(reason) => " ({probes.describe(reason)})"
   }

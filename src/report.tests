@@ -38,6 +38,11 @@ test "a timeout says why a true condition wasn't enough" {
     """
 }
 
+test "a marker that may be old says why" {
+  expect explain_timeout("fresh a", [:unsure]).lines()[1]
+    == `  unknown  fresh "a" (it couldn't be examined at the start)`
+}
+
 test "a name can't add a line to the report" {
   expect explain_timeout("exists a\nsucceeded", [:known(false)]).lines().size == 2
 }

@@ -28,12 +28,14 @@ const reading_time = 1s
 // A path that never keeps still mustn't hold up the timeout, though.
 const max_extra_passes = 3
 
-// `findings` has the last check's answer for each part of the condition.
+// `findings` has the last check's answer for each part of the condition. `unchanged` has the
+// `fresh` parts whose last look found the old marker as it was.
 pub data Outcome {
   verdict: Verdict,
   elapsed: Duration,
   held_for: Duration?,
   findings: List<Finding>,
+  unchanged: Set<Size> = Set(),
   stage: Stage = :no_command,
 }
 
@@ -66,8 +68,15 @@ pub fn Waiter.start(
 ) -> Waiter {
   started = Clock.monotonic()
   marks = condition.parts.map(part => Probe.start(part))
+
+  // A marker that's missing at the start only has to exist, and the watches can tell more of that.
+  var simplified = copy condition
+  for index, probe in marks {
+    if probe is :exists(_) { simplified.parts[index].question = :exists }
+  }
+
   Waiter {
-    condition,
+    condition: simplified,
     started,
     startup_time: Clock.monotonic() - started + stamp_lag,
     judge: Judge.new(hold, timeout),
@@ -138,10 +147,20 @@ pub fn Waiter.run<E>(edit self, announce: fn() fails E) -> Outcome {
         elapsed: check.ended,
         held_for,
         findings: @findings,
+        unchanged: @unchanged_markers(),
         stage: check.stage,
       }
     }
   }
+}
+
+fn Waiter.unchanged_markers(self) -> Set<Size> {
+  var parts = Set<Size>()
+  for index, probe in @probes {
+    if probe is :fresh(marker) and marker.last_seen is :unchanged { parts.add(index) }
+  }
+
+  parts
 }
 
 // Time may have run out since the check began, and then the next one ends the wait.
@@ -163,6 +182,8 @@ fn Waiter.warn_of_problems(edit self) {
     path = copy @condition.parts[index].path else continue
     match @findings[index] {
       :unreadable(reason) => @warn_once("can't examine \"{path}\" ({probes.describe(reason)})")
+      :unsure if @probes[index] is :fresh(_) =>
+        @warn_once("can't tell if \"{path}\" is fresh, since it couldn't be examined at the start")
       :unsure => @warn_once("can't tell what \"{path}\" gained while unreadable, or in a rewrite")
       :known(_) | :changing | :behind | :not_launched => {}
     }

@@ -533,6 +533,54 @@ test "changes that leave the condition true don't restart the holding period" {
   expect outcome.is_at(:succeeded, 3s)
 }
 
+test "a marker is fresh once it's made or replaced, and renaming another over it is no lapse" {
+  if each(true, false) { touch("ready") }
+  outcome = wait_during("fresh ready", 3s, () => {
+    for _ in 0..3 {
+      io.save("ready", "")
+      pause(500ms)
+    }
+  })
+
+  expect outcome.is_at(:succeeded, 4250ms)
+}
+
+test "a fresh marker that goes and comes back between two checks restarts the holding period" {
+  if each(true, false) { touch("ready") }
+  outcome = wait_during("fresh ready", 3s, () => {
+    io.save("ready", "")
+    pause(1s)
+    rename("ready", "away")
+    rename("away", "ready")
+  })
+
+  expect outcome.is_at(:succeeded, 5250ms)
+}
+
+test "an old marker that goes and comes back is never fresh, and that's no lapse" {
+  touch("failed")
+  gap = each(0s, 100ms)
+  outcome = wait_during("exists . unless fresh failed", 3s, () => {
+    for _ in 0..3 {
+      rename("failed", "away")
+      if gap > 0s { pause(gap) }
+      rename("away", "failed")
+    }
+  })
+
+  expect outcome.is_at(:succeeded, 3s) and outcome.unchanged == Set.of([1])
+}
+
+test "but with no old marker, any file that passes by is one" {
+  touch("away")
+  outcome = wait_during("exists . unless fresh failed", 3s, () => {
+    rename("away", "failed")
+    rename("failed", "away")
+  })
+
+  expect outcome.is_at(:succeeded, 4250ms)
+}
+
 // Makes changes in the middle of a check. They begin just before the waiter's `at`th look at a
 // file, and go on for `gap` looks.
 shared type Meddler { at: Int, gap: Int, plot: Plot, here: io.Folder, looks: Int = 0 }

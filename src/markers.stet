@@ -1,0 +1,53 @@
+// Says whether a marker is another file than the one that had its name at the start, or has another
+// modification time.
+import file_details
+import io
+import unix { Metadata }
+
+// What a look found. `retimed` is the old marker with another time, and `unsure` is a file that may
+// have been there at the start.
+pub type Sighting = missing | unchanged | retimed | another | unsure
+
+pub type Marker { path: Path, start: Start, pub readonly last_seen: Sighting = :missing }
+
+// What was at the path at the start. It was `hidden` if it couldn't be examined.
+type Start = nothing | found(Original) | hidden
+
+// The file is kept open if it can be, since otherwise its inode could be given to the next marker.
+type Original { metadata: Metadata, file: io.File? }
+
+pub fn Marker.start(path: Path) -> Marker {
+  Marker { path, start: examine(path) catch _ { :hidden } }
+}
+
+pub fn Marker.was_missing(self) -> Bool { @start is :nothing }
+
+fn examine(path: Path) -> Start {
+  metadata = file_details.metadata(path, follow: true) else return :nothing
+
+  // Opening a pipe or a device could disturb whatever else uses it.
+  if metadata.kind is :file | :folder and (io.open(path) catch _ { none }) is some(file) {
+    return :found(Original { metadata: file_details.metadata_of(file), file })
+  }
+
+  :found(Original { metadata, file: none })
+}
+
+pub fn Marker.look(edit self) -> Sighting {
+  found = file_details.metadata(@path, follow: true)
+  @last_seen = if found is some(metadata) { @start.compare(metadata) } else { :missing }
+  @last_seen
+}
+
+fn Start.compare(self, found: Metadata) -> Sighting {
+  match self {
+    :nothing => :another
+    :hidden => :unsure
+    :found(original) => original.compare(found)
+  }
+}
+
+fn Original.compare(self, found: Metadata) -> Sighting {
+  if not found.is_same_file(@metadata) { return :another }
+  if found.modified == @metadata.modified { :unchanged } else { :retimed }
+}
