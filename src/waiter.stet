@@ -17,8 +17,8 @@ const recheck_interval = 1s
 // They're checked this often while a folder can't be watched.
 const poll_interval = 100ms
 
-// The pause after a check that a log's writes called for, or that a busy folder with no watch left
-// in doubt. Either would otherwise take a whole core. Events queue up meanwhile, so none is lost.
+// The pause after a check that writes called for, or that a busy folder with no watch left in
+// doubt. Either would otherwise take a whole core. Events queue up meanwhile, so none is lost.
 const rest_when_busy = 5ms
 
 // How long one check may spend reading logs, so that a huge one doesn't hide the other parts.
@@ -281,8 +281,8 @@ fn Waiter.check(edit self, before: News) -> Check {
   }
 
   @findings = weighed.findings
-  @needs_rest = before.has_log_writes
-    or seen.pass.news.has_log_writes
+  @needs_rest = before.has_writes()
+    or seen.pass.news.has_writes()
     or (@watches.problem is not none and @findings.has(:changing))
   @is_stale = seen.pass.news.needs_check or @findings.any(finding => finding.is_unsettled())
   Check {

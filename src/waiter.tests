@@ -545,6 +545,48 @@ test "a marker is fresh once it's made or replaced, and renaming another over it
   expect outcome.is_at(:succeeded, 4250ms)
 }
 
+fn set_time(path: Path, time: Moment) {
+  file_details.set_times(path, system.FileTime.of(time), system.FileTime.of(time))
+}
+
+test "a touch or a write is noticed at once, and another is no lapse" {
+  io.make_folders("run")
+  file_details.append("run/ready", "", each(0o644, 0o200))
+  file_details.make_symlink("run/ready", "link")
+  is_written = each(true, false)
+  outcome = wait_during(each("fresh run/ready", "fresh link"), 3s, () => {
+    for _ in 0..5 {
+      if is_written { append("run/ready", "up") } else { set_time("run/ready", Clock.now()) }
+      pause(500ms)
+    }
+  })
+
+  expect outcome.is_at(:succeeded, 4250ms) and Log.lines.is_empty()
+}
+
+test "so is a name that comes or goes in a marker that's a folder" {
+  io.make_folders("run")
+  touch("run/old")
+  is_added = each(true, false)
+  outcome = wait_during(each("fresh run", "fresh run/."), 0s, () => {
+    if is_added { touch("run/new") } else { io.remove("run/old") }
+  })
+
+  expect outcome.is_at(:succeeded, 1250ms)
+}
+
+test "a busy marker doesn't get a check for each write" {
+  touch("ready")
+  outcome = wait_during("fresh ready", 100ms, () => {
+    for _ in 0..200 {
+      append("ready", "busy\n")
+      _ = Timer.sleep(500us)
+    }
+  })
+
+  expect outcome.is_at(:succeeded, 1350ms) and Watch.add.calls.size < 60
+}
+
 test "a fresh marker that goes and comes back between two checks restarts the holding period" {
   if each(true, false) { touch("ready") }
   outcome = wait_during("fresh ready", 3s, () => {

@@ -2,6 +2,7 @@
 //
 // Every ancestor is watched and not only the nearest, because Linux says nothing to the watches
 // below a folder when that folder is renamed, or when a link above them is repointed.
+import file_details
 import system { FsError }
 import tasks
 import unix
@@ -21,9 +22,11 @@ pub data News {
   // The parts whose files were there at some time, and those whose files weren't.
   seen_present: Set<Size> = Set(),
   seen_gone: Set<Size> = Set(),
-  // The `exists` and `absent` parts on whose paths a name has arrived, or may have in a folder that
+  // The parts, other than `gains`, on whose paths a name has arrived, or may have in a folder that
   // can't be watched. That may be a folder or a link, and no watch says what was behind it.
   rerouted: Set<Size> = Set(),
+  // The `fresh` parts whose files may have been given another modification time.
+  touched: Set<Size> = Set(),
   // How the latest file came to be at a `gains` part's path, for each path that has changed.
   arrivals: Map<Size, Arrival> = Map(),
   lost_events: Bool = false,
@@ -36,18 +39,21 @@ pub fn News.arrival(self, part: Size) -> Arrival {
   if @lost_events and heard is :renamed { :unheard } else { heard }
 }
 
+pub fn News.has_writes(self) -> Bool { @has_log_writes or not @touched.is_empty() }
+
 // Whether this news casts doubt on a part's file having been present all along, or gone all along.
 pub fn News.contradicts(self, part: Size, is_present: Bool) -> Bool {
   @lost_events or if is_present { @seen_gone.has(part) } else { @seen_present.has(part) }
 }
 
 // A part of the condition that depends on some name.
-data Interest { part: Size, is_last: Bool, is_log: Bool }
+data Interest { part: Size, is_last: Bool, is_log: Bool, is_marker: Bool }
 
-// The watched folders' ids, and the interests in each name in them.
+// The watched folders' ids, and the interests in each name in them. A marker is watched too, and
+// the interests in it have the empty name.
 type Routes = Map<Int, Map<Text, List<Interest>>>
 
-// A folder that has no watch, and the `exists` and `absent` parts whose paths lead through it.
+// A folder that has no watch, and the parts other than `gains` whose paths lead through it.
 type Unwatched { snapshot: Snapshot, parts: Set<Size> = Set() }
 
 pub type Watches {
@@ -78,10 +84,11 @@ pub fn Watches.follow(edit self, parts: [Part]) {
   for index, part in parts {
     path = part.path else continue
     is_log = part.question is :gains(_)
+    is_marker = part.question is :fresh
     route.walk(path, part.question is not :absent, step => {
       folder = system.any_path(step.folder)
       if @add(folder) is some(id) {
-        interest = Interest { part: index, is_last: step.is_last, is_log }
+        interest = Interest { part: index, is_last: step.is_last, is_log, is_marker }
         routes.get_or_insert(id, Map()).get_or_insert(step.name, []).push(interest)
       } else if not is_log {
         edit entry = @unwatched.get_or_insert_by(step.folder, () => Unwatched {
@@ -91,6 +98,11 @@ pub fn Watches.follow(edit self, parts: [Part]) {
         entry.parts.add(index)
       }
     })
+
+    if is_marker and @add_marker(system.any_path(path)) is some(id) {
+      interest = Interest { part: index, is_last: true, is_log, is_marker }
+      routes.get_or_insert(id, Map()).get_or_insert("", []).push(interest)
+    }
   }
 
   watcher = @watcher else return
@@ -114,6 +126,18 @@ fn Watches.add(edit self, folder: Path) -> Int? {
   }
 
   none
+}
+
+// The watch on a marker's folder misses a touch through another hard link, and the names that come
+// and go inside a marker that's a folder.
+fn Watches.add_marker(edit self, marker: Path) -> Int? {
+  // The probe reports it.
+  found = try (file_details.metadata(marker, follow: true) catch _ { none })
+  if found.kind is :folder { return @add(marker) }
+
+  // A file that can't be read can't be watched, and its folder's watch will do.
+  watcher = try @watcher
+  if Watch.add(watcher, marker) is :ok(id) { id } else { none }
 }
 
 // Waits for at most `time`, until something happens that calls for a check. Even if `time` is zero,
@@ -182,6 +206,8 @@ spec fn reports(news: News, kind: unix.ChangeKind, interest: Interest) -> Bool {
     :created | :moved_here => news.needs_check
       and (not interest.is_last or news.seen_present.has(interest.part))
       and (interest.is_log or news.rerouted.has(interest.part))
+    :written | :closed_after_write | :metadata_changed if interest.is_marker and interest.is_last =>
+      news.needs_check and news.touched.has(interest.part)
     :written | :closed_after_write => news.needs_check or not (interest.is_log and interest.is_last)
     else => news.needs_check
   }
@@ -193,6 +219,7 @@ spec fn includes(news: News, earlier: News) -> Bool {
     and news.seen_present.has_all(earlier.seen_present)
     and news.seen_gone.has_all(earlier.seen_gone)
     and news.rerouted.has_all(earlier.rerouted)
+    and news.touched.has_all(earlier.touched)
 }
 
 fn News.add(edit self, change: unix.Change, routes: Routes) {
@@ -213,9 +240,18 @@ fn News.add(edit self, change: unix.Change, routes: Routes) {
   // The folder itself has been moved, unmounted or given other permissions.
   if change.name.is_empty() { @needs_check = true }
 
+  // A folder's time changes with its names.
+  if change.kind is :created | :removed | :moved_away | :moved_here
+      and names.get("") is some(markers) {
+    for marker in markers { @touched.add(marker.part) }
+    @needs_check = true
+  }
+
   interests = names.get(system.decode_file_name(change.name)) else return
   for interest in interests {
     match change.kind {
+      :written | :closed_after_write | :metadata_changed
+        if interest.is_marker and interest.is_last => @touched.add(interest.part)
       :written | :closed_after_write => {
         if not (interest.is_log and interest.is_last) { continue }
         @has_log_writes = true

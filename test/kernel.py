@@ -98,6 +98,38 @@ def test_changes_wake_it_sooner_than_the_recheck():
     assert min(delays) < 0.3, delays
 
 
+def test_so_does_a_touch():
+    append("d/ready")
+    os.link("d/ready", "other-name")
+    os.mkfifo("pipe")
+    for marker, change in [
+        ("d/ready", lambda n: os.utime("d/ready", (n, n))),
+        ("d/ready", lambda n: append("d/ready", "up")),
+        ("d/ready", lambda n: os.utime("other-name", (n, n))),
+        ("d", lambda n: append(f"d/{n}")),
+        ("pipe", lambda n: os.utime("pipe", (n, n))),
+    ]:
+        delays = []
+        for n in range(3):
+            process = start(f"fresh {marker}")
+            began = time.monotonic()
+            change(n)
+            expect_exit(process, 0)
+            delays.append(time.monotonic() - began)
+        assert min(delays) < 0.3, (marker, delays)
+
+
+def test_a_marker_that_is_made_again_with_its_old_time():
+    append("ready")
+    os.utime("ready", (5, 5))
+    process = start("fresh ready")
+    with stopped(process):
+        os.remove("ready")  # Unless it's still open, ext4 gives its inode to the next file.
+        append("ready")
+        os.utime("ready", (5, 5))
+    expect_exit(process, 0)
+
+
 def test_files_that_appear_during_startup():
     for n in range(100):
         process = launch(["exists", f"{n}/a/ready"])

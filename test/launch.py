@@ -92,6 +92,78 @@ def test_a_quick_line_is_never_missed():
         run(f"mkdir {n}; echo UP >> {n}/log", f"gains {n}/log UP", 0)
 
 
+def test_nor_is_a_quick_marker():
+    for _ in range(20):
+        for command in ["touch ready", ": > ready", "cp -p ready new; mv new ready"]:
+            Path("ready").touch()
+            run(command, "fresh ready", 0)
+
+
+def test_the_last_runs_marker_does_not_hide_a_crash():
+    for _ in range(20):
+        Path("ready").touch()
+        assert "(unchanged since the start)" in run("exit 3", "fresh ready", 1)
+
+
+def expect_timeout(command, line, *rows):
+    """Starts with an old marker at the line's first path."""
+    Path(line.split()[1]).touch()
+    assert run(command, f"-t 1s {line}", 124).splitlines() == [
+        "timed out: the condition is false",
+        *rows,
+        "command: exited with 0",
+    ]
+
+
+def test_markers_that_are_touched_made_and_missing():
+    expect_timeout(
+        "touch ready; mkdir run; touch run/pid",
+        "fresh ready and fresh run/pid and fresh run/port",
+        "  false    all of",
+        '  true       fresh "ready"',
+        '  true       fresh "run/pid"',
+        '  false      fresh "run/port"',
+    )
+
+
+def test_a_marker_that_is_only_handled():
+    expect_timeout(
+        "cat ready; chmod 600 ready; mv ready away; mv away ready",
+        "fresh ready",
+        '  false    fresh "ready" (unchanged since the start)',
+    )
+
+
+def test_a_marker_that_is_replaced_by_its_copy():
+    expect_timeout(
+        "cp -p ready new; mv new ready",
+        "fresh ready and exists done",
+        "  false    all of",
+        '  true       fresh "ready"',
+        '  false      exists "done"',
+    )
+
+
+def test_a_fresh_marker_that_is_removed():
+    expect_timeout(
+        "touch ready; sleep 0.2; rm ready; touch done",
+        "fresh ready and fresh done",
+        "  false    all of",
+        '  false      fresh "ready"',
+        '  true       fresh "done"',
+    )
+
+
+def test_a_marker_that_is_set_back():
+    expect_timeout(
+        "touch -t 200101010000 fresh",
+        "fresh fresh and absent fresh",
+        "  false    all of",
+        '  true       fresh "fresh"',
+        '  false      absent "fresh"',
+    )
+
+
 def test_a_timeout_after_exit_0():
     Path("log").write_text("UP\n")
     assert run("echo UP >> log", "-t 1s gains log UP and exists ready", 124) == (
