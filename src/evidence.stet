@@ -36,7 +36,7 @@ spec fn news_allows(news: News, question: Question, index: Size, value: Bool) ->
       news.lost_events or (if value { news.seen_present } else { news.seen_gone }).has(index)
     :absent =>
       news.lost_events or (if value { news.seen_gone } else { news.seen_present }).has(index)
-    :fresh => news.lost_events or (not value and news.seen_gone.has(index))
+    :fresh => news.lost_events or (if value { news.seen_new } else { news.seen_gone }).has(index)
     :gains(_) | :running => false
   }
 }
@@ -166,7 +166,7 @@ fn is_doubted(question: Question, index: Size, finding: Finding, news: News) -> 
   match question {
     :exists => news.contradicts(index, is_present: is_true)
     :absent => news.contradicts(index, is_present: not is_true)
-    :fresh => news.lost_events or (is_true and news.seen_gone.has(index))
+    :fresh => news.lost_events or (if is_true { news.seen_gone } else { news.seen_new }).has(index)
     :gains(_) | :running => false  // These only change one way, so they can't change back.
   }
 }

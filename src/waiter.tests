@@ -613,7 +613,21 @@ test "an old marker that goes and comes back is never fresh, and that's no lapse
   expect outcome.is_at(:succeeded, 3s) and outcome.unchanged == Set.of([1])
 }
 
-test "but with no old marker, any file that passes by is one" {
+test "but a new one that comes and goes between two checks is" {
+  touch("failed")
+  touch("new")
+  is_made = each(true, false)
+  outcome = wait_during("exists . unless fresh failed", 3s, () => {
+    rename("failed", "away")
+    if is_made { touch("failed") } else { rename("new", "failed") }
+    if not is_made { io.remove("failed", durable: false) }
+    rename("away", "failed")
+  })
+
+  expect outcome.is_at(:succeeded, 4250ms)
+}
+
+test "and with no old marker, so is any file that passes by" {
   touch("away")
   outcome = wait_during("exists . unless fresh failed", 3s, () => {
     rename("away", "failed")
@@ -949,6 +963,8 @@ table Ask      | words: Str {
   linked_ready | "exists current/ready"
   not_ready    | "absent current/ready"
   unlocked     | "absent lock"
+  fresh_lock   | "fresh lock"
+  fresh_ready  | "fresh current/ready"
   logged       | "gains log DONE"
   running      | "running"
 }
@@ -960,6 +976,10 @@ type Alternatives = List<Requirements> where 1 <= it.size <= 2
 type Change =
   | flip_ready
   | flip_lock
+  | touch_lock
+  | replace_lock
+  | move_lock_away
+  | move_lock_back
   | flip_link
   | flip_log_mode
   | move_folder_away
@@ -971,7 +991,9 @@ type Changes = List<Change> where it.size <= 10
 
 data World {
   is_ready: Bool = false,
-  is_locked: Bool = true,
+  // Whether the file at `lock` is fresh, if there is one, and the same for the one that was moved.
+  lock: Bool? = false,
+  moved_lock: Bool? = none,
   is_linked: Bool = true,
   is_log_readable: Bool = true,
   is_logged: Bool = false,
@@ -988,8 +1010,24 @@ fn World.apply(edit self, change: Change, step: Int) {
       @is_ready = not @is_ready
     }
     :flip_lock => {
-      if @is_locked { io.remove("lock") } else { touch("lock") }
-      @is_locked = not @is_locked
+      if @lock is none { touch("lock") } else { io.remove("lock") }
+      @lock = if @lock is none { true } else { none }
+    }
+    :touch_lock => if @lock is not none {
+      set_time("lock", Clock.now() - 1h)
+      @lock = true
+    }
+    :replace_lock => {
+      io.save("lock", "")
+      @lock = true
+    }
+    :move_lock_away => if @lock is not none {
+      io.rename("lock", "moved-lock")
+      @moved_lock = @lock.take()
+    }
+    :move_lock_back => if @moved_lock is not none {
+      io.rename("moved-lock", "lock")
+      @lock = @moved_lock.take()
     }
     :flip_link => {
       repoint("current", if @is_linked { "nowhere" } else { "one" })
@@ -1020,9 +1058,10 @@ fn World.apply(edit self, change: Change, step: Int) {
 fn World.answer(self, ask: Ask) -> Bool? {
   match ask {
     :ready => @is_ready
-    :linked_ready => @is_ready and @is_linked
+    :linked_ready | :fresh_ready => @is_ready and @is_linked
     :not_ready => not (@is_ready and @is_linked)
-    :unlocked => not @is_locked
+    :unlocked => @lock is none
+    :fresh_lock => @lock == true
     // The log was opened while it could be, so its text is still seen.
     :logged => if @is_log_readable or @is_logged { @is_logged } else { none }
     :running => if @is_launched { @exit_code is none } else { none }

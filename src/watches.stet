@@ -22,6 +22,9 @@ pub data News {
   // The parts whose files were there at some time, and those whose files weren't.
   seen_present: Set<Size> = Set(),
   seen_gone: Set<Size> = Set(),
+  // The parts whose files were made, or came and were removed. Any other file that came may have
+  // been an old marker on its way back.
+  seen_new: Set<Size> = Set(),
   // The parts, other than `gains`, on whose paths a name has arrived, or may have in a folder that
   // can't be watched. That may be a folder or a link, and no watch says what was behind it.
   rerouted: Set<Size> = Set(),
@@ -205,6 +208,7 @@ spec fn reports(news: News, kind: unix.ChangeKind, interest: Interest) -> Bool {
     :removed | :moved_away => news.needs_check and news.seen_gone.has(interest.part)
     :created | :moved_here => news.needs_check
       and (not interest.is_last or news.seen_present.has(interest.part))
+      and (not (interest.is_last and kind is :created) or news.seen_new.has(interest.part))
       and (interest.is_log or news.rerouted.has(interest.part))
     :written | :closed_after_write | :metadata_changed if interest.is_marker and interest.is_last =>
       news.needs_check and news.touched.has(interest.part)
@@ -218,6 +222,7 @@ spec fn includes(news: News, earlier: News) -> Bool {
     and (news.lost_events or not earlier.lost_events)
     and news.seen_present.has_all(earlier.seen_present)
     and news.seen_gone.has_all(earlier.seen_gone)
+    and news.seen_new.has_all(earlier.seen_new)
     and news.rerouted.has_all(earlier.rerouted)
     and news.touched.has_all(earlier.touched)
 }
@@ -263,6 +268,12 @@ fn News.add(edit self, change: unix.Change, routes: Routes) {
         if not interest.is_log { @rerouted.add(interest.part) }
       }
       :metadata_changed | :watch_ended | :events_lost | :unreadable => {}
+    }
+
+    if interest.is_last
+        and change.kind is :created | :removed
+        and @seen_present.has(interest.part) {
+      @seen_new.add(interest.part)
     }
 
     if interest.is_log {
