@@ -4,6 +4,10 @@
 - If a marker's path can't be examined at the start, was "no file found"? Rule 6 says that it mustn't
   be taken to be absent, so the file that's found later is judged by its stamps, as below. Is that
   right? The other choice would let the last run's marker pass once its folder is opened.
+- Rules 1 and 11 pull apart when several old markers are written without a pause. No look or event
+  tells that from markers that take turns to be fresh, by having their exact old times put back. They
+  count once 100 looks in a row agree, so turns that kept in step with all of those would break rule 1.
+  Is that enough? Waiting for a pause instead made `echo >> a; echo >> b` in a loop time out.
 
 ## Rules that must always hold
 1. Exit 0 from a command line with a condition means that the whole condition was true at one time.
@@ -85,9 +89,9 @@
 - Touching a fresh marker, or renaming a new one over it, isn't a lapse. Nor is moving the old one away
   and back a lapse of `not fresh`. But a file that's made at its name is, even if no check finds it, and
   so is one that's moved there and removed.
-- A touch may put the old time back, so rule 1 needs one check during which at most one part's path or
-  old marker is changing. Until then, old markers that are touched faster than they can be checked are
-  unknown. After it, touches don't matter while every part keeps its value.
+- A touch may put the old time back, so an old marker that's touched during a check is unknown if
+  another part's path or old marker changed too. It isn't if every part has the value that the last
+  check found, or that the last 100 looks all did.
 - The file or folder that `fresh` finds at the start is kept open, so its disk can't be unmounted. One
   that can't be, such as a socket or an unreadable file, is told from the next by its inode and time. If
   those match, it's another file if its name was seen to be removed and its change time differs.

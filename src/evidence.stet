@@ -15,6 +15,8 @@ pub data Pass {
   second: List<Finding>,
   news: News,
   misjudged: Set<Size>,
+  // The parts that may have changed and changed back between the looks, with no other sign of it.
+  unsteady: Set<Size>,
   // How far the command had got before the looks, and whether it has ended since the last pass.
   stage: Stage,
   saw_end: Bool,
@@ -48,13 +50,13 @@ spec fn pass_saw(pass: Pass, question: Question, index: Size, value: Bool) -> Bo
     or news_allows(pass.news, question, index, value)
 }
 
-// A part whose path was rerouted may have had either value between the looks. That's harmless if it
-// was the only one, since the others held still while it was looked at. And a log that was
-// misjudged, or removed meanwhile and made again, may have new text that the looks passed over.
+// An unsteady part may have had either value between the looks. That's harmless if it was the only
+// one, since the others held still while it was looked at. And a log that was misjudged, or removed
+// meanwhile and made again, may have new text that the looks passed over.
 // The looks at `running` only say how it was when the pass began.
 spec fn pass_allows(pass: Pass, question: Question, index: Size, value: Bool) -> Bool {
   pass_saw(pass, question, index, value)
-    or (pass.news.rerouted.has(index) and pass.news.rerouted.size >= 2)
+    or (pass.unsteady.has(index) and pass.unsteady.size >= 2)
     or (question is :gains(_) and pass.news.seen_gone.has(index) and value)
     or (question is :gains(_) and pass.misjudged.has(index) and value)
     or (question is :running and pass.saw_end)
@@ -133,7 +135,7 @@ pub fn Pass.is_inconclusive(self, parts: [Part]) -> Bool {
 }
 
 fn Pass.may_mislead(self, question: Question, index: Size) -> Bool {
-  if @news.rerouted.size >= 2 and @news.rerouted.has(index) { return true }
+  if @unsteady.size >= 2 and @unsteady.has(index) { return true }
   if question is :running { return @saw_end }
   question is :gains(_)
     and @second[index] is :known(false) | :unsure

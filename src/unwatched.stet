@@ -1,5 +1,5 @@
 // Stands in for the watch on a folder that can't have one. The folder's change time says whether
-// any name in it has come or gone, though not which.
+// any name in it has come or gone, though not which. A marker's says whether it has been touched.
 import file_details
 import system { FileTime }
 import unix { Metadata }

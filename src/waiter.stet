@@ -28,6 +28,10 @@ const reading_time = 1s
 // A path that never keeps still mustn't hold up the timeout, though.
 const max_extra_passes = 3
 
+// Markers that are written without a pause never keep still for a pass. If they only took turns to
+// be fresh, they'd have to keep in step with every look for this many passes to hide it.
+const convincing_passes = 50
+
 // `findings` has the last check's answer for each part of the condition. `unchanged` has the
 // `fresh` parts whose last look found the old marker as it was.
 pub data Outcome {
@@ -49,6 +53,9 @@ pub type Waiter {
   pub readonly job: Job,
   probes: List<Probe>,
   findings: List<Finding>,
+  // What the last look found, and how many passes in a row have found nothing else.
+  last_look: List<Finding> = [],
+  agreeing_passes: Int = 0,
   watches: Watches = Watches.new(),
   // Whether the last check may be out of date already. Before the first, there is none.
   is_stale: Bool = true,
@@ -167,6 +174,8 @@ fn Waiter.unchanged_markers(self) -> Set<Size> {
 fn Waiter.launch(edit self) {
   if @job.stage is :not_launched and @elapsed() < (@judge.timeout else forever) {
     @job.launch()
+    @findings = List.filled(@findings.size, Finding.changing)  // Only later checks count.
+    @agreeing_passes = 0
     @is_stale = true
   }
 }
@@ -315,6 +324,12 @@ fn Waiter.look_twice(edit self, stop_at: MonotonicTime) -> Pass {
   claim every Waiter.look(_, _) returned found { found == result.first or found == result.second }
   claim last Watches.wait returned news and identical(news, result.news)
 
+  // Every part whose path was rerouted is unsteady, and any other that is was touched.
+  claim result.unsteady.has_all(result.news.rerouted)
+  claim every index in result.unsteady {
+    result.news.rerouted.has(index) or result.news.touched.has(index)
+  }
+
   // The command is polled before the looks, and again after them.
   claim before Waiter.look(_, _) { Job.poll.calls.size == 1 }
   claim last Job.poll returned stage and stage == @job.stage and Job.poll.calls.size == 2
@@ -339,7 +354,27 @@ fn Waiter.look_twice(edit self, stop_at: MonotonicTime) -> Pass {
   saw_end = @job.poll() != earlier_stage
   news = @watches.wait(0s)
   misjudged = @tell_logs(news)
-  Pass { first, second, news, misjudged, stage, saw_end }
+  @agreeing_passes = if first == second and second == @last_look { @agreeing_passes + 1 } else { 0 }
+  @last_look = second
+  unsteady = @unsteady_parts(news)
+  Pass { first, second, news, misjudged, unsteady, stage, saw_end }
+}
+
+// A touch may have put an old marker's time back for a moment. That only matters until a check has
+// found these values together, since a touch is no lapse.
+fn Waiter.unsteady_parts(self, news: News) -> Set<Size> {
+  claim result.has_all(news.rerouted)
+  claim every index in result { news.rerouted.has(index) or news.touched.has(index) }
+
+  var parts = copy news.rerouted
+  if @last_look == @findings or @agreeing_passes >= convincing_passes { return parts }
+  for index in news.touched {
+    if @probes[index] is :fresh(marker) and marker.last_seen is :unchanged | :retimed {
+      parts.add(index)
+    }
+  }
+
+  parts
 }
 
 fn Waiter.look(edit self, stop_at: MonotonicTime) -> List<Finding> {

@@ -640,7 +640,15 @@ test "and with no old marker, so is any file that passes by" {
 // Makes changes in the middle of a check. They begin just before the waiter's `at`th look at a
 // file, and go on for `gap` looks.
 shared type Meddler { at: Int, gap: Int, plot: Plot, here: io.Folder, looks: Int = 0 }
-type Plot = get_ready | pass_the_lock | swap_the_links | fail_then_get_ready | remake_the_log
+
+type Plot =
+  | get_ready
+  | pass_the_lock
+  | swap_the_links
+  | fail_then_get_ready
+  | remake_the_log
+  | pass_the_time
+  | touch_both
 
 fn meddler(plot: Plot, at: Int, gap: Int = 1) -> Meddler {
   Meddler { at, gap, plot, here: io.Folder.open_to_edit(".") }
@@ -649,6 +657,11 @@ fn meddler(plot: Plot, at: Int, gap: Int = 1) -> Meddler {
 // `io.rename` may wait, which a provider of FileInfo mustn't.
 fn rename_at_once(folder: io.Folder, from: Str, to: Str) {
   expect FileControl.rename_new_in(folder.handle, from, folder.handle, to) == :done
+}
+
+fn set_time_at_once(folder: io.Folder, name: Str, seconds: Int) {
+  time = system.FileTime.of(Moment.from_seconds(seconds))
+  expect FileControl.set_times_in(folder.handle, name, time, time) == :done
 }
 
 Meddler is FileInfo {
@@ -687,6 +700,14 @@ fn Meddler.meddle(edit self) fails io.Error {
     :remake_the_log => if is_first {
       expect FileControl.remove_in(@here.handle, "log") == :done
       append("log", "READY\n")
+    }
+    :pass_the_time => if @looks > @at and @looks <= @at + @gap {
+      (from, to) = if (@looks - @at) % 2 == 1 { ("two", "one") } else { ("one", "two") }
+      set_time_at_once(@here, from, 0)
+      set_time_at_once(@here, to, 1)
+    }
+    :touch_both => if Fs.files.has("busy") {
+      for name in ["one", "two"] { set_time_at_once(@here, name, @looks) }
     }
   }
 }
@@ -767,6 +788,60 @@ test "whatever moves and whatever is watched, a condition that's never true does
   hinder_watches(each(Blindness.all))
   with FileInfo = meddler(plot, each(0..14), each(4, 9)) {
     expect wait(line, timeout: 50ms).verdict == :timed_out
+  }
+}
+
+fn make_old_markers() {
+  for name in ["one", "two"] {
+    touch("./{name}")
+    set_time("./{name}", Moment.from_seconds(0))
+  }
+}
+
+test "nor do markers that take turns to be fresh, as their old times are put back" {
+  make_old_markers()
+  if each(true, false) { hinder_watches(each(Blindness.all)) }
+  line = each("fresh one and fresh two", "exists never unless fresh one and fresh two")
+  var waiter = Waiter.start(parse.parse(line.words().map(word => copy word)), 0s, 50ms)
+  sim.set_max_delay(0ms)
+  pause(each(0s, 30ms))
+  with FileInfo = meddler(:pass_the_time, each(0..12), each(4, 9, 60)) {
+    expect waiter.run(() => {}).verdict == :timed_out
+  }
+}
+
+test "once markers have been fresh together, touching them during every check is no lapse" {
+  make_old_markers()
+  with FileInfo = meddler(:touch_both, 0) {
+    outcome = wait_during("fresh one and fresh two", 1s, () => {
+      for name in ["one", "two"] { append("./{name}", "up") }
+      pause(100ms)
+      touch("busy")
+      append("one", "more")
+    })
+
+    expect outcome.is_at(:succeeded, 2250ms) and FileInfo.looks > 1000
+  }
+}
+
+test "markers that never keep still are believed once many passes agree" {
+  make_old_markers()
+  touch("busy")
+  with FileInfo = meddler(:touch_both, 0) {
+    outcome = wait("fresh one and fresh two")
+    expect outcome.verdict == :succeeded and 50ms <= outcome.elapsed <= 100ms
+  }
+}
+
+test "touches don't hold up a lone marker, or ones that have been replaced" {
+  make_old_markers()
+  line = each("fresh one and exists two", "fresh one and fresh two")
+  var waiter = Waiter.start(parse.parse(line.words().map(word => copy word)), 0s, 0s)
+  sim.set_max_delay(0ms)
+  io.save("two", "")
+  touch("busy")
+  with FileInfo = meddler(:touch_both, 0) {
+    expect waiter.run(() => {}).verdict == :succeeded
   }
 }
 

@@ -66,6 +66,8 @@ pub type Watches {
   earlier_routes: Routes = Map(),
   // These are by their paths, and only cover the time from a `follow` to the next `wait`.
   unwatched: Map<Text, Unwatched> = Map(),
+  // The same for the markers that may have no watch at all, by their parts.
+  unwatched_markers: Map<Size, Snapshot> = Map(),
   // Why some folder isn't watched, such as that the user has run out of watches.
   pub readonly problem: FsError? = none,
 }
@@ -102,9 +104,13 @@ pub fn Watches.follow(edit self, parts: [Part]) {
       }
     })
 
-    if is_marker and @add_marker(system.any_path(path)) is some(id) {
+    if not is_marker { continue }
+    marker = system.any_path(path)
+    if @add_marker(marker) is some(id) {
       interest = Interest { part: index, is_last: true, is_log, is_marker }
       routes.get_or_insert(id, Map()).get_or_insert("", []).push(interest)
+    } else if @problem is not none {
+      @unwatched_markers[index] = Snapshot.of(marker)
     }
   }
 
@@ -169,7 +175,12 @@ pub fn Watches.wait(edit self, time: Duration) -> News {
     if not folder.snapshot.is_current() { news.rerouted.add_all(folder.parts) }
   }
 
+  for part, snapshot in @unwatched_markers {
+    if not snapshot.is_current() { news.touched.add(part) }
+  }
+
   @unwatched.clear()
+  @unwatched_markers.clear()
   @earlier_routes.clear()
   news
 }

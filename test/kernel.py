@@ -243,6 +243,28 @@ def test_nor_is_one_in_a_folder_that_cannot_be_watched():
     os.chmod("d", 0o755)
 
 
+def test_markers_that_take_turns_are_never_fresh_together():
+    for name in ["one", "two"]:
+        append(name)
+        os.utime(name, (5, 5))
+    process = start("fresh one and fresh two", "--timeout", "2s")
+    while process.poll() is None:
+        for name in ["one", "two"]:
+            os.utime(name)
+            os.utime(name, (5, 5))
+    expect_exit(process, 124)
+
+
+def test_markers_that_are_touched_without_a_pause_are_fresh():
+    append("one")
+    append("two")
+    process = start("fresh one and fresh two", "--for", "500ms")
+    while process.poll() is None:
+        os.utime("one")
+        os.utime("two")
+    expect_exit(process, 0)
+
+
 def test_edits_bring_no_new_text_and_a_rotation_may():
     append("log", "starting\nREADY\n")
     process = start("gains log READY")
