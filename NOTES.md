@@ -96,8 +96,8 @@
   that can't be, such as a socket or an unreadable file, is told from the next by its inode and time. If
   those match, it's another file if its name was seen to be removed and its change time differs.
 - If a marker's path can't be examined at the start, the first look that works stands in. If it finds
-  nothing, or a file that was written since the start, any file is fresh. Another file is the old
-  marker, and is unknown until it's touched or replaced if its change time is since the start.
+  nothing, or a file whose stamps say that it was written since the start, any file is fresh. Otherwise
+  that's the old marker. If its change time is since the start, it's unknown until touched or replaced.
 - A file that can't be examined, a log whose text may have been missed, a marker that may be old, or a
   folder that can't be watched, gets one warning on standard error.
 - An empty path or phrase is refused, and so are nesting over 1,000 deep, a `--for` that isn't shorter

@@ -2,7 +2,9 @@
 // modification time.
 import file_details
 import io
+import system { FileTime }
 import unix { Metadata }
+import ./unwatched { may_be_stamped }
 
 // What a look found. `retimed` is the old marker with another time, and `unsure` is a file that may
 // have been there at the start.
@@ -11,13 +13,18 @@ pub type Sighting = missing | unchanged | retimed | another | unsure
 pub type Marker { path: Path, start: Start, pub readonly last_seen: Sighting = :missing }
 
 // What was at the path at the start. It was `hidden` if it couldn't be examined.
-type Start = nothing | found(Original) | hidden
+type Start = nothing | found(Original) | hidden(since: Moment)
 
 // The file is kept open if it can be, since otherwise its inode could be given to the next marker.
-type Original { metadata: Metadata, file: io.File? }
+type Original {
+  metadata: Metadata,
+  file: io.File?,
+  // It was hidden at the start, and may have come since.
+  may_be_new: Bool = false,
+}
 
 pub fn Marker.start(path: Path) -> Marker {
-  Marker { path, start: examine(path) catch _ { :hidden } }
+  Marker { path, start: examine(path) catch _ { :hidden(Clock.now()) } }
 }
 
 pub fn Marker.was_missing(self) -> Bool { @start is :nothing }
@@ -33,7 +40,22 @@ fn examine(path: Path) -> Start {
   :found(Original { metadata, file: none })
 }
 
+// Works out what it can of the start from the first look that gets an answer.
+fn examine_late(path: Path, started: Moment) -> Start {
+  :found(original) = take examine(path) else return :nothing
+  now = Clock.now()
+  if FileTime.of(started)
+      <= original.metadata.modified
+      <= min(original.metadata.changed, FileTime.of(now)) {
+    return :nothing  // It has been made or touched.
+  }
+
+  may_be_new = may_be_stamped(original.metadata.changed, started, now)
+  :found(Original { ..original, may_be_new })
+}
+
 pub fn Marker.look(edit self) -> Sighting {
+  if @start is :hidden(since) { @start = examine_late(@path, since) }
   found = file_details.metadata(@path, follow: true)
   @last_seen = if found is some(metadata) { @start.compare(metadata) } else { :missing }
   @last_seen
@@ -42,12 +64,13 @@ pub fn Marker.look(edit self) -> Sighting {
 fn Start.compare(self, found: Metadata) -> Sighting {
   match self {
     :nothing => :another
-    :hidden => :unsure
+    :hidden(_) => :unsure
     :found(original) => original.compare(found)
   }
 }
 
 fn Original.compare(self, found: Metadata) -> Sighting {
   if not found.is_same_file(@metadata) { return :another }
-  if found.modified == @metadata.modified { :unchanged } else { :retimed }
+  if found.modified != @metadata.modified { return :retimed }
+  if @may_be_new { :unsure } else { :unchanged }
 }

@@ -52,12 +52,53 @@ test "a link is followed" {
   }
 }
 
-test "a marker that couldn't be examined at the start isn't taken to have been missing" {
-  io.make_folders("run")
-  make("run/ready")
+// Starts while the marker's folder is closed, and opens it two seconds later.
+fn start_hidden() -> Marker {
+  _ = tasks.sleep(5s)
   file_details.chmod("run", 0)
   var marker = Marker.start("run/ready")
   expect marker.look() fails io.Error { reason: :denied, .. }
+  _ = tasks.sleep(2s)
   file_details.chmod("run", 0o755)
-  expect marker.look() == :unsure
+  marker
+}
+
+test "a marker that couldn't be examined at the start isn't fresh until it's touched" {
+  io.make_folders("run")
+  make("run/ready")
+
+  (ahead, has_new_mode, sighting) = each(
+    (0s, false, Sighting.unchanged),
+    (6s, false, Sighting.unchanged),
+    (1h, false, Sighting.unchanged),
+    (0s, true, Sighting.unsure),
+    (1h, true, Sighting.unsure),
+    // These are just the stamps of a marker that was written during the wait, and then renamed.
+    (6s, true, Sighting.another),
+  )
+  set_time("run/ready", FileTime.of(Clock.now() + ahead))
+  var marker = start_hidden()
+  if has_new_mode { file_details.chmod("run/ready", 0o600) }
+  expect marker.look() == sighting
+  set_time("run/ready", in_hours(0))
+  expect marker.look() == if sighting is :another { :another } else { :retimed }
+}
+
+test "one that's written before it's first seen is fresh, and one with an old time is unknown" {
+  io.make_folders("run")
+  if each(true, false) { make("run/ready") }
+  var marker = start_hidden()
+  file_details.append("run/ready", "up", 0o644)
+  is_backdated = each(true, false)
+  if is_backdated { set_time("run/ready", in_hours(-1)) }
+  expect marker.look() == if is_backdated { :unsure } else { :another }
+}
+
+test "once its path has been seen to be vacant, any file is fresh" {
+  io.make_folders("run")
+  make("old")
+  var marker = start_hidden()
+  expect marker.look() == :missing
+  io.rename("old", "run/ready")
+  expect marker.look() == :another
 }

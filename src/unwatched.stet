@@ -33,7 +33,7 @@ pub fn is_folder_quiet(path: Str) -> Bool {
 
 // Whether a change between these times could be given this stamp. If the folder had that already,
 // the change would leave no trace.
-fn may_be_stamped(stamp: FileTime, from: Moment, to: Moment) -> Bool {
+pub fn may_be_stamped(stamp: FileTime, from: Moment, to: Moment) -> Bool {
   lag = if stamp.subsecond_nanos == 0 { stamp_lag + coarsest_stamp } else { stamp_lag }
   FileTime.of(from - lag) <= stamp and stamp <= FileTime.of(to)
 }

@@ -575,6 +575,17 @@ test "so is a name that comes or goes in a marker that's a folder" {
   expect outcome.is_at(:succeeded, 1250ms)
 }
 
+test "a marker that may be old holds up success, with a warning" {
+  io.make_folders("run")
+  touch("run/ready")
+  file_details.chmod("run", 0)
+  line = each("fresh run/ready", "not fresh run/ready")
+  outcome = wait_during(line, 0s, () => file_details.chmod("run", 0o755))
+  expect outcome.is_at(:timed_out, 20s) and outcome.findings == [:unsure]
+  expect Log.lines.last()
+    == `files-agree: can't tell if "run/ready" is fresh, since it couldn't be examined at the start`
+}
+
 test "a busy marker doesn't get a check for each write" {
   touch("ready")
   outcome = wait_during("fresh ready", 100ms, () => {
