@@ -21,6 +21,7 @@ type Original {
   file: io.File?,
   // It was hidden at the start, and may have come since.
   may_be_new: Bool = false,
+  was_removed: Bool = false,
 }
 
 pub fn Marker.start(path: Path) -> Marker {
@@ -28,6 +29,10 @@ pub fn Marker.start(path: Path) -> Marker {
 }
 
 pub fn Marker.was_missing(self) -> Bool { @start is :nothing }
+
+pub fn Marker.note_removal(edit self) {
+  if edit @start is :found(original) { original.was_removed = true }
+}
 
 fn examine(path: Path) -> Start {
   metadata = file_details.metadata(path, follow: true) else return :nothing
@@ -70,7 +75,8 @@ fn Start.compare(self, found: Metadata) -> Sighting {
 }
 
 fn Original.compare(self, found: Metadata) -> Sighting {
-  if not found.is_same_file(@metadata) { return :another }
+  is_recycled = @file is none and @was_removed and found.changed != @metadata.changed
+  if is_recycled or not found.is_same_file(@metadata) { return :another }
   if found.modified != @metadata.modified { return :retimed }
   if @may_be_new { :unsure } else { :unchanged }
 }

@@ -40,6 +40,19 @@ test "another file is fresh, even with the same time" {
   expect marker.look() == :another
 }
 
+test "a removal only matters if the old marker couldn't be kept open, and has changed" {
+  is_readable = each(true, false)
+  file_details.append("ready", "", if is_readable { 0o644 } else { 0o200 })
+  var marker = Marker.start("ready")
+  _ = tasks.sleep(1s)
+  marker.note_removal()
+  expect marker.look() == :unchanged
+
+  // This is how a new file with the old inode and time would look.
+  file_details.chmod("ready", 0o600)
+  expect marker.look() == if is_readable { :unchanged } else { :another }
+}
+
 test "a link is followed" {
   make("one")
   make("two")

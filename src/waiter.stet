@@ -211,7 +211,7 @@ fn Waiter.end_startup(edit self) {
 }
 
 // Returns the parts whose logs this news shows to have been misjudged.
-fn Waiter.tell_logs(edit self, news: News) -> Set<Size> {
+fn Waiter.tell_probes(edit self, news: News) -> Set<Size> {
   is_blind = news.lost_events or @watches.problem is not none
   var misjudged = Set<Size>()
   for index, edit probe in @probes {
@@ -220,6 +220,10 @@ fn Waiter.tell_logs(edit self, news: News) -> Set<Size> {
       if is_blind or news.arrivals.has(index) { log.note_path_change() }
       log.hear(news.arrival(index))
       if log.is_misjudged() { misjudged.add(index) }
+    }
+
+    if edit probe is :fresh(marker) and news.arrival(index) is :after_removal {
+      marker.note_removal()
     }
   }
 
@@ -277,7 +281,7 @@ fn Waiter.check(edit self, before: News) -> Check {
 
   began = @elapsed()
   stop_at = @started + reading_ends(began, @judge.timeout)
-  _ = @tell_logs(before)  // The looks that come next put those right.
+  _ = @tell_probes(before)  // The looks that come next put those right.
   pass = @look_twice(stop_at)
   var seen = Evidence { previous: @findings, before, pass }
   var weighed = evidence.weigh(@condition, seen)
@@ -341,7 +345,7 @@ fn Waiter.look_twice(edit self, stop_at: MonotonicTime) -> Pass {
   }
 
   claim after Watches.wait(_, _) returned news {
-    any Waiter.tell_logs(_, given) returned misjudged {
+    any Waiter.tell_probes(_, given) returned misjudged {
       identical(news, given) and identical(misjudged, result.misjudged)
     }
   }
@@ -353,7 +357,7 @@ fn Waiter.look_twice(edit self, stop_at: MonotonicTime) -> Pass {
   second = @look(stop_at)
   saw_end = @job.poll() != earlier_stage
   news = @watches.wait(0s)
-  misjudged = @tell_logs(news)
+  misjudged = @tell_probes(news)
   @agreeing_passes = if first == second and second == @last_look { @agreeing_passes + 1 } else { 0 }
   @last_look = second
   unsteady = @unsteady_parts(news)

@@ -30,7 +30,7 @@ pub data News {
   rerouted: Set<Size> = Set(),
   // The `fresh` parts whose files may have been given another modification time.
   touched: Set<Size> = Set(),
-  // How the latest file came to be at a `gains` part's path, for each path that has changed.
+  // How the latest file came to be at a log's or a marker's path, for each path that has changed.
   arrivals: Map<Size, Arrival> = Map(),
   lost_events: Bool = false,
 }
@@ -287,7 +287,7 @@ fn News.add(edit self, change: unix.Change, routes: Routes) {
       @seen_new.add(interest.part)
     }
 
-    if interest.is_log {
+    if interest.is_log or interest.is_marker {
       edit so_far = @arrivals.get_or_insert(interest.part, :unheard)
       so_far = so_far.then(arrival_by(change.kind, interest.is_last))
     }

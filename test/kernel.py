@@ -119,15 +119,24 @@ def test_so_does_a_touch():
         assert min(delays) < 0.3, (marker, delays)
 
 
-def test_a_marker_that_is_made_again_with_its_old_time():
+def make_marker(mode):
     append("ready")
+    os.chmod("ready", mode)
     os.utime("ready", (5, 5))
-    process = start("fresh ready")
-    with stopped(process):
-        os.remove("ready")  # Unless it's still open, ext4 gives its inode to the next file.
-        append("ready")
-        os.utime("ready", (5, 5))
-    expect_exit(process, 0)
+
+
+def test_a_marker_that_is_made_again_with_its_old_time():
+    for mode in [0o644, 0o200]:
+        make_marker(mode)
+        process = start("fresh ready", setup=obey_modes)
+        os.chmod("ready", mode | 0o100)
+        os.rename("ready", "away")
+        os.rename("away", "ready")
+        expect_waiting(process)
+        with stopped(process):
+            os.remove("ready")  # Unless it's still open, ext4 gives its inode to the next file.
+            make_marker(mode)
+        expect_exit(process, 0)
 
 
 def test_files_that_appear_during_startup():
