@@ -69,12 +69,28 @@ pub fn Marker.look(edit self) -> Sighting {
 fn Start.compare(self, found: Metadata) -> Sighting {
   match self {
     :nothing => :another
-    :hidden(_) => :unsure
+    :hidden(_) => panic("a look that works settles the start")
     :found(original) => original.compare(found)
   }
 }
 
 fn Original.compare(self, found: Metadata) -> Sighting {
+  spec has_same_inode = found.device == @metadata.device and found.inode == @metadata.inode
+  spec has_same_time = found.modified == @metadata.modified
+
+  // The harm: the last run's marker passes for this one's, though it was left alone.
+  claim if has_same_inode and has_same_time and found.changed == @metadata.changed {
+    result is :unchanged | :unsure
+  }
+
+  // Or though it was only moved, or given another mode or owner.
+  claim if has_same_inode and has_same_time and (@file is not none or not @was_removed) {
+    result == if @may_be_new { :unsure } else { :unchanged }
+  }
+
+  // The opposite harm: a marker that was made or touched is passed over, for its age or its size.
+  claim if not (has_same_inode and has_same_time) { result is :retimed | :another }
+
   is_recycled = @file is none and @was_removed and found.changed != @metadata.changed
   if is_recycled or not found.is_same_file(@metadata) { return :another }
   if found.modified != @metadata.modified { return :retimed }
