@@ -92,9 +92,9 @@
 - A touch may put the old time back, so an old marker that's touched during a check is unknown if
   another part's path or old marker changed too. It isn't if every part has the value that the last
   check found, or that the last 100 looks all did.
-- The file or folder that `fresh` finds at the start is kept open, so its disk can't be unmounted. One
-  that can't be, such as a socket or an unreadable file, is told from the next by its inode and time. If
-  those match, it's another file if its name was seen to be removed and its change time differs.
+- The file or folder that `fresh` finds at the start is kept open, so its disk can't be unmounted. A
+  socket, a pipe, a device, an unreadable marker and any after the 256th aren't. A file with the inode
+  and time of one of those is another if its name was seen to be removed and its change time differs.
 - If a marker's path can't be examined at the start, the first look that works stands in. If it finds
   nothing, or a file whose stamps say that it was written since the start, any file is fresh. Otherwise
   that's the old marker. If its change time is since the start, it's unknown until touched or replaced.

@@ -10,7 +10,12 @@ import ./unwatched { may_be_stamped }
 // have been there at the start.
 pub type Sighting = missing | unchanged | retimed | another | unsure
 
-pub type Marker { path: Path, start: Start, pub readonly last_seen: Sighting = :missing }
+pub type Marker {
+  path: Path,
+  may_keep_open: Bool,
+  start: Start,
+  pub readonly last_seen: Sighting = :missing,
+}
 
 // What was at the path at the start. It was `hidden` if it couldn't be examined.
 type Start = nothing | found(Original) | hidden(since: Moment)
@@ -24,8 +29,12 @@ type Original {
   was_removed: Bool = false,
 }
 
-pub fn Marker.start(path: Path) -> Marker {
-  Marker { path, start: examine(path) catch _ { :hidden(Clock.now()) } }
+pub fn Marker.start(path: Path, may_keep_open: Bool = true) -> Marker {
+  Marker {
+    path,
+    may_keep_open,
+    start: examine(path, may_keep_open) catch _ { :hidden(Clock.now()) },
+  }
 }
 
 pub fn Marker.was_missing(self) -> Bool { @start is :nothing }
@@ -34,11 +43,12 @@ pub fn Marker.note_removal(edit self) {
   if edit @start is :found(original) { original.was_removed = true }
 }
 
-fn examine(path: Path) -> Start {
+fn examine(path: Path, may_keep_open: Bool) -> Start {
   metadata = file_details.metadata(path, follow: true) else return :nothing
 
   // Opening a pipe or a device could disturb whatever else uses it.
-  if metadata.kind is :file | :folder and (io.open(path) catch _ { none }) is some(file) {
+  should_open = may_keep_open and metadata.kind is :file | :folder
+  if should_open and (io.open(path) catch _ { none }) is some(file) {
     return :found(Original { metadata: file_details.metadata_of(file), file })
   }
 
@@ -46,8 +56,8 @@ fn examine(path: Path) -> Start {
 }
 
 // Works out what it can of the start from the first look that gets an answer.
-fn examine_late(path: Path, started: Moment) -> Start {
-  :found(original) = take examine(path) else return :nothing
+fn Marker.examine_late(self, started: Moment) -> Start {
+  :found(original) = take examine(@path, @may_keep_open) else return :nothing
   now = Clock.now()
   if FileTime.of(started)
       <= original.metadata.modified
@@ -60,7 +70,7 @@ fn examine_late(path: Path, started: Moment) -> Start {
 }
 
 pub fn Marker.look(edit self) -> Sighting {
-  if @start is :hidden(since) { @start = examine_late(@path, since) }
+  if @start is :hidden(since) { @start = @examine_late(since) }
   found = file_details.metadata(@path, follow: true)
   @last_seen = if found is some(metadata) { @start.compare(metadata) } else { :missing }
   @last_seen

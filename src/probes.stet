@@ -40,14 +40,14 @@ pub table is_running(stage: Stage) -> Finding {
 pub type Probe = exists(Path) | absent(Path) | fresh(Marker) | gains(Follower) | running
 
 // For a log, this is the moment from which text is new. A marker is compared with how it is now.
-pub fn Probe.start(part: Part) -> Probe {
+pub fn Probe.start(part: Part, may_keep_open: Bool) -> Probe {
   name = part.path else return :running
   path = system.any_path(name)  // The operator named it on the command line.
   match part.question {
     :exists => :exists(path)
     :absent => :absent(path)
     :fresh => {
-      marker = Marker.start(path)
+      marker = Marker.start(path, may_keep_open)
       if marker.was_missing() { :exists(path) } else { :fresh(marker) }
     }
     :gains(phrase) => :gains(Follower.start(name, system.raw_name_bytes(phrase)))

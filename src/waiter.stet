@@ -32,6 +32,10 @@ const max_extra_passes = 3
 // be fresh, they'd have to keep in step with every look for this many passes to hide it.
 const convincing_passes = 50
 
+// Any more markers do without being kept open. A process may have as few as 1,024 descriptors, and
+// the looks, the logs and the launch need some.
+const max_open_markers = 256
+
 // `findings` has the last check's answer for each part of the condition. `unchanged` has the
 // `fresh` parts whose last look found the old marker as it was.
 pub data Outcome {
@@ -74,7 +78,12 @@ pub fn Waiter.start(
   command: Text? = none,
 ) -> Waiter {
   started = Clock.monotonic()
-  marks = condition.parts.map(part => Probe.start(part))
+  var marks = List<Probe>(), markers = 0
+  for part in condition.parts {
+    probe = Probe.start(part, may_keep_open: markers < max_open_markers)
+    if probe is :fresh(_) { markers += 1 }
+    marks.push(probe)
+  }
 
   // A marker that's missing at the start only has to exist, and the watches can tell more of that.
   var simplified = copy condition

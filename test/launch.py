@@ -3,6 +3,7 @@
 import ctypes
 import os
 import re
+import resource
 import signal
 import subprocess
 import sys
@@ -97,6 +98,14 @@ def test_nor_is_a_quick_marker():
         for command in ["touch ready", ": > ready", "cp -p ready new; mv new ready"]:
             Path("ready").touch()
             run(command, "fresh ready", 0)
+
+
+def test_more_markers_than_descriptors():
+    for n in range(10_000):
+        Path(f"{n}.up").touch()
+    line = " and ".join(f"fresh {n}.up" for n in range(10_000))
+    limit = lambda: resource.setrlimit(resource.RLIMIT_NOFILE, (1024, 1024))
+    run("touch *.up", line, 0, preexec_fn=limit)
 
 
 def test_the_last_runs_marker_does_not_hide_a_crash():
