@@ -12,6 +12,7 @@ To build it, run `stet release -o out/files-agree`.
 |-|-|
 | `exists PATH` | PATH leads to a file or a folder |
 | `absent PATH` | nothing is at PATH, not even a broken link |
+| `fresh PATH` | PATH exists, and isn't the file that was there when the wait started, or has another modification time |
 | `gains PATH PHRASE` | PHRASE has been written to PATH since the wait started |
 | `running` | the process that `--run` launched hasn't ended. Before the launch, it's unknown |
 
@@ -21,8 +22,9 @@ an option of this command, put `--` before the condition. Without that, `-h` or 
 word of a condition is refused, so that the help can't pass for success.
 
 A part is *unknown* while its file can't be examined, or if its log may have gained the phrase while
-it couldn't be read, or in a rewrite that left a line's age in doubt. The wait succeeds only if the
-condition is true, and the failure condition false, whatever the unknown parts may be.
+it couldn't be read, or in a rewrite that left a line's age in doubt. A marker may be unknown if it
+couldn't be examined at the start. The wait succeeds only if the condition is true, and the failure
+condition false, whatever the unknown parts may be.
 
 | Option | |
 |-|-|
@@ -69,6 +71,23 @@ If something else has to start the service, have it wait for the `--started` fil
 The log is followed by its name, through rotation, truncation and repointed links. NOTES.md says
 what counts as new text in each case.
 
+## Waiting for a marker
+A `ready` file that's left from the last run satisfies `exists` at once. If you can't delete it, use
+`fresh`:
+
+    $ files-agree --run ./app -t 1m fresh ready unless fresh failed
+    succeeded after 0.31s
+      true     fresh "ready"
+    unless
+      false    fresh "failed" (unchanged since the start)
+    command: running as 4242
+
+A marker is fresh if there was none at the start, if it's another file, or if its modification time
+differs, earlier or later. Its age doesn't matter, so `mv` and `rsync -t` can deliver it. Reading it,
+changing its mode or owner, or moving it away and back doesn't make it fresh. The part is false again
+once the file is removed, but another touch, or a rename over it, is no lapse. `fresh` doesn't need
+`--run`, though as with a log, the wait has to start before the service.
+
 ## Limits
 These can end in a wrong exit code, or leave a process running.
 
@@ -83,9 +102,12 @@ These can end in a wrong exit code, or leave a process running.
 | Later writes to a rotated log are missed | Have the service reopen its log, or don't rotate during the wait |
 | Text that's written over the middle of a log can be missed | Only append |
 | A log that can't be read is misjudged if it's emptied and refilled, or comes and goes behind a closed folder | Keep logs and their folders readable |
+| An old marker that's moved or linked into place during the wait is fresh | Put it in place before the wait |
+| A touch that leaves a marker's time as it was isn't seen, as within one second on a disk that keeps no fractions. Nor, at times, is a new marker with the inode and time of one that isn't kept open (see NOTES.md) | Rename a new marker over the old one |
+| Markers that only take turns to be fresh could pass together, if their old times were put back in step with 100 looks in a row | Don't put a marker's old time back |
 | In a folder that can't be watched, a lapse between two checks is missed, and a log that's removed and remade between them is taken for a copy | Make the folder readable, and allow enough inotify watches |
 | Parts that were never true together can pass if a change shows in neither a watch nor an unwatched folder's change time, as with mounts, /proc, network disks or a clock that's set back | Keep the files on a local disk, or wait for a single marker |
-| A true condition can time out as unknown: if two or more `exists` or `absent` parts lead through unwatched folders that keep changing, or if a line's age can't be told, as when it's repeated after a rotation in an unwatched folder | Make the folder readable, and only append to logs |
+| A true condition can time out as unknown: if two or more `exists`, `absent` or `fresh` parts lead through unwatched folders that keep changing, or if a line's age can't be told, as when it's repeated after a rotation in an unwatched folder | Make the folder readable, and only append to logs |
 | A process that leaves the command's group, as by `setsid` or `systemctl`, isn't stopped. Nor is one that files-agree may not signal, as under `sudo` | Keep the service in the foreground, or stop it yourself |
 | SIGKILL to files-agree leaves the command running, as does any fatal signal but the four above | End it with SIGTERM, and allow for `--grace` |
 | The group isn't stopped while the report or a warning is stuck in a full pipe | Keep reading the output, or send it to a file |
@@ -94,8 +116,9 @@ These can end in a wrong exit code, or leave a process running.
 It keeps an inotify watch on every folder that a path leads through, down to the nearest that exists,
 and starts each watch before it looks in that folder. It also checks once a second, for changes that
 Linux doesn't report, and ten times a second if a folder can't be watched. Such a folder's change time
-says whether it kept still during a check. The command's end brings a check at once. Its process isn't
-reaped, so no other group can get its number, and /proc says whether any of its group is left.
+says whether it kept still during a check. An old marker is watched too, and kept open so that the next
+can't get its inode. The command's end brings a check at once. Its process isn't reaped, so no other
+group can get its number, and /proc says whether any of its group is left.
 
 | In src/ | |
 |-|-|
@@ -105,6 +128,7 @@ reaped, so no other group can get its number, and /proc says whether any of its 
 | route, watches, unwatched | Which folders to watch, what their events mean, and doing without |
 | logs, origins, arrival, mentions, search | Following a log, and telling new text from old |
 | blackout | Keeping track of a log while it can't be read |
+| markers | Telling a fresh marker from the last run's |
 | probes, waiter | Looking at the files, and the loop |
 | stage, job, groups, interrupts | Launching the command, and stopping its group |
 | report, main | The explanation and the command line |
@@ -143,6 +167,10 @@ match the disk is only tested. The rules' numbers are those in NOTES.md.
   its time is set back to before the start. If it's noted to be gone, replaced or shorter, it's never
   again said to be free of the phrase. Choosing the cutoff, noting those changes and picking the text
   to search are only tested. So is telling an editor's copy from a fresh log.
+- **Markers (rules 11 and 12).** A file that's compared with the old marker is fresh if its device,
+  inode or modification time differs. If they're the same it isn't, unless the old one wasn't kept open,
+  was noted to be removed, and had another change time. Finding the old marker, judging a path that was
+  vacant or hidden at the start, and turning the comparison into the part's value are only tested.
 
 ## What's checked at run time
 That a check's times are in order, and that it has a finding for every part. Indexes and arithmetic
@@ -155,7 +183,8 @@ startup (rule 2), choosing which of a log's text is new (rule 9), when the comma
 it's given, and that its last words count.
 
 So rule 1 also rests on the watches reporting a part that changes and changes back within one check.
-Where there's no watch, it rests on the folder's change time showing that, which is only tested.
+Where there's no watch, it rests on the folder's change time showing that, which is only tested. With
+`fresh`, it rests on choosing which touches cast doubt on a check, which is only tested too.
 
 The tests use a simulated disk, with changes and failures in the middle of a check. They compare the
 whole wait, and the following of a log, with plain models on generated changes. test/kernel.py uses the
