@@ -28,7 +28,7 @@
 10. A wait that doesn't succeed leaves none of the command's process group running, and no other
     process is ever signaled.
 11. A marker that the command makes or touches is fresh, however soon it does so, unless a touch leaves
-    its time as it was.
+    its time as it was, or rule 6 leaves it unknown.
 12. A marker that was found at the start and is left alone is never fresh.
 
 ## Other rules

@@ -140,7 +140,7 @@ fn Watches.add(edit self, folder: Path) -> Int? {
 // The watch on a marker's folder misses a touch through another hard link, and the names that come
 // and go inside a marker that's a folder.
 fn Watches.add_marker(edit self, marker: Path) -> Int? {
-  // The probe reports it.
+  // The probe meets the same failure, and reports it.
   found = try (file_details.metadata(marker, follow: true) catch _ { none })
   if found.kind is :folder { return @add(marker) }
 
