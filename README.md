@@ -134,43 +134,40 @@ group can get its number, and /proc says whether any of its group is left.
 | report, main | The explanation and the command line |
 
 ## What's proved
-The proofs start from what the looks at the files found and what the watches reported. That those
-match the disk is only tested. The rules' numbers are those in NOTES.md.
+A *check* looks at every part twice, and then reads the events that the watches have reported. The
+proofs start from those looks and events, and from the clock's readings. That they match what really
+happened is only tested. The rules' numbers are those in NOTES.md.
 
-- **What a check concludes (rules 1, 5 and 6).** A check makes two rounds of looks, between setting
-  the watches and hearing them. That a round looks afresh at every part is only tested. If a check
-  says that the condition or the failure condition is true or false, that's right for every mix of
-  the values that those looks and the watches saw, and whatever a part with no answer really is. If
-  no part is in doubt, it gets one of those two answers.
-- **Lapses (rule 4).** The same goes for what it says of the time since the previous check, counting
-  that check's findings, all the news since, and lost events. Success needs the condition true and the
-  failure condition false, with no lapse found within the holding period, and it comes at the first
-  check after that period.
+- **What a check concludes (rules 1, 5 and 6).** If a check calls the condition or the failure
+  condition true or false, that's right for every mix of the values that it saw, and whatever the
+  unknown parts really are. If no part is in doubt, the answer isn't unknown.
+- **The holding period (rule 4).** Success needs the condition true and the failure condition false,
+  with no lapse seen during the holding period. It comes at the first check after that. A lapse counts
+  whether a look or an event showed it, and so does one that lost events could have hidden.
+- **Events (rule 4).** An event that's recorded reaches every part that's watching its name, and no
+  later event cancels it. A watcher that breaks counts as lost events. That each part watches the right
+  names, and that every event is recorded, is only tested.
 - **The verdict (rules 5 and 7).** Failure wins over success and the timeout. Otherwise the wait times
-  out at the first check after its time is up, and never sooner. The pause that it plans between
-  checks is at most a second, and doesn't go past the timeout. That a check itself ends is only tested.
-- **Nothing is dropped on the way.** The news that the loop gets is weighed, the result goes to the
-  judge, and the verdict decides the exit code unless a signal ends the program. The findings and the
-  command's state that are handed to the explanation bear out a success or a failure.
-- **The command (rules 8 and 10).** It's launched at most once. With `--run`, exit 0 needs a launch,
-  and a good check after which the command was still found running, or to have exited with 0. Checks
-  before the launch don't count towards the holding period, and a check that finds that the command
-  has failed is a failure. After any other end of the wait, a command that was launched is sent SIGTERM
-  and then SIGKILL, as a group, and after exit 0 it isn't. The time between those, seeing that the
-  group has gone, and catching signals are only tested.
-- **Events (rule 4).** An event that's added to the news marks every part that's listed for its name,
-  and undoes no earlier one. A watcher that breaks counts as lost events. Listing the right parts, and
-  adding every other event, is only tested.
-- **Logs (rules 3 and 6).** A phrase is found just if it's in the text that was handed to the search,
-  however that was cut into pieces, and it then stays gained. A file's stamps don't make it new if
-  either is from before the cutoff. While a log can't be opened, its mark stays put as it grows, unless
-  its time is set back to before the start. If it's noted to be gone, replaced or shorter, it's never
-  again said to be free of the phrase. Choosing the cutoff, noting those changes and picking the text
-  to search are only tested. So is telling an editor's copy from a fresh log.
-- **Markers (rules 11 and 12).** A file that's compared with the old marker is fresh if its device,
-  inode or modification time differs. If they're the same it isn't, unless the old one wasn't kept open,
-  was noted to be removed, and had another change time. Finding the old marker, judging a path that was
-  vacant or hidden at the start, and turning the comparison into the part's value are only tested.
+  out at the first check after its time is up, and never sooner. The next check is planned within a
+  second, and no later than the timeout. That it really starts and ends on time is only tested.
+- **The exit code.** It follows the verdict, unless a signal ends the program. A success or a failure
+  agrees with the parts' values and the command's state that the report is made from.
+- **The command (rules 8 and 10).** It's launched at most once. Exit 0 needs the condition to have
+  held after the launch, with the command then found to be running or to have exited with 0. A check
+  that finds that it has failed ends the wait in failure. Before any other exit code, its group is sent
+  SIGTERM and then SIGKILL, and before exit 0 it isn't. The grace period, seeing that the group has
+  gone, and catching signals are only tested.
+- **Logs (parts of rules 3 and 6).** The search of appended text finds the phrase just if it's there,
+  even if it's split between reads. Once gained, it stays gained. A log that's noted to have been
+  removed, replaced or cut short before it could be read is never again called free of the phrase.
+  **That old text never counts, and that new text does, is only tested,** as is all the handling of
+  rotated, edited and rewritten logs. Two steps of that are proved: a file's times don't make it new if
+  either is too early, and text that's added to an unreadable log isn't marked as old unless the log's
+  time is set back.
+- **Markers (parts of rules 11 and 12).** A file is fresh if its device, inode or modification time
+  differs from the old marker's. Otherwise it isn't, unless the old one wasn't kept open, was seen to
+  be removed, and had another change time. Only that comparison is proved. Finding the old marker,
+  judging a path that was empty or hidden at the start, and using the answer are only tested.
 
 ## What's checked at run time
 That a check's times are in order, and that it has a finding for every part. Indexes and arithmetic
@@ -178,9 +175,9 @@ keep their guards where the compiler can't prove them safe.
 
 ## What's only tested
 Reading the command line, handing its options on, the explanation's words, and all that touches the
-system. That includes what a look finds, which folders are watched, not missing a change during
-startup (rule 2), choosing which of a log's text is new (rule 9), when the command is launched, what
-it's given, and that its last words count.
+system. That includes what a look finds, that each look covers every part afresh, which folders are
+watched, not missing a change during startup (rule 2), choosing which of a log's text is new (rules 3
+and 9), when the command is launched, what it's given, and that its last words count.
 
 So rule 1 also rests on the watches reporting a part that changes and changes back within one check.
 Where there's no watch, it rests on the folder's change time showing that, which is only tested. With
