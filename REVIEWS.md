@@ -100,3 +100,100 @@ Other wrong or missing answers:
 Left running after the wait:
 - A service that the command starts under `timeout`, which makes a process group of its own.
 - The command, after SIGKILL to files-agree, or while nobody reads a pipe that the command has filled.
+
+## 2027-01-07, of c3029fc
+A second look at the same code, where the review above didn't go. Its findings still stand.
+
+Tried, with the built program: releases that are switched and then removed, logs with odd times, real
+editors and `gzip` on ext4 and tmpfs, `fallocate`, file leases, /dev/fd paths, a removed working folder,
+up to 1,100 logs, and one files-agree inside another. Also 1,278 random trees of folders and links,
+against the kernel's own answers. Nothing was wrong with a terminal's keys and hangup, a socket or a
+terminal as output, SIGCHLD ignored or blocked, or very long durations. Mounts, network disks and other
+users still weren't tried.
+
+### Bugs, worst first
+**1. Removing the old release makes a shared log's old line new, if `sed -i` edits it just then.**
+
+    mkdir a b; printf 'x\nREADY\n' > log; ln -s ../log a/log; ln -s ../log b/log; ln -s a cur
+    files-agree -t 1s gains cur/log READY \
+      --run 'echo stopping >> log; ln -sfn b cur; rm -r a; sed -i 1d log'
+
+- Right: exit 124, by rule 3. Nobody wrote READY, and the log was never removed. Unlike in bug 2 above,
+  the path leads to the same log throughout. It does exit 124 without the `rm -r a` (20 of 20).
+- Seen: exit 0 with no warning, in 17 runs of 20. With the `sed` before the `ln`, it was 19 of 20.
+- It needs a write just before. With a service that logs in a loop in place of the `echo`, it was 6 of 20.
+
+**2. A restored log's old lines count as new if its time is in the future.**
+
+    mkdir a; echo READY > a/log; touch -d '+1 hour' a/log; ln -s a cur
+    files-agree -t 1s gains cur/log READY --run 'cp -a a b; ln -sfn b cur'
+
+- Right: exit 124, as it is with `-1 hour`. NOTES.md says that a log restored by `cp -p` or `tar` is
+  old. Unlike in bug 3 above, nothing is appended, and the time can't be that of a write during the wait.
+- Seen: exit 0 with no warning, in 20 runs of 20. It's the same after `tar x`, and with `+1 minute`.
+- No clock has to be wrong. An hour-old log that's packed by `TZ=JST-9 zip -X` and unpacked in UTC did
+  it too (20 of 20).
+
+**3. Removing the old release just after an atomic switch restarts the holding period.**
+
+    mkdir v0; touch v0/ready; ln -s v0 cur
+    files-agree -f 500ms -t 1s exists cur/ready unless gains log FATAL --run '
+      for i in 1 2 3 4 5 6 7 8 9 10; do
+        echo x >> log; mkdir v$i; touch v$i/ready; ln -sfn v$i cur; rm -r v$((i-1)); sleep 0.1
+      done'
+
+- Right: exit 0 after 0.5 s. cur/ready exists at every moment, and NOTES.md says that renaming a link
+  over another isn't a lapse. It does exit 0 with `sleep 0.03` before the `rm` (8 of 8).
+- Seen: exit 124, `the condition has held for only 0.00s`, in 20 runs of 20.
+- It needs no log if one process does both steps, as Python's `os.rename` and `shutil.rmtree` (10 of 10).
+- Repointing a log's own link 300 times in a row also restarted the period, with
+  `exists r unless gains log FATAL` (4 of 6). NOTES.md allows that only for several parts' paths.
+
+**4. A lease on a marker or a log holds up the timeout, for up to 45 s.** File servers take such leases.
+Here the holder is slow to give it up.
+
+    touch m; python3 -c 'import fcntl, signal, time; signal.signal(signal.SIGIO, signal.SIG_IGN)
+    f = open("m", "a"); fcntl.fcntl(f, fcntl.F_SETLEASE, fcntl.F_WRLCK); time.sleep(20)' &
+    sleep 0.3; files-agree -t 1s fresh m
+
+- Right: exit 124 after 1 s (rule 7). With `exists`, the wait does end on time.
+- Seen: `timed out after 19.87s`. With a holder that stays, it took 45 s, as did `gains m X`.
+
+**5. Many logs whose old lines have the phrase overrun the timeout, and take gigabytes.**
+
+    seq -f '%g ok' 100000 > l0; for i in $(seq 500); do cp l0 l$i; done
+    files-agree -t 1s $(for i in $(seq 500); do echo gains l$i ok and; done) exists .
+
+- Right: exit 124 after about 1 s (rule 7). NOTES.md says that a check reads logs for a second at most.
+- Seen: `timed out after 8.18s`, with 3.3 GB resident, in 3 runs of 3.
+- 1,000 web access logs with the phrase `200` took 2.4 s and 2.2 GB, and with a phrase that they lack,
+  1 s and 11 MB. 200 of them ended on time, with 450 MB.
+
+### Gaps for the owner to decide
+README.md or NOTES.md allows each of these, or can be read to, and each was seen.
+
+Exit 0 though a new FATAL was written, with `exists ready unless gains log FATAL`. None gave a warning,
+and README.md's limits name none of them:
+- The log is written during the wait, and delivered by `tar` and `mv` within the second in which the
+  wait began (10 of 10). `tar` drops the time's fraction, so the log passes for old. A new READY is
+  missed that way too, or if its file's time is 5 s behind, as from a machine with a slow clock.
+- A one-line status file is replaced, and the phrase was already earlier in the line:
+  `{"a":"FATAL","b":"ok"}` becomes `{"a":"FATAL","b":"FATAL"}` (4 of 4).
+- The log is removed and remade with its old FATAL while inotify's queue is full, here because 9,000
+  files were made beside it while files-agree was suspended (4 of 4). Without those files it exits 1.
+
+Exit 0 on what the last run left:
+- An old READY is at times new after `gzip log; gunzip log.gz` (4 of 30), or a save by `vim` or `ed`.
+- A READY that's half old and half new, at the end of a line of over 4 KiB, counts after `sed -i` (4 of 4).
+
+Other wrong or missing answers:
+- Making a broken link at `l` restarts the holding period of `not exists l`, as renaming one does in
+  bug 5 above. So does making a plain file `f`, for `not exists f/`.
+- With 1,100 logs and a hard limit of 1,024 descriptors, `--run` can't launch and it exits 2. One of
+  its warnings blames inotify watches. Markers have a cap for this, and logs don't.
+
+Stopping the command:
+- A command that's suspended, as by SIGSTOP, never runs its SIGTERM handler, and is killed after the
+  grace period.
+- If the command is another `files-agree --run`, with the same grace period, a service under it that
+  ignores SIGTERM can be left running (3 of 6).
