@@ -355,6 +355,45 @@ def test_huge_logs():
     os.remove("log")
 
 
+@contextlib.contextmanager
+def writers_beside():
+    """Eight loops, which together write faster than anything can read inotify's events."""
+    loops = [f"while :; do echo line; done >> w{n}" for n in range(8)]
+    writers = [subprocess.Popen(["timeout", "20", "sh", "-c", loop]) for loop in loops]
+    try:
+        time.sleep(0.3)
+        yield
+    finally:
+        for n, writer in enumerate(writers):
+            writer.terminate()
+            writer.wait()
+            os.remove(f"w{n}")
+
+
+def expect_exit_at(process, code, due):
+    output = expect_exit(process, code)
+    late = time.monotonic() - due
+    assert 0 <= late <= 0.5, f"it was {late:.2f}s late: {output}"
+
+
+def test_busy_files_beside_the_path_hold_nothing_up():
+    with writers_beside():
+        due = time.monotonic() + 1
+        expect_exit_at(launch(["exists", "ready"], "--timeout", "1s"), 124, due)
+
+        for name, code in [("ready", 0), ("failed", 1)]:
+            process = start("exists ready unless exists failed")
+            expect_waiting(process)
+            due = time.monotonic()
+            append(name)
+            expect_exit_at(process, code, due)
+            os.remove(name)
+
+        append("ready")
+        due = time.monotonic() + 1
+        expect_exit_at(launch("exists ready and absent lock".split(), "--for", "1s"), 0, due)
+
+
 def test_large_conditions():
     words = [word for n in range(10_000) for word in ["absent", f"a/{n}", "and"]]
     expect_exit(launch([*words, "exists", "."]), 0)
