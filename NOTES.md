@@ -18,8 +18,8 @@
 4. Any lapse that it observes restarts the holding period.
 5. Failure wins when both conditions are met in the same check.
 6. A file that can't be examined is never taken to be absent, or to be free of a phrase.
-7. It ends when its time is up, and says which parts were true. Stopping a command may then take the
-   grace period.
+7. It ends when its time is up, however busy the files that it doesn't name, and says which parts were
+   true. Stopping a command may then take the grace period.
 8. With `--run`, exit 0 means that the command was launched once, and that the whole condition was
    true afterwards, at a time when the command hadn't failed.
 9. What the command appends to a log is new text, however soon it's written. But what's appended to an
@@ -36,13 +36,19 @@
 - A state, a log or a link's target that comes and goes between two checks needn't count. A lapse
   that's observed still restarts the holding period. Rule 2 is about a condition that stays true.
 - These restart the holding period too, since a lapse can't be ruled out: the condition or the
-  failure condition being unknown, lost inotify events, a name on the path being swapped with another,
-  and one side of an `or` taking over from the other between two checks.
+  failure condition being unknown, inotify events that are lost outside a flood, a name on the path
+  being swapped with another, and one side of an `or` taking over from the other between two checks.
 - Renaming a file or a link over another isn't a lapse. But if the paths of several parts are changed
   that way faster than they can be checked, those parts are unknown.
 - A folder that can't be watched is busy if any name in it comes or goes during a check or in the 20 ms
   before, or 2 s more on a disk whose times are whole seconds. If the paths of two or more `exists`,
   `absent` or `fresh` parts lead through busy folders, those parts are unknown.
+- A folder with more events than can be read is flooded. It's then only watched during checks, which
+  come every 50 ms, and change times stand in for the events that are missed or lost. If the folder's
+  names changed in such a gap, that's a lapse for a file or a link on the path that changed too, even by
+  a write or a rename over it. It's also one for a name that's missing, or a folder that changed too,
+  but only for the first two gaps of a run with no pause over 1 s. A log that may have been replaced in
+  a gap has its repeated lines unknown.
 - A check that finds success or failure counts even if it comes after the timeout.
 - Text is new from when its log's end is marked. That's the first thing that the command does, for
   each `gains` in turn. A script launches the writer by `--run`, or after `--started`.

@@ -10,6 +10,10 @@ const max_links = 40
 // there is all that the path needs, unless it's a link.
 pub data Step { folder: Text, name: Text, is_last: Bool }
 
+pub fn Step.path(self) -> Text {
+  if @folder == "/" { "/{@name}" } else { "{@folder}/{@name}" }
+}
+
 // Stops at the first name that's missing or can't be examined, so the last step is in the nearest
 // ancestor that exists. Each step is visited *before* its name is looked up. So if `visit` starts a
 // watch, any change that the lookup was too early to see is reported.
@@ -18,11 +22,11 @@ pub fn walk(path: Str, follows_last_link: Bool, visit: fn(Step)) {
   var names = names_last_first(path), links = 0
   while names.pop() is some(name) {
     if name == "." { continue }
-    is_last = names.all(later => later == ".")
-    visit(Step { folder, name, is_last })
+    step = Step { folder, name, is_last: names.all(later => later == ".") }
+    visit(step)
     if names.is_empty() and not follows_last_link { return }
 
-    here = if folder == "/" { "/{name}" } else { "{folder}/{name}" }
+    here = step.path()
 
     // The probe meets the same failure, and reports it.
     match look_up(system.any_path(here)) catch _ { return } {

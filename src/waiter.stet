@@ -60,7 +60,7 @@ pub type Waiter {
   // What the last look found, and how many passes in a row have found nothing else.
   last_look: List<Finding> = [],
   agreeing_passes: Int = 0,
-  watches: Watches = Watches.new(),
+  watches: Watches,
   // Whether the last check may be out of date already. Before the first, there is none.
   is_stale: Bool = true,
   needs_rest: Bool = false,
@@ -98,6 +98,7 @@ pub fn Waiter.start(
     judge: Judge.new(hold, timeout),
     job: Job.new(command),
     probes: marks,
+    watches: Watches.new(),
     findings: List.filled(condition.parts.size, Finding.changing),
   }
 }
@@ -112,7 +113,7 @@ pub fn Waiter.run<E>(edit self, announce: fn() fails E) -> Outcome {
     last Judge.decide returned some(verdict) and verdict == result.verdict
   }
 
-  claim before Watches.wait(_, time) {
+  claim before Watches.wait(_, _, time) {
     time == 0s or (last Waiter.time_to_next_check returned planned and time == planned)
   }
 
@@ -143,7 +144,7 @@ pub fn Waiter.run<E>(edit self, announce: fn() fails E) -> Outcome {
 
     if @needs_rest { _ = tasks.sleep(rest_when_busy) }
     time = @time_to_next_check(@elapsed())
-    news = @job.until_end(() => @watches.wait(time))
+    news = @job.until_end(() => @watches.wait(@condition.parts, time))
     if tasks.is_canceled() { fail Interrupted {} }
     check = @check(news)
     if tasks.is_canceled() { fail Interrupted {} }  // The check may not have heard all the news.
@@ -333,7 +334,7 @@ fn reading_ends(began: Elapsed, timeout: Elapsed?) -> Duration {
 fn Waiter.look_twice(edit self, stop_at: MonotonicTime) -> Pass {
   // The watches are in place before either look, and are heard after both.
   claim before Waiter.look(_, _) { Watches.follow called }
-  claim before Watches.wait(_, _) { Waiter.look.calls.size == 2 }
+  claim before Watches.wait(_, _, _) { Waiter.look.calls.size == 2 }
   claim every Waiter.look(_, _) returned found { found == result.first or found == result.second }
   claim last Watches.wait returned news and identical(news, result.news)
 
@@ -353,7 +354,7 @@ fn Waiter.look_twice(edit self, stop_at: MonotonicTime) -> Pass {
     @job.stage == old @job.stage and result.stage == @job.stage
   }
 
-  claim after Watches.wait(_, _) returned news {
+  claim after Watches.wait(_, _, _) returned news {
     any Waiter.tell_probes(_, given) returned misjudged {
       identical(news, given) and identical(misjudged, result.misjudged)
     }
@@ -365,7 +366,7 @@ fn Waiter.look_twice(edit self, stop_at: MonotonicTime) -> Pass {
   first = @look(stop_at)
   second = @look(stop_at)
   saw_end = @job.poll() != earlier_stage
-  news = @watches.wait(0s)
+  news = @watches.wait(@condition.parts, 0s)
   misjudged = @tell_probes(news)
   @agreeing_passes = if first == second and second == @last_look { @agreeing_passes + 1 } else { 0 }
   @last_look = second

@@ -1085,6 +1085,31 @@ test "and a lapse among busy writers still restarts the holding period" {
   expect outcome.verdict == :succeeded and 2650ms + delay <= outcome.elapsed <= 3s
 }
 
+test "so does each lapse of a file, though other names keep coming and going" {
+  touch("ready")
+  load = Load { kind: :created, overflows: each(true, false) }
+  outcome = wait_under(load, 0s, "exists ready", 1400ms, () => {
+    for _ in 0..10 {
+      io.remove("ready", durable: false)
+      touch("ready")
+      pause(150ms)
+    }
+  })
+
+  expect outcome.verdict == :timed_out
+}
+
+test "a repeated line that may have come in a flood isn't taken for an old one" {
+  append("log", "FATAL\n")
+  outcome = wait_under(any_load(), 0s, "exists ready unless gains log FATAL", 0s, () => {
+    io.remove("log", durable: false)
+    append("log", "FATAL\n")
+    touch("ready")
+  })
+
+  expect outcome.verdict != :succeeded
+}
+
 // The command is launched at 20 ms, when startup is over.
 fn run_app(
   line: Str,

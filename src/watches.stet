@@ -8,11 +8,13 @@ import tasks
 import unix
 import ./arrival { Arrival }
 import ./condition { Part }
+import ./floods { Backlog, Floods, Trace, rest_time }
+import ./origins { stamp_lag }
 import ./route
 import ./unwatched { Snapshot }
 
 // Linux queues 16,384 events by default. This many more than that can only be a flood that's still
-// going on, and the rest of it can be left to the next check.
+// going on, and the rest of it is taken to be lost.
 const max_events_at_once = 100_000
 
 // What the watches have reported.
@@ -49,8 +51,8 @@ pub fn News.contradicts(self, part: Size, is_present: Bool) -> Bool {
   @lost_events or if is_present { @seen_gone.has(part) } else { @seen_present.has(part) }
 }
 
-// A part of the condition that depends on some name.
-data Interest { part: Size, is_last: Bool, is_log: Bool, is_marker: Bool }
+// A part of the condition that depends on some name. It has no step if it's in a marker itself.
+data Interest { part: Size, step: route.Step?, is_last: Bool, is_log: Bool, is_marker: Bool }
 
 // The watched folders' ids, and the interests in each name in them. A marker is watched too, and
 // the interests in it have the empty name.
@@ -59,20 +61,29 @@ type Routes = Map<Int, Map<Text, List<Interest>>>
 // A folder that has no watch, and the parts other than `gains` whose paths lead through it.
 type Unwatched { snapshot: Snapshot, parts: Set<Size> = Set() }
 
+// A time in which the events for these interests may not have been reported.
+data Gap { since: Moment, interests: List<Interest> }
+
 pub type Watches {
   watcher: unix.Watcher? = none,
   routes: Routes = Map(),
-  // The routes before the last `follow`, which events that are still queued may be about.
-  earlier_routes: Routes = Map(),
+  // The routes that `follow` has replaced, which events that are still queued may be about.
+  earlier_routes: List<Routes> = [],
   // These are by their paths, and only cover the time from a `follow` to the next `wait`.
   unwatched: Map<Text, Unwatched> = Map(),
   // The same for the markers that may have no watch at all, by their parts.
   unwatched_markers: Map<Size, Snapshot> = Map(),
+  // The watches that were removed for a flood. The next `follow` ends their gaps.
+  resting: Map<Int, Gap> = Map(),
+  ended_gaps: List<Gap> = [],
+  floods: Floods = Floods.new(),
+  // Every event from before this has been read.
+  last_empty: Moment,
   // Why some folder isn't watched, such as that the user has run out of watches.
   pub readonly problem: FsError? = none,
 }
 
-pub fn Watches.new() -> Watches { Watches {} }
+pub fn Watches.new() -> Watches { Watches { last_empty: Clock.now() } }
 
 // Moves the watches to the folders that the parts' paths now lead through. Call this before looking
 // at the files, so that nothing can change unseen between the look and the watch.
@@ -93,7 +104,7 @@ pub fn Watches.follow(edit self, parts: [Part]) {
     route.walk(path, part.question is not :absent, step => {
       folder = system.any_path(step.folder)
       if @add(folder) is some(id) {
-        interest = Interest { part: index, is_last: step.is_last, is_log, is_marker }
+        interest = Interest { part: index, step, is_last: step.is_last, is_log, is_marker }
         routes.get_or_insert(id, Map()).get_or_insert(step.name, []).push(interest)
       } else if not is_log {
         edit entry = @unwatched.get_or_insert_by(step.folder, () => Unwatched {
@@ -107,7 +118,7 @@ pub fn Watches.follow(edit self, parts: [Part]) {
     if not is_marker { continue }
     marker = system.any_path(path)
     if @add_marker(marker) is some(id) {
-      interest = Interest { part: index, is_last: true, is_log, is_marker }
+      interest = Interest { part: index, step: none, is_last: true, is_log, is_marker }
       routes.get_or_insert(id, Map()).get_or_insert("", []).push(interest)
     } else if @problem is not none {
       @unwatched_markers[index] = Snapshot.of(marker)
@@ -121,7 +132,9 @@ pub fn Watches.follow(edit self, parts: [Part]) {
     if not routes.has(id) { _ = Watch.remove(watcher, id) }
   }
 
-  @earlier_routes = replace(edit @routes, routes)
+  @earlier_routes.push(replace(edit @routes, routes))
+  @ended_gaps.append(@resting.values())
+  @resting.clear()
 }
 
 // Returns the id of the folder's watch, if it can have one. Adding a folder again is harmless, and
@@ -150,27 +163,23 @@ fn Watches.add_marker(edit self, marker: Path) -> Int? {
 }
 
 // Waits for at most `time`, until something happens that calls for a check. Even if `time` is zero,
-// the news has all that was reported before this call. If it's canceled, the rest stays queued.
-pub fn Watches.wait(edit self, time: Duration) -> News {
-  claim every Watches.read(_, _) returned changes {
-    if changes.any(change => change.kind is :events_lost) { result.lost_events }
+// or it's canceled, the news has all that was reported before this call.
+pub fn Watches.wait(edit self, parts: [Part], time: Duration) -> News {
+  claim after Watches.listen(_, _) returned heard {
+    heard.lost_since is none or result.lost_events or Watches.add_overflow called
   }
 
-  end = Clock.monotonic() + time
-  var news = News {}, overtime_events = 0
-  while overtime_events < max_events_at_once and not tasks.is_canceled() {
-    time_left = if news.needs_check { 0s } else { max(end - Clock.monotonic(), 0s) }
-    changes = @read(time_left)
-    for change in changes {
-      news.add(change, @routes)
-      news.add(change, @earlier_routes)
-    }
-
-    if time_left > 0s { continue }
-    if changes.is_empty() { break }
-    overtime_events += changes.size
+  var news = News {}
+  is_between_checks = time > 0s or not @resting.is_empty()
+  @add_gaps(edit news)
+  heard = @listen(time)
+  for change in heard.changes {
+    news.add(change, @routes)
+    for routes in @earlier_routes { news.add(change, routes) }
   }
 
+  if heard.lost_since is some(since) { @add_loss(since, edit news) }
+  @earlier_routes.clear()
   for _, folder in @unwatched {
     if not folder.snapshot.is_current() { news.rerouted.add_all(folder.parts) }
   }
@@ -179,10 +188,134 @@ pub fn Watches.wait(edit self, time: Duration) -> News {
     if not snapshot.is_current() { news.touched.add(part) }
   }
 
+  // The next pass would end the gaps too, but would then have to doubt its own looks.
+  if is_between_checks and not @resting.is_empty() {
+    @follow(parts)
+    @add_gaps(edit news)
+  }
+
   @unwatched.clear()
   @unwatched_markers.clear()
-  @earlier_routes.clear()
   news
+}
+
+// The events that call for a check, and since when others may have been lost, if any were.
+data Heard { changes: List<unix.Change> = [], lost_since: Moment? = none }
+
+// Reads until something calls for a check, or the time is up.
+fn Watches.listen(edit self, time: Duration) -> Heard {
+  claim every Watches.read(_, _) returned changes {
+    if has_loss(changes) { result.lost_since is not none }
+  }
+
+  var end = Clock.monotonic() + time, heard = Heard {}, has_been_quiet = false
+  @drain([], edit heard)
+  loop {
+    if not @resting.is_empty() { end = min(end, Clock.monotonic() + rest_time) }
+    time_left = end - Clock.monotonic()
+    needs_check = not heard.changes.is_empty() or heard.lost_since is not none
+    if needs_check or time_left <= 0s or tasks.is_canceled() { return heard }
+
+    // The queue is found empty once more when the stamps of the changes so far are past, so that an
+    // overflow won't cast doubt on those.
+    first = @read(if has_been_quiet { time_left } else { min(time_left, stamp_lag * 2) })
+    has_been_quiet = first.is_empty()
+    @drain(first, edit heard)
+  }
+}
+
+// Reads until the queue is empty. `first` has just been read from it.
+fn Watches.drain(edit self, take first: List<unix.Change>, edit heard: Heard) {
+  claim if old heard.lost_since is not none or has_loss(old first) { heard.lost_since is not none }
+
+  claim every Watches.read(_, _) returned changes {
+    if has_loss(changes) { heard.lost_since is not none }
+  }
+
+  since = @last_empty
+  var backlog = Backlog.new(), changes = first
+  loop {
+    invariant every Watches.read(_, _) returned earlier {
+      if has_loss(earlier) { heard.lost_since is not none or has_loss(changes) }
+    }
+
+    for change in changes {
+      backlog.add(change.id)
+      if @calls_for_check(change) { heard.changes.push(change) }
+    }
+
+    for id in @floods.find(backlog) { @rest(id) }
+    is_endless = backlog.size >= max_events_at_once
+    if is_endless or has_loss(changes) { heard.lost_since = since }
+
+    if is_endless { return }
+    asked = Clock.now()
+    changes = tasks.uncanceled(forever, () => @read(0s))
+    if changes.is_empty() {
+      @last_empty = asked
+      return
+    }
+  }
+}
+
+fn has_loss(changes: [unix.Change]) -> Bool { changes.any(change => change.kind is :events_lost) }
+
+fn Watches.calls_for_check(self, change: unix.Change) -> Bool {
+  if change.kind is :watch_ended and @resting.has(change.id) { return false }
+  var news = News {}
+  news.add(change, @routes)
+  for routes in @earlier_routes { news.add(change, routes) }
+  news.needs_check
+}
+
+fn Watches.rest(edit self, id: Int) {
+  watcher = @watcher else return
+  if @resting.has(id) { return }
+  @resting[id] = Gap { since: Clock.now(), interests: @interests_at(id) }
+  _ = Watch.remove(watcher, id)  // This fails if the watch has ended already.
+}
+
+fn Watches.interests_at(self, id: Int) -> List<Interest> {
+  var found = List<Interest>()
+  if @routes.get(id) is some(names) { found.append(names.values().flatten()) }
+  for routes in @earlier_routes {
+    if routes.get(id) is some(names) { found.append(names.values().flatten()) }
+  }
+
+  found
+}
+
+fn Watches.add_gaps(edit self, edit news: News) {
+  for gap in replace(edit @ended_gaps, []) {
+    for interest in gap.interests {
+      if interest.step is some(step) { news.add_trace(interest, @floods.trace(step, gap.since)) }
+    }
+  }
+}
+
+// Change times only stand in for the events that a flood has cost, since it may cost some in every
+// check.
+fn Watches.add_loss(edit self, since: Moment, edit news: News) {
+  if @resting.is_empty() {
+    news.lost_events = true
+    news.needs_check = true
+  } else {
+    @add_overflow(since, edit news)
+  }
+}
+
+// Any folder's events may have been lost. Unlike a rest, that may have been in the middle of a
+// pass.
+fn Watches.add_overflow(edit self, since: Moment, edit news: News) {
+  for id in Set.of(@routes.keys() + @earlier_routes.flat_map(routes => routes.keys())) {
+    for interest in @interests_at(id) {
+      if interest.is_marker { news.touched.add(interest.part) }
+      step = interest.step else continue
+      trace = @floods.trace(step, since)
+      news.add_trace(interest, trace)
+      if trace is not :untouched and not interest.is_log { news.rerouted.add(interest.part) }
+    }
+  }
 }
 
 // Returns no changes if there are none within `time`.
@@ -202,7 +335,7 @@ fn Watches.read(edit self, time: Duration) -> List<unix.Change> {
     :ok(changes) => changes
     :canceled | :timed_out => []
     :failed(_) | :malformed => {
-      self = Watches {}  // The next `follow` starts again.
+      self = Watches.new()  // The next `follow` starts again.
       [unix.Change { id: -1, kind: :events_lost }]
     }
   }
@@ -239,17 +372,11 @@ spec fn includes(news: News, earlier: News) -> Bool {
 }
 
 fn News.add(edit self, change: unix.Change, routes: Routes) {
-  claim if change.kind is :events_lost { @lost_events and @needs_check }
   claim if routes.has(change.id) and change.name.is_empty() { @needs_check }
   claim every interest in interests_in(change, routes) { reports(self, change.kind, interest) }
 
   // A later event never cancels an earlier one, as a removal would a creation.
   claim includes(self, old self)
-
-  if change.kind is :events_lost {
-    @lost_events = true
-    @needs_check = true
-  }
 
   names = routes.get(change.id) else return
 
@@ -293,6 +420,19 @@ fn News.add(edit self, change: unix.Change, routes: Routes) {
     }
 
     @needs_check = true
+  }
+}
+
+// Adds what may have happened to a name while its events weren't reported.
+fn News.add_trace(edit self, interest: Interest, trace: Trace) {
+  if trace is :untouched { return }
+  if interest.is_log {
+    edit so_far = @arrivals.get_or_insert(interest.part, :unheard)
+    so_far = so_far.then(:unclear)
+  } else if trace is :disturbed {
+    @seen_present.add(interest.part)
+    @seen_gone.add(interest.part)
+    @seen_new.add(interest.part)
   }
 }
 

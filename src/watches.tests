@@ -10,11 +10,12 @@ fn append(path: Path) { file_details.append(path, "text", 0o644) }
 
 test "a folder that's no longer on the way loses its watch" {
   Fs.max_watches = 3
+  parts = [Part { path: "a/ready", question: :exists }]
   var watches = Watches.new()
   for round in 0..5 {
     io.make_folders("a")
-    watches.follow([Part { path: "a/ready", question: :exists }])
-    _ = watches.wait(0s)
+    watches.follow(parts)
+    _ = watches.wait(parts, 0s)
     expect watches.problem is none
     io.rename("a", "./old{round}")
   }
@@ -24,16 +25,14 @@ test "other files, and writes to a file whose text doesn't matter, don't call fo
   sim.set_max_delay(0ms)  // As on Linux, reading events that are already queued takes no wait.
   append("ready")
   append("log")
+  parts = [Part { path: "ready", question: :exists }, Part { path: "log", question: :gains("x") }]
   var watches = Watches.new()
-  watches.follow([
-    Part { path: "ready", question: :exists },
-    Part { path: "log", question: :gains("x") },
-  ])
+  watches.follow(parts)
   append("other")
   append("ready")
-  expect not watches.wait(1s).needs_check
+  expect not watches.wait(parts, 1s).needs_check
   append("log")
-  expect watches.wait(0s).needs_check
+  expect watches.wait(parts, 0s).needs_check
 }
 
 test "what happened in a folder is still reported after its watch has moved on" {
@@ -45,7 +44,7 @@ test "what happened in a folder is still reported after its watch has moved on" 
   append("a/lock")
   io.rename("a", "b")
   watches.follow(parts)
-  expect watches.wait(0s).contradicts(0, is_present: false)
+  expect watches.wait(parts, 0s).contradicts(0, is_present: false)
 }
 
 const lock = Part { path: "lock", question: :absent }
@@ -56,7 +55,7 @@ test "the news has every batch of events that was queued" {
   watches.follow([lock])
   append("lock")
   Watch.read.answer_next(:ok([unix.Change { id: 99, kind: :written }]))
-  expect watches.wait(0s).contradicts(0, is_present: false)
+  expect watches.wait([lock], 0s).contradicts(0, is_present: false)
 }
 
 shared type Flood { batches: Int = 0 }
@@ -76,7 +75,7 @@ test "an endless flood of events doesn't hold up a check" {
   with Watch = Flood {} {
     var watches = Watches.new()
     watches.follow([lock])
-    expect not watches.wait(0s).needs_check
+    expect not watches.wait([lock], 0s).needs_check
     expect Watch.batches == 5
   }
 }
@@ -90,7 +89,7 @@ test "a broken watcher is replaced, and a problem that's over is forgotten" {
   expect watches.problem is none
 
   Watch.read.answer_next(:failed(:other))
-  expect watches.wait(1s).lost_events
+  expect watches.wait([lock], 1s).lost_events
   watches.follow([lock])
   expect Watch.open.calls.size == 2
 }

@@ -394,6 +394,17 @@ def test_busy_files_beside_the_path_hold_nothing_up():
         expect_exit_at(launch("exists ready and absent lock".split(), "--for", "1s"), 0, due)
 
 
+def test_a_lapse_among_busy_files_restarts_the_hold():
+    append("ready")
+    with writers_beside():
+        for lapse in ["rm ready; touch ready", "touch lock; rm lock"]:
+            process = launch("exists ready and absent lock".split(), "--for", "1s")
+            time.sleep(0.5)
+            due = time.monotonic() + 1
+            subprocess.run(lapse, shell=True, check=True)
+            expect_exit_at(process, 0, due)
+
+
 def test_large_conditions():
     words = [word for n in range(10_000) for word in ["absent", f"a/{n}", "and"]]
     expect_exit(launch([*words, "exists", "."]), 0)
