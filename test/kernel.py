@@ -173,6 +173,27 @@ def test_a_lapse_that_overflowed_the_queue_restarts_the_hold():
     assert time.monotonic() - lapse >= 2
 
 
+def expect_exit_at(process, code, due):
+    output = expect_exit(process, code)
+    late = time.monotonic() - due
+    assert 0 <= late <= 0.5, f"it was {late:.2f}s late: {output}"
+
+
+def expect_no_lapse(line, command):
+    due = time.monotonic() + 0.5
+    process = start(line, "--for", "500ms")
+    with subprocess.Popen(command, shell=True):
+        expect_exit_at(process, 0, due)
+
+
+def test_removing_the_old_release_after_a_switch_is_no_lapse():
+    append("v0/ready")
+    repoint("cur", "v0")
+    command = """for i in $(seq 12); do echo x >> log; mkdir v$i; touch v$i/ready
+        ln -sfn v$i cur; rm -r v$((i-1)); sleep 0.1; done"""
+    expect_no_lapse("exists cur/ready unless gains log FATAL", command)
+
+
 def test_failure_wins():
     process = start("exists ready unless gains logs/app.log FATAL")
     with stopped(process):
@@ -368,12 +389,6 @@ def writers_beside():
             writer.terminate()
             writer.wait()
             os.remove(f"w{n}")
-
-
-def expect_exit_at(process, code, due):
-    output = expect_exit(process, code)
-    late = time.monotonic() - due
-    assert 0 <= late <= 0.5, f"it was {late:.2f}s late: {output}"
 
 
 def test_busy_files_beside_the_path_hold_nothing_up():
