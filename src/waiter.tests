@@ -533,6 +533,87 @@ test "changes that leave the condition true don't restart the holding period" {
   expect outcome.is_at(:succeeded, 3s)
 }
 
+type Release = one | two
+type Deed = switch_to(Release) | spoil(Release) | mend(Release) | remove(Release)
+type Deeds = List<Deed> where it.size <= 4
+type Deployment = List<Deeds> where it.size <= 3
+
+// How the condition reaches a release. If it `is_lock`, the release is good without its file.
+table Reach    | line: Str                 | is_lock: Bool = false {
+  by_folder    | "exists current/file"
+  by_file      | "exists current"
+  to_a_lock    | "absent current/file"     | true
+  to_a_failure | "not exists current/file" | true
+}
+
+data Releases { reach: Reach, current: Release = :one }
+
+fn Releases.is_good(self, release: Release) -> Bool {
+  io.exists("./{release.name}/file") != @reach.is_lock
+}
+
+fn Releases.apply(edit self, deed: Deed) {
+  match deed {
+    :switch_to(release) => {
+      target = if @reach is :by_file { "{release.name}/file" } else { copy release.name }
+      file_details.make_symlink(system.any_path(target), "new-link")
+      rename("new-link", "current")
+      @current = release
+    }
+    :spoil(release) | :mend(release) => {
+      io.make_folders("./{release.name}", durable: false)
+      file: Path = "./{release.name}/file"
+      if (deed is :spoil(_)) == @reach.is_lock {
+        touch(file)
+      } else {
+        io.remove(file, durable: false)
+      }
+    }
+    :remove(release) => {
+      io.remove("./{release.name}/file", durable: false)
+      io.remove("./{release.name}", durable: false)
+    }
+  }
+}
+
+// No check comes between the deeds of one burst.
+test "the holding period is restarted by what happens on the path, and by nothing off it" (
+  reach: Reach,
+  bursts: Deployment,
+) {
+  var releases = Releases { reach }
+  for deed in [Deed.mend(:one), :mend(:two), :switch_to(:one)] { releases.apply(deed) }
+  ((earliest, may_lapse), outcome) = tasks.all(
+    () => {
+      var end = 3s, has_doubt = false
+      for number, burst in bursts {
+        pause(500ms)
+        watched = releases.current
+
+        // A link that's repointed twice may have led anywhere in between.
+        if burst.count(deed => deed is :switch_to(_)) > 1 { has_doubt = true }
+        for deed in burst {
+          was_good = releases.is_good(releases.current)
+          releases.apply(deed)
+          if releases.is_good(releases.current) { continue }
+          has_doubt = true
+
+          // No watch sees what a link is repointed at until the next check.
+          if was_good and releases.current == watched and deed is not :switch_to(_) {
+            end = 3s + 500ms * (number + 1)
+          }
+        }
+      }
+
+      (end, has_doubt)
+    },
+    () => wait(reach.line, 3s),
+  )
+
+  expect outcome.elapsed >= earliest
+  if not may_lapse { expect outcome.is_at(:succeeded, 3s) }
+}
+
 test "a marker is fresh once it's made or replaced, and renaming another over it is no lapse" {
   if each(true, false) { touch("ready") }
   outcome = wait_during("fresh ready", 3s, () => {
