@@ -40,6 +40,8 @@
   being swapped with another, and one side of an `or` taking over from the other between two checks.
 - Renaming a file or a link over another isn't a lapse. But if the paths of several parts are changed
   that way faster than they can be checked, those parts are unknown.
+- What happens where a path used to lead is no lapse. But it counts if a link or a file on the path is
+  replaced after it and before the next check, since the path may have led there until then.
 - A folder that can't be watched is busy if any name in it comes or goes during a check or in the 20 ms
   before, or 2 s more on a disk whose times are whole seconds. If the paths of two or more `exists`,
   `absent` or `fresh` parts lead through busy folders, those parts are unknown.

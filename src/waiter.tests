@@ -588,11 +588,13 @@ test "the holding period is restarted by what happens on the path, and by nothin
       var end = 3s, has_doubt = false
       for number, burst in bursts {
         pause(500ms)
-        watched = releases.current
+        var watched: Release? = releases.current
 
         // A link that's repointed twice may have led anywhere in between.
         if burst.count(deed => deed is :switch_to(_)) > 1 { has_doubt = true }
         for deed in burst {
+          // A folder that's made during the burst has no watch yet.
+          if watched is some(release) and not io.exists("./{release.name}") { watched = none }
           was_good = releases.is_good(releases.current)
           releases.apply(deed)
           if releases.is_good(releases.current) { continue }
@@ -612,6 +614,41 @@ test "the holding period is restarted by what happens on the path, and by nothin
 
   expect outcome.elapsed >= earliest
   if not may_lapse { expect outcome.is_at(:succeeded, 3s) }
+}
+
+test "a change to a release is a lapse just if the path may have led there at the time" {
+  var releases = Releases { reach: :to_a_lock }
+  for deed in [Deed.mend(:one), :mend(:two), :switch_to(:one)] { releases.apply(deed) }
+  (burst, end) = each(
+    ([Deed.switch_to(:two), :spoil(:one), :remove(:two), :mend(:two)], 3s),
+    ([Deed.spoil(:one), :mend(:one), :switch_to(:two), :remove(:one)], 4250ms),
+    ([Deed.switch_to(:two), :switch_to(:one), :spoil(:one), :mend(:one)], 4250ms),
+    ([Deed.switch_to(:one), :spoil(:one), :mend(:one), :switch_to(:two)], 4250ms),
+  )
+  outcome = wait_during(releases.reach.line, 3s, () => {
+    var later = copy releases
+    for deed in burst { later.apply(deed) }
+  })
+
+  expect outcome.is_at(:succeeded, end)
+}
+
+test "a file that both releases lead to can still lapse just after a switch" {
+  touch("ready")
+  for release in Release.all {
+    io.make_folders("./{release.name}")
+    file_details.make_symlink("../ready", "./{release.name}/ready")
+  }
+
+  repoint("current", "one")
+  outcome = wait_during("exists current/ready", 3s, () => {
+    file_details.make_symlink("two", "new-link")
+    rename("new-link", "current")
+    io.remove("ready", durable: false)
+    touch("ready")
+  })
+
+  expect outcome.is_at(:succeeded, 4250ms)
 }
 
 test "a marker is fresh once it's made or replaced, and renaming another over it is no lapse" {
@@ -1004,7 +1041,9 @@ test "a pass that finds the failure isn't abandoned, though other paths moved" {
   touch("failed")
   with FileInfo = meddler(:swap_the_links, 0, 1000) {
     expect wait("exists current/a or exists current/b unless exists failed").is_at(:failed, 0s)
-    expect Watch.add.calls.size == 7  // One pass: three steps for each link, and one for `failed`.
+
+    // One pass, and two retraces. Each has three steps for each link, and one for `failed`.
+    expect Watch.add.calls.size == 3 * 7
   }
 }
 

@@ -11,11 +11,15 @@ import ./condition { Part }
 import ./floods { Backlog, Floods, Trace, rest_time }
 import ./origins { stamp_lag }
 import ./route
+import ./turns { Turns, changes_name, redirected_by, redirects_any }
 import ./unwatched { Snapshot }
 
 // Linux queues 16,384 events by default. This many more than that can only be a flood that's still
 // going on, and the rest of it is taken to be lost.
 const max_events_at_once = 100_000
+
+// How often one wait walks the paths again, if they change while it does.
+const max_retraces = 2
 
 // What the watches have reported.
 pub data News {
@@ -52,11 +56,11 @@ pub fn News.contradicts(self, part: Size, is_present: Bool) -> Bool {
 }
 
 // A part of the condition that depends on some name. It has no step if it's in a marker itself.
-data Interest { part: Size, step: route.Step?, is_last: Bool, is_log: Bool, is_marker: Bool }
+pub data Interest { part: Size, step: route.Step?, is_last: Bool, is_log: Bool, is_marker: Bool }
 
 // The watched folders' ids, and the interests in each name in them. A marker is watched too, and
 // the interests in it have the empty name.
-type Routes = Map<Int, Map<Text, List<Interest>>>
+pub type Routes = Map<Int, Map<Text, List<Interest>>>
 
 // A folder that has no watch, and the parts other than `gains` whose paths lead through it.
 type Unwatched { snapshot: Snapshot, parts: Set<Size> = Set() }
@@ -172,14 +176,7 @@ pub fn Watches.wait(edit self, parts: [Part], time: Duration) -> News {
   var news = News {}
   is_between_checks = time > 0s or not @resting.is_empty()
   @add_gaps(edit news)
-  heard = @listen(time)
-  for change in heard.changes {
-    news.add(change, @routes)
-    for routes in @earlier_routes { news.add(change, routes) }
-  }
-
-  if heard.lost_since is some(since) { @add_loss(since, edit news) }
-  @earlier_routes.clear()
+  var heard = @listen(time)
   for _, folder in @unwatched {
     if not folder.snapshot.is_current() { news.rerouted.add_all(folder.parts) }
   }
@@ -188,9 +185,18 @@ pub fn Watches.wait(edit self, parts: [Part], time: Duration) -> News {
     if not snapshot.is_current() { news.touched.add(part) }
   }
 
+  turns = @retrace(parts, edit heard)
+  for index, change in heard.changes {
+    for routes in @earlier_routes { news.add(change, turns.up_to(index, change, routes)) }
+    news.add(change, turns.onward(index, change, @routes))
+  }
+
+  if heard.lost_since is some(since) { @add_loss(since, edit news) }
+  @earlier_routes.clear()
+
   // The next pass would end the gaps too, but would then have to doubt its own looks.
-  if is_between_checks and not @resting.is_empty() {
-    @follow(parts)
+  if is_between_checks {
+    if not @resting.is_empty() { @follow(parts) }
     @add_gaps(edit news)
   }
 
@@ -199,7 +205,29 @@ pub fn Watches.wait(edit self, parts: [Part], time: Duration) -> News {
   news
 }
 
-// The events that call for a check, and since when others may have been lost, if any were.
+// If a name on some path has changed, finds where the paths lead now, and since when they have.
+fn Watches.retrace(edit self, parts: [Part], edit heard: Heard) -> Turns {
+  claim if old heard.lost_since is not none { heard.lost_since is not none }
+
+  var turns = Turns.new(), traced = 0
+  for _ in 0..max_retraces {
+    if heard.lost_since is not none or not heard.changes[traced..].any(c => @redirects(c)) { break }
+    @follow(parts)
+    turns = Turns.find(heard.changes, @routes, @earlier_routes)
+    traced = heard.changes.size
+    @drain([], edit heard)
+  }
+
+  turns.overtake(heard.changes[traced..], @routes)
+  if heard.lost_since is none { turns } else { Turns.new() }
+}
+
+fn Watches.redirects(self, change: unix.Change) -> Bool {
+  not redirected_by(change, @routes).is_empty() or redirects_any(change, @earlier_routes)
+}
+
+// The events from the first that calls for a check, and since when others may have been lost, if
+// any were. Any name that changes after that one may turn out to be on a path.
 data Heard { changes: List<unix.Change> = [], lost_since: Moment? = none }
 
 // Reads until something calls for a check, or the time is up.
@@ -241,7 +269,9 @@ fn Watches.drain(edit self, take first: List<unix.Change>, edit heard: Heard) {
 
     for change in changes {
       backlog.add(change.id)
-      if @calls_for_check(change) { heard.changes.push(change) }
+      if @calls_for_check(change) or (changes_name(change) and not heard.changes.is_empty()) {
+        heard.changes.push(change)
+      }
     }
 
     for id in @floods.find(backlog) { @rest(id) }
