@@ -194,6 +194,11 @@ def test_removing_the_old_release_after_a_switch_is_no_lapse():
     expect_no_lapse("exists cur/ready unless gains log FATAL", command)
 
 
+def test_nor_is_renaming_one_broken_link_over_another():
+    os.symlink("no", "l")
+    expect_no_lapse("not exists l", "for i in $(seq 12); do ln -s no t; mv -T t l; sleep 0.1; done")
+
+
 def test_failure_wins():
     process = start("exists ready unless gains logs/app.log FATAL")
     with stopped(process):
