@@ -651,6 +651,50 @@ test "a file that both releases lead to can still lapse just after a switch" {
   expect outcome.is_at(:succeeded, 4250ms)
 }
 
+type Occupant = file | folder | broken_link | link_into_nowhere | link_through_file | good_link
+
+fn put(occupant: Occupant, at: Path) {
+  match occupant {
+    :file => touch(at)
+    :folder => file_details.make_folder(at, 0o755, durable: false)
+    :broken_link => file_details.make_symlink("nowhere", at)
+    :link_into_nowhere => file_details.make_symlink("no/where", at)
+    :link_through_file => file_details.make_symlink("real/x", at)
+    :good_link => file_details.make_symlink("real", at)
+  }
+}
+
+test "whatever takes a path's name is a lapse just if the path then exists" {
+  touch("real")
+  occupant = each(Occupant.all)
+  is_renamed = each(true, false)
+  was_link = is_renamed and occupant is not :folder and each(true, false)
+  if was_link { put(:broken_link, "name") }
+  path = each("name", "name/")
+  line = "{each("not exists", "exists . unless fresh")} {path}"
+  loses_target = each(true, false)
+  (exists, outcome) = tasks.all(
+    () => {
+      pause(1250ms)
+      put(occupant, if is_renamed { "new" } else { "name" })
+      if is_renamed { rename("new", "name") }
+      found = file_details.metadata(system.any_path(path), follow: true) is not none
+
+      // A lapse is over at once, by the loss of the name or of what it leads to.
+      if found and occupant is :good_link and loses_target {
+        io.remove("real", durable: false)
+      } else if found {
+        io.remove("name", durable: false)
+      }
+
+      found
+    },
+    () => wait(line, 3s),
+  )
+
+  expect outcome.is_at(:succeeded, if exists { 4250ms } else { 3s })
+}
+
 test "a marker is fresh once it's made or replaced, and renaming another over it is no lapse" {
   if each(true, false) { touch("ready") }
   outcome = wait_during("fresh ready", 3s, () => {
