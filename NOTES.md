@@ -42,6 +42,8 @@
   that way faster than they can be checked, those parts are unknown.
 - What happens where a path used to lead is no lapse. But it counts if a link or a file on the path is
   replaced after it and before the next check, since the path may have led there until then.
+- A broken link doesn't make its path exist. But one that's gone or replaced again before the next check
+  may have, and that restarts the holding period of `not exists`.
 - A folder that can't be watched is busy if any name in it comes or goes during a check or in the 20 ms
   before, or 2 s more on a disk whose times are whole seconds. If the paths of two or more `exists`,
   `absent` or `fresh` parts lead through busy folders, those parts are unknown.

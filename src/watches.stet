@@ -213,7 +213,7 @@ fn Watches.retrace(edit self, parts: [Part], edit heard: Heard) -> Turns {
   for _ in 0..max_retraces {
     if heard.lost_since is not none or not heard.changes[traced..].any(c => @redirects(c)) { break }
     @follow(parts)
-    turns = Turns.find(heard.changes, @routes, @earlier_routes)
+    turns = Turns.find(parts, heard.changes, @routes, @earlier_routes)
     traced = heard.changes.size
     @drain([], edit heard)
   }
