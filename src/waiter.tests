@@ -455,6 +455,110 @@ test "a rollback to a release with an old log doesn't count, and a new release d
   expect outcome.is_at(:succeeded, 2250ms)
 }
 
+// The ways to bring the path to the release in the folder `next`, from the one in `first`.
+table Switch          | path: Str         | first: Str = "first" {
+  link_renamed_over   | "current/log"
+  link_made_again     | "current/log"
+  own_link_renamed    | "own"
+  own_link_made_again | "own"
+  link_in_new_folder  | "app/current/log"
+  folder_moved        | "first/log"
+  moved_after_removal | "first/log"
+  moved_to_new_folder | "top/release/log" | "top/release"
+}
+
+fn place(text: Str) -> Path { system.any_path(text) }
+
+fn Switch.to(self, next: Str, gap: Duration) {
+  (link, target) = match self {
+    :link_renamed_over | :link_made_again => ("current", copy next)
+    :own_link_renamed | :own_link_made_again => ("own", "{next}/log")
+    else => ("app/current", "../{next}")
+  }
+
+  away = place("away.{io.list_names(".").size}")
+  match self {
+    :link_renamed_over | :own_link_renamed => {
+      file_details.make_symlink(place(target), "new-link")
+      return rename("new-link", place(link))
+    }
+    :link_made_again | :own_link_made_again => io.remove(place(link), durable: false)
+    :link_in_new_folder | :moved_to_new_folder => {
+      parent = place(@path.cut('/').0)
+      if io.exists(parent) { rename(parent, away) }
+      file_details.make_folder(parent, 0o755, durable: false)
+    }
+    :folder_moved => rename("first", away)
+    :moved_after_removal => for name in ["first/log", "first"] {
+      io.remove(place(name), durable: false)
+    }
+  }
+
+  if gap > 0s { pause(gap) }
+  if self is :folder_moved | :moved_after_removal | :moved_to_new_folder {
+    rename(place(next), place(@first))
+  } else {
+    file_details.make_symlink(place(target), place(link))
+  }
+}
+
+fn make_release(folder: Str, text: Str) {
+  io.make_folders(place(folder), durable: false)
+  append(place("{folder}/log"), text)
+}
+
+fn Switch.set_up(self, text: Str) {
+  make_release(@first, text)
+  if not io.exists(place(@path)) { @to("first", 0s) }
+  pause(1s)
+}
+
+test "no switch makes a known old line new, or hides a new one" {
+  how = each(Switch.all)
+  how.set_up("10:00 READY\n")
+  if each(true, false) { Fs.max_watches = 0 }
+  gap = each(0s, 150ms)
+  has_detour = each(true, false)
+  (text, addition, finding) = each(
+    ("10:00 READY\nstarting\n", "", Finding.unsure),
+    ("edited\n10:00 READY, again\n", "", Finding.unsure),
+    ("10:00 READY\n", "10:00 READY\n", Finding.known(true)),
+    ("10:00 READY\n10:05 READY\n", "", Finding.known(true)),
+    ("10:00 READY\n00 READY\n", "", Finding.unsure),
+    ("00 READY\n", "", Finding.known(true)),
+    ("starting\n", "", Finding.known(false)),
+    ("starting\n10:00 REA", "DY\n", Finding.known(true)),
+  )
+  outcome = wait_during("gains {how.path} READY", 0s, () => {
+    make_release("other", "other\n")
+    make_release("next", text)
+    pause(10ms)
+    if has_detour {
+      how.to("other", gap)
+      pause(500ms)
+    }
+
+    how.to("next", gap)
+    pause(500ms)
+    append(place(how.path), addition)
+  })
+
+  expect outcome.findings == [finding]
+}
+
+test "a log that's created at its name after a switch may repeat an old line" {
+  how = each(Switch.all)
+  how.set_up("READY\n")
+  outcome = wait_during("gains {how.path} READY", 0s, () => {
+    io.make_folders("next")
+    how.to("next", 0s)
+    pause(100ms)
+    append(if how.path == "own" { "next/log" } else { place(how.path) }, "READY\n")
+  })
+
+  expect outcome.verdict == :succeeded
+}
+
 // The changes that each of these tests makes are all over before the waiter next runs.
 test "a lock that's taken and released between two checks restarts the holding period" {
   outcome = wait_during(
