@@ -1,20 +1,20 @@
 # Notes
 
 ## Open questions
-- If a marker's path can't be examined at the start, was "no file found"? Rule 6 says that it mustn't
-  be taken to be absent, so the file that's found later is judged by its stamps, as below. Is that
-  right? The other choice would let the last run's marker pass once its folder is opened.
-- Rules 1 and 11 pull apart when several old markers are written without a pause. No look or event
-  tells that from markers that take turns to be fresh, by having their exact old times put back. They
-  count once 100 looks in a row agree, so turns that kept in step with all of those would break rule 1.
-  Is that enough? Waiting for a pause instead made `echo >> a; echo >> b` in a loop time out.
+- If a log is created at its name just after a switch, before a check has found the name empty, is its
+  repeated line new? No watch is in its folder yet, so it can't be told from a copy that `sed -i` made
+  just then. Rule 3 wins, and the line is unknown.
+- In a flooded folder whose other names keep coming and going, should `absent` ever finish its holding
+  period? A lock that's taken and released between two checks leaves no trace there. Rule 7 wins after
+  two restarts, and the part then goes by its looks, as in a folder that can't be watched.
 
 ## Rules that must always hold
 1. Exit 0 from a command line with a condition means that the whole condition was true at one time.
 2. A condition that becomes true while the command is starting is never missed, even if its folders
    or links don't exist yet.
 3. Text that was already in a log never satisfies a request for new text. An old line that `sed -i`
-   leaves unchanged stays old, with or without a backup.
+   leaves unchanged stays old, with or without a backup. A switch never makes a known old line new, and
+   a line that's in doubt never allows success.
 4. Any lapse that it observes restarts the holding period.
 5. Failure wins when both conditions are met in the same check.
 6. A file that can't be examined is never taken to be absent, or to be free of a phrase.
@@ -24,7 +24,7 @@
    true afterwards, at a time when the command hadn't failed.
 9. What the command appends to a log is new text, however soon it's written. But what's appended to an
    older log before a check finds it in place is old, as is an old line that's repeated in an editor's
-   copy by then.
+   copy by then. One that's repeated by then in a log that a switch brings is unknown.
 10. A wait that doesn't succeed leaves none of the command's process group running, and no other
     process is ever signaled.
 11. A marker that the command makes or touches is fresh, however soon it does so, unless a touch leaves
@@ -61,8 +61,14 @@
   to it don't count once the name leads nowhere or to a log that can be read.
 - Whatever is written to a log that was seen to start afresh is new, even a repeated line or a copy
   (`cat tmp > log`). That's a log that was seen empty, or a fresh one that's created at the name,
-  follows a removal, or is reached by a new folder or a repointed link. Where the fresh start wasn't
+  follows a removal, or is in a folder that was created in its place. Where the fresh start wasn't
   seen, a repeated line is old.
+- A *switch* is a link or a moved folder bringing the path to another log. If that log would be all new,
+  but is first found with a known old line of any log that the path has led to, the part is unknown
+  until the phrase is gained. Its other lines are judged as in a rewrite, and what's added later counts.
+  A log with no such line is new, as is one that's seen to be created at its name after the switch.
+- With no watch, any change of folder is taken for a switch. On a disk that keeps no birth times, so is
+  the return of a log that was all new, and elsewhere if it left within 20 ms of being made.
 - A fresh file that's renamed onto the log's name, after the old log was renamed away, is judged like
   one that's renamed over it. That holds even if a writer made a log in between, unless that one
   lasted over 20 ms and is older than the file.
@@ -74,7 +80,7 @@
   where they were, in place or in a copy of a log whose old text was over 256 KiB.
 - A log that leaves its name and comes back carries on where it left off, so what it gained meanwhile
   counts.
-- All of a log that's made after the start is new. An older file that's moved or linked into place
+- All of a log that's made after the start is new, but for the rule on switches. An older file that's moved or linked into place
   counts only from when it's first seen there. On a disk that keeps no birth times, a file's age is
   judged by its last write. A log that's restored by `cp -p` or `tar` is old, unless it's read
   before they have set its time back, or is copied into a log that's there already.

@@ -6,10 +6,11 @@ import ./arrival { Arrival }
 import ./blackout { Blackout, Unread }
 import ./mentions { Mentions }
 import ./origins {
-  Origins, Place, has_lost_name, is_same_file, is_unlinked, is_younger, leads_to, places_of,
-  was_short_lived,
+  Identity, Origins, Place, has_lost_name, identity_of, is_same_file, is_unlinked, is_younger,
+  leads_to, places_of, was_short_lived,
 }
 import ./search { Phrase, Search }
+import ./switches { Approach, Lead }
 import ./unwatched { is_folder_quiet }
 
 const chunk_bytes = 1 << 20
@@ -32,12 +33,18 @@ pub type Follower {
   // Files with old text that have left the name, and may come back. They're kept open, since
   // otherwise their inodes could be given to a new log.
   set_aside: List<Cursor> = [],
+  // The files that were all new when they left. They aren't screened again if they come back.
+  cleared: Set<Identity> = Set(),
+  // The old lines of every log that has left or been rewritten, and whether they had no others.
+  old_lines: Mentions = Mentions.new(),
+  knows_all_old_lines: Bool = true,
   has_gained: Bool = false,
   // Where the name and its links led when the log was last found there.
   places: List<Place> = [],
   may_have_moved: Bool = true,
   // What the watches have said since then.
   arrival: Arrival = :unheard,
+  approach: Approach = Approach.from([]),
   // The log that has left the name, until it's settled whether the next file is a copy of it.
   predecessor: Predecessor? = none,
   presumption: Presumption = :settled,
@@ -51,6 +58,7 @@ pub type Follower {
 
 // A look can find a file before the watches say how it came. So one that may be a copy is presumed
 // to be, which makes no old text new. If the news then overturns that, the next look starts again.
+// In the same way, a fresh one is presumed to have come by a switch until the next look has judged.
 type Presumption = settled | awaiting_news | overturned
 
 // A log with old text that had the name. It has no bookmark if it could never be read. `guess` is
@@ -91,9 +99,26 @@ type Sweep { position: Size = 0, end: Int, known: Mentions, knows_all: Bool }
 // Any mention before `end` may be old or new.
 fn Sweep.for_doubt(end: Int) -> Sweep { Sweep { end, known: Mentions.new(), knows_all: false } }
 
+// Returns the mentions in the next chunk, and where the chunk after that begins, if there is one.
+fn Sweep.read(self, file: io.File, phrase: Phrase) -> (Mentions, Size?) {
+  // The chunks overlap, so that each mention is whole in one of them.
+  size = chunk_bytes + phrase.size
+  bytes = read_up_to(file, @position, min(@end - @position, size))
+  var mentions = Mentions.new()
+  mentions.add_from(bytes, phrase)
+  if bytes.size < size { return (mentions, none) }
+  (mentions, @position + (bytes[..chunk_bytes].find_last('\n') else chunk_bytes) + 1)
+}
+
+fn Sweep.finds_new_line(self, mentions: Mentions) -> Bool {
+  @knows_all and mentions.has_more_than(@known) and not mentions.may_be_cut_from(@known)
+}
+
 // A stage only ends once its reads have worked, so a read that fails loses no text.
 type Stage =
   | marked(Size)  // This many bytes are old, and `take_samples` hasn't read them yet.
+  // The file seems all new, but a switch may have brought it. Its sweep looks for an old line.
+  | screening
   | following
   // The file is a copy that has taken the name of the one that was read so far.
   | copied
@@ -122,6 +147,7 @@ pub fn Follower.start(path: Str, phrase: Phrase) -> Follower {
 
 fn Follower.mark_end(edit self) {
   @places = places_of(@path)
+  @approach = Approach.from(@places)
   file = open_if_present(@name()) else return
   size = file.size()
   @cursor = Cursor.at(file, size, @phrase)
@@ -141,10 +167,11 @@ pub fn Follower.note_removal(edit self) {
 pub fn Follower.note_path_change(edit self) { @may_have_moved = true }
 
 // Call this once the watches have reported all that happened before the last look.
-pub fn Follower.hear(edit self, arrival: Arrival) {
+pub fn Follower.hear(edit self, arrival: Arrival, lead: Lead = :unheard) {
   @arrival = @arrival.then(arrival)
+  @approach.hear(lead)
   if @presumption is not :awaiting_news { return }
-  if @likely_arrival() is :renamed {
+  if @predecessor is not none and @likely_arrival() is :renamed {
     // The arrival is kept, since the news may have told of the next copy too.
     @predecessor = none
     @presumption = :settled
@@ -163,6 +190,7 @@ fn Follower.likely_arrival(self) -> Arrival {
 // The cursor's file is the log, and how it came no longer matters.
 fn Follower.settle(edit self) {
   @arrival = :unheard
+  @approach = Approach.from(@places)
   @predecessor = none
   @presumption = :settled
 }
@@ -231,6 +259,11 @@ fn Follower.note_vacancy(edit self) {
   @replace_cursor(none)
   @presumption = :settled
   @note_no_unread_file()
+
+  // No switch so far has brought the file that comes to this empty name.
+  if @old_lines.is_empty() { return }
+  places = places_of(@path)
+  if file_details.metadata(@name(), follow: true) is none { @approach = Approach.from(places) }
 }
 
 // If a file that couldn't be read had the name, it has gone.
@@ -266,7 +299,14 @@ fn Follower.note_unreadable(edit self, is_original: Bool) {
 fn Follower.switch_to(edit self, take file: io.File, places: [Place]) {
   has_new_stamps = @origins.is_new(file)
   returning = @set_aside.find_where(cursor => is_same_file(cursor.file, file))
-  original = @possible_original(file, places)
+  @remember_old_lines()
+  may_have_old_line = not @old_lines.is_empty()
+    and not (identity_of(file) is some(identity) and @cleared.has(identity))
+
+  // A new folder may get the inode of one that was removed, and so seem to be the same place.
+  is_surely_fresh = @arrival is :created | :in_new_folder | :after_removal
+  needs_screening = may_have_old_line and is_surely_fresh and @approach.is_by_switch(@path, places)
+  original = if needs_screening { none } else { @possible_original(file, places) }
   unread = @blackout.end(file_details.metadata_of(file))
   @places = places
   if returning is some(index) {
@@ -280,14 +320,27 @@ fn Follower.switch_to(edit self, take file: io.File, places: [Place]) {
       none => Cursor.after_old_text(file, unread, @phrase)
     })
 
-    @predecessor = last
-    @presumption = :awaiting_news
-    return
+    return @presume(last)
+  } else if may_have_old_line {
+    @replace_cursor(@screening_cursor(file, unread.old_size))
+    return @presume(none)
   } else {
     @replace_cursor(Cursor.at_start(file, @phrase))
   }
 
   @settle()
+}
+
+// The cursor's file is taken for a copy of `original`, or else to have come by a switch.
+fn Follower.presume(edit self, take original: Predecessor?) {
+  @predecessor = original
+  @presumption = :awaiting_news
+}
+
+// For a file that was this large when it was first found.
+fn Follower.screening_cursor(self, take file: io.File, size: Size) -> Cursor {
+  sweep = Sweep { end: size, known: @old_lines, knows_all: @knows_all_old_lines }
+  Cursor { ..Cursor.at_start(file, @phrase), stage: :screening, sweep }
 }
 
 // An editor's copy takes the very name that the log had, or that a link to it had.
@@ -309,28 +362,47 @@ fn Follower.possible_original(self, file: io.File, places: [Place]) -> Predecess
   original
 }
 
-// The cursor's file was presumed to be a copy, and the news hasn't borne that out.
+// The news of the cursor's file is in, and hasn't shown it to be a copy.
 fn Follower.judge_again(edit self, take file: io.File) {
   arrival = @likely_arrival()
-  edit cursor = @cursor else panic("only an open file is presumed to be a copy")
-  if arrival is :unclear and not cursor.has_no_old_mention() {
+  needs_screening = not @old_lines.is_empty() and @approach.is_by_switch(@path, @places)
+  if @predecessor is none and needs_screening { return @settle() }  // It has had that.
+
+  edit cursor = @cursor else panic("only an open file is presumed on")
+  if @predecessor is not none and arrival is :unclear and not cursor.has_no_old_mention() {
     cursor.sweep = Sweep.for_doubt(cursor.position)
+  } else if needs_screening {
+    size = file.size()
+    @cursor = @screening_cursor(file, size)
   } else {
     cursor = Cursor.at_start(file, @phrase)
   }
 
-  if arrival is :created | :unclear { cursor.displaced = @predecessor }
+  if arrival is :created | :unclear and edit @cursor is some(judged) {
+    judged.displaced = @predecessor
+  }
+
   @settle()
 }
 
 // A file that's all new isn't kept, since it can be read again from its start.
 fn Follower.replace_cursor(edit self, take next: Cursor?) {
+  @remember_old_lines()
   previous = replace(edit @cursor, next) else return
-  if not previous.is_all_new { @set_aside.push(previous) }
+  if not previous.is_all_new { return @set_aside.push(previous) }
+  if (identity_of(previous.file) catch _ { none }) is some(identity) { @cleared.add(identity) }
+}
+
+// Call this before the cursor is replaced, or forgets its old text.
+fn Follower.remember_old_lines(edit self) {
+  cursor = @cursor else return
+  @old_lines.add_all(cursor.skipped)
+  if not cursor.is_fully_sampled { @knows_all_old_lines = false }
 }
 
 fn Follower.read_on(edit self, stop_at: MonotonicTime) -> Progress {
   loop {
+    if @cursor?.stage is some(:rewritten(_)) { @remember_old_lines() }
     edit cursor = @cursor else return :not_gained
     match cursor.advance() {
       :at_end => return :not_gained
@@ -418,6 +490,7 @@ fn Cursor.skip_to(edit self, size: Size) {
 type Reading = found | found_in_doubt | at_end | more
 
 fn Cursor.advance(edit self) -> Reading {
+  if @stage is :screening { return @screen_chunk() }
   if @stage is :marked(size) { @take_samples(size) }
   if @stage is :copied { @compare_copy() }
   reading = if @stage is :rewritten(how) { @start_over(how) } else { @read_chunk() }
@@ -450,21 +523,36 @@ fn Cursor.compare_copy(edit self) {
 
 fn Cursor.sweep_chunk(edit self) -> Reading {
   edit sweep = @sweep else return :at_end
-
-  // The chunks overlap, so that each mention is whole in one of them.
-  size = chunk_bytes + @search.phrase.size
-  bytes = read_up_to(@file, sweep.position, min(sweep.end - sweep.position, size))
-  var mentions = Mentions.new()
-  mentions.add_from(bytes, @search.phrase)
-  is_found = mentions.has_more_than(sweep.known)
-  if is_found and sweep.knows_all and not mentions.may_be_cut_from(sweep.known) { return :found }
-  if is_found or bytes.size < size {
-    @sweep = none
-    return if is_found { :found_in_doubt } else { :at_end }
+  (mentions, next) = sweep.read(@file, @search.phrase)
+  if sweep.finds_new_line(mentions) { return :found }
+  is_in_doubt = mentions.has_more_than(sweep.known)
+  if not is_in_doubt and next is some(position) {
+    sweep.position = position
+    return :more
   }
 
-  sweep.position += (bytes[..chunk_bytes].find_last('\n') else chunk_bytes) + 1
-  :more
+  @sweep = none
+  if is_in_doubt { :found_in_doubt } else { :at_end }
+}
+
+// A file with a known old line may be a copy, or a new log that repeats itself. The sweep then goes
+// on as it does after a rewrite. A file with none is read from its start.
+fn Cursor.screen_chunk(edit self) -> Reading {
+  sweep = @sweep else panic("a screening has a sweep")
+  (mentions, next) = sweep.read(@file, @search.phrase)
+  if sweep.finds_new_line(mentions) { return :found }
+  if mentions.overlaps(sweep.known) {
+    @skip_to(sweep.end)
+    @is_all_new = false
+    @skipped = sweep.known
+    @is_fully_sampled = sweep.knows_all
+    return :found_in_doubt
+  }
+
+  @sweep = next.map(position => Sweep { ..sweep, position })
+  if next is not none { return :more }
+  @stage = :following
+  @read_chunk()
 }
 
 // Carries on in a file that may have any mix of the old text and new text.

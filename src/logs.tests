@@ -611,7 +611,7 @@ type Setup = plain | hard_link | link | link_to_link | locked
 type Successor = copy_renamed_over | fresh_after_rotation | fresh_behind_link
 
 // Both files have the same text, so only the way that the second one arrived can say if it's new.
-test "a copy is old and a fresh log is new, however the log is named" {
+test "a copy is old, a fresh log is new and one behind a new link is unknown, however the log is named" {
   setup = each(Setup.all)
   if setup is :hard_link | :link | :link_to_link { append("real", "READY\n") }
   match setup {
@@ -644,7 +644,60 @@ test "a copy is old and a fresh log is new, however the log is named" {
     }
   }
 
-  expect (log.look() == :gained) == (successor is not :copy_renamed_over)
+  expect log.look() == match successor {
+    :copy_renamed_over => if setup is :locked { :unsure } else { :not_gained }
+    :fresh_after_rotation => :gained
+    :fresh_behind_link => :unsure
+  }
+}
+
+// Brings the path to a new file that has this text, by a link.
+fn switch_to_release(text: Str, mode: Int = 0o644) {
+  release = system.any_path("release.{io.list_names(".").size}")
+  file_details.append(release, text, mode)
+  file_details.make_symlink(release, "new-link")
+  io.rename("new-link", "log")
+}
+
+test "after a switch, lines are judged as in a rewrite wherever in a large log they are" {
+  var log = follow("1 READY\n")
+  pad = filler().repeat(4)
+  (text, progress) = each(
+    ("{pad}1 READY\n{pad}", Progress.unsure),
+    ("1 READY\n{pad}2 READY\n{pad}", Progress.gained),
+    ("2 READY\n{pad}1 READY\n", Progress.gained),
+    ("{pad}READY\n{pad}", Progress.gained),
+    ("{pad}{pad}", Progress.not_gained),
+  )
+  switch_to_release(text)
+  expect log.look() == progress
+}
+
+test "a copy of a large log has its other lines unknown, and a log with no known line is new" {
+  var log = follow(large_text())
+  is_copy = each(true, false)
+  switch_to_release(if is_copy { large_text() } else { "2 READY\n" })
+  expect log.look() == if is_copy { :unsure } else { :gained }
+}
+
+test "an old line stays known after its log is emptied, and through later edits" {
+  var log = follow("READY\n")
+  empty_log()
+  expect log.look() == :not_gained
+  switch_to_release("READY\n")
+  expect log.look() == :unsure
+  replace_by_copy("edited\nREADY\n")
+  expect log.look() == :unsure
+}
+
+test "a switch to a log that can't be read yet keeps its old line in doubt, and counts what's added" {
+  var log = follow("READY\n")
+  switch_to_release("READY\n", mode: 0o200)
+  log.fail_to_look()
+  is_added = each(true, false)
+  if is_added { append("release.1", "READY\n") }
+  file_details.chmod("release.1", 0o644)
+  expect log.look() == if is_added { :gained } else { :unsure }
 }
 
 type Move = write_ready | write_other | write_to_spare | look | save_copy | swap | go_and_return

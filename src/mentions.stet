@@ -13,6 +13,12 @@ pub type Mentions {
 pub fn Mentions.new() -> Mentions { Mentions {} }
 pub fn Mentions.is_empty(self) -> Bool { @lines.is_empty() }
 pub fn Mentions.has_more_than(self, earlier: Mentions) -> Bool { not earlier.lines.has_all(@lines) }
+pub fn Mentions.overlaps(self, earlier: Mentions) -> Bool { earlier.lines.has_any(@lines) }
+
+pub fn Mentions.add_all(edit self, other: Mentions) {
+  @lines.add_all(other.lines)
+  @whole_lines.add_all(other.whole_lines)
+}
 
 // Whether the one mention that `earlier` lacks may be an old line whose start was cut off, as it is
 // by `tail -c`.

@@ -50,6 +50,17 @@ fn birth_time(file: io.File) -> FileTime? {
   }
 }
 
+// What tells a file from any that gets its inode once it has been closed.
+pub data Identity { device: Int, inode: Int, born: FileTime }
+
+// Returns none if the disk keeps no birth times, or the next file could have the same one.
+pub fn identity_of(file: io.File) -> Identity? {
+  born = try birth_time(file)
+  if born >= FileTime.of(Clock.now() - stamp_lag) { return none }
+  found = file_details.metadata_of(file)
+  Identity { device: found.device, inode: found.inode, born }
+}
+
 // Whether `file` was made after `other`, as it must have been to be a copy of it.
 pub fn is_younger(file: io.File, other: io.File) -> Bool { made_at(file) > made_at(other) }
 

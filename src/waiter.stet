@@ -228,7 +228,7 @@ fn Waiter.tell_probes(edit self, news: News) -> Set<Size> {
     if edit probe is :gains(log) {
       if news.seen_gone.has(index) { log.note_removal() }
       if is_blind or news.arrivals.has(index) { log.note_path_change() }
-      log.hear(news.arrival(index))
+      log.hear(news.arrival(index), news.lead(index))
       if log.is_misjudged() { misjudged.add(index) }
     }
 

@@ -306,10 +306,11 @@ table Handover           | is_fresh: Bool = false {
   // A writer makes a log of its own between the two renames.
   raced_by_writer
   raced_slowly
+  // This one may be a copy or a fresh log.
+  behind_new_link
   created_after_rotation | true
   created_after_removal  | true
   renamed_after_removal  | true
-  behind_new_link        | true
   in_new_folder          | true
 }
 
@@ -367,8 +368,8 @@ test "a repeated line counts just when a log starts afresh" (
     expect outcome.is_at(:succeeded, 1250ms + 1s * step)
   } else {
     // A writer's log that no check saw may have had the line, and been what was copied.
-    expect outcome.findings[0]
-      == if handovers.has(:raced_by_writer) { :unsure } else { :known(false) }
+    is_in_doubt = handovers.has(:raced_by_writer) or handovers.has(:behind_new_link)
+    expect outcome.findings[0] == if is_in_doubt { :unsure } else { :known(false) }
   }
 }
 
@@ -381,7 +382,7 @@ test "two handovers with no check between them may leave a line unknown, but nev
   })
 
   // A fresh log that comes and goes between two checks needn't count.
-  if second.is_fresh { expect outcome.findings != [:known(false)] }
+  if second.is_fresh or second is :behind_new_link { expect outcome.findings != [:known(false)] }
   if second.is_fresh and second is not :in_new_folder { expect outcome.verdict == :succeeded }
 
   // Once the writer's log has lasted a while, a copy that's made later is taken to be of that.
@@ -393,7 +394,10 @@ test "after a log that couldn't be read, a fresh log counts and a copy is unknow
   make_old_log(each(true, false), mode: 0o200)
   how = each(Handover.all)
   outcome = wait_during("gains logs/log READY", 0s, () => hand_over(how))
-  expect outcome.findings[0] == if how.is_fresh { :known(true) } else { :unsure }
+
+  // None of the old lines is known, so nothing behind a new link is in doubt.
+  is_new = how.is_fresh or how is :behind_new_link
+  expect outcome.findings[0] == if is_new { :known(true) } else { :unsure }
 }
 
 test "with no watch, a repeated line only counts if the looks show a fresh start" {
@@ -403,7 +407,7 @@ test "with no watch, a repeated line only counts if the looks show a fresh start
   outcome = wait_during("gains logs/log READY", 0s, () => hand_over(how))
   expect outcome.findings[0] == match how {
     // A look that finds neither a log nor its backup has seen a removal.
-    :behind_new_link | :in_new_folder | :backup_removed_meanwhile => :known(true)
+    :backup_removed_meanwhile => :known(true)
     :renamed_over | :created_after_removal | :renamed_after_removal => :known(false)
     else => :unsure
   }
@@ -440,7 +444,7 @@ test "an edit with a backup doesn't restart the holding period" {
   expect wait_during("not gains logs/log READY", 3s, () => hand_over(how)).is_at(:succeeded, 3s)
 }
 
-test "a rollback to a release with an old log doesn't count, and a new release does" {
+test "a rollback to a release with an old log doesn't count, and a new release's own line does" {
   io.make_folders("one")
   append("one/log", "READY\n")
   pause(5ms)
@@ -448,7 +452,7 @@ test "a rollback to a release with an old log doesn't count, and a new release d
     repoint("current", "one")
     pause(1s)
     io.make_folders("two")
-    append("two/log", "READY\n")
+    append("two/log", "10:05 READY\n")
     repoint("current", "two")
   })
 
@@ -476,7 +480,7 @@ fn Switch.to(self, next: Str, gap: Duration) {
     else => ("app/current", "../{next}")
   }
 
-  away = place("away.{io.list_names(".").size}")
+  away = place("before.{next}")
   match self {
     :link_renamed_over | :own_link_renamed => {
       file_details.make_symlink(place(target), "new-link")
@@ -557,6 +561,46 @@ test "a log that's created at its name after a switch may repeat an old line" {
   })
 
   expect outcome.verdict == :succeeded
+}
+
+test "so may one in folders that are made afresh, or made where a link already leads" {
+  make_release("first/logs", "READY\n")
+  repoint("current", "first")
+  is_switched = each(true, false)
+  outcome = wait_during("gains current/logs/log READY", 0s, () => {
+    if is_switched {
+      file_details.make_symlink("next", "new-link")
+      rename("new-link", "current")
+    } else {
+      rename("first", "away")
+    }
+
+    make_release(if is_switched { "next/logs" } else { "first/logs" }, "READY\n")
+  })
+
+  expect outcome.is_at(:succeeded, 1250ms)
+}
+
+test "a shared log's old line isn't new after a switch, a cleanup and an edit, in any order" {
+  append("log", "key=1\nREADY\n")
+  for release in ["one", "two"] {
+    io.make_folders("./{release}")
+    file_details.make_symlink("../log", "./{release}/log")
+  }
+
+  repoint("current", "one")
+  edited_at = each(0..3)
+  outcome = wait_during("gains current/log READY", 0s, () => {
+    if edited_at == 0 { edit_with_backup() }
+    file_details.make_symlink("two", "new-link")
+    rename("new-link", "current")
+    if edited_at == 1 { edit_with_backup() }
+    for name in ["one/log", "one"] { io.remove(place(name), durable: false) }
+    if edited_at == 2 { edit_with_backup() }
+  })
+
+  // Until the last change on its way, the path may have led through the link that was removed.
+  expect outcome.findings[0] == if edited_at == 2 { :unsure } else { :known(false) }
 }
 
 // The changes that each of these tests makes are all over before the waiter next runs.

@@ -11,6 +11,7 @@ import ./condition { Part }
 import ./floods { Backlog, Floods, Trace, rest_time }
 import ./origins { stamp_lag }
 import ./route
+import ./switches { Lead }
 import ./turns { Turns, changes_name, redirected_by, redirects_any }
 import ./unwatched { Snapshot }
 
@@ -38,6 +39,8 @@ pub data News {
   touched: Set<Size> = Set(),
   // How the latest file came to be at a log's or a marker's path, for each path that has changed.
   arrivals: Map<Size, Arrival> = Map(),
+  // The last sign of whether a switch brought that file, for a log.
+  leads: Map<Size, Lead> = Map(),
   lost_events: Bool = false,
 }
 
@@ -46,6 +49,10 @@ pub fn News.arrival(self, part: Size) -> Arrival {
 
   // The events that were lost may have told of a fresh log.
   if @lost_events and heard is :renamed { :unheard } else { heard }
+}
+
+pub fn News.lead(self, part: Size) -> Lead {
+  if @lost_events { :switched } else { @leads.get(part) else :unheard }
 }
 
 pub fn News.has_writes(self) -> Bool { @has_log_writes or not @touched.is_empty() }
@@ -449,6 +456,11 @@ fn News.add(edit self, change: unix.Change, routes: Routes) {
       so_far = so_far.then(arrival_by(change.kind, interest.is_last))
     }
 
+    if interest.is_log and interest.step is some(step) {
+      if change.kind is :created { @leads[interest.part] = :made(step) }
+      if change.kind is :moved_here and not step.is_last { @leads[interest.part] = :switched }
+    }
+
     @needs_check = true
   }
 }
@@ -459,6 +471,7 @@ fn News.add_trace(edit self, interest: Interest, trace: Trace) {
   if interest.is_log {
     edit so_far = @arrivals.get_or_insert(interest.part, :unheard)
     so_far = so_far.then(:unclear)
+    @leads[interest.part] = :switched
   } else if trace is :disturbed {
     @seen_present.add(interest.part)
     @seen_gone.add(interest.part)

@@ -73,6 +73,21 @@ CASES = [
         "gains d/log READY and exists done",
         gained("d/log"),
     ),
+    # A new log is only judged when it's first found, so what it gains while it's away counts.
+    (
+        "mkdir a; echo READY > a/log; ln -s a cur",
+        "mkdir b; echo x > b/log; ln -sfn b cur; sleep 0.3; ln -sfn a cur; sleep 0.1;"
+        "echo READY >> b/log; ln -sfn b cur",
+        "gains cur/log READY and exists done",
+        gained("cur/log"),
+    ),
+    # The next folder is likely to get the inode of this one, whose log had no such line.
+    (
+        "mkdir d e; echo READY > d/log; touch e/log",
+        "mv d old; mv e d; sleep 0.1; rm -r d; sleep 0.2; mkdir e; cat old/log > e/log; mv e d",
+        "gains d/log READY",
+        unknown("d/log"),
+    ),
 ]
 
 
