@@ -23,14 +23,38 @@ const pause = 1s
 // A longer run than this is put down to other files.
 const max_suspicious_changes = 2
 
-// The events that have been read since the queue was last empty, counted by their watches.
-pub type Backlog { pub readonly size: Int = 0, counts: Map<Int, Int> = Map() }
+// The events that have been read since the queue was last empty.
+pub type Backlog {
+  pub readonly size: Int = 0,
+  // How many came from each watch.
+  counts: Map<Int, Int> = Map(),
+  // Where each distinct event first came, and last did.
+  spans: Map<unix.Change, Span> = Map(),
+}
+
+data Span { first: Int, last: Int }
 
 pub fn Backlog.new() -> Backlog { Backlog {} }
 
-pub fn Backlog.add(edit self, id: Int) {
+pub fn Backlog.add(edit self, change: unix.Change) {
+  edit span =
+    @spans.get_or_insert(unix.Change { ..change, move_id: 0 }, Span { first: @size, last: @size })
+
+  span.last = @size
+  @counts.increment(change.id)
   @size += 1
-  @counts.increment(id)
+}
+
+// The events in order, with just the first and the last of any that's repeated. The others say
+// nothing more, and each would have to be taken to every part that depends on its name.
+pub fn Backlog.summary(self) -> List<unix.Change> {
+  var kept = List<(Int, unix.Change)>()
+  for change, span in @spans {
+    kept.push((span.first, change))
+    if span.last != span.first { kept.push((span.last, change)) }
+  }
+
+  kept.sorted_by(((position, _)) => position).map(((_, change)) => copy change)
 }
 
 pub type Floods {

@@ -2,13 +2,14 @@ import io
 import sim
 import system { FakeDisk }
 import tasks
+import unix
 
 with Fs, Disk, FileInfo, FileControl = FakeDisk.new()
 
 fn backlog_of(busy: Int, calm: Int) -> Backlog {
   var backlog = Backlog.new()
-  for _ in 0..busy { backlog.add(1) }
-  for _ in 0..calm { backlog.add(2) }
+  for _ in 0..busy { backlog.add(unix.Change { id: 1, kind: :written }) }
+  for _ in 0..calm { backlog.add(unix.Change { id: 2, kind: :written }) }
   backlog
 }
 
@@ -19,6 +20,15 @@ test "only the busy folder rests, and it does so sooner while the flood goes on"
   expect floods.find(backlog_of(200, 10)) == [1]
   _ = tasks.sleep(2s)
   expect floods.find(backlog_of(200, 10)) == []
+}
+
+test "a backlog's summary has the first and the last of each event, in order" {
+  var backlog = Backlog.new()
+  for move_id, id in [1, 2, 1, 3, 1, 2, 2, 1] {
+    backlog.add(unix.Change { id, kind: :moved_here, move_id })
+  }
+
+  expect backlog.summary().map(change => change.id) == [1, 2, 3, 2, 1]
 }
 
 // What a gap shows of the names `ready` and `lock`, if this file is saved in it.

@@ -274,23 +274,22 @@ fn Watches.drain(edit self, take first: List<unix.Change>, edit heard: Heard) {
       if has_loss(earlier) { heard.lost_since is not none or has_loss(changes) }
     }
 
-    for change in changes {
-      backlog.add(change.id)
-      if @calls_for_check(change) or (changes_name(change) and not heard.changes.is_empty()) {
-        heard.changes.push(change)
-      }
-    }
-
+    for change in changes { backlog.add(change) }
     for id in @floods.find(backlog) { @rest(id) }
     is_endless = backlog.size >= max_events_at_once
     if is_endless or has_loss(changes) { heard.lost_since = since }
-
-    if is_endless { return }
+    if is_endless { break }
     asked = Clock.now()
     changes = tasks.uncanceled(forever, () => @read(0s))
     if changes.is_empty() {
       @last_empty = asked
-      return
+      break
+    }
+  }
+
+  for change in backlog.summary() {
+    if @calls_for_check(change) or (changes_name(change) and not heard.changes.is_empty()) {
+      heard.changes.push(change)
     }
   }
 }
