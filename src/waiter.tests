@@ -1234,8 +1234,8 @@ test "a pass that finds the failure isn't abandoned, though other paths moved" {
   with FileInfo = meddler(:swap_the_links, 0, 1000) {
     expect wait("exists current/a or exists current/b unless exists failed").is_at(:failed, 0s)
 
-    // One pass, and two retraces. Each has three steps for each link, and one for `failed`.
-    expect Watch.add.calls.size == 3 * 7
+    // One pass, and two retraces. Each adds this folder, and the two that the link leads to.
+    expect Watch.add.calls.size == 3 * 3
   }
 }
 

@@ -107,14 +107,15 @@ pub fn Watches.follow(edit self, parts: [Part]) {
     }
   }
 
-  var routes: Routes = Map()
+  // If a folder is replaced after it has been added, the one above it reports that.
+  var routes: Routes = Map(), ids = Map<Text, Int?>()
   for index, part in parts {
     path = part.path else continue
     is_log = part.question is :gains(_)
     is_marker = part.question is :fresh
     route.walk(path, part.question is not :absent, step => {
       folder = system.any_path(step.folder)
-      if @add(folder) is some(id) {
+      if ids.get_or_insert_by(step.folder, () => @add(folder)) is some(id) {
         interest = Interest { part: index, step, is_last: step.is_last, is_log, is_marker }
         routes.get_or_insert(id, Map()).get_or_insert(step.name, []).push(interest)
       } else if not is_log {
