@@ -177,8 +177,8 @@ fn Watches.add_marker(edit self, marker: Path) -> Int? {
 // Waits for at most `time`, until something happens that calls for a check. Even if `time` is zero,
 // or it's canceled, the news has all that was reported before this call.
 pub fn Watches.wait(edit self, parts: [Part], time: Duration) -> News {
-  claim after Watches.listen(_, _) returned heard {
-    heard.lost_since is none or result.lost_events or Watches.add_overflow called
+  claim after Watches.read(_, _) returned changes {
+    not has_loss(changes) or result.lost_events or Watches.add_overflow called
   }
 
   var news = News {}
@@ -216,6 +216,9 @@ pub fn Watches.wait(edit self, parts: [Part], time: Duration) -> News {
 // If a name on some path has changed, finds where the paths lead now, and since when they have.
 fn Watches.retrace(edit self, parts: [Part], edit heard: Heard) -> Turns {
   claim if old heard.lost_since is not none { heard.lost_since is not none }
+  claim every Watches.read(_, _) returned changes {
+    if has_loss(changes) { heard.lost_since is not none }
+  }
 
   var turns = Turns.new(), traced = 0
   for _ in 0..max_retraces {
