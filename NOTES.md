@@ -35,9 +35,9 @@
 - A failure condition ends the wait at once. The holding period is only for success.
 - A state, a log or a link's target that comes and goes between two checks needn't count. A lapse
   that's observed still restarts the holding period. Rule 2 is about a condition that stays true.
-- These restart the holding period too, since a lapse can't be ruled out: the condition or the
-  failure condition being unknown, inotify events that are lost outside a flood, a name on the path
-  being swapped with another, and one side of an `or` taking over from the other between two checks.
+- These restart the holding period too, since a lapse can't be ruled out: the condition or the failure
+  condition being unknown, inotify events that are lost outside a flood, a name on the path being
+  swapped with another, and one side of an `or` taking over from the other between two checks.
 - Renaming a file or a link over another isn't a lapse. But if the paths of several parts are changed
   that way faster than they can be checked, those parts are unknown.
 - What happens where a path used to lead is no lapse. But it counts if a link or a file on the path is
@@ -67,8 +67,9 @@
   but is first found with a known old line of any log that the path has led to, the part is unknown
   until the phrase is gained. Its other lines are judged as in a rewrite, and what's added later counts.
   A log with no such line is new, as is one that's seen to be created at its name after the switch.
-- With no watch, any change of folder is taken for a switch. On a disk that keeps no birth times, so is
-  the return of a log that was all new, and elsewhere if it left within 20 ms of being made.
+- With no watch, a log that's found in another folder is taken to have come by a switch.
+- A log that was all new isn't judged that way again when a switch brings it back, unless it left within
+  20 ms of being made, or its disk keeps no birth times.
 - A fresh file that's renamed onto the log's name, after the old log was renamed away, is judged like
   one that's renamed over it. That holds even if a writer made a log in between, unless that one
   lasted over 20 ms and is older than the file.
@@ -80,10 +81,11 @@
   where they were, in place or in a copy of a log whose old text was over 256 KiB.
 - A log that leaves its name and comes back carries on where it left off, so what it gained meanwhile
   counts.
-- All of a log that's made after the start is new, but for the rule on switches. An older file that's moved or linked into place
-  counts only from when it's first seen there. On a disk that keeps no birth times, a file's age is
-  judged by its last write. A log that's restored by `cp -p` or `tar` is old, unless it's read
-  before they have set its time back, or is copied into a log that's there already.
+- All of a log that's made after the start is new, but for the rule on switches. An older file that's
+  moved or linked into place counts only from when it's first seen there. On a disk that keeps no
+  birth times, a file's age is judged by its last write. A log that's restored by `cp -p` or `tar` is
+  old, unless it's read before they have set its time back, or is copied into a log that's there
+  already.
 - A log whose last 4 KiB are still in their place has been added to, even if it's now a copy that was
   renamed over the name.
 - If a log is rewritten, in place or by such a copy, a line with the phrase is new if no old line was

@@ -22,9 +22,9 @@ an option of this command, put `--` before the condition. Without that, `-h` or 
 word of a condition is refused, so that the help can't pass for success.
 
 A part is *unknown* while its file can't be examined, or if its log may have gained the phrase while
-it couldn't be read, or in a rewrite that left a line's age in doubt. A marker may be unknown if it
-couldn't be examined at the start. The wait succeeds only if the condition is true, and the failure
-condition false, whatever the unknown parts may be.
+it couldn't be read, or in a rewrite or a switch that left a line's age in doubt. A marker may be
+unknown if it couldn't be examined at the start. The wait succeeds only if the condition is true, and
+the failure condition false, whatever the unknown parts may be.
 
 | Option | |
 |-|-|
@@ -71,6 +71,10 @@ If something else has to start the service, have it wait for the `--started` fil
 The log is followed by its name, through rotation, truncation and repointed links. NOTES.md says
 what counts as new text in each case.
 
+A *switch* is a link or a moved folder bringing the path to another log. A copied release's log can't
+be told from a new one that repeats itself. So if that log already has a line with the phrase that an
+earlier log at this path had, the part is unknown, with a warning, until the phrase is really gained.
+
 ## Waiting for a marker
 A `ready` file that's left from the last run satisfies `exists` at once. If you can't delete it, use
 `fresh`:
@@ -89,7 +93,7 @@ once the file is removed, but another touch, or a rename over it, is no lapse. `
 `--run`, though as with a log, the wait has to start before the service.
 
 ## Limits
-These can end in a wrong exit code, or leave a process running.
+These can end in a wrong exit code, make the wait late, or leave a process running.
 
 | Limit | What a script can do |
 |-|-|
@@ -97,8 +101,15 @@ These can end in a wrong exit code, or leave a process running.
 | Text that's written before the log's end is marked is old | Launch the writer by `--run`, or after `--started` |
 | So is text that's added to an older log that was moved or linked into place, before a check finds it there | Put the log in place before the wait |
 | A service that's started with `> log` and at once repeats its old FATAL, or READY, can be missed | Start it with `>> log`, which avoids this |
-| So can an old line that's repeated just after an edit, before the next check | Put times in the lines, or edit before the wait |
+| Lines are compared only up to the end of the phrase, so after `> log` a different FATAL can be missed too: `FATAL: bad config` passes for the old `FATAL: disk full` | Start it with `>> log`, or put times at the start of the lines |
+| An old line that's repeated just after an edit, before the next check, can be missed | Put times in the lines, or edit before the wait |
 | Old text is new if it's copied in (`cat tmp > log`, `cp -p` into an existing log), or if an edit changes its line before the phrase | Edit and restore logs before the wait |
+| A new READY or FATAL that repeats an old line is unknown if it's in the log when a check first finds that after a switch, even if the command wrote it. The wait then times out. Next to it, so is a line that's really new, if an earlier log was over 256 KiB | Switch before the wait, or pause between the switch and starting the service, or put times in the lines |
+| A copy's old line is new if this path never led to a log known to have it. Only the first and last 256 KiB of a log that can be read are known | Leave logs out of a copied release |
+| So is a known one, if the copy's folder is filled and moved into a folder that has only just been made, all within a few milliseconds and before a check | Leave logs out of a copied release |
+| With no switch, a restored log's old lines are new if it was added to before it was moved into place, or if its time is in the future | Restore logs before the wait |
+| A new log that's moved into place with a time before the start is old, as from `tar`'s whole seconds or a slow clock. Its FATAL is missed with no warning | Write the log in place, or touch it before the move |
+| In a log whose last 4 KiB are one line repeated, an edit that moves them by whole lines makes one new | Put times in the lines, or edit before the wait |
 | Later writes to a rotated log are missed | Have the service reopen its log, or don't rotate during the wait |
 | Text that's written over the middle of a log can be missed | Only append |
 | A log that can't be read is misjudged if it's emptied and refilled, or comes and goes behind a closed folder | Keep logs and their folders readable |
@@ -106,6 +117,10 @@ These can end in a wrong exit code, or leave a process running.
 | A touch that leaves a marker's time as it was isn't seen, as within one second on a disk that keeps no fractions. Nor, at times, is a new marker with the inode and time of one that isn't kept open (see NOTES.md) | Rename a new marker over the old one |
 | Markers that only take turns to be fresh could pass together, if their old times were put back in step with 100 looks in a row | Don't put a marker's old time back |
 | In a folder that can't be watched, a lapse between two checks is missed, and a log that's removed and remade between them is taken for a copy | Make the folder readable, and allow enough inotify watches |
+| In a folder whose files are written faster than their events can be read, a file that comes and goes between two checks is missed if other names keep changing too. If they change only now and then, that restarts the holding period of a missing file. So does a switch there, or a write to a file on the path while names change | Keep very busy files in a folder of their own |
+| The holding period can restart with no lapse if a link is repointed again before a check has seen where it led, or a log's link is repointed in the middle of a look | Leave a moment between switches |
+| A lease on a marker or a log, as a file server takes, holds up the timeout for up to 45 s if its holder is slow to let go | Wait for a file that isn't shared, or use `exists` |
+| Hundreds of large logs whose old lines all have the phrase can overrun the timeout by seconds, and take gigabytes. Thousands of parts can overrun it too, on a busy machine | Choose a rarer phrase, or fewer parts |
 | Parts that were never true together can pass if a change shows in neither a watch nor an unwatched folder's change time, as with mounts, /proc, network disks or a clock that's set back | Keep the files on a local disk, or wait for a single marker |
 | A true condition can time out as unknown: if two or more `exists`, `absent` or `fresh` parts lead through unwatched folders that keep changing, or if a line's age can't be told, as when it's repeated after a rotation in an unwatched folder | Make the folder readable, and only append to logs |
 | A process that leaves the command's group, as by `setsid` or `systemctl`, isn't stopped. Nor is one that files-agree may not signal, as under `sudo` | Keep the service in the foreground, or stop it yourself |
@@ -120,13 +135,18 @@ says whether it kept still during a check. An old marker is watched too, and kep
 can't get its inode. The command's end brings a check at once. Its process isn't reaped, so no other
 group can get its number, and /proc says whether any of its group is left.
 
+When a name on a path changes, the path is walked again, and later events from where it used to lead
+are left out. A folder that floods its watch with events is only watched during checks, 20 times a
+second, and change times say what may have happened in between.
+
 | In src/ | |
 |-|-|
 | condition, parse | Conditions, and how they're read and evaluated |
 | evidence | What a check's looks and events add up to |
 | judge | Success, failure, the timeout and the holding period |
-| route, watches, unwatched | Which folders to watch, what their events mean, and doing without |
-| logs, origins, arrival, mentions, search | Following a log, and telling new text from old |
+| route, watches, turns | Which folders to watch, and what their events mean |
+| unwatched, floods | Doing without a watch, or with one that reports too much |
+| logs, origins, arrival, switches, mentions, search | Following a log, and telling new text from old |
 | blackout | Keeping track of a log while it can't be read |
 | markers | Telling a fresh marker from the last run's |
 | probes, waiter | Looking at the files, and the loop |
@@ -143,10 +163,13 @@ happened is only tested. The rules' numbers are those in NOTES.md.
   unknown parts really are. If no part is in doubt, the answer isn't unknown.
 - **The holding period (rule 4).** Success needs the condition true and the failure condition false,
   with no lapse seen during the holding period. It comes at the first check after that. A lapse counts
-  whether a look or an event showed it, and so does one that lost events could have hidden.
-- **Events (rule 4).** An event that's recorded reaches every part that's watching its name, and no
-  later event cancels it. A watcher that breaks counts as lost events. That each part watches the right
-  names, and that every event is recorded, is only tested.
+  whether a look or an event showed it, and so does one that lost events could have hidden, once
+  they're recorded as lost.
+- **Events (rule 4).** An event that's recorded for a part stays recorded, whatever comes later. A
+  watcher that breaks counts as lost events, and those are either recorded as lost or handed on to be
+  judged by change times. That judging is only tested. So is that each part watches the right names,
+  and choosing which events to record for it, which leaves out those from where its path no longer led
+  and a broken link's sign of existing.
 - **The verdict (rules 5 and 7).** Failure wins over success and the timeout. Otherwise the wait times
   out at the first check after its time is up, and never sooner. The next check is planned within a
   second, and no later than the timeout. That it really starts and ends on time is only tested.
@@ -161,9 +184,9 @@ happened is only tested. The rules' numbers are those in NOTES.md.
   even if it's split between reads. Once gained, it stays gained. A log that's noted to have been
   removed, replaced or cut short before it could be read is never again called free of the phrase.
   **That old text never counts, and that new text does, is only tested,** as is all the handling of
-  rotated, edited and rewritten logs. Two steps of that are proved: a file's times don't make it new if
-  either is too early, and text that's added to an unreadable log isn't marked as old unless the log's
-  time is set back.
+  rotated, edited, rewritten and switched logs. Two steps of that are proved: a file's times don't
+  make it new if either is too early, and text that's added to an unreadable log isn't marked as old
+  unless the log's time is set back.
 - **Markers (parts of rules 11 and 12).** A file is fresh if its device, inode or modification time
   differs from the old marker's. Otherwise it isn't, unless the old one wasn't kept open, was seen to
   be removed, and had another change time. Only that comparison is proved. Finding the old marker,
@@ -184,6 +207,7 @@ Where there's no watch, it rests on the folder's change time showing that, which
 `fresh`, it rests on choosing which touches cast doubt on a check, which is only tested too.
 
 The tests use a simulated disk, with changes and failures in the middle of a check. They compare the
-whole wait, and the following of a log, with plain models on generated changes. test/kernel.py uses the
-real kernel, with races, denied permissions and large inputs, and test/launch.py uses real processes
-and signals. Mounts, network disks and other users' processes aren't tested.
+whole wait, and the following of a log, with plain models on generated changes. test/kernel.py uses
+the real kernel, with races, floods, denied permissions and large inputs. test/releases.py switches
+real releases, and test/launch.py uses real processes and signals. Mounts, network disks and other
+users' processes aren't tested.

@@ -366,9 +366,9 @@ fn Follower.possible_original(self, file: io.File, places: [Place]) -> Predecess
 fn Follower.judge_again(edit self, take file: io.File) {
   arrival = @likely_arrival()
   needs_screening = not @old_lines.is_empty() and @approach.is_by_switch(@path, @places)
-  if @predecessor is none and needs_screening { return @settle() }  // It has had that.
+  if @predecessor is none and needs_screening { return @settle() }  // It has been screened.
 
-  edit cursor = @cursor else panic("only an open file is presumed on")
+  edit cursor = @cursor else panic("a presumption is about an open file")
   if @predecessor is not none and arrival is :unclear and not cursor.has_no_old_mention() {
     cursor.sweep = Sweep.for_doubt(cursor.position)
   } else if needs_screening {

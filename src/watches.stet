@@ -182,6 +182,8 @@ pub fn Watches.wait(edit self, parts: [Part], time: Duration) -> News {
   }
 
   var news = News {}
+
+  // The wait in a pass takes no time, and comes after a `follow`.
   is_between_checks = time > 0s or not @resting.is_empty()
   @add_gaps(edit news)
   var heard = @listen(time)
