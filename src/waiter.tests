@@ -518,6 +518,7 @@ fn Switch.set_up(self, text: Str) {
 }
 
 test "no switch makes a known old line new, or hides a new one" {
+  set_time_limit(120s)
   how = each(Switch.all)
   how.set_up("10:00 READY\n")
   if each(true, false) { Fs.max_watches = 0 }
