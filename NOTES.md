@@ -1,17 +1,9 @@
 # Notes
 
-## Open questions
-- If a log is created at its name just after a switch, before a check has found the name empty, is its
-  repeated line new? No watch is in its folder yet, so it can't be told from a copy that `sed -i` made
-  just then. Rule 3 wins, and the line is unknown.
-- In a flooded folder whose other names keep coming and going, should `absent` ever finish its holding
-  period? A lock that's taken and released between two checks leaves no trace there. Rule 7 wins after
-  two restarts, and the part then goes by its looks, as in a folder that can't be watched.
-
 ## Rules that must always hold
 1. Exit 0 from a command line with a condition means that the whole condition was true at one time.
-2. A condition that becomes true while the command is starting is never missed, even if its folders
-   or links don't exist yet.
+2. A condition that becomes true while files-agree is starting, and stays true, is never missed, even
+   if its folders or links don't exist yet.
 3. Text that was already in a log never satisfies a request for new text. An old line that `sed -i`
    leaves unchanged stays old, with or without a backup. A switch never makes a known old line new, and
    a line that's in doubt never allows success.
@@ -32,81 +24,76 @@
 12. A marker that was found at the start and is left alone is never fresh.
 
 ## Other rules
-- A failure condition ends the wait at once. The holding period is only for success.
-- A state, a log or a link's target that comes and goes between two checks needn't count. A lapse
-  that's observed still restarts the holding period. Rule 2 is about a condition that stays true.
-- These restart the holding period too, since a lapse can't be ruled out: the condition or the failure
-  condition being unknown, inotify events that are lost outside a flood, a name on the path being
-  swapped with another, and one side of an `or` taking over from the other between two checks.
+
+### The verdict and the holding period
+- The holding period is only for success, so a failure condition ends the wait at once. A check that
+  finds success or failure counts even if it comes after the timeout.
+- The holding period also restarts when a lapse can't be ruled out. That's when the condition or the
+  failure condition is unknown, inotify events are lost outside a flood, a name on the path is swapped
+  with another, or one side of an `or` takes over from the other between two checks.
 - Renaming a file or a link over another isn't a lapse. But if the paths of several parts are changed
   that way faster than they can be checked, those parts are unknown.
-- What happens where a path used to lead is no lapse. But it counts if a link or a file on the path is
-  replaced after it and before the next check, since the path may have led there until then.
-- A broken link doesn't make its path exist. But one that's gone or replaced again before the next check
-  may have, and that restarts the holding period of `not exists`.
-- A folder that can't be watched is busy if any name in it comes or goes during a check or in the 20 ms
-  before, or 2 s more on a disk whose times are whole seconds. If the paths of two or more `exists`,
-  `absent` or `fresh` parts lead through busy folders, those parts are unknown.
-- A folder with more events than can be read is flooded. It's then only watched during checks, which
-  come every 50 ms, and change times stand in for the events that are missed or lost. If the folder's
-  names changed in such a gap, that's a lapse for a file or a link on the path that changed too, even by
-  a write or a rename over it. It's also one for a name that's missing, or a folder that changed too,
-  but only for the first two gaps of a run with no pause over 1 s. A log that may have been replaced in
-  a gap has its repeated lines unknown.
-- A check that finds success or failure counts even if it comes after the timeout.
-- Text is new from when its log's end is marked. That's the first thing that the command does, for
-  each `gains` in turn. A script launches the writer by `--run`, or after `--started`.
+- What happens where a path used to lead is no lapse, unless a link or a file on the path is replaced
+  after it and before the next check, since the path may have led there until then.
+- A broken link that's gone or replaced again before the next check may have led somewhere, so it
+  restarts the holding period of `not exists`.
+
+### Folders that can't be watched, or are flooded
+- A folder that can't be watched is *busy* if any name in it comes or goes during a check or in the
+  20 ms before, or 2 s more on a disk whose times are whole seconds. If the paths of two or more
+  `exists`, `absent` or `fresh` parts lead through busy folders, those parts are unknown.
+- If a flooded folder's names changed while it wasn't watched, that's a lapse for a file or a link on
+  the path that changed too, even by a write or a rename over it. It's also one for a name that's
+  missing, or a folder that changed too, but only twice in a run of changes with no pause over 1 s.
+  After those two restarts, such a part goes by its looks, as `absent` does for a lock.
+
+### Which of a log's text is new
 - A phrase is exact bytes, and all of it has to be new. Once it's gained, it stays gained.
-- A log is followed by its name. One that has been rotated away is read to its end, and later writes
-  to it don't count once the name leads nowhere or to a log that can be read.
-- Whatever is written to a log that was seen to start afresh is new, even a repeated line or a copy
-  (`cat tmp > log`). That's a log that was seen empty, or a fresh one that's created at the name,
-  follows a removal, or is in a folder that was created in its place. Where the fresh start wasn't
-  seen, a repeated line is old.
-- A *switch* is a link or a moved folder bringing the path to another log. If that log would be all new,
-  but is first found with a known old line of any log that the path has led to, the part is unknown
-  until the phrase is gained. Its other lines are judged as in a rewrite, and what's added later counts.
-  A log with no such line is new, as is one that's seen to be created at its name after the switch.
-- With no watch, a log that's found in another folder is taken to have come by a switch.
-- A log that was all new isn't judged that way again when a switch brings it back, unless it left within
-  20 ms of being made, or its disk keeps no birth times.
-- A fresh file that's renamed onto the log's name, after the old log was renamed away, is judged like
-  one that's renamed over it. That holds even if a writer made a log in between, unless that one
-  lasted over 20 ms and is older than the file.
-- After a log is renamed away, a repeated line in the next file is unknown if there's no telling how
-  that came: no watch reported it, a folder above it went too, or it replaced a log that no check saw.
-  With no watch, a removal is seen if a check finds the log removed and its folder not busy.
-- Text that's copied into a log from another file is new, even by `cp -p`.
-- Text that's written over the middle of a log needn't be noticed. It isn't if the last 4 KiB stay
-  where they were, in place or in a copy of a log whose old text was over 256 KiB.
-- A log that leaves its name and comes back carries on where it left off, so what it gained meanwhile
-  counts.
-- All of a log that's made after the start is new, but for the rule on switches. An older file that's
-  moved or linked into place counts only from when it's first seen there. On a disk that keeps no
-  birth times, a file's age is judged by its last write. A log that's restored by `cp -p` or `tar` is
-  old, unless it's read before they have set its time back, or is copied into a log that's there
-  already.
-- A log whose last 4 KiB are still in their place has been added to, even if it's now a copy that was
-  renamed over the name.
-- If a log is rewritten, in place or by such a copy, a line with the phrase is new if no old line was
-  the same up to the end of the phrase. A phrase that's only half there by the next check is taken to
-  be partly old. If the only such line could be the end of an old one, the part is unknown.
-- Old lines are known from the first and the last 256 KiB of the old text. If it was larger than
-  256 KiB, or shrank before those could be read, any other line with the phrase in a rewrite leaves
-  the part unknown until the phrase is gained. But a large log that shrinks in place to 256 KiB or
-  less is taken to have been emptied, so there such a line is new.
-- Text that's added to a log while it can't be read counts once it can be. Until the phrase is gained,
-  the part stays unknown if the log was removed, replaced or cut short before it could be read, or if
-  it was written to, or had another file renamed over it, and has the phrase in a place that may be
-  old.
-- Unless a log that can't be read is seen to shrink, what's past its earlier size is taken to have
-  been added. A log that comes and goes unseen behind a closed folder doesn't count.
-- A pipe, a device or a folder isn't read as a log, so its `gains` is unknown.
+- Text is new from when its log's end is marked. That's the first thing that files-agree does, for each
+  `gains` in turn. A pipe, a device or a folder isn't read as a log, so its `gains` is unknown.
+- A log that leaves its name is read to its end. Later writes to it don't count while the name leads
+  nowhere or to a log that can be read. If it comes back, it carries on where it left off, so what it
+  gained meanwhile counts.
+- All of a log that's made after the start is new, unless it's a rewrite or comes by a switch. An older
+  file counts from when it's first seen at the name. A log that's restored by `cp -p` or `tar` is an
+  older one, unless it's read before they have set its time back. On a disk that keeps no birth times,
+  a file's age is judged by its last write.
+- **A fresh start.** All that's written to a log that was seen to start afresh is new, even a repeated
+  line or a copy. That's a log that was seen empty, or a fresh one that's created at the name, follows
+  a removal, or is in a folder that was created in its place. With no watch, a removal is seen if a
+  check finds the log removed and its folder not busy. Where the fresh start wasn't seen, a repeated
+  line is old.
+- **A rewrite** is made in place, or by renaming a fresh file onto the name. The old log may have been
+  renamed away first, and a writer may have made a log in between, unless that one lasted over 20 ms
+  and is older than the file. A line with the phrase is then new if no old line was the same up to the
+  end of the phrase. A phrase that's only half there by the next check is taken to be partly old. If
+  the only new line could be the end of an old one, the part is unknown.
+- A log whose last 4 KiB are still in their place has been added to. A change before them isn't noticed
+  if it's made in place, or in a copy of a log whose old text was over 256 KiB.
+- If the old text was over 256 KiB, or shrank before its ends could be read, a line with the phrase in
+  a rewrite that isn't known to be old leaves the part unknown. But a large log that shrinks in place
+  to 256 KiB or less is taken to have been emptied, so there such a line is new.
+- **A switch.** If the log that it brings has a known old line, its other lines are judged as in a
+  rewrite, and what's added later counts. A fresh log with no such line is new. So is one that's
+  created at its name after a check has found the name empty, but a repeated line is unknown in one
+  that's created sooner. With no watch, a log that's found in another folder is taken to have come by
+  a switch.
+- A log that was all new isn't judged again when a switch brings it back, unless it left within 20 ms
+  of being made, or its disk keeps no birth times.
+- A repeated line is unknown if there's no telling how its file came. That's when the log may have been
+  replaced while its folder was flooded, or when it was renamed away and then no watch reported the
+  next file, a folder above it went too, or that file replaced a log that no check saw.
+- **An unreadable log.** What's past its earlier size is taken to have been added, unless it's seen to
+  shrink, and counts once it can be read. The part is unknown if the log was removed, replaced or cut
+  short before then, or if it was written to, or had another file renamed over it, and has the phrase
+  in a place that may be old.
+- A part that one of these doubts leaves unknown stays so until the phrase is gained.
+
+### Markers
 - `fresh` follows links, as `exists` does, so it's the target that has to change. A folder's time
   changes when a name in it comes or goes. A marker whose old time is put back is no longer fresh.
-- Touching a fresh marker, or renaming a new one over it, isn't a lapse. Nor is moving the old one away
-  and back a lapse of `not fresh`. But a file that's made at its name is, even if no check finds it, and
-  so is one that's moved there and removed.
+- Moving the old marker away and back isn't a lapse of `not fresh`. But a file that's made at its name
+  is, even if no check finds it, and so is one that's moved there and removed.
 - A touch may put the old time back, so an old marker that's touched during a check is unknown if
   another part's path or old marker changed too. It isn't if every part has the value that the last
   check found, or that the last 100 looks all did.
@@ -116,26 +103,30 @@
 - If a marker's path can't be examined at the start, the first look that works stands in. If it finds
   nothing, or a file whose stamps say that it was written since the start, any file is fresh. Otherwise
   that's the old marker. If its change time is since the start, it's unknown until touched or replaced.
-- A file that can't be examined, a log whose text may have been missed, a marker that may be old, or a
-  folder that can't be watched, gets one warning on standard error.
-- An empty path or phrase is refused, and so are nesting over 1,000 deep, a `--for` that isn't shorter
-  than `--timeout`, and a `--started` file that exists already.
-- The exit code stands even if the explanation can't be printed. A signal ends the wait with no
-  explanation.
-- The command of `--run` is launched just after `--started` would create its file, unless the wait has
-  failed or its time is up by then. That file is created either way. Only checks that begin after the
-  launch count towards success or the holding period.
-- The command also gets any descriptors above 2 that files-agree was given, as it would from a shell.
+
+### The command of `--run`
+- It's launched just after `--started` would create its file, unless the wait has failed or its time is
+  up by then. That file is created either way. Only checks that begin after the launch count towards
+  success or the holding period.
+- It gets any descriptors above 2 that files-agree was given, as it would from a shell.
 - A command that fails wins over success and the timeout in the same check, and the files are checked
   after it has ended. That check reads logs for a second at most, like any other. A true failure
   condition keeps its own headline. If that's found just as the command ends, the report may still say
   that it's running.
 - A wait that times out before the launch, with the condition true and the failure condition false,
   says `the command wasn't launched` in its headline.
-- SIGQUIT stops the command's group too, since Ctrl-\ doesn't reach its session. A signal that was
-  ignored when files-agree started stays ignored. One that comes while the group is being stopped
-  doesn't change the grace period, but ends files-agree afterwards in place of the exit code.
+- A signal that was ignored when files-agree started stays ignored. One that comes while the group is
+  being stopped doesn't change the grace period, but ends files-agree afterwards in place of the exit
+  code.
 - A process that has exited doesn't count as running, even if nobody has reaped it. One that's still
   running 5 s after SIGKILL, as another user's may be, gets a warning and is left.
-- Refused, by a line that names `--run`: an empty command, a second `--run`, `--run` with
+
+### Refusals and messages
+- An empty path or phrase is refused, and so are nesting over 1,000 deep, a `--for` that isn't shorter
+  than `--timeout`, and a `--started` file that exists already.
+- These are refused by a line that names `--run`: an empty command, a second `--run`, `--run` with
   `--timeout 0s`, and `running` or `--grace` without `--run`.
+- A file that can't be examined, a log whose text may have been missed, a marker that may be old, or a
+  folder that can't be watched, gets one warning on standard error.
+- The exit code stands even if the explanation can't be printed. A signal ends the wait with no
+  explanation.
