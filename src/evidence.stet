@@ -2,9 +2,9 @@
 // Nothing here looks at a file.
 import ./condition { Condition, Part, Question, Truth }
 import ./judge { Standing, is_definite, is_right }
+import ./news { News }
 import ./probes { Finding }
 import ./stage { Stage }
-import ./watches { News }
 
 // Files can only be examined one at a time, so one round of looks could find a mix of values that
 // never existed. There are two rounds, and the parts that kept their values had them all together.

@@ -7,7 +7,7 @@ import file_details
 import system
 import unix
 import ./condition { Part }
-import ./watches { Interest, Routes }
+import ./interests { Interest, Routes, redirected_by, redirects_any }
 
 // These are positions in a list of events, by part.
 pub type Turns {
@@ -96,19 +96,4 @@ fn Turns.narrow(
   }
 
   Map.of_pairs([(change.id, kept)])
-}
-
-pub fn changes_name(change: unix.Change) -> Bool {
-  change.kind is :created | :removed | :moved_away | :moved_here
-}
-
-pub fn redirects_any(change: unix.Change, routes: [Routes]) -> Bool {
-  routes.any(one => not redirected_by(change, one).is_empty())
-}
-
-// The interests in a name that this event has made, removed or given to something else.
-pub fn redirected_by(change: unix.Change, routes: Routes) -> [Interest] {
-  if not changes_name(change) { return [] }
-  names = routes.get(change.id) else return []
-  names.get(system.decode_file_name(change.name)) else []
 }

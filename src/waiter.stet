@@ -5,10 +5,11 @@ import ./condition { Condition }
 import ./evidence { Evidence, Pass }
 import ./job { Job }
 import ./judge { Check, Elapsed, Judge, Standing, Verdict }
+import ./news { News }
 import ./origins { stamp_lag }
 import ./probes { Finding, Probe }
 import ./stage { Stage }
-import ./watches { News, Watches }
+import ./watches { Watches }
 
 // Some changes are never reported, such as a mount or another machine's write to a network disk, so
 // the files are checked this often regardless.

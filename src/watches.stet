@@ -6,13 +6,13 @@ import file_details
 import system { FsError }
 import tasks
 import unix
-import ./arrival { Arrival }
 import ./condition { Part }
-import ./floods { Backlog, Floods, Trace, rest_time }
+import ./floods { Backlog, Floods, rest_time }
+import ./interests { Interest, Routes, changes_name, redirected_by, redirects_any }
+import ./news { News }
 import ./origins { stamp_lag }
 import ./route
-import ./switches { Lead }
-import ./turns { Turns, changes_name, redirected_by, redirects_any }
+import ./turns { Turns }
 import ./unwatched { Snapshot }
 
 // Linux queues 16,384 events by default. This many more than that can only be a flood that's still
@@ -21,53 +21,6 @@ const max_events_at_once = 100_000
 
 // How often one wait walks the paths again, if they change while it does.
 const max_retraces = 2
-
-// What the watches have reported.
-pub data News {
-  needs_check: Bool = false,
-  has_log_writes: Bool = false,
-  // The parts whose files were there at some time, and those whose files weren't.
-  seen_present: Set<Size> = Set(),
-  seen_gone: Set<Size> = Set(),
-  // The parts whose files were made, or came and were removed. Any other file that came may have
-  // been an old marker on its way back.
-  seen_new: Set<Size> = Set(),
-  // The parts, other than `gains`, on whose paths a name has arrived, or may have in a folder that
-  // can't be watched. That may be a folder or a link, and no watch says what was behind it.
-  rerouted: Set<Size> = Set(),
-  // The `fresh` parts whose files may have been given another modification time.
-  touched: Set<Size> = Set(),
-  // How the latest file came to be at a log's or a marker's path, for each path that has changed.
-  arrivals: Map<Size, Arrival> = Map(),
-  // The last sign of whether a switch brought that file, for a log.
-  leads: Map<Size, Lead> = Map(),
-  lost_events: Bool = false,
-}
-
-pub fn News.arrival(self, part: Size) -> Arrival {
-  heard = @arrivals.get(part) else return :unheard
-
-  // The events that were lost may have told of a fresh log.
-  if @lost_events and heard is :renamed { :unheard } else { heard }
-}
-
-pub fn News.lead(self, part: Size) -> Lead {
-  if @lost_events { :switched } else { @leads.get(part) else :unheard }
-}
-
-pub fn News.has_writes(self) -> Bool { @has_log_writes or not @touched.is_empty() }
-
-// Whether this news casts doubt on a part's file having been present all along, or gone all along.
-pub fn News.contradicts(self, part: Size, is_present: Bool) -> Bool {
-  @lost_events or if is_present { @seen_gone.has(part) } else { @seen_present.has(part) }
-}
-
-// A part of the condition that depends on some name. It has no step if it's in a marker itself.
-pub data Interest { part: Size, step: route.Step?, is_last: Bool, is_log: Bool, is_marker: Bool }
-
-// The watched folders' ids, and the interests in each name in them. A marker is watched too, and
-// the interests in it have the empty name.
-pub type Routes = Map<Int, Map<Text, List<Interest>>>
 
 // A folder that has no watch, and the parts other than `gains` whose paths lead through it.
 type Unwatched { snapshot: Snapshot, parts: Set<Size> = Set() }
@@ -381,113 +334,4 @@ fn Watches.read(edit self, time: Duration) -> List<unix.Change> {
       [unix.Change { id: -1, kind: :events_lost }]
     }
   }
-}
-
-spec fn interests_in(change: unix.Change, routes: Routes) -> [Interest] {
-  names = routes.get(change.id) else return []
-  names.get(system.decode_file_name(change.name)) else []
-}
-
-// Whether the news says all that this event means for one part that depends on its name.
-spec fn reports(news: News, kind: unix.ChangeKind, interest: Interest) -> Bool {
-  match kind {
-    :removed | :moved_away => news.needs_check and news.seen_gone.has(interest.part)
-    :created | :moved_here => news.needs_check
-      and (not interest.is_last or news.seen_present.has(interest.part))
-      and (not (interest.is_last and kind is :created) or news.seen_new.has(interest.part))
-      and (interest.is_log or news.rerouted.has(interest.part))
-    :written | :closed_after_write | :metadata_changed if interest.is_marker and interest.is_last =>
-      news.needs_check and news.touched.has(interest.part)
-    :written | :closed_after_write => news.needs_check or not (interest.is_log and interest.is_last)
-    else => news.needs_check
-  }
-}
-
-spec fn includes(news: News, earlier: News) -> Bool {
-  (news.needs_check or not earlier.needs_check)
-    and (news.lost_events or not earlier.lost_events)
-    and news.seen_present.has_all(earlier.seen_present)
-    and news.seen_gone.has_all(earlier.seen_gone)
-    and news.seen_new.has_all(earlier.seen_new)
-    and news.rerouted.has_all(earlier.rerouted)
-    and news.touched.has_all(earlier.touched)
-}
-
-fn News.add(edit self, change: unix.Change, routes: Routes) {
-  claim if routes.has(change.id) and change.name.is_empty() { @needs_check }
-  claim every interest in interests_in(change, routes) { reports(self, change.kind, interest) }
-
-  // A later event never cancels an earlier one, as a removal would a creation.
-  claim includes(self, old self)
-
-  names = routes.get(change.id) else return
-
-  // The folder itself has been moved, unmounted or given other permissions.
-  if change.name.is_empty() { @needs_check = true }
-
-  // A folder's time changes with its names.
-  if change.kind is :created | :removed | :moved_away | :moved_here
-      and names.get("") is some(markers) {
-    for marker in markers { @touched.add(marker.part) }
-    @needs_check = true
-  }
-
-  interests = names.get(system.decode_file_name(change.name)) else return
-  for interest in interests {
-    match change.kind {
-      :written | :closed_after_write | :metadata_changed
-        if interest.is_marker and interest.is_last => @touched.add(interest.part)
-      :written | :closed_after_write => {
-        if not (interest.is_log and interest.is_last) { continue }
-        @has_log_writes = true
-      }
-      :removed | :moved_away => @seen_gone.add(interest.part)
-      // A rename over a name leaves no gap, so replacing a file or a link that way isn't a lapse.
-      :created | :moved_here => {
-        if interest.is_last { @seen_present.add(interest.part) }
-        if not interest.is_log { @rerouted.add(interest.part) }
-      }
-      :metadata_changed | :watch_ended | :events_lost | :unreadable => {}
-    }
-
-    if interest.is_last
-        and change.kind is :created | :removed
-        and @seen_present.has(interest.part) {
-      @seen_new.add(interest.part)
-    }
-
-    if interest.is_log or interest.is_marker {
-      edit so_far = @arrivals.get_or_insert(interest.part, :unheard)
-      so_far = so_far.then(arrival_by(change.kind, interest.is_last))
-    }
-
-    if interest.is_log and interest.step is some(step) {
-      if change.kind is :created { @leads[interest.part] = :made(step) }
-      if change.kind is :moved_here and not step.is_last { @leads[interest.part] = :switched }
-    }
-
-    @needs_check = true
-  }
-}
-
-// Adds what may have happened to a name while its events weren't reported.
-fn News.add_trace(edit self, interest: Interest, trace: Trace) {
-  if trace is :untouched { return }
-  if interest.is_log {
-    edit so_far = @arrivals.get_or_insert(interest.part, :unheard)
-    so_far = so_far.then(:unclear)
-    @leads[interest.part] = :switched
-  } else if trace is :disturbed {
-    @seen_present.add(interest.part)
-    @seen_gone.add(interest.part)
-    @seen_new.add(interest.part)
-  }
-}
-
-table arrival_by(kind: unix.ChangeKind, is_last: Bool) -> Arrival {
-  :moved_here             | true  => :renamed
-  :created                | true  => :created
-  :removed                | true  => :after_removal
-  :removed or :moved_away | false => :in_new_folder
-  _                       | _     => :unheard
 }
