@@ -3,7 +3,7 @@ import system
 import unix
 import ./arrival { Arrival }
 import ./floods { Trace }
-import ./interests { Interest, Routes }
+import ./interests { Interest, Routes, changes_name }
 import ./switches { Lead }
 
 // What the watches have reported.
@@ -47,21 +47,33 @@ pub fn News.contradicts(self, part: Size, is_present: Bool) -> Bool {
 }
 
 spec fn interests_in(change: unix.Change, routes: Routes) -> [Interest] {
-  names = routes.get(change.id) else return []
-  names.get(system.decode_file_name(change.name)) else []
+  watched = routes.get(change.id) else return []
+  watched.names.get(system.decode_file_name(change.name)) else []
+}
+
+// Whether this event may have given the watched file or folder itself another modification time.
+spec fn may_retime(change: unix.Change) -> Bool {
+  match change.kind {
+    :created | :removed | :moved_away | :moved_here => true
+    :written | :closed_after_write | :metadata_changed => change.name.is_empty()
+    :watch_ended | :events_lost | :unreadable => false
+  }
 }
 
 // Whether the news says all that this event means for one part that depends on its name.
-spec fn reports(news: News, kind: unix.ChangeKind, interest: Interest) -> Bool {
+spec fn reports(news: News, kind: unix.ChangeKind, interest: Interest, is_dead_end: Bool) -> Bool {
+  completes_path = interest.step.is_last and not is_dead_end
   match kind {
     :removed | :moved_away => news.needs_check and news.seen_gone.has(interest.part)
     :created | :moved_here => news.needs_check
-      and (not interest.is_last or news.seen_present.has(interest.part))
-      and (not (interest.is_last and kind is :created) or news.seen_new.has(interest.part))
+      and (not completes_path or news.seen_present.has(interest.part))
+      and (not (completes_path and kind is :created) or news.seen_new.has(interest.part))
       and (interest.is_log or news.rerouted.has(interest.part))
-    :written | :closed_after_write | :metadata_changed if interest.is_marker and interest.is_last =>
-      news.needs_check and news.touched.has(interest.part)
-    :written | :closed_after_write => news.needs_check or not (interest.is_log and interest.is_last)
+    :written | :closed_after_write | :metadata_changed
+      if interest.is_marker and interest.step.is_last =>
+        news.needs_check and news.touched.has(interest.part)
+    :written | :closed_after_write =>
+      news.needs_check or not (interest.is_log and interest.step.is_last)
     else => news.needs_check
   }
 }
@@ -76,57 +88,69 @@ spec fn includes(news: News, earlier: News) -> Bool {
     and news.touched.has_all(earlier.touched)
 }
 
-pub fn News.add(edit self, change: unix.Change, routes: Routes) {
+// The parts in `dead_ends` got their last names by this event, and yet their paths don't exist, as
+// with a broken link.
+pub fn News.add(edit self, change: unix.Change, routes: Routes, dead_ends: Set<Size> = Set()) {
   claim if routes.has(change.id) and change.name.is_empty() { @needs_check }
-  claim every interest in interests_in(change, routes) { reports(self, change.kind, interest) }
+  claim every interest in interests_in(change, routes) {
+    reports(self, change.kind, interest, dead_ends.has(interest.part))
+  }
+
+  claim if routes.get(change.id) is some(watched) and may_retime(change) {
+    every part in watched.markers { @needs_check and @touched.has(part) }
+  }
 
   // A later event never cancels an earlier one, as a removal would a creation.
   claim includes(self, old self)
 
-  names = routes.get(change.id) else return
+  watched = routes.get(change.id) else return
 
-  // The folder itself has been moved, unmounted or given other permissions.
-  if change.name.is_empty() { @needs_check = true }
+  // What's watched has itself been touched, moved, unmounted or given other permissions.
+  is_about_itself = change.name.is_empty()
+  if is_about_itself { @needs_check = true }
 
   // A folder's time changes with its names.
-  if change.kind is :created | :removed | :moved_away | :moved_here
-      and names.get("") is some(markers) {
-    for marker in markers { @touched.add(marker.part) }
-    @needs_check = true
+  is_touch = change.kind is :written | :closed_after_write | :metadata_changed
+  if changes_name(change) or (is_about_itself and is_touch) {
+    for part in watched.markers {
+      @touched.add(part)
+      @needs_check = true
+    }
   }
 
-  interests = names.get(system.decode_file_name(change.name)) else return
+  interests = watched.names.get(system.decode_file_name(change.name)) else return
   for interest in interests {
+    completes_path = interest.step.is_last and not dead_ends.has(interest.part)
     match change.kind {
       :written | :closed_after_write | :metadata_changed
-        if interest.is_marker and interest.is_last => @touched.add(interest.part)
+        if interest.is_marker and interest.step.is_last => @touched.add(interest.part)
       :written | :closed_after_write => {
-        if not (interest.is_log and interest.is_last) { continue }
+        if not (interest.is_log and interest.step.is_last) { continue }
         @has_log_writes = true
       }
       :removed | :moved_away => @seen_gone.add(interest.part)
       // A rename over a name leaves no gap, so replacing a file or a link that way isn't a lapse.
       :created | :moved_here => {
-        if interest.is_last { @seen_present.add(interest.part) }
+        if completes_path { @seen_present.add(interest.part) }
         if not interest.is_log { @rerouted.add(interest.part) }
       }
       :metadata_changed | :watch_ended | :events_lost | :unreadable => {}
     }
 
-    if interest.is_last
-        and change.kind is :created | :removed
-        and @seen_present.has(interest.part) {
+    if completes_path and change.kind is :created | :removed and @seen_present.has(interest.part) {
       @seen_new.add(interest.part)
     }
 
     if interest.is_log or interest.is_marker {
       edit so_far = @arrivals.get_or_insert(interest.part, :unheard)
-      so_far = so_far.then(arrival_by(change.kind, interest.is_last))
+      so_far = so_far.then(arrival_by(change.kind, completes_path))
     }
 
-    if interest.is_log and interest.step is some(step) {
-      if change.kind is :created { @leads[interest.part] = :made(step) }
-      if change.kind is :moved_here and not step.is_last { @leads[interest.part] = :switched }
+    if interest.is_log {
+      if change.kind is :created { @leads[interest.part] = :made(interest.step) }
+      if change.kind is :moved_here and not interest.step.is_last {
+        @leads[interest.part] = :switched
+      }
     }
 
     @needs_check = true
@@ -147,7 +171,7 @@ pub fn News.add_trace(edit self, interest: Interest, trace: Trace) {
   }
 }
 
-table arrival_by(kind: unix.ChangeKind, is_last: Bool) -> Arrival {
+table arrival_by(kind: unix.ChangeKind, completes_path: Bool) -> Arrival {
   :moved_here             | true  => :renamed
   :created                | true  => :created
   :removed                | true  => :after_removal

@@ -7,13 +7,15 @@ import file_details
 import system
 import unix
 import ./condition { Part }
-import ./interests { Interest, Routes, redirected_by, redirects_any }
+import ./interests { Interest, Routes, Watched, redirected_by, redirects_any }
 
-// These are positions in a list of events, by part.
+// The positions are those in a list of events.
 pub type Turns {
+  // The position of each part's turn.
   at: Map<Size, Size> = Map(),
-  // The last change to the path, if that gave it its last name and it still doesn't exist.
-  dead_ends: Map<Size, Size> = Map(),
+  // By position, the parts whose paths got their last names then, and still don't exist. No later
+  // event changed those paths.
+  dead_ends: Map<Size, Set<Size>> = Map(),
 }
 
 pub fn Turns.new() -> Turns { Turns {} }
@@ -38,7 +40,7 @@ pub fn Turns.find(
   for part, (index, interest) in last_changes {
     if changes[index].kind is :created | :moved_here
         and (is_dead_end(parts[part], interest) catch _ { false }) {
-      turns.dead_ends[part] = index
+      turns.dead_ends.get_or_insert(index, Set()).add(part)
     }
   }
 
@@ -47,52 +49,45 @@ pub fn Turns.find(
 
 // Whether the path's last name is there and yet the path doesn't exist, as with a broken link.
 fn is_dead_end(part: Part, interest: Interest) -> Bool {
-  if interest.is_log or not interest.is_last { return false }
+  if interest.is_log or not interest.step.is_last { return false }
   path = part.path else panic("a part that's watched has a path")
-  step = interest.step else panic("a name is a step")
-  file_details.metadata(system.any_path(step.path()), follow: false) is not none
+  file_details.metadata(system.any_path(interest.step.path()), follow: false) is not none
     and file_details.metadata(system.any_path(path), follow: part.question is not :absent) is none
 }
 
 // These events may have come after the routes were found. A path that they changed has no turn.
 pub fn Turns.overtake(edit self, later: [unix.Change], routes: Routes) {
+  var overtaken = Set<Size>()
   for change in later {
-    for interest in redirected_by(change, routes) {
-      _ = @at.swap_remove(interest.part)
-      _ = @dead_ends.swap_remove(interest.part)
-    }
+    for interest in redirected_by(change, routes) { overtaken.add(interest.part) }
   }
+
+  @at.retain((part, _) => not overtaken.has(part))
+  for _, edit parts in @dead_ends { parts.retain(part => not overtaken.has(part)) }
 }
+
+// The parts that the event at `index` brought to a dead end.
+pub fn Turns.dead_ends_at(self, index: Size) -> Set<Size> { @dead_ends.get(index) else Set() }
 
 // What applies of routes that were found before the turns, to the event at `index`.
 pub fn Turns.up_to(self, index: Size, change: unix.Change, routes: Routes) -> Routes {
-  @narrow(index, change, routes, turn => index <= turn)
+  @narrow(change, routes, turn => index <= turn)
 }
 
 // The same for the routes that were found after them.
 pub fn Turns.onward(self, index: Size, change: unix.Change, routes: Routes) -> Routes {
-  @narrow(index, change, routes, turn => index >= turn)
+  @narrow(change, routes, turn => index >= turn)
 }
 
-// The part of the routes that an event can bear on, with just the interests that apply.
-fn Turns.narrow(
-  self,
-  index: Size,
-  change: unix.Change,
-  routes: Routes,
-  applies: fn(Size) -> Bool,
-) -> Routes {
-  names = routes.get(change.id) else return Map()
-  var kept = Map<Text, List<Interest>>()
-  for name in Set.of(["", system.decode_file_name(change.name)]) {
-    interests = names.get(name) else continue
-    kept[name] = interests
-      .filter(interest => @at.get(interest.part) is not some(turn) or applies(turn))
-      .map(interest => Interest {
-        ..interest,
-        // At a dead end, the name being there isn't all that the path needs.
-        is_last: interest.is_last and @dead_ends.get(interest.part) != index,
-      })
+// What an event can bear on of the routes, with just the parts for whose turns they apply.
+fn Turns.narrow(self, change: unix.Change, routes: Routes, applies: fn(Size) -> Bool) -> Routes {
+  watched = routes.get(change.id) else return Map()
+  markers = watched.markers.filter(part => @at.get(part) is not some(turn) or applies(turn))
+  var kept = Watched { markers }
+  name = system.decode_file_name(change.name)
+  if watched.names.get(name) is some(interests) {
+    kept.names[name] =
+      interests.filter(interest => @at.get(interest.part) is not some(turn) or applies(turn))
   }
 
   Map.of_pairs([(change.id, kept)])

@@ -8,7 +8,7 @@ import tasks
 import unix
 import ./condition { Part }
 import ./floods { Backlog, Floods, rest_time }
-import ./interests { Interest, Routes, changes_name, redirected_by, redirects_any }
+import ./interests { Interest, Routes, Watched, changes_name, redirected_by, redirects_any }
 import ./news { News }
 import ./origins { stamp_lag }
 import ./route
@@ -69,8 +69,8 @@ pub fn Watches.follow(edit self, parts: [Part]) {
     route.walk(path, part.question is not :absent, step => {
       folder = system.any_path(step.folder)
       if ids.get_or_insert_by(step.folder, () => @add(folder)) is some(id) {
-        interest = Interest { part: index, step, is_last: step.is_last, is_log, is_marker }
-        routes.get_or_insert(id, Map()).get_or_insert(step.name, []).push(interest)
+        interest = Interest { part: index, step, is_log, is_marker }
+        routes.get_or_insert(id, Watched {}).names.get_or_insert(step.name, []).push(interest)
       } else if not is_log {
         edit entry = @unwatched.get_or_insert_by(step.folder, () => Unwatched {
           snapshot: Snapshot.of(folder),
@@ -83,8 +83,7 @@ pub fn Watches.follow(edit self, parts: [Part]) {
     if not is_marker { continue }
     marker = system.any_path(path)
     if @add_marker(marker) is some(id) {
-      interest = Interest { part: index, step: none, is_last: true, is_log, is_marker }
-      routes.get_or_insert(id, Map()).get_or_insert("", []).push(interest)
+      routes.get_or_insert(id, Watched {}).markers.push(index)
     } else if @problem is not none {
       @unwatched_markers[index] = Snapshot.of(marker)
     }
@@ -150,8 +149,12 @@ pub fn Watches.wait(edit self, parts: [Part], time: Duration) -> News {
 
   turns = @retrace(parts, edit heard)
   for index, change in heard.changes {
-    for routes in @earlier_routes { news.add(change, turns.up_to(index, change, routes)) }
-    news.add(change, turns.onward(index, change, @routes))
+    dead_ends = turns.dead_ends_at(index)
+    for routes in @earlier_routes {
+      news.add(change, turns.up_to(index, change, routes), dead_ends)
+    }
+
+    news.add(change, turns.onward(index, change, @routes), dead_ends)
   }
 
   if heard.lost_since is some(since) { @add_loss(since, edit news) }
@@ -272,9 +275,9 @@ fn Watches.rest(edit self, id: Int) {
 
 fn Watches.interests_at(self, id: Int) -> List<Interest> {
   var found = List<Interest>()
-  if @routes.get(id) is some(names) { found.append(names.values().flatten()) }
+  if @routes.get(id) is some(watched) { found.append(watched.names.values().flatten()) }
   for routes in @earlier_routes {
-    if routes.get(id) is some(names) { found.append(names.values().flatten()) }
+    if routes.get(id) is some(watched) { found.append(watched.names.values().flatten()) }
   }
 
   found
@@ -283,7 +286,7 @@ fn Watches.interests_at(self, id: Int) -> List<Interest> {
 fn Watches.add_gaps(edit self, edit news: News) {
   for gap in replace(edit @ended_gaps, []) {
     for interest in gap.interests {
-      if interest.step is some(step) { news.add_trace(interest, @floods.trace(step, gap.since)) }
+      news.add_trace(interest, @floods.trace(interest.step, gap.since))
     }
   }
 }
@@ -302,11 +305,15 @@ fn Watches.add_loss(edit self, since: Moment, edit news: News) {
 // Any folder's events may have been lost. Unlike a rest, that may have been in the middle of a
 // pass.
 fn Watches.add_overflow(edit self, since: Moment, edit news: News) {
+  for _, watched in @routes { news.touched.extend(watched.markers) }
+  for routes in @earlier_routes {
+    for _, watched in routes { news.touched.extend(watched.markers) }
+  }
+
   for id in Set.of(@routes.keys() + @earlier_routes.flat_map(routes => routes.keys())) {
     for interest in @interests_at(id) {
       if interest.is_marker { news.touched.add(interest.part) }
-      step = interest.step else continue
-      trace = @floods.trace(step, since)
+      trace = @floods.trace(interest.step, since)
       news.add_trace(interest, trace)
       if trace is not :untouched and not interest.is_log { news.rerouted.add(interest.part) }
     }
