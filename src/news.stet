@@ -3,7 +3,7 @@ import system
 import unix
 import ./arrival { Arrival }
 import ./floods { Trace }
-import ./interests { Interest, Routes, changes_name }
+import ./interests { Interest, Routes, Routing, changes_name }
 import ./switches { Lead }
 
 // What the watches have reported.
@@ -155,6 +155,14 @@ pub fn News.add(edit self, change: unix.Change, routes: Routes, dead_ends: Set<S
 
     @needs_check = true
   }
+}
+
+// Whether this event calls for a check, by any of the routes.
+pub fn is_news(change: unix.Change, routing: Routing) -> Bool {
+  var news = News {}
+  news.add(change, routing.latest)
+  for routes in routing.earlier { news.add(change, routes) }
+  news.needs_check
 }
 
 // Adds what may have happened to a name while its events weren't reported.

@@ -7,7 +7,8 @@ import file_details
 import system
 import unix
 import ./condition { Part }
-import ./interests { Interest, Routes, Watched, redirected_by, redirects_any }
+import ./interests { Interest, Routes, Routing, Watched, redirected_by }
+import ./news { News }
 
 // The positions are those in a list of events.
 pub type Turns {
@@ -20,18 +21,13 @@ pub type Turns {
 
 pub fn Turns.new() -> Turns { Turns {} }
 
-// `routes` were found after all of these events, and replaced the `earlier` ones.
-pub fn Turns.find(
-  parts: [Part],
-  changes: [unix.Change],
-  routes: Routes,
-  earlier: [Routes],
-) -> Turns {
+// The latest routes were found after all of these events.
+pub fn Turns.find(parts: [Part], changes: [unix.Change], routing: Routing) -> Turns {
   var turns = Turns {}, last_changes = Map<Size, (Size, Interest)>()
   for index, change in changes {
     // Unlike a link, a folder that's only on the new way can't have led back to the old one.
-    is_turn = not change.is_folder or redirects_any(change, earlier)
-    for interest in redirected_by(change, routes) {
+    is_turn = not change.is_folder or routing.was_redirected_by(change)
+    for interest in redirected_by(change, routing.latest) {
       if is_turn { turns.at[interest.part] = index }
       last_changes[interest.part] = (index, interest)
     }
@@ -66,17 +62,17 @@ pub fn Turns.overtake(edit self, later: [unix.Change], routes: Routes) {
   for _, edit parts in @dead_ends { parts.retain(part => not overtaken.has(part)) }
 }
 
-// The parts that the event at `index` brought to a dead end.
-pub fn Turns.dead_ends_at(self, index: Size) -> Set<Size> { @dead_ends.get(index) else Set() }
+// Records each event for the parts whose paths led to its name at the time. The earlier routes
+// apply up to a part's turn, and the latest from then on.
+pub fn Turns.add_events(self, changes: [unix.Change], routing: Routing, edit news: News) {
+  for index, change in changes {
+    dead_ends = @dead_ends.get(index) else Set()
+    for routes in routing.earlier {
+      news.add(change, @narrow(change, routes, turn => index <= turn), dead_ends)
+    }
 
-// What applies of routes that were found before the turns, to the event at `index`.
-pub fn Turns.up_to(self, index: Size, change: unix.Change, routes: Routes) -> Routes {
-  @narrow(change, routes, turn => index <= turn)
-}
-
-// The same for the routes that were found after them.
-pub fn Turns.onward(self, index: Size, change: unix.Change, routes: Routes) -> Routes {
-  @narrow(change, routes, turn => index >= turn)
+    news.add(change, @narrow(change, routing.latest, turn => index >= turn), dead_ends)
+  }
 }
 
 // What an event can bear on of the routes, with just the parts for whose turns they apply.

@@ -8,8 +8,8 @@ import tasks
 import unix
 import ./condition { Part }
 import ./floods { Backlog, Floods, rest_time }
-import ./interests { Interest, Routes, Watched, changes_name, redirected_by, redirects_any }
-import ./news { News }
+import ./interests { Interest, Routes, Routing, Watched, changes_name }
+import ./news { News, is_news }
 import ./origins { stamp_lag }
 import ./route
 import ./turns { Turns }
@@ -30,9 +30,7 @@ data Gap { since: Moment, interests: List<Interest> }
 
 pub type Watches {
   watcher: unix.Watcher? = none,
-  routes: Routes = Map(),
-  // The routes that `follow` has replaced, which events that are still queued may be about.
-  earlier_routes: List<Routes> = [],
+  routing: Routing = Routing {},
   // These are by their paths, and only cover the time from a `follow` to the next `wait`.
   unwatched: Map<Text, Unwatched> = Map(),
   // The same for the markers that may have no watch at all, by their parts.
@@ -92,11 +90,11 @@ pub fn Watches.follow(edit self, parts: [Part]) {
   watcher = @watcher else return
 
   // This fails if the folder has been removed, which ends its watch anyway.
-  for id, _ in @routes {
+  for id, _ in @routing.latest {
     if not routes.has(id) { _ = Watch.remove(watcher, id) }
   }
 
-  @earlier_routes.push(replace(edit @routes, routes))
+  @routing.move_on(routes)
   @ended_gaps.append(@resting.values())
   @resting.clear()
 }
@@ -148,17 +146,9 @@ pub fn Watches.wait(edit self, parts: [Part], time: Duration) -> News {
   }
 
   turns = @retrace(parts, edit heard)
-  for index, change in heard.changes {
-    dead_ends = turns.dead_ends_at(index)
-    for routes in @earlier_routes {
-      news.add(change, turns.up_to(index, change, routes), dead_ends)
-    }
-
-    news.add(change, turns.onward(index, change, @routes), dead_ends)
-  }
-
+  turns.add_events(heard.changes, @routing, edit news)
   if heard.lost_since is some(since) { @add_loss(since, edit news) }
-  @earlier_routes.clear()
+  @routing.earlier.clear()
 
   // The next pass would end the gaps too, but would then have to doubt its own looks.
   if is_between_checks {
@@ -180,19 +170,16 @@ fn Watches.retrace(edit self, parts: [Part], edit heard: Heard) -> Turns {
 
   var turns = Turns.new(), traced = 0
   for _ in 0..max_retraces {
-    if heard.lost_since is not none or not heard.changes[traced..].any(c => @redirects(c)) { break }
+    if heard.lost_since is not none { break }
+    if not heard.changes[traced..].any(change => @routing.is_redirected_by(change)) { break }
     @follow(parts)
-    turns = Turns.find(parts, heard.changes, @routes, @earlier_routes)
+    turns = Turns.find(parts, heard.changes, @routing)
     traced = heard.changes.size
     @drain([], edit heard)
   }
 
-  turns.overtake(heard.changes[traced..], @routes)
+  turns.overtake(heard.changes[traced..], @routing.latest)
   if heard.lost_since is none { turns } else { Turns.new() }
-}
-
-fn Watches.redirects(self, change: unix.Change) -> Bool {
-  not redirected_by(change, @routes).is_empty() or redirects_any(change, @earlier_routes)
 }
 
 // The events from the first that calls for a check, and since when others may have been lost, if
@@ -260,27 +247,14 @@ fn has_loss(changes: [unix.Change]) -> Bool { changes.any(change => change.kind 
 
 fn Watches.calls_for_check(self, change: unix.Change) -> Bool {
   if change.kind is :watch_ended and @resting.has(change.id) { return false }
-  var news = News {}
-  news.add(change, @routes)
-  for routes in @earlier_routes { news.add(change, routes) }
-  news.needs_check
+  is_news(change, @routing)
 }
 
 fn Watches.rest(edit self, id: Int) {
   watcher = @watcher else return
   if @resting.has(id) { return }
-  @resting[id] = Gap { since: Clock.now(), interests: @interests_at(id) }
+  @resting[id] = Gap { since: Clock.now(), interests: @routing.interests_at(id) }
   _ = Watch.remove(watcher, id)  // This fails if the watch has ended already.
-}
-
-fn Watches.interests_at(self, id: Int) -> List<Interest> {
-  var found = List<Interest>()
-  if @routes.get(id) is some(watched) { found.append(watched.names.values().flatten()) }
-  for routes in @earlier_routes {
-    if routes.get(id) is some(watched) { found.append(watched.names.values().flatten()) }
-  }
-
-  found
 }
 
 fn Watches.add_gaps(edit self, edit news: News) {
@@ -305,13 +279,9 @@ fn Watches.add_loss(edit self, since: Moment, edit news: News) {
 // Any folder's events may have been lost. Unlike a rest, that may have been in the middle of a
 // pass.
 fn Watches.add_overflow(edit self, since: Moment, edit news: News) {
-  for _, watched in @routes { news.touched.extend(watched.markers) }
-  for routes in @earlier_routes {
-    for _, watched in routes { news.touched.extend(watched.markers) }
-  }
-
-  for id in Set.of(@routes.keys() + @earlier_routes.flat_map(routes => routes.keys())) {
-    for interest in @interests_at(id) {
+  news.touched.add_all(@routing.markers())
+  for id in @routing.watch_ids() {
+    for interest in @routing.interests_at(id) {
       if interest.is_marker { news.touched.add(interest.part) }
       trace = @floods.trace(interest.step, since)
       news.add_trace(interest, trace)
