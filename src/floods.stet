@@ -1,14 +1,16 @@
 // Copes with a folder whose files are busier than its events can be read. A watch can't leave out
-// writes, and a few loops make them faster than any reader takes them. So such a folder rests, with
-// no watch, until the next check. Change times then say what may have happened in that gap.
+// writes, and a few loops make them faster than any reader takes them. So such a folder's watch is
+// suspended until the next check. Change times then say what may have happened in that gap.
 import file_details
 import system { FileTime }
 import unix { Metadata }
+import ./interests { Interest, Routing }
+import ./news { News }
 import ./route
 import ./unwatched { may_be_stamped }
 
-// The longest that a folder rests.
-pub const rest_time = 50ms
+// The longest that a watch stays suspended.
+pub const max_gap = 50ms
 
 // This is half of what Linux queues by default. A watch has to go before the reads reach an
 // overflow, since the read that meets one discards events for up to half a second.
@@ -61,14 +63,21 @@ pub type Floods {
   last_seen: MonotonicTime? = none,
   // These are by the folders' paths.
   runs: Map<Text, Run> = Map(),
+  // The gaps of the watches that are suspended, by their ids.
+  open_gaps: Map<Int, Gap> = Map(),
+  // These have yet to be added to the news.
+  ended_gaps: List<Gap> = [],
 }
+
+// A time in which the events for these interests may not have been reported.
+data Gap { since: Moment, interests: List<Interest> }
 
 // How many change times a folder has been found with after gaps, with no pause, and the last one.
 data Run { length: Int, stamp: FileTime }
 
 pub fn Floods.new() -> Floods { Floods {} }
 
-// Returns the watches that should rest. A flood that's still going on needn't build up again.
+// Returns the watches to suspend. A flood that's still going on needn't build up again.
 pub fn Floods.find(edit self, backlog: Backlog) -> List<Int> {
   if backlog.size < busy_share { return [] }
   now = Clock.monotonic()
@@ -79,12 +88,73 @@ pub fn Floods.find(edit self, backlog: Backlog) -> List<Int> {
   flooded.map(watch => watch.key)
 }
 
+pub fn Floods.has_suspended_watch(self) -> Bool { not @open_gaps.is_empty() }
+pub fn Floods.is_suspended(self, id: Int) -> Bool { @open_gaps.has(id) }
+
+// Call this just before the watch is removed.
+pub fn Floods.begin_gap(edit self, id: Int, take interests: List<Interest>) {
+  @open_gaps[id] = Gap { since: Clock.now(), interests }
+}
+
+// Call this once the watches are all back in place.
+pub fn Floods.end_gaps(edit self) {
+  @ended_gaps.append(@open_gaps.values())
+  @open_gaps.clear()
+}
+
+// Adds what may have happened in the gaps that have ended.
+pub fn Floods.add_gaps(edit self, edit news: News) {
+  for gap in replace(edit @ended_gaps, []) {
+    for interest in gap.interests {
+      add_trace(interest, @trace(interest.step, gap.since), edit news)
+    }
+  }
+}
+
+// Change times only stand in for the events that a flood has cost, since it may cost some in every
+// check.
+pub fn Floods.add_loss(edit self, since: Moment, routing: Routing, edit news: News) {
+  if @has_suspended_watch() {
+    @add_overflow(since, routing, edit news)
+  } else {
+    news.lost_events = true
+    news.needs_check = true
+  }
+}
+
+// Any folder's events may have been lost. Unlike a gap, that may have been in the middle of a pass.
+fn Floods.add_overflow(edit self, since: Moment, routing: Routing, edit news: News) {
+  news.touched.add_all(routing.markers())
+  for id in routing.watch_ids() {
+    for interest in routing.interests_at(id) {
+      if interest.is_marker { news.touched.add(interest.part) }
+      trace = @trace(interest.step, since)
+      add_trace(interest, trace, edit news)
+      if trace is not :untouched and not interest.is_log { news.rerouted.add(interest.part) }
+    }
+  }
+}
+
+// Adds what may have happened to a name while its events weren't reported.
+fn add_trace(interest: Interest, trace: Trace, edit news: News) {
+  if trace is :untouched { return }
+  if interest.is_log {
+    edit so_far = news.arrivals.get_or_insert(interest.part, :unheard)
+    so_far = so_far.then(:unclear)
+    news.leads[interest.part] = :switched
+  } else if trace is :disturbed {
+    news.seen_present.add(interest.part)
+    news.seen_gone.add(interest.part)
+    news.seen_new.add(interest.part)
+  }
+}
+
 // Whether a name may have come or gone in a gap. It's `hidden` if it may have, but the change times
 // would say so anyway, since other names keep coming and going.
-pub type Trace = untouched | disturbed | hidden
+type Trace = untouched | disturbed | hidden
 
 // A name that comes or goes stamps its folder, and also whatever has the name now.
-pub fn Floods.trace(edit self, step: route.Step, since: Moment) -> Trace {
+fn Floods.trace(edit self, step: route.Step, since: Moment) -> Trace {
   folder = examine(step.folder) else return :disturbed
   if not may_be_stamped(folder.changed, since, Clock.now()) { return :untouched }
   is_churning = @extend_run(step.folder, folder.changed) > max_suspicious_changes

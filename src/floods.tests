@@ -13,7 +13,7 @@ fn backlog_of(busy: Int, calm: Int) -> Backlog {
   backlog
 }
 
-test "only the busy folder rests, and it does so sooner while the flood goes on" {
+test "only the busy folder's watch is suspended, and sooner while the flood goes on" {
   var floods = Floods.new()
   expect floods.find(backlog_of(5000, 10)) == []
   expect floods.find(backlog_of(9000, 10)) == [1]

@@ -2,7 +2,6 @@
 import system
 import unix
 import ./arrival { Arrival }
-import ./floods { Trace }
 import ./interests { Interest, Routes, Routing, changes_name }
 import ./switches { Lead }
 
@@ -163,20 +162,6 @@ pub fn is_news(change: unix.Change, routing: Routing) -> Bool {
   news.add(change, routing.latest)
   for routes in routing.earlier { news.add(change, routes) }
   news.needs_check
-}
-
-// Adds what may have happened to a name while its events weren't reported.
-pub fn News.add_trace(edit self, interest: Interest, trace: Trace) {
-  if trace is :untouched { return }
-  if interest.is_log {
-    edit so_far = @arrivals.get_or_insert(interest.part, :unheard)
-    so_far = so_far.then(:unclear)
-    @leads[interest.part] = :switched
-  } else if trace is :disturbed {
-    @seen_present.add(interest.part)
-    @seen_gone.add(interest.part)
-    @seen_new.add(interest.part)
-  }
 }
 
 table arrival_by(kind: unix.ChangeKind, completes_path: Bool) -> Arrival {

@@ -7,7 +7,7 @@ import system { FsError }
 import tasks
 import unix
 import ./condition { Part }
-import ./floods { Backlog, Floods, rest_time }
+import ./floods { Backlog, Floods, max_gap }
 import ./interests { Interest, Routes, Routing, Watched, changes_name }
 import ./news { News, is_news }
 import ./origins { stamp_lag }
@@ -25,9 +25,6 @@ const max_retraces = 2
 // A folder that has no watch, and the parts other than `gains` whose paths lead through it.
 type Unwatched { snapshot: Snapshot, parts: Set<Size> = Set() }
 
-// A time in which the events for these interests may not have been reported.
-data Gap { since: Moment, interests: List<Interest> }
-
 pub type Watches {
   watcher: unix.Watcher? = none,
   routing: Routing = Routing {},
@@ -35,9 +32,6 @@ pub type Watches {
   unwatched: Map<Text, Unwatched> = Map(),
   // The same for the markers that may have no watch at all, by their parts.
   unwatched_markers: Map<Size, Snapshot> = Map(),
-  // The watches that were removed for a flood. The next `follow` ends their gaps.
-  resting: Map<Int, Gap> = Map(),
-  ended_gaps: List<Gap> = [],
   floods: Floods = Floods.new(),
   // Every event from before this has been read.
   last_empty: Moment,
@@ -95,8 +89,7 @@ pub fn Watches.follow(edit self, parts: [Part]) {
   }
 
   @routing.move_on(routes)
-  @ended_gaps.append(@resting.values())
-  @resting.clear()
+  @floods.end_gaps()
 }
 
 // Returns the id of the folder's watch, if it can have one. Adding a folder again is harmless, and
@@ -128,14 +121,14 @@ fn Watches.add_marker(edit self, marker: Path) -> Int? {
 // or it's canceled, the news has all that was reported before this call.
 pub fn Watches.wait(edit self, parts: [Part], time: Duration) -> News {
   claim after Watches.read(_, _) returned changes {
-    not has_loss(changes) or result.lost_events or Watches.add_overflow called
+    not has_loss(changes) or result.lost_events or Floods.add_overflow called
   }
 
   var news = News {}
 
   // The wait in a pass takes no time, and comes after a `follow`.
-  is_between_checks = time > 0s or not @resting.is_empty()
-  @add_gaps(edit news)
+  is_between_checks = time > 0s or @floods.has_suspended_watch()
+  @floods.add_gaps(edit news)
   var heard = @listen(time)
   for _, folder in @unwatched {
     if not folder.snapshot.is_current() { news.rerouted.add_all(folder.parts) }
@@ -147,13 +140,13 @@ pub fn Watches.wait(edit self, parts: [Part], time: Duration) -> News {
 
   turns = @retrace(parts, edit heard)
   turns.add_events(heard.changes, @routing, edit news)
-  if heard.lost_since is some(since) { @add_loss(since, edit news) }
+  if heard.lost_since is some(since) { @floods.add_loss(since, @routing, edit news) }
   @routing.earlier.clear()
 
   // The next pass would end the gaps too, but would then have to doubt its own looks.
   if is_between_checks {
-    if not @resting.is_empty() { @follow(parts) }
-    @add_gaps(edit news)
+    if @floods.has_suspended_watch() { @follow(parts) }
+    @floods.add_gaps(edit news)
   }
 
   @unwatched.clear()
@@ -195,7 +188,7 @@ fn Watches.listen(edit self, time: Duration) -> Heard {
   var end = Clock.monotonic() + time, heard = Heard {}, has_been_quiet = false
   @drain([], edit heard)
   loop {
-    if not @resting.is_empty() { end = min(end, Clock.monotonic() + rest_time) }
+    if @floods.has_suspended_watch() { end = min(end, Clock.monotonic() + max_gap) }
     time_left = end - Clock.monotonic()
     needs_check = not heard.changes.is_empty() or heard.lost_since is not none
     if needs_check or time_left <= 0s or tasks.is_canceled() { return heard }
@@ -224,7 +217,7 @@ fn Watches.drain(edit self, take first: List<unix.Change>, edit heard: Heard) {
     }
 
     for change in changes { backlog.add(change) }
-    for id in @floods.find(backlog) { @rest(id) }
+    for id in @floods.find(backlog) { @suspend(id) }
     is_endless = backlog.size >= max_events_at_once
     if is_endless or has_loss(changes) { heard.lost_since = since }
     if is_endless { break }
@@ -246,48 +239,15 @@ fn Watches.drain(edit self, take first: List<unix.Change>, edit heard: Heard) {
 fn has_loss(changes: [unix.Change]) -> Bool { changes.any(change => change.kind is :events_lost) }
 
 fn Watches.calls_for_check(self, change: unix.Change) -> Bool {
-  if change.kind is :watch_ended and @resting.has(change.id) { return false }
+  if change.kind is :watch_ended and @floods.is_suspended(change.id) { return false }
   is_news(change, @routing)
 }
 
-fn Watches.rest(edit self, id: Int) {
+fn Watches.suspend(edit self, id: Int) {
   watcher = @watcher else return
-  if @resting.has(id) { return }
-  @resting[id] = Gap { since: Clock.now(), interests: @routing.interests_at(id) }
+  if @floods.is_suspended(id) { return }
+  @floods.begin_gap(id, @routing.interests_at(id))
   _ = Watch.remove(watcher, id)  // This fails if the watch has ended already.
-}
-
-fn Watches.add_gaps(edit self, edit news: News) {
-  for gap in replace(edit @ended_gaps, []) {
-    for interest in gap.interests {
-      news.add_trace(interest, @floods.trace(interest.step, gap.since))
-    }
-  }
-}
-
-// Change times only stand in for the events that a flood has cost, since it may cost some in every
-// check.
-fn Watches.add_loss(edit self, since: Moment, edit news: News) {
-  if @resting.is_empty() {
-    news.lost_events = true
-    news.needs_check = true
-  } else {
-    @add_overflow(since, edit news)
-  }
-}
-
-// Any folder's events may have been lost. Unlike a rest, that may have been in the middle of a
-// pass.
-fn Watches.add_overflow(edit self, since: Moment, edit news: News) {
-  news.touched.add_all(@routing.markers())
-  for id in @routing.watch_ids() {
-    for interest in @routing.interests_at(id) {
-      if interest.is_marker { news.touched.add(interest.part) }
-      trace = @floods.trace(interest.step, since)
-      news.add_trace(interest, trace)
-      if trace is not :untouched and not interest.is_log { news.rerouted.add(interest.part) }
-    }
-  }
 }
 
 // Returns no changes if there are none within `time`.
