@@ -5,11 +5,11 @@ import ./condition { Condition }
 import ./evidence { Evidence, Pass }
 import ./job { Job }
 import ./judge { Check, Elapsed, Judge, Standing, Verdict }
+import ./lookout { Lookout }
 import ./news { News }
 import ./origins { stamp_lag }
 import ./probes { Finding, Probe }
 import ./stage { Stage }
-import ./watches { Watches }
 
 // Some changes are never reported, such as a mount or another machine's write to a network disk, so
 // the files are checked this often regardless.
@@ -61,7 +61,7 @@ pub type Waiter {
   // What the last look found, and how many passes in a row have found nothing else.
   last_look: List<Finding> = [],
   agreeing_passes: Int = 0,
-  watches: Watches,
+  lookout: Lookout,
   // Whether the last check may be out of date already. Before the first, there is none.
   is_stale: Bool = true,
   needs_rest: Bool = false,
@@ -99,7 +99,7 @@ pub fn Waiter.start(
     judge: Judge.new(hold, timeout),
     job: Job.new(command),
     probes: marks,
-    watches: Watches.new(),
+    lookout: Lookout.new(),
     findings: List.filled(condition.parts.size, Finding.changing),
   }
 }
@@ -108,13 +108,13 @@ pub fn Waiter.start(
 // sure to be taken as new, and text from before `start` as old. The command is launched next.
 pub fn Waiter.run<E>(edit self, announce: fn() fails E) -> Outcome {
   // No news is dropped on its way to a check, nor a check on its way to the judge.
-  claim before Waiter.check(_, given) { last Watches.wait returned news and identical(news, given) }
+  claim before Waiter.check(_, given) { last Lookout.wait returned news and identical(news, given) }
   claim before Judge.decide(_, given) { last Waiter.check returned check and check == given }
   claim if succeeds {
     last Judge.decide returned some(verdict) and verdict == result.verdict
   }
 
-  claim before Watches.wait(_, _, time) {
+  claim before Lookout.wait(_, _, time) {
     time == 0s or (last Waiter.time_to_next_check returned planned and time == planned)
   }
 
@@ -145,7 +145,7 @@ pub fn Waiter.run<E>(edit self, announce: fn() fails E) -> Outcome {
 
     if @needs_rest { _ = tasks.sleep(rest_when_busy) }
     time = @time_to_next_check(@elapsed())
-    news = @job.until_end(() => @watches.wait(@condition.parts, time))
+    news = @job.until_end(() => @lookout.wait(@condition.parts, time))
     if tasks.is_canceled() { fail Interrupted {} }
     check = @check(news)
     if tasks.is_canceled() { fail Interrupted {} }  // The check may not have heard all the news.
@@ -193,7 +193,7 @@ fn Waiter.launch(edit self) {
 
 // With no timeout, a wait that's stuck on one of these would otherwise never say why.
 fn Waiter.warn_of_problems(edit self) {
-  if @watches.problem is some(reason) {
+  if @lookout.problem() is some(reason) {
     cause = if reason is :full | :too_many { "out of inotify watches" } else { "{reason}" }
     @warn_once("can't watch every folder ({cause}), so checking every {poll_interval}")
   }
@@ -223,7 +223,7 @@ fn Waiter.end_startup(edit self) {
 
 // Returns the parts whose logs this news shows to have been misjudged.
 fn Waiter.tell_probes(edit self, news: News) -> Set<Size> {
-  is_blind = news.lost_events or @watches.problem is not none
+  is_blind = news.lost_events or @lookout.problem() is not none
   var misjudged = Set<Size>()
   for index, edit probe in @probes {
     if edit probe is :gains(log) {
@@ -250,7 +250,7 @@ fn Waiter.time_to_next_check(self, now: Elapsed) -> Duration {
   claim 0s <= result <= 1s
 
   if @is_stale { return 0s }
-  interval = if @watches.problem is none { recheck_interval } else { poll_interval }
+  interval = if @lookout.problem() is none { recheck_interval } else { poll_interval }
   due = if @is_starting { min(@judge.next_due(), @startup_time) } else { @judge.next_due() }
   (due - now).clamp(0s, interval)
 }
@@ -307,7 +307,7 @@ fn Waiter.check(edit self, before: News) -> Check {
   @findings = weighed.findings
   @needs_rest = before.has_writes()
     or seen.pass.news.has_writes()
-    or (@watches.problem is not none and @findings.has(:changing))
+    or (@lookout.problem() is not none and @findings.has(:changing))
   @is_stale = seen.pass.news.needs_check or @findings.any(finding => finding.is_unsettled())
   Check {
     began,
@@ -334,10 +334,10 @@ fn reading_ends(began: Elapsed, timeout: Elapsed?) -> Duration {
 
 fn Waiter.look_twice(edit self, stop_at: MonotonicTime) -> Pass {
   // The watches are in place before either look, and are heard after both.
-  claim before Waiter.look(_, _) { Watches.follow called }
-  claim before Watches.wait(_, _, _) { Waiter.look.calls.size == 2 }
+  claim before Waiter.look(_, _) { Lookout.follow called }
+  claim before Lookout.wait(_, _, _) { Waiter.look.calls.size == 2 }
   claim every Waiter.look(_, _) returned found { found == result.first or found == result.second }
-  claim last Watches.wait returned news and identical(news, result.news)
+  claim last Lookout.wait returned news and identical(news, result.news)
 
   // Every part whose path was rerouted is unsteady, and any other that is was touched.
   claim result.unsteady.has_all(result.news.rerouted)
@@ -355,19 +355,19 @@ fn Waiter.look_twice(edit self, stop_at: MonotonicTime) -> Pass {
     @job.stage == old @job.stage and result.stage == @job.stage
   }
 
-  claim after Watches.wait(_, _, _) returned news {
+  claim after Lookout.wait(_, _, _) returned news {
     any Waiter.tell_probes(_, given) returned misjudged {
       identical(news, given) and identical(misjudged, result.misjudged)
     }
   }
 
-  @watches.follow(@condition.parts)
+  @lookout.follow(@condition.parts)
   earlier_stage = @job.stage
   stage = @job.poll()
   first = @look(stop_at)
   second = @look(stop_at)
   saw_end = @job.poll() != earlier_stage
-  news = @watches.wait(@condition.parts, 0s)
+  news = @lookout.wait(@condition.parts, 0s)
   misjudged = @tell_probes(news)
   @agreeing_passes = if first == second and second == @last_look { @agreeing_passes + 1 } else { 0 }
   @last_look = second

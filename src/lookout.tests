@@ -11,12 +11,12 @@ fn append(path: Path) { file_details.append(path, "text", 0o644) }
 test "a folder that's no longer on the way loses its watch" {
   Fs.max_watches = 3
   parts = [Part { path: "a/ready", question: :exists }]
-  var watches = Watches.new()
+  var lookout = Lookout.new()
   for round in 0..5 {
     io.make_folders("a")
-    watches.follow(parts)
-    _ = watches.wait(parts, 0s)
-    expect watches.problem is none
+    lookout.follow(parts)
+    _ = lookout.wait(parts, 0s)
+    expect lookout.problem() is none
     io.rename("a", "./old{round}")
   }
 }
@@ -26,36 +26,36 @@ test "other files, and writes to a file whose text doesn't matter, don't call fo
   append("ready")
   append("log")
   parts = [Part { path: "ready", question: :exists }, Part { path: "log", question: :gains("x") }]
-  var watches = Watches.new()
-  watches.follow(parts)
+  var lookout = Lookout.new()
+  lookout.follow(parts)
   append("other")
   append("ready")
-  expect not watches.wait(parts, 1s).needs_check
+  expect not lookout.wait(parts, 1s).needs_check
   append("log")
-  expect watches.wait(parts, 0s).needs_check
+  expect lookout.wait(parts, 0s).needs_check
 }
 
 test "what happened in a folder is still reported after its watch has moved on" {
   sim.set_max_delay(0ms)
   parts = [Part { path: "a/lock", question: :absent }]
   io.make_folders("a")
-  var watches = Watches.new()
-  watches.follow(parts)
+  var lookout = Lookout.new()
+  lookout.follow(parts)
   append("a/lock")
   io.rename("a", "b")
-  watches.follow(parts)
-  expect watches.wait(parts, 0s).contradicts(0, is_present: false)
+  lookout.follow(parts)
+  expect lookout.wait(parts, 0s).contradicts(0, is_present: false)
 }
 
 const lock = Part { path: "lock", question: :absent }
 
 test "the news has every batch of events that was queued" {
   sim.set_max_delay(0ms)
-  var watches = Watches.new()
-  watches.follow([lock])
+  var lookout = Lookout.new()
+  lookout.follow([lock])
   append("lock")
   Watch.read.answer_next(:ok([unix.Change { id: 99, kind: :written }]))
-  expect watches.wait([lock], 0s).contradicts(0, is_present: false)
+  expect lookout.wait([lock], 0s).contradicts(0, is_present: false)
 }
 
 shared type Flood { batches: Int = 0 }
@@ -73,23 +73,23 @@ Flood is Watch {
 test "an endless flood of events doesn't hold up a check" {
   sim.set_max_delay(0ms)
   with Watch = Flood {} {
-    var watches = Watches.new()
-    watches.follow([lock])
-    expect not watches.wait([lock], 0s).needs_check
+    var lookout = Lookout.new()
+    lookout.follow([lock])
+    expect not lookout.wait([lock], 0s).needs_check
     expect Watch.batches == 5
   }
 }
 
 test "a broken watcher is replaced, and a problem that's over is forgotten" {
-  var watches = Watches.new()
+  var lookout = Lookout.new()
   Watch.add.answer_next(:failed(:full))
-  watches.follow([lock])
-  expect watches.problem == :full
-  watches.follow([lock])
-  expect watches.problem is none
+  lookout.follow([lock])
+  expect lookout.problem() == :full
+  lookout.follow([lock])
+  expect lookout.problem() is none
 
   Watch.read.answer_next(:failed(:other))
-  expect watches.wait([lock], 1s).lost_events
-  watches.follow([lock])
+  expect lookout.wait([lock], 1s).lost_events
+  lookout.follow([lock])
   expect Watch.open.calls.size == 2
 }

@@ -1,0 +1,80 @@
+// Gathers the news for the checks. It has the watches placed and their queue read, and covers for
+// the events that they couldn't report.
+import system { FsError }
+import ./condition { Part }
+import ./floods { Floods }
+import ./news { News }
+import ./queue { Heard, Queue, has_loss }
+import ./turns { Turns }
+import ./watches { Watches }
+
+// How often the paths are walked again for one piece of news, if they change meanwhile.
+const max_retraces = 2
+
+pub type Lookout { watches: Watches, queue: Queue, floods: Floods }
+
+pub fn Lookout.new() -> Lookout {
+  Lookout { watches: Watches.new(), queue: Queue.new(), floods: Floods.new() }
+}
+
+// Why some folder isn't watched, if one isn't.
+pub fn Lookout.problem(self) -> FsError? { @watches.problem }
+
+// This also puts back any watch that was suspended.
+pub fn Lookout.follow(edit self, parts: [Part]) {
+  @watches.follow(parts)
+  @floods.end_gaps()
+}
+
+// Waits for at most `time`, until something happens that calls for a check. Even if `time` is zero,
+// or it's canceled, the news has all that was reported before this call.
+pub fn Lookout.wait(edit self, parts: [Part], time: Duration) -> News {
+  claim after Queue.read(_, _, _, _) returned changes {
+    not has_loss(changes) or result.lost_events or Floods.add_overflow called
+  }
+
+  var news = News {}
+
+  // The wait in a pass takes no time, and comes after a `follow`.
+  is_between_checks = time > 0s or @floods.has_suspended_watch()
+  @floods.add_gaps(edit news)
+  var heard = @queue.wait(time, edit @watches, edit @floods)
+  @watches.add_unwatched_changes(edit news)
+  turns = @retrace(parts, edit heard)
+  turns.add_events(heard.changes, @watches.routing, edit news)
+  if heard.lost_since is some(since) { @floods.add_loss(since, @watches.routing, edit news) }
+  @watches.drop_earlier_routes()
+
+  // The next pass would end the gaps too, but would then have to doubt its own looks.
+  if is_between_checks {
+    if @floods.has_suspended_watch() { @follow(parts) }
+    @floods.add_gaps(edit news)
+  }
+
+  @watches.drop_snapshots()
+  news
+}
+
+// If a name on some path has changed, finds where the paths lead now, and since when they have.
+fn Lookout.retrace(edit self, parts: [Part], edit heard: Heard) -> Turns {
+  claim if old heard.lost_since is not none { heard.lost_since is not none }
+  claim every Queue.read(_, _, _, _) returned changes {
+    if has_loss(changes) { heard.lost_since is not none }
+  }
+
+  var turns = Turns.new(), traced = 0
+  for _ in 0..max_retraces {
+    if heard.lost_since is not none { break }
+    if not heard.changes[traced..].any(change => @watches.routing.is_redirected_by(change)) {
+      break
+    }
+
+    @follow(parts)
+    turns = Turns.find(parts, heard.changes, @watches.routing)
+    traced = heard.changes.size
+    @queue.drain([], edit heard, edit @watches, edit @floods)
+  }
+
+  turns.overtake(heard.changes[traced..], @watches.routing.latest)
+  if heard.lost_since is none { turns } else { Turns.new() }
+}
