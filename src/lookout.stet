@@ -20,23 +20,44 @@ pub fn Lookout.new() -> Lookout {
 // Why some folder isn't watched, if one isn't.
 pub fn Lookout.problem(self) -> FsError? { @watches.problem }
 
-// This also puts back any watch that was suspended.
+// Moves the watches to where the paths lead, and so puts back any that a flood had suspended. A
+// pass begins with this.
 pub fn Lookout.follow(edit self, parts: [Part]) {
   @watches.follow(parts)
   @floods.end_gaps()
 }
 
-// Waits for at most `time`, until something happens that calls for a check. Even if `time` is zero,
-// or it's canceled, the news has all that was reported before this call.
-pub fn Lookout.wait(edit self, parts: [Part], time: Duration) -> News {
+// Returns the news of a pass, once its looks are over. It doesn't wait.
+pub fn Lookout.end_pass(edit self, parts: [Part]) -> News {
   claim after Queue.read(_, _, _, _) returned changes {
     not has_loss(changes) or result.lost_events or Floods.add_overflow called
   }
 
-  var news = News {}
+  claim before Queue.wait(_, time, _, _) { time == 0s }
 
-  // The wait in a pass takes no time, and comes after a `follow`.
-  is_between_checks = time > 0s or @floods.has_suspended_watch()
+  news = @gather(parts, 0s)
+  @watches.drop_snapshots()
+  news
+}
+
+// Returns the news that leads up to a check, as soon as something calls for one or `time` is up.
+pub fn Lookout.between_checks(edit self, parts: [Part], time: Duration) -> News {
+  claim after Queue.read(_, _, _, _) returned changes {
+    not has_loss(changes) or result.lost_events or Floods.add_overflow called
+  }
+
+  var news = @gather(parts, time)
+
+  // The next pass would end the gaps too, but would then have to doubt its own looks.
+  if @floods.has_suspended_watch() { @follow(parts) }
+  @floods.add_gaps(edit news)
+  @watches.drop_snapshots()
+  news
+}
+
+// Even if `time` is zero, or it's canceled, the news has all that was reported before this call.
+fn Lookout.gather(edit self, parts: [Part], time: Duration) -> News {
+  var news = News {}
   @floods.add_gaps(edit news)
   var heard = @queue.wait(time, edit @watches, edit @floods)
   @watches.add_unwatched_changes(edit news)
@@ -44,14 +65,6 @@ pub fn Lookout.wait(edit self, parts: [Part], time: Duration) -> News {
   turns.add_events(heard.changes, @watches.routing, edit news)
   if heard.lost_since is some(since) { @floods.add_loss(since, @watches.routing, edit news) }
   @watches.drop_earlier_routes()
-
-  // The next pass would end the gaps too, but would then have to doubt its own looks.
-  if is_between_checks {
-    if @floods.has_suspended_watch() { @follow(parts) }
-    @floods.add_gaps(edit news)
-  }
-
-  @watches.drop_snapshots()
   news
 }
 
@@ -65,10 +78,8 @@ fn Lookout.retrace(edit self, parts: [Part], edit heard: Heard) -> Turns {
   var turns = Turns.new(), traced = 0
   for _ in 0..max_retraces {
     if heard.lost_since is not none { break }
-    if not heard.changes[traced..].any(change => @watches.routing.is_redirected_by(change)) {
-      break
-    }
-
+    untraced = heard.changes[traced..]
+    if not untraced.any(change => @watches.routing.is_redirected_by(change)) { break }
     @follow(parts)
     turns = Turns.find(parts, heard.changes, @watches.routing)
     traced = heard.changes.size

@@ -15,7 +15,7 @@ test "a folder that's no longer on the way loses its watch" {
   for round in 0..5 {
     io.make_folders("a")
     lookout.follow(parts)
-    _ = lookout.wait(parts, 0s)
+    _ = lookout.end_pass(parts)
     expect lookout.problem() is none
     io.rename("a", "./old{round}")
   }
@@ -30,9 +30,9 @@ test "other files, and writes to a file whose text doesn't matter, don't call fo
   lookout.follow(parts)
   append("other")
   append("ready")
-  expect not lookout.wait(parts, 1s).needs_check
+  expect not lookout.between_checks(parts, 1s).needs_check
   append("log")
-  expect lookout.wait(parts, 0s).needs_check
+  expect lookout.end_pass(parts).needs_check
 }
 
 test "what happened in a folder is still reported after its watch has moved on" {
@@ -44,7 +44,7 @@ test "what happened in a folder is still reported after its watch has moved on" 
   append("a/lock")
   io.rename("a", "b")
   lookout.follow(parts)
-  expect lookout.wait(parts, 0s).contradicts(0, is_present: false)
+  expect lookout.end_pass(parts).contradicts(0, is_present: false)
 }
 
 const lock = Part { path: "lock", question: :absent }
@@ -55,7 +55,7 @@ test "the news has every batch of events that was queued" {
   lookout.follow([lock])
   append("lock")
   Watch.read.answer_next(:ok([unix.Change { id: 99, kind: :written }]))
-  expect lookout.wait([lock], 0s).contradicts(0, is_present: false)
+  expect lookout.end_pass([lock]).contradicts(0, is_present: false)
 }
 
 shared type Flood { batches: Int = 0 }
@@ -75,7 +75,7 @@ test "an endless flood of events doesn't hold up a check" {
   with Watch = Flood {} {
     var lookout = Lookout.new()
     lookout.follow([lock])
-    expect not lookout.wait([lock], 0s).needs_check
+    expect not lookout.end_pass([lock]).needs_check
     expect Watch.batches == 5
   }
 }
@@ -89,7 +89,7 @@ test "a broken watcher is replaced, and a problem that's over is forgotten" {
   expect lookout.problem() is none
 
   Watch.read.answer_next(:failed(:other))
-  expect lookout.wait([lock], 1s).lost_events
+  expect lookout.between_checks([lock], 1s).lost_events
   lookout.follow([lock])
   expect Watch.open.calls.size == 2
 }

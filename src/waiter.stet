@@ -108,14 +108,18 @@ pub fn Waiter.start(
 // sure to be taken as new, and text from before `start` as old. The command is launched next.
 pub fn Waiter.run<E>(edit self, announce: fn() fails E) -> Outcome {
   // No news is dropped on its way to a check, nor a check on its way to the judge.
-  claim before Waiter.check(_, given) { last Lookout.wait returned news and identical(news, given) }
+  claim before Waiter.check(_, given) {
+    last Lookout.between_checks returned news and identical(news, given)
+  }
+
+  claim never uses Lookout.end_pass except [Waiter.look_twice]
   claim before Judge.decide(_, given) { last Waiter.check returned check and check == given }
   claim if succeeds {
     last Judge.decide returned some(verdict) and verdict == result.verdict
   }
 
-  claim before Lookout.wait(_, _, time) {
-    time == 0s or (last Waiter.time_to_next_check returned planned and time == planned)
+  claim before Lookout.between_checks(_, _, time) {
+    last Waiter.time_to_next_check returned planned and time == planned
   }
 
   // The harm: a script goes ahead though its command was never launched, or has failed.
@@ -145,7 +149,7 @@ pub fn Waiter.run<E>(edit self, announce: fn() fails E) -> Outcome {
 
     if @needs_rest { _ = tasks.sleep(rest_when_busy) }
     time = @time_to_next_check(@elapsed())
-    news = @job.until_end(() => @lookout.wait(@condition.parts, time))
+    news = @job.until_end(() => @lookout.between_checks(@condition.parts, time))
     if tasks.is_canceled() { fail Interrupted {} }
     check = @check(news)
     if tasks.is_canceled() { fail Interrupted {} }  // The check may not have heard all the news.
@@ -335,9 +339,10 @@ fn reading_ends(began: Elapsed, timeout: Elapsed?) -> Duration {
 fn Waiter.look_twice(edit self, stop_at: MonotonicTime) -> Pass {
   // The watches are in place before either look, and are heard after both.
   claim before Waiter.look(_, _) { Lookout.follow called }
-  claim before Lookout.wait(_, _, _) { Waiter.look.calls.size == 2 }
+  claim Lookout.between_checks never called
+  claim before Lookout.end_pass(_, _) { Waiter.look.calls.size == 2 }
   claim every Waiter.look(_, _) returned found { found == result.first or found == result.second }
-  claim last Lookout.wait returned news and identical(news, result.news)
+  claim last Lookout.end_pass returned news and identical(news, result.news)
 
   // Every part whose path was rerouted is unsteady, and any other that is was touched.
   claim result.unsteady.has_all(result.news.rerouted)
@@ -355,7 +360,7 @@ fn Waiter.look_twice(edit self, stop_at: MonotonicTime) -> Pass {
     @job.stage == old @job.stage and result.stage == @job.stage
   }
 
-  claim after Lookout.wait(_, _, _) returned news {
+  claim after Lookout.end_pass(_, _) returned news {
     any Waiter.tell_probes(_, given) returned misjudged {
       identical(news, given) and identical(misjudged, result.misjudged)
     }
@@ -367,7 +372,7 @@ fn Waiter.look_twice(edit self, stop_at: MonotonicTime) -> Pass {
   first = @look(stop_at)
   second = @look(stop_at)
   saw_end = @job.poll() != earlier_stage
-  news = @lookout.wait(@condition.parts, 0s)
+  news = @lookout.end_pass(@condition.parts)
   misjudged = @tell_probes(news)
   @agreeing_passes = if first == second and second == @last_look { @agreeing_passes + 1 } else { 0 }
   @last_look = second
