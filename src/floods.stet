@@ -79,6 +79,13 @@ pub fn Floods.new() -> Floods { Floods {} }
 
 // Returns the watches to suspend. A flood that's still going on needn't build up again.
 pub fn Floods.find(edit self, backlog: Backlog) -> List<Int> {
+  // It takes thousands of events in a row to begin a flood, and a hundred to keep one going.
+  claim if backlog.size < 100 or (backlog.size < 8192 and old @last_seen is none) {
+    result.is_empty()
+  }
+
+  claim if result.is_empty() { @last_seen == old @last_seen }
+
   if backlog.size < busy_share { return [] }
   now = Clock.monotonic()
   is_going_on = @last_seen is some(seen) and now - seen <= pause
@@ -86,6 +93,10 @@ pub fn Floods.find(edit self, backlog: Backlog) -> List<Int> {
   flooded = backlog.counts.entry_list().filter(watch => watch.value >= busy_share)
   if not flooded.is_empty() { @last_seen = now }
   flooded.map(watch => watch.key)
+}
+
+pub spec fn found_flood() -> Bool {
+  any Floods.find(_, _) returned flooded { not flooded.is_empty() }
 }
 
 pub fn Floods.has_suspended_watch(self) -> Bool { not @open_gaps.is_empty() }
@@ -114,6 +125,8 @@ pub fn Floods.add_gaps(edit self, edit news: News) {
 // Change times only stand in for the events that a flood has cost, since it may cost some in every
 // check.
 pub fn Floods.add_loss(edit self, since: Moment, routing: Routing, edit news: News) {
+  claim if old @open_gaps.is_empty() { news.lost_events and news.needs_check }
+
   if @has_suspended_watch() {
     @add_overflow(since, routing, edit news)
   } else {

@@ -2,7 +2,7 @@
 // the events that they couldn't report.
 import system { FsError }
 import ./condition { Part }
-import ./floods { Floods }
+import ./floods { Floods, found_flood }
 import ./news { News }
 import ./queue { Heard, Queue, has_loss }
 import ./turns { Turns }
@@ -23,16 +23,31 @@ pub fn Lookout.problem(self) -> FsError? { @watches.problem }
 // Moves the watches to where the paths lead, and so puts back any that a flood had suspended. A
 // pass begins with this.
 pub fn Lookout.follow(edit self, parts: [Part]) {
+  claim not @floods.has_suspended_watch()
+
   @watches.follow(parts)
   @floods.end_gaps()
 }
 
+// Lost events are either recorded as lost, or handed on to be judged by change times.
+spec fn accounts_for_losses(news: News) -> Bool {
+  after Queue.read(_, _, _, _) returned changes {
+    not has_loss(changes) or news.lost_events or Floods.add_overflow called
+  }
+}
+
+// The harm: change times excuse a loss though there's no flood, and so a lapse is missed.
+spec fn reports_losses_unless_flooded(news: News) -> Bool {
+  found_flood()
+    or every Queue.read(_, _, _, _) returned changes {
+      if has_loss(changes) { news.lost_events and news.needs_check }
+    }
+}
+
 // Returns the news of a pass, once its looks are over. It doesn't wait.
 pub fn Lookout.end_pass(edit self, parts: [Part]) -> News {
-  claim after Queue.read(_, _, _, _) returned changes {
-    not has_loss(changes) or result.lost_events or Floods.add_overflow called
-  }
-
+  claim accounts_for_losses(result)
+  claim if not old @floods.has_suspended_watch() { reports_losses_unless_flooded(result) }
   claim before Queue.wait(_, time, _, _) { time == 0s }
 
   news = @gather(parts, 0s)
@@ -42,9 +57,9 @@ pub fn Lookout.end_pass(edit self, parts: [Part]) -> News {
 
 // Returns the news that leads up to a check, as soon as something calls for one or `time` is up.
 pub fn Lookout.between_checks(edit self, parts: [Part], time: Duration) -> News {
-  claim after Queue.read(_, _, _, _) returned changes {
-    not has_loss(changes) or result.lost_events or Floods.add_overflow called
-  }
+  claim accounts_for_losses(result)
+  claim if not old @floods.has_suspended_watch() { reports_losses_unless_flooded(result) }
+  claim not @floods.has_suspended_watch()
 
   var news = @gather(parts, time)
 
@@ -75,8 +90,14 @@ fn Lookout.retrace(edit self, parts: [Part], edit heard: Heard) -> Turns {
     if has_loss(changes) { heard.lost_since is not none }
   }
 
+  claim if @floods.has_suspended_watch() { old @floods.has_suspended_watch() or found_flood() }
+
   var turns = Turns.new(), traced = 0
   for _ in 0..max_retraces {
+    invariant if @floods.has_suspended_watch() {
+      old @floods.has_suspended_watch() or found_flood()
+    }
+
     if heard.lost_since is not none { break }
     untraced = heard.changes[traced..]
     if not untraced.any(change => @watches.routing.is_redirected_by(change)) { break }

@@ -1,7 +1,7 @@
 // Reads inotify's queue, and keeps the events that may matter. It suspends a watch that floods it.
 import tasks
 import unix
-import ./floods { Backlog, Floods, max_gap }
+import ./floods { Backlog, Floods, found_flood, max_gap }
 import ./interests { changes_name }
 import ./news { is_news }
 import ./origins { stamp_lag }
@@ -27,9 +27,13 @@ pub fn Queue.wait(edit self, time: Duration, edit watches: Watches, edit floods:
     if has_loss(changes) { result.lost_since is not none }
   }
 
+  claim if floods.has_suspended_watch() { old floods.has_suspended_watch() or found_flood() }
+
   var end = Clock.monotonic() + time, heard = Heard {}, has_been_quiet = false
   @drain([], edit heard, edit watches, edit floods)
   loop {
+    invariant if floods.has_suspended_watch() { old floods.has_suspended_watch() or found_flood() }
+
     if floods.has_suspended_watch() { end = min(end, Clock.monotonic() + max_gap) }
     time_left = end - Clock.monotonic()
     needs_check = not heard.changes.is_empty() or heard.lost_since is not none
@@ -58,12 +62,16 @@ pub fn Queue.drain(
     if has_loss(changes) { heard.lost_since is not none }
   }
 
+  claim if floods.has_suspended_watch() { old floods.has_suspended_watch() or found_flood() }
+
   since = @last_empty
   var backlog = Backlog.new(), changes = first
   loop {
     invariant every Queue.read(_, _, _, _) returned earlier {
       if has_loss(earlier) { heard.lost_since is not none or has_loss(changes) }
     }
+
+    invariant if floods.has_suspended_watch() { old floods.has_suspended_watch() or found_flood() }
 
     for change in changes { backlog.add(change) }
     for id in floods.find(backlog) { suspend(id, watches, edit floods) }
