@@ -7,7 +7,7 @@ import unix { Metadata }
 import ./interests { Interest, Routing }
 import ./news { News }
 import ./route
-import ./unwatched { may_be_stamped }
+import ./stamps { may_be_stamped }
 
 // The longest that a watch stays suspended.
 pub const max_gap = 50ms

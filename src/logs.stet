@@ -5,10 +5,12 @@ import system
 import ./arrival { Arrival }
 import ./blackout { Blackout, Unread }
 import ./mentions { Mentions }
-import ./origins {
-  Identity, Origins, Place, has_lost_name, identity_of, is_same_file, is_unlinked, is_younger,
-  leads_to, places_of, was_short_lived,
+import ./open_files {
+  Identity, has_lost_name, identity_of, is_same_file, is_unlinked, is_younger, leads_to,
+  open_if_present, read_up_to, was_short_lived,
 }
+import ./origins { Origins }
+import ./route { Place, places_of }
 import ./search { Phrase, Search }
 import ./switches { Approach, Lead }
 import ./unwatched { is_folder_quiet }
@@ -610,18 +612,4 @@ fn Cursor.note_split_mention(edit self, bytes: [u8]) {
 fn Cursor.note_rewrite(edit self) -> Reading {
   @stage = :rewritten(:in_place)
   :more
-}
-
-fn read_up_to(file: io.File, at: Int, size: Size) -> List<u8> {
-  var bytes = List.filled(size, u8(0))
-  count = file.read_at(at, edit bytes)
-  bytes.truncate(count)
-  bytes
-}
-
-// Fails for a pipe or a device, since reading one would take the text from its real reader.
-fn open_if_present(path: Path) -> io.File? {
-  file_details.open_regular_file(path) catch io.Error { reason: :missing | :not_folder, .. } {
-    none
-  }
 }

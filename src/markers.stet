@@ -4,7 +4,7 @@ import file_details
 import io
 import system { FileTime }
 import unix { Metadata }
-import ./unwatched { may_be_stamped }
+import ./stamps { may_be_stamped }
 
 // What a look found. `retimed` is the old marker with another time, and `unsure` is a file that may
 // have been there at the start.

@@ -4,7 +4,7 @@ import unix
 import ./floods { Backlog, Floods, found_flood, max_gap }
 import ./interests { changes_name }
 import ./news { is_news }
-import ./origins { stamp_lag }
+import ./stamps { stamp_lag }
 import ./watches { Watches }
 
 // Linux queues 16,384 events by default. This many more than that can only be a flood that's still

@@ -57,3 +57,19 @@ fn look_up(path: Path) -> Entry {
 fn names_last_first(path: Str) -> List<Text> {
   path.split('/').map(name => copy name).filter(name => not name.is_empty()).reversed()
 }
+
+// A name in a folder, however the path to that is spelled.
+pub data Place { device: Int, folder_inode: Int, name: Text }
+
+// The place that `path` names and, if that's a link, each place that it leads on to.
+pub fn places_of(path: Str) -> List<Place> {
+  var steps = List<Step>()
+  walk(path, follows_last_link: true, visit: step => if step.is_last { steps.push(step) })
+  var places = List<Place>()
+  for step in steps {
+    folder = file_details.metadata(system.any_path(step.folder), follow: true) else continue
+    places.push(Place { device: folder.device, folder_inode: folder.inode, name: step.name })
+  }
+
+  places
+}

@@ -2,8 +2,7 @@
 // earlier one, or an edit of it, and no watch was there to see it made.
 import file_details
 import system
-import ./origins { Place }
-import ./route { Step }
+import ./route { Place, Step }
 
 // The last thing that the watches saw take a name on the path, other than a rename onto its last.
 pub type Lead =

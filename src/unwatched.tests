@@ -30,8 +30,3 @@ test "a folder that can't be examined isn't taken to be quiet" {
   Fs.denied = ["d"]
   expect not snapshot.is_current() and not Snapshot.of("d").is_current()
 }
-
-test "a stamp that's far in the future doesn't keep a folder from being quiet" {
-  now = Clock.now()
-  expect not may_be_stamped(FileTime.of(now + 1h), now, now + 1ms)
-}

@@ -7,9 +7,9 @@ import ./job { Job }
 import ./judge { Check, Elapsed, Judge, Standing, Verdict }
 import ./lookout { Lookout }
 import ./news { News }
-import ./origins { stamp_lag }
 import ./probes { Finding, Probe }
 import ./stage { Stage }
+import ./stamps { stamp_lag }
 
 // Some changes are never reported, such as a mount or another machine's write to a network disk, so
 // the files are checked this often regardless.
