@@ -4,7 +4,7 @@ import io
 import system
 import ./arrival { Arrival }
 import ./blackout { Blackout, Unread }
-import ./mentions { Mentions }
+import ./mentions { Mentions, OldLines }
 import ./open_files {
   Identity, has_lost_name, identity_of, is_same_file, is_unlinked, is_younger, leads_to,
   open_if_present, read_up_to, was_short_lived,
@@ -37,9 +37,8 @@ pub type Follower {
   set_aside: List<Cursor> = [],
   // The files that were all new when they left. They aren't screened again if they come back.
   cleared: Set<Identity> = Set(),
-  // The old lines of every log that has left or been rewritten, and whether they had no others.
-  old_lines: Mentions = Mentions.new(),
-  knows_all_old_lines: Bool = true,
+  // The old lines of every log that has left or been rewritten.
+  old_lines: OldLines = OldLines.empty(),
   has_gained: Bool = false,
   // Where the name and its links led when the log was last found there.
   places: List<Place> = [],
@@ -68,13 +67,7 @@ type Presumption = settled | awaiting_news | overturned
 type Predecessor { bookmark: Bookmark?, guess: Arrival = :unclear, has_lost_name: Bool = false }
 
 // What a cursor needs to carry on in a copy of its file, which may have been closed by then.
-type Bookmark {
-  position: Size,
-  anchor: List<u8>,
-  search: Search,
-  skipped: Mentions,
-  is_fully_sampled: Bool,
-}
+type Bookmark { position: Size, anchor: List<u8>, search: Search, old_lines: OldLines }
 
 // A place in an open file. Only what comes after it is searched.
 type Cursor {
@@ -84,9 +77,8 @@ type Cursor {
   anchor: List<u8>,
   search: Search,
   is_all_new: Bool,
-  // What the text that was skipped has of the phrase, and whether all of that text was looked at.
-  skipped: Mentions = Mentions.new(),
-  is_fully_sampled: Bool = true,
+  // What the text that was skipped has of the phrase.
+  old_lines: OldLines = OldLines.empty(),
   stage: Stage = :following,
   sweep: Sweep? = none,
   // The log that was renamed away before this one was made. A writer can make one between an
@@ -94,12 +86,11 @@ type Cursor {
   displaced: Predecessor? = none,
 }
 
-// A search of the text before the cursor, where a rewrite may have put new lines. The mentions in
-// `known` are old. Any other is new if `knows_all`, and otherwise may be either.
-type Sweep { position: Size = 0, end: Int, known: Mentions, knows_all: Bool }
+// A search of the text before the cursor, where a rewrite may have put new lines.
+type Sweep { position: Size = 0, end: Int, old_lines: OldLines }
 
 // Any mention before `end` may be old or new.
-fn Sweep.for_doubt(end: Int) -> Sweep { Sweep { end, known: Mentions.new(), knows_all: false } }
+fn Sweep.for_doubt(end: Int) -> Sweep { Sweep { end, old_lines: OldLines.unknown() } }
 
 // Returns the mentions in the next chunk, and where the chunk after that begins, if there is one.
 fn Sweep.read(self, file: io.File, phrase: Phrase) -> (Mentions, Size?) {
@@ -110,10 +101,6 @@ fn Sweep.read(self, file: io.File, phrase: Phrase) -> (Mentions, Size?) {
   mentions.add_from(bytes, phrase)
   if bytes.size < size { return (mentions, none) }
   (mentions, @position + (bytes[..chunk_bytes].find_last('\n') else chunk_bytes) + 1)
-}
-
-fn Sweep.finds_new_line(self, mentions: Mentions) -> Bool {
-  @knows_all and mentions.has_more_than(@known) and not mentions.may_be_cut_from(@known)
 }
 
 // A stage only ends once its reads have worked, so a read that fails loses no text.
@@ -263,7 +250,7 @@ fn Follower.note_vacancy(edit self) {
   @note_no_unread_file()
 
   // No switch so far has brought the file that comes to this empty name.
-  if @old_lines.is_empty() { return }
+  if @old_lines.known.is_empty() { return }
   places = places_of(@path)
   if file_details.metadata(@name(), follow: true) is none { @approach = Approach.from(places) }
 }
@@ -302,7 +289,7 @@ fn Follower.switch_to(edit self, take file: io.File, places: [Place]) {
   has_new_stamps = @origins.is_new(file)
   returning = @set_aside.find_where(cursor => is_same_file(cursor.file, file))
   @remember_old_lines()
-  may_have_old_line = not @old_lines.is_empty()
+  may_have_old_line = not @old_lines.known.is_empty()
     and not (identity_of(file) is some(identity) and @cleared.has(identity))
 
   // A new folder may get the inode of one that was removed, and so seem to be the same place.
@@ -341,7 +328,7 @@ fn Follower.presume(edit self, take original: Predecessor?) {
 
 // For a file that was this large when it was first found.
 fn Follower.screening_cursor(self, take file: io.File, size: Size) -> Cursor {
-  sweep = Sweep { end: size, known: @old_lines, knows_all: @knows_all_old_lines }
+  sweep = Sweep { end: size, old_lines: @old_lines }
   Cursor { ..Cursor.at_start(file, @phrase), stage: :screening, sweep }
 }
 
@@ -367,11 +354,11 @@ fn Follower.possible_original(self, file: io.File, places: [Place]) -> Predecess
 // The news of the cursor's file is in, and hasn't shown it to be a copy.
 fn Follower.judge_again(edit self, take file: io.File) {
   arrival = @likely_arrival()
-  needs_screening = not @old_lines.is_empty() and @approach.is_by_switch(@path, @places)
+  needs_screening = not @old_lines.known.is_empty() and @approach.is_by_switch(@path, @places)
   if @predecessor is none and needs_screening { return @settle() }  // It has been screened.
 
   edit cursor = @cursor else panic("a presumption is about an open file")
-  if @predecessor is not none and arrival is :unclear and not cursor.has_no_old_mention() {
+  if @predecessor is not none and arrival is :unclear and not cursor.old_lines.lack_phrase() {
     cursor.sweep = Sweep.for_doubt(cursor.position)
   } else if needs_screening {
     size = file.size()
@@ -397,9 +384,7 @@ fn Follower.replace_cursor(edit self, take next: Cursor?) {
 
 // Call this before the cursor is replaced, or forgets its old text.
 fn Follower.remember_old_lines(edit self) {
-  cursor = @cursor else return
-  @old_lines.add_all(cursor.skipped)
-  if not cursor.is_fully_sampled { @knows_all_old_lines = false }
+  if @cursor is some(cursor) { @old_lines.add_all(cursor.old_lines) }
 }
 
 fn Follower.read_on(edit self, stop_at: MonotonicTime) -> Progress {
@@ -441,17 +426,8 @@ fn Cursor.after_old_text(take file: io.File, unread: Unread, phrase: Phrase) -> 
 }
 
 fn Cursor.in_copy(take file: io.File, take bookmark: Bookmark) -> Cursor {
-  Bookmark { position, anchor, search, skipped, is_fully_sampled } = take bookmark
-  Cursor {
-    file,
-    position,
-    anchor,
-    search,
-    skipped,
-    is_fully_sampled,
-    is_all_new: false,
-    stage: :copied,
-  }
+  Bookmark { position, anchor, search, old_lines } = take bookmark
+  Cursor { file, position, anchor, search, old_lines, is_all_new: false, stage: :copied }
 }
 
 // For a file that has left the name. It's none if that was all new, since a copy would be too.
@@ -462,30 +438,26 @@ fn Cursor.as_predecessor(self) -> Predecessor? {
     position: @position,
     anchor: @anchor,
     search: @search,
-    skipped: @skipped,
-    is_fully_sampled: @is_fully_sampled,
+    old_lines: @old_lines,
   }
 
   Predecessor { bookmark, has_lost_name: has_lost_name(@file) }
 }
 
-fn Cursor.has_no_old_mention(self) -> Bool { @is_fully_sampled and @skipped.is_empty() }
-
 // Takes the first `size` bytes to be old. It leaves the cursor as it was if it fails.
 fn Cursor.skip_to(edit self, size: Size) {
   from = max(size - sample_bytes, 0)
   tail = read_up_to(@file, from, size - from)
-  var skipped = Mentions.new()
-  skipped.add_from(tail, @search.phrase)
+  var known = Mentions.new()
+  known.add_from(tail, @search.phrase)
   if from > 0 {
-    skipped.add_from(read_up_to(@file, 0, sample_bytes), @search.phrase)
+    known.add_from(read_up_to(@file, 0, sample_bytes), @search.phrase)
   }
 
   @position = from + tail.size
   @anchor = copy tail.last_items(anchor_bytes)
   @search = Search.new(@search.phrase)
-  @skipped = skipped
-  @is_fully_sampled = from == 0
+  @old_lines = OldLines { known, is_complete: from == 0 }
   @stage = :following
 }
 
@@ -504,8 +476,7 @@ fn Cursor.take_samples(edit self, size: Size) {
   if @position == size { return }
 
   // The log has shrunk since it was marked, so there's no telling what its old text was.
-  @skipped = Mentions.new()
-  @is_fully_sampled = false
+  @old_lines = OldLines.unknown()
   @stage = :rewritten(:other)
 }
 
@@ -516,18 +487,15 @@ fn Cursor.compare_copy(edit self) {
     return
   }
 
-  if @is_fully_sampled {
-    @sweep = Sweep { end: @position, known: @skipped, knows_all: true }
-  }
-
+  if @old_lines.is_complete { @sweep = Sweep { end: @position, old_lines: @old_lines } }
   @stage = :following
 }
 
 fn Cursor.sweep_chunk(edit self) -> Reading {
   edit sweep = @sweep else return :at_end
   (mentions, next) = sweep.read(@file, @search.phrase)
-  if sweep.finds_new_line(mentions) { return :found }
-  is_in_doubt = mentions.has_more_than(sweep.known)
+  if sweep.old_lines.lack_one_of(mentions) { return :found }
+  is_in_doubt = mentions.has_more_than(sweep.old_lines.known)
   if not is_in_doubt and next is some(position) {
     sweep.position = position
     return :more
@@ -542,12 +510,11 @@ fn Cursor.sweep_chunk(edit self) -> Reading {
 fn Cursor.screen_chunk(edit self) -> Reading {
   sweep = @sweep else panic("a screening has a sweep")
   (mentions, next) = sweep.read(@file, @search.phrase)
-  if sweep.finds_new_line(mentions) { return :found }
-  if mentions.overlaps(sweep.known) {
+  if sweep.old_lines.lack_one_of(mentions) { return :found }
+  if mentions.overlaps(sweep.old_lines.known) {
     @skip_to(sweep.end)
     @is_all_new = false
-    @skipped = sweep.known
-    @is_fully_sampled = sweep.knows_all
+    @old_lines = sweep.old_lines
     return :found_in_doubt
   }
 
@@ -560,7 +527,7 @@ fn Cursor.screen_chunk(edit self) -> Reading {
 // Carries on in a file that may have any mix of the old text and new text.
 fn Cursor.start_over(edit self, how: Rewrite) -> Reading {
   @sweep = none
-  if @has_no_old_mention() {
+  if @old_lines.lack_phrase() {
     // The old text never had the phrase, so it's new wherever it is.
     @position = 0
     @anchor = []
@@ -569,19 +536,17 @@ fn Cursor.start_over(edit self, how: Rewrite) -> Reading {
     return @read_chunk()
   }
 
-  known = @skipped
-  knows_all = @is_fully_sampled
+  before = @old_lines
   @skip_to(@file.size())
-  if @is_fully_sampled {
-    if not @skipped.has_more_than(known) { return :at_end }
-    if @skipped.may_be_cut_from(known) { return :found_in_doubt }
-    return if knows_all or how is :in_place { :found } else { :found_in_doubt }
+  if @old_lines.is_complete {
+    if not @old_lines.known.has_more_than(before.known) { return :at_end }
+    if @old_lines.known.may_be_cut_from(before.known) { return :found_in_doubt }
+    return if before.is_complete or how is :in_place { :found } else { :found_in_doubt }
   }
 
   // The file is too large to judge by its samples, and those may have new lines in them.
-  @sweep = Sweep { end: @position, known, knows_all }
-  @skipped = known
-  @is_fully_sampled = knows_all
+  @sweep = Sweep { end: @position, old_lines: before }
+  @old_lines = before
   :at_end
 }
 
@@ -605,7 +570,7 @@ fn Cursor.note_split_mention(edit self, bytes: [u8]) {
   reach = @search.phrase.size - 1
   head = bytes.first_items(@anchor.size + reach)
   if not @search.is_found and head[max(@anchor.size - reach, 0)..].contains(@search.phrase) {
-    @skipped.add_from(head, @search.phrase)
+    @old_lines.known.add_from(head, @search.phrase)
   }
 }
 

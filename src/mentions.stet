@@ -38,3 +38,22 @@ pub fn Mentions.add_from(edit self, text: [u8], phrase: Phrase) {
     rest = rest[at..].cut('\n').1 else return
   }
 }
+
+// The mentions that are known to be in some old text. It may have had others unless `is_complete`.
+pub data OldLines { known: Mentions, is_complete: Bool }
+
+pub fn OldLines.empty() -> OldLines { OldLines { known: Mentions.new(), is_complete: true } }
+pub fn OldLines.unknown() -> OldLines { OldLines { known: Mentions.new(), is_complete: false } }
+
+// Whether the old text is sure not to have had the phrase.
+pub fn OldLines.lack_phrase(self) -> Bool { @is_complete and @known.is_empty() }
+
+// Whether one of these mentions is sure not to be from the old text.
+pub fn OldLines.lack_one_of(self, found: Mentions) -> Bool {
+  @is_complete and found.has_more_than(@known) and not found.may_be_cut_from(@known)
+}
+
+pub fn OldLines.add_all(edit self, other: OldLines) {
+  @known.add_all(other.known)
+  if not other.is_complete { @is_complete = false }
+}
