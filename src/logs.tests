@@ -3,6 +3,7 @@ import io
 import system { FakeDisk, FileTime }
 import tasks
 import unix
+import ./cursors { chunk_bytes }
 
 with Fs, Disk, FileInfo, FileControl = FakeDisk.new()
 
