@@ -5,15 +5,13 @@ import system
 import ./arrival { Arrival }
 import ./blackout { Blackout }
 import ./cursors { Bookmark, Cursor }
-import ./mentions { OldLines }
 import ./open_files {
-  Identity, has_lost_name, identity_of, is_same_file, is_unlinked, is_younger, leads_to,
-  open_if_present, was_short_lived,
+  has_lost_name, is_same_file, is_unlinked, is_younger, leads_to, open_if_present, was_short_lived,
 }
 import ./origins { Origins }
 import ./route { Place, places_of }
 import ./search { Phrase }
-import ./switches { Approach, Lead }
+import ./switches { Lead, Switches }
 import ./unwatched { is_folder_quiet }
 
 // `behind` means that time ran out before all of the new text had been searched. `unsure` means
@@ -25,21 +23,17 @@ pub type Follower {
   phrase: Phrase,
   origins: Origins,
   blackout: Blackout,
+  switches: Switches = Switches.new(),
   current: OpenLog? = none,
   // Files with old text that have left the name, and may come back. They're kept open, since
   // otherwise their inodes could be given to a new log.
   set_aside: List<OpenLog> = [],
-  // The files that were all new when they left. They aren't screened again if they come back.
-  cleared: Set<Identity> = Set(),
-  // The old lines of every log that has left or been rewritten.
-  old_lines: OldLines = OldLines.empty(),
   has_gained: Bool = false,
   // Where the name and its links led when the log was last found there.
   places: List<Place> = [],
   may_have_moved: Bool = true,
   // What the watches have said since then.
   arrival: Arrival = :unheard,
-  approach: Approach = Approach.from([]),
   // The log that has left the name, until it's settled whether the next file is a copy of it.
   predecessor: Predecessor? = none,
   presumption: Presumption = :settled,
@@ -90,7 +84,7 @@ pub fn Follower.start(path: Str, phrase: Phrase) -> Follower {
 
 fn Follower.mark_end(edit self) {
   @places = places_of(@path)
-  @approach = Approach.from(@places)
+  @switches.settle(@places)
   file = open_if_present(@name()) else return
   size = file.size()
   @current = OpenLog { cursor: Cursor.at(file, size, @phrase) }
@@ -112,7 +106,7 @@ pub fn Follower.note_path_change(edit self) { @may_have_moved = true }
 // Call this once the watches have reported all that happened before the last look.
 pub fn Follower.hear(edit self, arrival: Arrival, lead: Lead = :unheard) {
   @arrival = @arrival.then(arrival)
-  @approach.hear(lead)
+  @switches.hear(lead)
   if @presumption is not :awaiting_news { return }
   if @predecessor is not none and @likely_arrival() is :renamed {
     // The arrival is kept, since the news may have told of the next copy too.
@@ -133,7 +127,7 @@ fn Follower.likely_arrival(self) -> Arrival {
 // The cursor's file is the log, and how it came no longer matters.
 fn Follower.settle(edit self) {
   @arrival = :unheard
-  @approach = Approach.from(@places)
+  @switches.settle(@places)
   @predecessor = none
   @presumption = :settled
 }
@@ -204,9 +198,9 @@ fn Follower.note_vacancy(edit self) {
   @note_no_unread_file()
 
   // No switch so far has brought the file that comes to this empty name.
-  if @old_lines.known.is_empty() { return }
+  if not @switches.knows_old_line() { return }
   places = places_of(@path)
-  if file_details.metadata(@name(), follow: true) is none { @approach = Approach.from(places) }
+  if file_details.metadata(@name(), follow: true) is none { @switches.settle(places) }
 }
 
 // If a file that couldn't be read had the name, it has gone.
@@ -243,13 +237,12 @@ fn Follower.switch_to(edit self, take file: io.File, places: [Place]) {
   has_new_stamps = @origins.is_new(file)
   returning = @set_aside.find_where(log => is_same_file(log.cursor.file, file))
   @remember_old_lines()
-  may_have_old_line = not @old_lines.known.is_empty()
-    and not (identity_of(file) is some(identity) and @cleared.has(identity))
+  may_have_old_line = @switches.may_repeat_in(file)
 
   // A new folder may get the inode of one that was removed, and so seem to be the same place.
   is_surely_fresh = @arrival is :created | :in_new_folder | :after_removal
-  needs_screening = may_have_old_line and is_surely_fresh and @approach.is_by_switch(@path, places)
-  original = if needs_screening { none } else { @possible_original(file, places) }
+  is_no_copy = may_have_old_line and is_surely_fresh and @switches.needs_screening(@path, places)
+  original = if is_no_copy { none } else { @possible_original(file, places) }
   unread = @blackout.end(file_details.metadata_of(file))
   @places = places
   if returning is some(index) {
@@ -265,7 +258,7 @@ fn Follower.switch_to(edit self, take file: io.File, places: [Place]) {
 
     return @presume(last)
   } else if may_have_old_line {
-    @replace_cursor(Cursor.screening(file, unread.old_size, @phrase, @old_lines))
+    @replace_cursor(Cursor.screening(file, unread.old_size, @phrase, @switches.old_lines))
     return @presume(none)
   } else {
     @replace_cursor(Cursor.at_start(file, @phrase))
@@ -302,7 +295,7 @@ fn Follower.possible_original(self, file: io.File, places: [Place]) -> Predecess
 // The news of the cursor's file is in, and hasn't shown it to be a copy.
 fn Follower.judge_again(edit self, take file: io.File) {
   arrival = @likely_arrival()
-  needs_screening = not @old_lines.known.is_empty() and @approach.is_by_switch(@path, @places)
+  needs_screening = @switches.needs_screening(@path, @places)
   if @predecessor is none and needs_screening { return @settle() }  // It has been screened.
 
   edit log = @current else panic("a presumption is about an open file")
@@ -310,7 +303,7 @@ fn Follower.judge_again(edit self, take file: io.File) {
     log.cursor.doubt_old_text()
   } else if needs_screening {
     size = file.size()
-    log = OpenLog { cursor: Cursor.screening(file, size, @phrase, @old_lines) }
+    log = OpenLog { cursor: Cursor.screening(file, size, @phrase, @switches.old_lines) }
   } else {
     log = OpenLog { cursor: Cursor.at_start(file, @phrase) }
   }
@@ -325,21 +318,22 @@ fn Follower.replace_cursor(edit self, take cursor: Cursor) { @replace_current(Op
 fn Follower.replace_current(edit self, take next: OpenLog?) {
   @remember_old_lines()
   previous = replace(edit @current, next) else return
-  if not previous.cursor.is_all_new { return @set_aside.push(previous) }
-  if (identity_of(previous.cursor.file) catch _ { none }) is some(identity) {
-    @cleared.add(identity)
+  if previous.cursor.is_all_new {
+    @switches.clear_file(previous.cursor.file)
+  } else {
+    @set_aside.push(previous)
   }
 }
 
 // Call this before the cursor is replaced, or forgets its old text.
 fn Follower.remember_old_lines(edit self) {
-  if @current is some(log) { @old_lines.add_all(log.cursor.old_lines) }
+  if @current is some(log) { @switches.remember(log.cursor.old_lines) }
 }
 
 fn Follower.read_on(edit self, stop_at: MonotonicTime) -> Progress {
   loop {
     edit log = @current else return :not_gained
-    if log.cursor.is_rewritten() { @old_lines.add_all(log.cursor.old_lines) }
+    if log.cursor.is_rewritten() { @switches.remember(log.cursor.old_lines) }
     match log.cursor.advance() {
       :at_end => return :not_gained
       :found => {
