@@ -4,15 +4,13 @@ import io
 import system
 import ./arrival { Arrival }
 import ./blackout { Blackout }
-import ./cursors { Bookmark, Cursor }
-import ./open_files {
-  has_lost_name, is_same_file, is_unlinked, is_younger, leads_to, open_if_present, was_short_lived,
-}
+import ./cursors { Cursor }
+import ./open_files { is_same_file, is_unlinked, leads_to, open_if_present }
 import ./origins { Origins }
 import ./route { Place, places_of }
 import ./search { Phrase }
+import ./succession { OpenLog, Succession }
 import ./switches { Lead, Switches }
-import ./unwatched { is_folder_quiet }
 
 // `behind` means that time ran out before all of the new text had been searched. `unsure` means
 // that the phrase may have been written while the log couldn't be read, or in a rewrite.
@@ -23,20 +21,13 @@ pub type Follower {
   phrase: Phrase,
   origins: Origins,
   blackout: Blackout,
+  succession: Succession = Succession.new(),
   switches: Switches = Switches.new(),
   current: OpenLog? = none,
   // Files with old text that have left the name, and may come back. They're kept open, since
   // otherwise their inodes could be given to a new log.
   set_aside: List<OpenLog> = [],
   has_gained: Bool = false,
-  // Where the name and its links led when the log was last found there.
-  places: List<Place> = [],
-  may_have_moved: Bool = true,
-  // What the watches have said since then.
-  arrival: Arrival = :unheard,
-  // The log that has left the name, until it's settled whether the next file is a copy of it.
-  predecessor: Predecessor? = none,
-  presumption: Presumption = :settled,
 }
   claim every method {
     if old @has_gained { @has_gained }
@@ -44,27 +35,6 @@ pub type Follower {
   claim every method {
     if old @blackout.may_have_missed { @blackout.may_have_missed }
   }
-
-// A look can find a file before the watches say how it came. So one that may be a copy is presumed
-// to be, which makes no old text new. If the news then overturns that, the next look starts again.
-// In the same way, a fresh one is presumed to have come by a switch until the next look has judged.
-type Presumption = settled | awaiting_news | overturned
-
-// A log with old text that had the name. It has no bookmark if it could never be read. `guess` is
-// how the next file is taken to have come if no watch says.
-type Predecessor { bookmark: Bookmark?, guess: Arrival = :unclear, has_lost_name: Bool = false }
-
-// A file that has had the name. `displaced` is the log that was renamed away before it was made. A
-// writer can make one between an editor's two renames, so a copy of that log may still be on its
-// way.
-type OpenLog { cursor: Cursor, displaced: Predecessor? = none }
-
-// For a file that has left the name. It's none if that was all new, since a copy would be too.
-fn OpenLog.as_predecessor(self) -> Predecessor? {
-  if @displaced is not none and was_short_lived(@cursor.file) { return @displaced }
-  if @cursor.is_all_new { return none }
-  Predecessor { bookmark: @cursor.bookmark(), has_lost_name: has_lost_name(@cursor.file) }
-}
 
 // Marks the end of the log, if there is one yet. It reads nothing, so that a slow disk doesn't
 // delay the next log's mark and make some of its new text old.
@@ -83,8 +53,8 @@ pub fn Follower.start(path: Str, phrase: Phrase) -> Follower {
 }
 
 fn Follower.mark_end(edit self) {
-  @places = places_of(@path)
-  @switches.settle(@places)
+  @succession.move_to(places_of(@path))
+  @settle()
   file = open_if_present(@name()) else return
   size = file.size()
   @current = OpenLog { cursor: Cursor.at(file, size, @phrase) }
@@ -101,35 +71,21 @@ pub fn Follower.note_removal(edit self) {
 }
 
 // The same file may now be reached by other folders or links.
-pub fn Follower.note_path_change(edit self) { @may_have_moved = true }
+pub fn Follower.note_path_change(edit self) { @succession.note_path_change() }
 
 // Call this once the watches have reported all that happened before the last look.
 pub fn Follower.hear(edit self, arrival: Arrival, lead: Lead = :unheard) {
-  @arrival = @arrival.then(arrival)
+  @succession.hear(arrival)
   @switches.hear(lead)
-  if @presumption is not :awaiting_news { return }
-  if @predecessor is not none and @likely_arrival() is :renamed {
-    // The arrival is kept, since the news may have told of the next copy too.
-    @predecessor = none
-    @presumption = :settled
-  } else {
-    @presumption = :overturned
-  }
 }
 
 // Whether the last look may have taken new text for old. The next one puts that right.
-pub fn Follower.is_misjudged(self) -> Bool { @presumption is :overturned }
-
-fn Follower.likely_arrival(self) -> Arrival {
-  if @arrival is :unheard and @predecessor is some(last) { last.guess } else { @arrival }
-}
+pub fn Follower.is_misjudged(self) -> Bool { @succession.overturned() is not none }
 
 // The cursor's file is the log, and how it came no longer matters.
 fn Follower.settle(edit self) {
-  @arrival = :unheard
-  @switches.settle(@places)
-  @predecessor = none
-  @presumption = :settled
+  @succession.settle()
+  @switches.settle(@succession.places)
 }
 
 // Searches what has been written since the last call. It stops at about `stop_at`.
@@ -165,36 +121,28 @@ fn Follower.catch_up(edit self, stop_at: MonotonicTime) -> Progress {
   }
 
   is_followed = @current is some(log) and is_same_file(log.cursor.file, file)
-  if not is_followed or @may_have_moved {
+  if not is_followed or @succession.may_have_moved {
     // If a link has been repointed since the file was opened, these are some other file's places.
     places = places_of(@path)
-    if places != @places and not leads_to(@name(), file) { return :behind }
+    if places != @succession.places and not leads_to(@name(), file) { return :behind }
     if not is_followed {
-      @switch_to(file, places)
+      @take_up(file, places)
       return @read_on(stop_at)
     }
 
-    @places = places
-    @may_have_moved = false
+    @succession.confirm(places)
   }
 
   @blackout.note_gone()
-  if @presumption is :settled { @settle() }
+  if not @succession.is_presuming() { @settle() }
   if not @is_misjudged() { return :not_gained }
   @judge_again(file)
   @read_on(stop_at)
 }
 
 fn Follower.note_vacancy(edit self) {
-  if @predecessor is none and @current is some(last) { @predecessor = last.as_predecessor() }
-
-  // While the folder is busy, this may be the gap in a second edit, which has replaced the backup.
-  if edit @predecessor is some(last) and last.has_lost_name and is_folder_quiet(@path) {
-    last.guess = :after_removal
-  }
-
+  @succession.note_vacancy(@path, @current)
   @replace_current(none)
-  @presumption = :settled
   @note_no_unread_file()
 
   // No switch so far has brought the file that comes to this empty name.
@@ -207,7 +155,7 @@ fn Follower.note_vacancy(edit self) {
 fn Follower.note_no_unread_file(edit self) {
   if @blackout.unread is some(unread) and unread.last_seen.size > 0 {
     @settle()
-    @predecessor = Predecessor { bookmark: none }
+    @succession.note_unread_departure()
   }
 
   @blackout.note_gone()
@@ -226,25 +174,23 @@ fn Follower.note_unreadable(edit self, is_original: Bool) {
   } else {
     @blackout.note_file(file, is_original)
     places = places_of(@path) catch _ { return }
-
-    // A file that's somewhere else is no more a copy than one that follows a removal.
-    if @is_elsewhere(places) { @arrival = :after_removal }
-    @places = places
+    @succession.note_unreadable(places)
   }
 }
 
-fn Follower.switch_to(edit self, take file: io.File, places: [Place]) {
+// Starts on a file that has taken the name, however it came.
+fn Follower.take_up(edit self, take file: io.File, places: [Place]) {
   has_new_stamps = @origins.is_new(file)
   returning = @set_aside.find_where(log => is_same_file(log.cursor.file, file))
   @remember_old_lines()
   may_have_old_line = @switches.may_repeat_in(file)
 
   // A new folder may get the inode of one that was removed, and so seem to be the same place.
-  is_surely_fresh = @arrival is :created | :in_new_folder | :after_removal
-  is_no_copy = may_have_old_line and is_surely_fresh and @switches.needs_screening(@path, places)
-  original = if is_no_copy { none } else { @possible_original(file, places) }
+  is_no_copy =
+    may_have_old_line and @succession.is_surely_fresh() and @switches.needs_screening(@path, places)
+  original = if is_no_copy { none } else { @succession.possible_original(file, places, @current) }
   unread = @blackout.end(file_details.metadata_of(file))
-  @places = places
+  @succession.move_to(places)
   if returning is some(index) {
     @replace_current(@set_aside.remove(index))
   } else if unread.is_old or not has_new_stamps {
@@ -256,10 +202,10 @@ fn Follower.switch_to(edit self, take file: io.File, places: [Place]) {
       none => Cursor.after_old_text(file, unread, @phrase)
     })
 
-    return @presume(last)
+    return @succession.presume(:copy_of(last))
   } else if may_have_old_line {
     @replace_cursor(Cursor.screening(file, unread.old_size, @phrase, @switches.old_lines))
-    return @presume(none)
+    return @succession.presume(:came_by_switch)
   } else {
     @replace_cursor(Cursor.at_start(file, @phrase))
   }
@@ -267,48 +213,30 @@ fn Follower.switch_to(edit self, take file: io.File, places: [Place]) {
   @settle()
 }
 
-// The cursor's file is taken for a copy of `original`, or else to have come by a switch.
-fn Follower.presume(edit self, take original: Predecessor?) {
-  @predecessor = original
-  @presumption = :awaiting_news
-}
-
-// An editor's copy takes the very name that the log had, or that a link to it had.
-fn Follower.is_elsewhere(self, places: [Place]) -> Bool {
-  places.last() is some(place) and not @places.has(place)
-}
-
-// The log whose old text may have been copied into a file that has been found at these places.
-fn Follower.possible_original(self, file: io.File, places: [Place]) -> Predecessor? {
-  if @is_elsewhere(places) { return none }
-  if @predecessor is not none { return @predecessor }
-  last = try @current
-
-  // A file that's as old as the last one isn't a copy of it.
-  if last.displaced is not none and not is_younger(file, last.cursor.file) { return last.displaced }
-  var original = try last.as_predecessor()
-  has_replaced_link = places.last() != @places.last()
-  if original.has_lost_name or has_replaced_link { original.guess = :renamed }
-  original
-}
-
 // The news of the cursor's file is in, and hasn't shown it to be a copy.
 fn Follower.judge_again(edit self, take file: io.File) {
-  arrival = @likely_arrival()
-  needs_screening = @switches.needs_screening(@path, @places)
-  if @predecessor is none and needs_screening { return @settle() }  // It has been screened.
+  presumption = @succession.overturned() else panic("only a misjudged file is judged again")
+  arrival = @succession.likely_arrival()
+  needs_screening = @switches.needs_screening(@path, @succession.places)
+
+  // It has been screened.
+  if presumption is :came_by_switch and needs_screening { return @settle() }
 
   edit log = @current else panic("a presumption is about an open file")
-  if @predecessor is not none and arrival is :unclear and not log.cursor.old_lines.lack_phrase() {
+  may_be_copy = presumption is :copy_of(_) and arrival is :unclear
+  if may_be_copy and not log.cursor.old_lines.lack_phrase() {
     log.cursor.doubt_old_text()
   } else if needs_screening {
     size = file.size()
-    log = OpenLog { cursor: Cursor.screening(file, size, @phrase, @switches.old_lines) }
+    log.cursor = Cursor.screening(file, size, @phrase, @switches.old_lines)
   } else {
-    log = OpenLog { cursor: Cursor.at_start(file, @phrase) }
+    log.cursor = Cursor.at_start(file, @phrase)
   }
 
-  if arrival is :created | :unclear { log.displaced = @predecessor }
+  if presumption is :copy_of(original) and arrival is :created | :unclear {
+    log.displaced = original
+  }
+
   @settle()
 }
 
