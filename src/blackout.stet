@@ -20,8 +20,7 @@ pub type Blackout {
   pub readonly unread: Unread? = none,
   // The last look couldn't even tell what was at the name.
   is_hidden: Bool = false,
-  // Some text may have been written that can never be told to be free of the phrase. A rewrite that
-  // leaves such a doubt is noted here too.
+  // Some text may have been written that can never be told to be free of the phrase.
   pub readonly may_have_missed: Bool = false,
 }
   claim if @unread is some(file) { file.old_size <= file.last_seen.size }
@@ -31,7 +30,6 @@ pub type Blackout {
 
 pub fn Blackout.new(cutoff: FileTime) -> Blackout { Blackout { cutoff } }
 pub fn Blackout.note_hidden(edit self) { @is_hidden = true }
-pub fn Blackout.note_missed_text(edit self) { @may_have_missed = true }
 
 // The name leads nowhere, or to a file that's being followed already.
 pub fn Blackout.note_gone(edit self) {

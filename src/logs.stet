@@ -13,7 +13,8 @@ import ./succession { OpenLog, Succession }
 import ./switches { Lead, Switches }
 
 // `behind` means that time ran out before all of the new text had been searched. `unsure` means
-// that the phrase may have been written while the log couldn't be read, or in a rewrite.
+// that the phrase may have been written while the log couldn't be read, or that a rewrite or a
+// switch has left a line with it that may be old or new.
 pub type Progress = gained | not_gained | behind | unsure
 
 pub type Follower {
@@ -28,12 +29,17 @@ pub type Follower {
   // otherwise their inodes could be given to a new log.
   set_aside: List<OpenLog> = [],
   has_gained: Bool = false,
+  // A line with the phrase has been found whose age can't be told.
+  has_doubtful_line: Bool = false,
 }
   claim every method {
     if old @has_gained { @has_gained }
   }
   claim every method {
     if old @blackout.may_have_missed { @blackout.may_have_missed }
+  }
+  claim every method {
+    if old @has_doubtful_line { @has_doubtful_line }
   }
 
 // Marks the end of the log, if there is one yet. It reads nothing, so that a slow disk doesn't
@@ -92,11 +98,14 @@ fn Follower.settle(edit self) {
 pub fn Follower.check(edit self, stop_at: MonotonicTime) -> Progress {
   claim if old @has_gained { succeeds and result == :gained }
   claim if succeeds and result == :gained { @has_gained }
-  claim if succeeds and result == :not_gained { not @blackout.may_have_missed }
+  claim if succeeds and result == :not_gained {
+    not @blackout.may_have_missed and not @has_doubtful_line
+  }
 
   if @has_gained { return :gained }
   progress = @catch_up(stop_at)
-  if progress is :not_gained and @blackout.may_have_missed { :unsure } else { progress }
+  is_in_doubt = @blackout.may_have_missed or @has_doubtful_line
+  if progress is :not_gained and is_in_doubt { :unsure } else { progress }
 }
 
 fn Follower.catch_up(edit self, stop_at: MonotonicTime) -> Progress {
@@ -219,7 +228,7 @@ fn Follower.judge_again(edit self, take file: io.File) {
   arrival = @succession.likely_arrival()
   needs_screening = @switches.needs_screening(@path, @succession.places)
 
-  // It has been screened.
+  // The presumption was right, and the file has been screened already.
   if presumption is :came_by_switch and needs_screening { return @settle() }
 
   edit log = @current else panic("a presumption is about an open file")
@@ -270,7 +279,7 @@ fn Follower.read_on(edit self, stop_at: MonotonicTime) -> Progress {
         @set_aside.clear()
         return :gained
       }
-      :found_in_doubt => @blackout.note_missed_text()
+      :found_in_doubt => @has_doubtful_line = true
       :more => {}
     }
 

@@ -10,8 +10,8 @@ pub type Finding =
   | known(Bool)
   | changing  // It had different values within one check.
   | behind    // Its log has new text that hasn't been searched yet.
-  // Its log may have gained the phrase while it couldn't be read, or in a rewrite. Or its marker
-  // couldn't be examined at the start.
+  // Its log may have gained the phrase while it couldn't be read, or in a rewrite or a switch.
+  // Or its marker couldn't be examined at the start.
   | unsure
   | unreadable(FsError)
   | not_launched
