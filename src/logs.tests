@@ -1,13 +1,11 @@
 import file_details
 import io
-import system { FakeDisk, FileTime }
-import tasks
+import system { FakeDisk }
 import unix
 import ./cursors { chunk_bytes }
+import ./disk { append, pause, place, repoint, set_time }
 
 with Fs, Disk, FileInfo, FileControl = FakeDisk.new()
-
-fn append(path: Path, text: Str) { file_details.append(path, text, 0o644) }
 
 // Starts to follow a log that has this text already.
 fn follow(text: Str) -> Follower {
@@ -19,7 +17,7 @@ fn follow(text: Str) -> Follower {
 
 // Whatever was written before this is a second older than the start.
 fn start() -> Follower {
-  _ = tasks.sleep(1s)
+  pause(1s)
   Follower.start("log", copy "READY".bytes)
 }
 
@@ -193,11 +191,11 @@ test "nor does one that has been added to since the start, if the disk says when
 }
 
 test "nor does one that's restored by cp -p or tar, though it's born after the start" {
-  written = FileTime.of(Clock.now())
+  written = Clock.now()
   var log = start()
   if each(true, false) { log.end_startup() }
   append("log", "READY\n")
-  file_details.set_times("log", written, written)
+  set_time("log", written)
   created: Int? = if each(true, false) { Clock.now().micros() * 1000 } else { none }
   FileInfo.id_of.answer_next(:ok(unix.FileIdentity { mount: 1, created }))
   expect log.look() == :not_gained
@@ -207,10 +205,10 @@ test "nor does one that's restored by cp -p or tar, though it's born after the s
 
 test "that goes for one that was last written just before the start, too" {
   var log = start()
-  written = FileTime.of(Clock.now() - 5ms)
+  written = Clock.now() - 5ms
   log.end_startup()
   append("log", "READY\n")
-  file_details.set_times("log", written, written)
+  set_time("log", written)
   born_now()
   expect log.look() == :not_gained
 }
@@ -339,7 +337,7 @@ test "a writer's log that's seen in the gap doesn't make a second edit's copy ne
   append("log", "other\n")
   expect log.look(news: :created) == :not_gained
   replace_by_copy("READY\n")
-  _ = tasks.sleep(1s)
+  pause(1s)
   io.rename("log", "log.bak")
   if each(true, false) { expect log.look(news: :renamed) == :not_gained }
   io.save("log", "READY\n")
@@ -351,7 +349,7 @@ test "a later copy of a fresh log may repeat a line of the rotated one" {
   io.rename("log", "log.1")
   append("log", "starting\n")
   expect log.look(news: :created) == :not_gained
-  _ = tasks.sleep(1s)
+  pause(1s)
   io.save("log", "starting\nREADY\n")
   expect log.look(news: :renamed) == :gained
 }
@@ -366,11 +364,11 @@ test "a removal that's over doesn't make a later copy a fresh log" {
 
 test "a stamp from just before the start is only excused during startup" {
   var log = start()
-  early = FileTime.of(Clock.now() - 5ms)
+  early = Clock.now() - 5ms
   is_starting = each(true, false)
   if not is_starting { log.end_startup() }
   append("log", "READY\n")
-  file_details.set_times("log", early, early)
+  set_time("log", early)
   expect (log.look() == :gained) == is_starting
 }
 
@@ -439,7 +437,7 @@ test "a new log that gets the first one's inode is still new" {
   io.remove("log")
 
   // Either a watch reports the removal, or the folder is seen quiet without the log.
-  if each(true, false) { log.hear(:after_removal) } else { _ = tasks.sleep(3s) }
+  if each(true, false) { log.hear(:after_removal) } else { pause(3s) }
   expect log.look() == :not_gained
   append("log", "READY\n")
   expect log.look() == :gained
@@ -640,8 +638,7 @@ test "a copy is old, a fresh log is new and one behind a new link is unknown, ho
     :fresh_behind_link => {
       if setup is not :link | :link_to_link { return }
       append("next", "READY\n")
-      file_details.make_symlink("next", "new-link")
-      io.rename("new-link", "log")
+      repoint("log", "next")
     }
   }
 
@@ -654,10 +651,9 @@ test "a copy is old, a fresh log is new and one behind a new link is unknown, ho
 
 // Brings the path to a new file that has this text, by a link.
 fn switch_to_release(text: Str, mode: Int = 0o644) {
-  release = system.any_path("release.{io.list_names(".").size}")
+  release = place("release.{io.list_names(".").size}")
   file_details.append(release, text, mode)
-  file_details.make_symlink(release, "new-link")
-  io.rename("new-link", "log")
+  repoint("log", release)
 }
 
 test "after a switch, lines are judged as in a rewrite wherever in a large log they are" {
@@ -887,12 +883,12 @@ test "a folder that stood in had no text to miss" {
 }
 
 test "a log that's restored in the dark is old, though it was seen to grow" {
-  written = FileTime.of(Clock.now())
+  written = Clock.now()
   var log = start()
   file_details.append("log", "", 0o200)
   log.fail_to_look()
   append("log", "READY\n")
-  file_details.set_times("log", written, written)
+  set_time("log", written)
   uncover()
   expect log.look() == :not_gained
 }

@@ -1,12 +1,10 @@
-import file_details
 import io
 import sim
 import system { Disks, FakeDisk }
 import unix { FakeWatch }
+import ./disk { append }
 
 with Fs, Disk, Disks, FileInfo, FileControl = FakeDisk.new(), Watch = FakeWatch.new()
-
-fn append(path: Path) { file_details.append(path, "text", 0o644) }
 
 test "a folder that's no longer on the way loses its watch" {
   Fs.max_watches = 3
@@ -23,15 +21,15 @@ test "a folder that's no longer on the way loses its watch" {
 
 test "other files, and writes to a file whose text doesn't matter, don't call for a check" {
   sim.set_max_delay(0ms)  // As on Linux, reading events that are already queued takes no wait.
-  append("ready")
-  append("log")
+  append("ready", "text")
+  append("log", "text")
   parts = [Part { path: "ready", question: :exists }, Part { path: "log", question: :gains("x") }]
   var lookout = Lookout.new()
   lookout.follow(parts)
-  append("other")
-  append("ready")
+  append("other", "text")
+  append("ready", "text")
   expect not lookout.between_checks(parts, 1s).needs_check
-  append("log")
+  append("log", "text")
   expect lookout.end_pass(parts).needs_check
 }
 
@@ -41,7 +39,7 @@ test "what happened in a folder is still reported after its watch has moved on" 
   io.make_folders("a")
   var lookout = Lookout.new()
   lookout.follow(parts)
-  append("a/lock")
+  append("a/lock", "text")
   io.rename("a", "b")
   lookout.follow(parts)
   expect lookout.end_pass(parts).contradicts(0, is_present: false)
@@ -53,7 +51,7 @@ test "the news has every batch of events that was queued" {
   sim.set_max_delay(0ms)
   var lookout = Lookout.new()
   lookout.follow([lock])
-  append("lock")
+  append("lock", "text")
   Watch.read.answer_next(:ok([unix.Change { id: 99, kind: :written }]))
   expect lookout.end_pass([lock]).contradicts(0, is_present: false)
 }

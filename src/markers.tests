@@ -1,14 +1,12 @@
-import system { Disks, FakeDisk, FileTime }
-import tasks
+import system { Disks, FakeDisk }
+import ./disk { append, pause, place, set_time, touch }
 
 with Fs, Disk, Disks, FileInfo, FileControl = FakeDisk.new()
 
-fn make(path: Path) { file_details.append(path, "", 0o644) }
-fn set_time(path: Path, time: FileTime) { file_details.set_times(path, time, time) }
-fn in_hours(count: Int) -> FileTime { FileTime.of(Clock.now() + 1h * count) }
+fn in_hours(count: Int) -> Moment { Clock.now() + 1h * count }
 
 test "the old marker is fresh just while it has another time, earlier or later" {
-  if each(true, false) { make("ready") } else { io.make_folders("ready") }
+  if each(true, false) { touch("ready") } else { io.make_folders("ready") }
   time = in_hours(each(-5, 0, 5))
   set_time("ready", time)
   var marker = Marker.start("ready")
@@ -20,9 +18,9 @@ test "the old marker is fresh just while it has another time, earlier or later" 
 }
 
 test "reading it, changing its mode or owner, or moving it away and back leaves it unchanged" {
-  make("ready")
+  touch("ready")
   var marker = Marker.start("ready")
-  _ = tasks.sleep(1s)
+  pause(1s)
   _ = io.read("ready")
   file_details.chmod("ready", 0)
   file_details.chown("ready", 7, 7)
@@ -33,8 +31,8 @@ test "reading it, changing its mode or owner, or moving it away and back leaves 
 }
 
 test "another file is fresh, even with the same time" {
-  if each(true, false) { make("ready") }
-  make("other")
+  if each(true, false) { touch("ready") }
+  touch("other")
   var marker = Marker.start("ready")
   io.rename("other", "ready")
   expect marker.look() == :another
@@ -44,7 +42,7 @@ test "a removal only matters if the old marker couldn't be kept open, and has ch
   is_readable = each(true, false)
   file_details.append("ready", "", if is_readable { 0o644 } else { 0o200 })
   var marker = Marker.start("ready")
-  _ = tasks.sleep(1s)
+  pause(1s)
   marker.note_removal()
   expect marker.look() == :unchanged
 
@@ -54,31 +52,31 @@ test "a removal only matters if the old marker couldn't be kept open, and has ch
 }
 
 test "a link is followed" {
-  make("one")
-  make("two")
+  touch("one")
+  touch("two")
   file_details.make_symlink("one", "ready")
   var marker = Marker.start("ready")
   for (target, sighting) in [("one", Sighting.unchanged), ("two", :another), ("no", :missing)] {
     io.remove("ready")
-    file_details.make_symlink(system.any_path(target), "ready")
+    file_details.make_symlink(place(target), "ready")
     expect marker.look() == sighting
   }
 }
 
 // Starts while the marker's folder is closed, and opens it two seconds later.
 fn start_hidden() -> Marker {
-  _ = tasks.sleep(5s)
+  pause(5s)
   file_details.chmod("run", 0)
   var marker = Marker.start("run/ready")
   expect marker.look() fails io.Error { reason: :denied, .. }
-  _ = tasks.sleep(2s)
+  pause(2s)
   file_details.chmod("run", 0o755)
   marker
 }
 
 test "a marker that couldn't be examined at the start isn't fresh until it's touched" {
   io.make_folders("run")
-  make("run/ready")
+  touch("run/ready")
 
   (ahead, has_new_mode, sighting) = each(
     (0s, false, Sighting.unchanged),
@@ -89,7 +87,7 @@ test "a marker that couldn't be examined at the start isn't fresh until it's tou
     // These are just the stamps of a marker that was written during the wait, and then renamed.
     (6s, true, Sighting.another),
   )
-  set_time("run/ready", FileTime.of(Clock.now() + ahead))
+  set_time("run/ready", Clock.now() + ahead)
   var marker = start_hidden()
   if has_new_mode { file_details.chmod("run/ready", 0o600) }
   expect marker.look() == sighting
@@ -99,9 +97,9 @@ test "a marker that couldn't be examined at the start isn't fresh until it's tou
 
 test "one that's written before it's first seen is fresh, and one with an old time is unknown" {
   io.make_folders("run")
-  if each(true, false) { make("run/ready") }
+  if each(true, false) { touch("run/ready") }
   var marker = start_hidden()
-  file_details.append("run/ready", "up", 0o644)
+  append("run/ready", "up")
   is_backdated = each(true, false)
   if is_backdated { set_time("run/ready", in_hours(-1)) }
   expect marker.look() == if is_backdated { :unsure } else { :another }
@@ -109,7 +107,7 @@ test "one that's written before it's first seen is fresh, and one with an old ti
 
 test "once its path has been seen to be vacant, any file is fresh" {
   io.make_folders("run")
-  make("old")
+  touch("old")
   var marker = start_hidden()
   expect marker.look() == :missing
   io.rename("old", "run/ready")

@@ -6,6 +6,7 @@ import sim
 import system { Disks, FakeDisk, FakeLog }
 import tasks
 import unix { FakeWatch }
+import ./disk { append, pause, place, rename, repoint, set_time, touch }
 import ./parse
 import ./shell { expect_launch, first_pid }
 
@@ -14,10 +15,6 @@ with Fs, Disk, Disks, FileInfo, FileControl = FakeDisk.new(),
   Log = FakeLog.new(),
   Exec, Scripts = FakeExec.new(),
   Net = FakeStreams.new()
-
-fn append(path: Path, text: Str) { file_details.append(path, text, 0o644) }
-fn touch(path: Path) { append(path, "") }
-fn pause(time: Duration) { _ = tasks.sleep(time) }
 
 fn wait(line: Str, hold: Elapsed = 0s, timeout: Elapsed = 20s, command: Text? = none) -> Outcome {
   sim.set_max_delay(0ms)  // As on Linux, reading events that are already queued takes no wait.
@@ -123,7 +120,7 @@ test "the watches move down as folders appear, and back up as they go" {
       io.remove_tree("a")
       for folder in ["a", "a/b", "a/b/c"] {
         pause(100ms)
-        io.make_folders(system.any_path(folder))
+        io.make_folders(place(folder))
       }
     }
 
@@ -132,11 +129,6 @@ test "the watches move down as folders appear, and back up as they go" {
   })
 
   expect outcome.is_at(:succeeded, 1950ms)
-}
-
-fn repoint(link: Path, target: Path) {
-  file_details.make_symlink(target, "new-link")
-  io.rename("new-link", link)
 }
 
 test "the watches follow a link that's repointed at a folder that doesn't exist yet" {
@@ -314,8 +306,6 @@ table Handover           | is_fresh: Bool = false {
   in_new_folder          | true
 }
 
-fn rename(from: Path, to: Path) { io.rename(from, to, durable: false) }
-
 // No time passes, and so no check is made, except in a `pause`.
 fn hand_over(how: Handover) {
   append("copy", "10:00 READY\n")
@@ -340,8 +330,7 @@ fn hand_over(how: Handover) {
     :behind_new_link => {
       target = "next.{io.list_names("logs").size}"
       rename("copy", "logs/{target}")
-      file_details.make_symlink(system.any_path(target), "logs/link")
-      rename("logs/link", "logs/log")
+      repoint("logs/log", place(target), durable: false)
     }
     else => rename("copy", "logs/log")
   }
@@ -471,8 +460,6 @@ table Switch          | path: Str         | first: Str = "first" {
   moved_to_new_folder | "top/release/log" | "top/release"
 }
 
-fn place(text: Str) -> Path { system.any_path(text) }
-
 fn Switch.to(self, next: Str, gap: Duration) {
   (link, target) = match self {
     :link_renamed_over | :link_made_again => ("current", copy next)
@@ -482,10 +469,8 @@ fn Switch.to(self, next: Str, gap: Duration) {
 
   away = place("before.{next}")
   match self {
-    :link_renamed_over | :own_link_renamed => {
-      file_details.make_symlink(place(target), "new-link")
-      return rename("new-link", place(link))
-    }
+    :link_renamed_over | :own_link_renamed =>
+      return repoint(place(link), place(target), durable: false)
     :link_made_again | :own_link_made_again => io.remove(place(link), durable: false)
     :link_in_new_folder | :moved_to_new_folder => {
       parent = place(@path.cut('/').0)
@@ -569,12 +554,7 @@ test "so may one in folders that are made afresh, or made where a link already l
   repoint("current", "first")
   is_switched = each(true, false)
   outcome = wait_during("gains current/logs/log READY", 0s, () => {
-    if is_switched {
-      file_details.make_symlink("next", "new-link")
-      rename("new-link", "current")
-    } else {
-      rename("first", "away")
-    }
+    if is_switched { repoint("current", "next", durable: false) } else { rename("first", "away") }
 
     make_release(if is_switched { "next/logs" } else { "first/logs" }, "READY\n")
   })
@@ -593,8 +573,7 @@ test "a shared log's old line isn't new after a switch, a cleanup and an edit, i
   edited_at = each(0..3)
   outcome = wait_during("gains current/log READY", 0s, () => {
     if edited_at == 0 { edit_with_backup() }
-    file_details.make_symlink("two", "new-link")
-    rename("new-link", "current")
+    repoint("current", "two", durable: false)
     if edited_at == 1 { edit_with_backup() }
     for name in ["one/log", "one"] { io.remove(place(name), durable: false) }
     if edited_at == 2 { edit_with_backup() }
@@ -632,8 +611,8 @@ test "so does a file, or a folder above it, that goes and comes back" {
   touch("a/b/ready")
   moved = each("a", "a/b", "a/b/ready")
   outcome = wait_during("exists a/b/ready", 3s, () => {
-    io.rename(system.any_path(moved), "away")
-    io.rename("away", system.any_path(moved))
+    io.rename(place(moved), "away")
+    io.rename("away", place(moved))
   })
 
   expect outcome.is_at(:succeeded, 4250ms)
@@ -705,8 +684,7 @@ fn Releases.apply(edit self, deed: Deed) {
   match deed {
     :switch_to(release) => {
       target = if @reach is :by_file { "{release.name}/file" } else { copy release.name }
-      file_details.make_symlink(system.any_path(target), "new-link")
-      rename("new-link", "current")
+      repoint("current", place(target), durable: false)
       @current = release
     }
     :spoil(release) | :mend(release) => {
@@ -791,8 +769,7 @@ test "a file that both releases lead to can still lapse just after a switch" {
 
   repoint("current", "one")
   outcome = wait_during("exists current/ready", 3s, () => {
-    file_details.make_symlink("two", "new-link")
-    rename("new-link", "current")
+    repoint("current", "two", durable: false)
     io.remove("ready", durable: false)
     touch("ready")
   })
@@ -827,7 +804,7 @@ test "whatever takes a path's name is a lapse just if the path then exists" {
       pause(1250ms)
       put(occupant, if is_renamed { "new" } else { "name" })
       if is_renamed { rename("new", "name") }
-      found = file_details.metadata(system.any_path(path), follow: true) is not none
+      found = file_details.metadata(place(path), follow: true) is not none
 
       // A lapse is over at once, by the loss of the name or of what it leads to.
       if found and occupant is :good_link and loses_target {
@@ -854,10 +831,6 @@ test "a marker is fresh once it's made or replaced, and renaming another over it
   })
 
   expect outcome.is_at(:succeeded, 4250ms)
-}
-
-fn set_time(path: Path, time: Moment) {
-  file_details.set_times(path, system.FileTime.of(time), system.FileTime.of(time))
 }
 
 test "a touch or a write is noticed at once, and another is no lapse" {
@@ -1374,7 +1347,7 @@ test "whatever other files do, the wait ends within half a second of its time" {
 
 test "and a lapse among busy writers still restarts the holding period" {
   io.make_folders("run")
-  for name in ["ready", "run/ready"] { touch(system.any_path(name)) }
+  for name in ["ready", "run/ready"] { touch(place(name)) }
   load = Load { kind: :written, overflows: each(true, false) }
   (line, name) = each(
     ("exists ready", "ready"),
@@ -1390,8 +1363,8 @@ test "and a lapse among busy writers still restarts the holding period" {
       touch("lock")
       io.remove("lock", durable: false)
     } else {
-      rename(system.any_path(name), "away")
-      rename("away", system.any_path(name))
+      rename(place(name), "away")
+      rename("away", place(name))
     }
   })
 
