@@ -7,8 +7,9 @@ import system { Disks, FakeDisk, FakeLog }
 import tasks
 import unix { FakeWatch }
 import ./disk { append, pause, place, rename, repoint, set_time, touch }
+import ./meddler { Plot, meddler }
 import ./parse
-import ./shell { expect_launch, first_pid }
+import ./shell { expect_launch }
 
 with Fs, Disk, Disks, FileInfo, FileControl = FakeDisk.new(),
   Watch = FakeWatch.new(),
@@ -195,24 +196,9 @@ test "the start is announced once, when a new log's stamp can no longer be too e
   expect times is [time] and 20ms <= time <= 100ms
 }
 
-// Makes the first look at a file take a while, as a slow disk does.
-shared type SlowStart { has_stalled: Bool = false }
-
-SlowStart is FileInfo {
-  fn stat(edit self, at: system.At, follow: Bool) -> FileInfo.stat {
-    if not @has_stalled { sim.block_core(50ms) }
-    @has_stalled = true
-    FileInfo.stat(at, follow)
-  }
-
-  forward stat_of, id_of, open_parent, read_folder, read_names, read_link_in, disk_space
-  forward get_attribute, read_attributes, check_access, has_writer_in, real_path_of, take_cause
-  forward forget_causes, are_new_files_private
-}
-
 test "that time counts from the last log's mark, however long the others took" {
   condition = parse.parse(["gains", "slow", "READY", "or", "gains", "log", "READY"])
-  with FileInfo = SlowStart {} {
+  with FileInfo = meddler(:stall, 0) {
     var waiter = Waiter.start(condition, 0s, 2s)
     marked = Clock.monotonic()
     var times = List<Duration>()
@@ -932,81 +918,6 @@ test "and with no old marker, so is any file that passes by" {
   expect outcome.is_at(:succeeded, 4250ms)
 }
 
-// Makes changes in the middle of a check. They begin just before the waiter's `at`th look at a
-// file, and go on for `gap` looks.
-shared type Meddler { at: Int, gap: Int, plot: Plot, here: io.Folder, looks: Int = 0 }
-
-type Plot =
-  | get_ready
-  | pass_the_lock
-  | swap_the_links
-  | fail_then_get_ready
-  | remake_the_log
-  | pass_the_time
-  | touch_both
-
-fn meddler(plot: Plot, at: Int, gap: Int = 1) -> Meddler {
-  Meddler { at, gap, plot, here: io.Folder.open_to_edit(".") }
-}
-
-// `io.rename` may wait, which a provider of FileInfo mustn't.
-fn rename_at_once(folder: io.Folder, from: Str, to: Str) {
-  expect FileControl.rename_new_in(folder.handle, from, folder.handle, to) == :done
-}
-
-fn set_time_at_once(folder: io.Folder, name: Str, seconds: Int) {
-  time = system.FileTime.of(Moment.from_seconds(seconds))
-  expect FileControl.set_times_in(folder.handle, name, time, time) == :done
-}
-
-Meddler is FileInfo {
-  fn stat(edit self, at: system.At, follow: Bool) -> FileInfo.stat {
-    @meddle() catch e { panic("couldn't change a file: {e}") }
-    FileInfo.stat(at, follow)
-  }
-
-  forward stat_of, id_of, open_parent, read_folder, read_names, read_link_in, disk_space
-  forward get_attribute, read_attributes, check_access, has_writer_in, real_path_of, take_cause
-  forward forget_causes, are_new_files_private
-}
-
-fn Meddler.meddle(edit self) fails io.Error {
-  is_first = @looks == @at
-  is_second = @looks == @at + @gap
-  @looks += 1
-  match @plot {
-    :get_ready => {
-      if is_first { rename_at_once(@here, "staged", "a") }
-      if is_second { touch("a/b/ready") }
-    }
-    :pass_the_lock => if @looks > @at and @looks <= @at + @gap {
-      (from, to) = if (@looks - @at) % 2 == 1 { ("one", "two") } else { ("two", "one") }
-      rename_at_once(@here, from, to)
-    }
-    :swap_the_links => if @looks > @at and @looks <= @at + @gap {
-      target: Path = if (@looks - @at) % 2 == 1 { "two" } else { "one" }
-      expect FileControl.symlink_in(target, @here.handle, "new-link") == :done
-      expect Fs.rename(:path("new-link"), :path("current")) == :done
-    }
-    :fail_then_get_ready => if is_first {
-      touch("failed")
-      touch("ready")
-    }
-    :remake_the_log => if is_first {
-      expect FileControl.remove_in(@here.handle, "log") == :done
-      append("log", "READY\n")
-    }
-    :pass_the_time => if @looks > @at and @looks <= @at + @gap {
-      (from, to) = if (@looks - @at) % 2 == 1 { ("two", "one") } else { ("one", "two") }
-      set_time_at_once(@here, from, 0)
-      set_time_at_once(@here, to, 1)
-    }
-    :touch_both => if Fs.files.has("busy") {
-      for name in ["one", "two"] { set_time_at_once(@here, name, @looks) }
-    }
-  }
-}
-
 test "a condition that becomes true at any point of the startup is seen at once" {
   io.make_folders("staged/b")
   with FileInfo = meddler(:get_ready, each(0..3), each(0..3)) {
@@ -1457,32 +1368,9 @@ test "so a job can be waited for, and a service that quits in the holding period
   expect run_app(line, 330ms, code, hold).is_at(verdict, 350ms)
 }
 
-// Just before the waiter's `at`th look at a file after the launch, the command logs its last words
-// and is killed.
-shared type Crasher { at: Int, looks: Int = 0 }
-
-Crasher is FileInfo {
-  fn stat(edit self, at: system.At, follow: Bool) -> FileInfo.stat {
-    if Scripts.child_with_pid(first_pid) is some(child) {
-      if @looks == @at {
-        append("log", "FATAL\n") catch e { panic("couldn't change a file: {e}") }
-        expect Exec.signal(child, :kill, false) == :done
-      }
-
-      @looks += 1
-    }
-
-    FileInfo.stat(at, follow)
-  }
-
-  forward stat_of, id_of, open_parent, read_folder, read_names, read_link_in, disk_space
-  forward get_attribute, read_attributes, check_access, has_writer_in, real_path_of, take_cause
-  forward forget_causes, are_new_files_private
-}
-
 test "wherever in a check the command is killed, that wins and its last words are read" {
   touch("log")
-  with FileInfo = Crasher { at: each(0..4) } {
+  with FileInfo = meddler(:crash, each(0..4)) {
     outcome = run_app("gains log FATAL or exists .", 1h)
     expect outcome.is_at(:failed, 20ms) and outcome.stage == :killed(9)
     expect outcome.findings == [:known(true), :known(true)]
@@ -1491,7 +1379,7 @@ test "wherever in a check the command is killed, that wins and its last words ar
 
 test "a failure condition isn't made of `running` and a file that only changed at the end" {
   touch("log")
-  with FileInfo = Crasher { at: each(0..4) } {
+  with FileInfo = meddler(:crash, each(0..4)) {
     outcome = run_app("exists never unless running and gains log FATAL", 1h)
     expect outcome.findings == [:known(false), :known(false), :known(true)]
   }
