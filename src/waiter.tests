@@ -11,33 +11,7 @@ import ./meddler { Plot, meddler }
 import ./parse
 import ./shell { expect_launch }
 
-with Fs, Disk, Disks, FileInfo, FileControl = FakeDisk.new(),
-  Watch = FakeWatch.new(),
-  Log = FakeLog.new(),
-  Exec, Scripts = FakeExec.new(),
-  Net = FakeStreams.new()
-
-fn wait(line: Str, hold: Elapsed = 0s, timeout: Elapsed = 20s, command: Text? = none) -> Outcome {
-  sim.set_max_delay(0ms)  // As on Linux, reading events that are already queued takes no wait.
-  condition = parse.parse(line.words().map(word => copy word), command is not none)
-  var waiter = Waiter.start(condition, hold, timeout, command)
-  waiter.run(() => {})
-}
-
-fn wait_during(line: Str, hold: Elapsed = 0s, changes: concurrent fn() fails io.Error) -> Outcome {
-  tasks.all(
-    () => wait(line, hold),
-    () => {
-      pause(1250ms)
-      changes()
-    },
-  ).0
-}
-
-// This is far less than the time between rechecks, so only a watch can be so quick.
-fn Outcome.is_at(self, verdict: Verdict, time: Duration) -> Bool {
-  @verdict == verdict and time <= @elapsed <= time + 5ms
-}
+with waiter
 
 test "it succeeds when the last part becomes true" {
   touch("lock")
@@ -50,7 +24,7 @@ test "it succeeds when the last part becomes true" {
     append("log", "READY\n")
   })
 
-  expect outcome.is_at(:succeeded, 2250ms)
+  expect is_at(outcome, :succeeded, 2250ms)
 }
 
 test "a lapse restarts the holding period" {
@@ -60,7 +34,7 @@ test "a lapse restarts the holding period" {
     io.remove("lock")
   })
 
-  expect outcome.is_at(:succeeded, 5250ms)
+  expect is_at(outcome, :succeeded, 5250ms)
 }
 
 test "failure wins when one write meets both conditions" {
@@ -69,20 +43,20 @@ test "failure wins when one write meets both conditions" {
     append("log", "READY\nFATAL\n")
   })
 
-  expect outcome.is_at(:failed, 1250ms)
+  expect is_at(outcome, :failed, 1250ms)
 }
 
 test "a link to nothing neither exists nor is absent" {
   file_details.make_symlink("nowhere", "lock")
   outcome = wait("exists lock or absent lock")
-  expect outcome.is_at(:timed_out, 20s) and outcome.findings == [:known(false), :known(false)]
+  expect is_at(outcome, :timed_out, 20s) and outcome.findings == [:known(false), :known(false)]
 }
 
 test "a file that can't be examined isn't taken to be missing" {
   io.make_folders("private")
   file_details.chmod("private", 0)
   outcome = wait(each("absent private/x", "not exists private/x", "not gains private/x FATAL"))
-  expect outcome.is_at(:timed_out, 20s) and outcome.findings == [:unreadable(:denied)]
+  expect is_at(outcome, :timed_out, 20s) and outcome.findings == [:unreadable(:denied)]
   expect wait("exists . unless exists private/x").verdict == :timed_out
   expect wait("exists . or exists private/x").verdict == :succeeded
 }
@@ -96,7 +70,7 @@ test "a failure that's logged while the log can't be read still wins" {
     touch("ready")
   })
 
-  expect outcome.is_at(:failed, 2250ms)
+  expect is_at(outcome, :failed, 2250ms)
 }
 
 test "a log that's replaced before it can be read holds up success, with a warning" {
@@ -108,7 +82,7 @@ test "a log that's replaced before it can be read holds up success, with a warni
     touch("ready")
   })
 
-  expect outcome.is_at(:timed_out, 20s) and outcome.findings == [:known(true), :unsure]
+  expect is_at(outcome, :timed_out, 20s) and outcome.findings == [:known(true), :unsure]
   expect Log.lines == [
     `files-agree: can't examine "log" (access is denied)`,
     `files-agree: can't tell what "log" gained while unreadable, or in a rewrite`,
@@ -129,7 +103,7 @@ test "the watches move down as folders appear, and back up as they go" {
     touch("a/b/c/ready")
   })
 
-  expect outcome.is_at(:succeeded, 1950ms)
+  expect is_at(outcome, :succeeded, 1950ms)
 }
 
 test "the watches follow a link that's repointed at a folder that doesn't exist yet" {
@@ -144,20 +118,20 @@ test "the watches follow a link that's repointed at a folder that doesn't exist 
     touch("two/ready")
   })
 
-  expect outcome.is_at(:succeeded, 1450ms)
+  expect is_at(outcome, :succeeded, 1450ms)
 }
 
 test "renaming a distant ancestor is noticed" {
   io.make_folders("a/b/c")
   touch("a/b/c/lock")
-  expect wait_during("absent a/b/c/lock", 0s, () => io.rename("a", "z")).is_at(:succeeded, 1250ms)
+  expect is_at(wait_during("absent a/b/c/lock", 0s, () => io.rename("a", "z")), :succeeded, 1250ms)
 }
 
 test "a folder that becomes readable is noticed" {
   io.make_folders("private")
   file_details.chmod("private", 0)
   outcome = wait_during("absent private/lock", 0s, () => file_details.chmod("private", 0o755))
-  expect outcome.is_at(:succeeded, 1250ms)
+  expect is_at(outcome, :succeeded, 1250ms)
 }
 
 test "without watches it polls" {
@@ -220,7 +194,7 @@ test "each problem gets one warning" {
 test "it recovers when the watcher can't be opened, or breaks" {
   Watch.open.answer_next(:failed(:too_many))
   Watch.read.answer_next(:failed(:other))
-  expect wait_during("exists ready", 0s, () => touch("ready")).is_at(:succeeded, 1250ms)
+  expect is_at(wait_during("exists ready", 0s, () => touch("ready")), :succeeded, 1250ms)
 }
 
 test "a change that isn't reported is found within a second" {
@@ -235,7 +209,7 @@ test "a log that's made again between two checks may repeat its old text" {
     append("log", "READY\n")
   })
 
-  expect outcome.is_at(:succeeded, 1250ms)
+  expect is_at(outcome, :succeeded, 1250ms)
 }
 
 test "a copy that's renamed over the log stays old when its folder goes and comes back" {
@@ -248,7 +222,7 @@ test "a copy that's renamed over the log stays old when its folder goes and come
     io.rename("away", "logs")
   })
 
-  expect outcome.is_at(:timed_out, 20s)
+  expect is_at(outcome, :timed_out, 20s)
 }
 
 // As `sed -i.bak` does, if `gap` is zero.
@@ -272,7 +246,7 @@ test "an edit with a backup leaves the old lines old, and one that's repeated la
     append("log", "10:00 READY\n")
   })
 
-  expect outcome.is_at(verdict, 2250ms + gap)
+  expect is_at(outcome, verdict, 2250ms + gap)
 }
 
 // The ways for another file with the same text to take the log's name.
@@ -340,7 +314,7 @@ test "a repeated line counts just when a log starts afresh" (
   })
 
   if handovers.find_where(how => how.is_fresh) is some(step) {
-    expect outcome.is_at(:succeeded, 1250ms + 1s * step)
+    expect is_at(outcome, :succeeded, 1250ms + 1s * step)
   } else {
     // A writer's log that no check saw may have had the line, and been what was copied.
     is_in_doubt = handovers.has(:raced_by_writer) or handovers.has(:behind_new_link)
@@ -416,7 +390,7 @@ test "lost events leave an edit with a backup in doubt, since a rotation may hav
 test "an edit with a backup doesn't restart the holding period" {
   make_old_log(each(true, false))
   how = each(Handover.backed_up, Handover.backed_up_slowly)
-  expect wait_during("not gains logs/log READY", 3s, () => hand_over(how)).is_at(:succeeded, 3s)
+  expect is_at(wait_during("not gains logs/log READY", 3s, () => hand_over(how)), :succeeded, 3s)
 }
 
 test "a rollback to a release with an old log doesn't count, and a new release's own line does" {
@@ -431,7 +405,7 @@ test "a rollback to a release with an old log doesn't count, and a new release's
     repoint("current", "two")
   })
 
-  expect outcome.is_at(:succeeded, 2250ms)
+  expect is_at(outcome, :succeeded, 2250ms)
 }
 
 // The ways to bring the path to the release in the folder `next`, from the one in `first`.
@@ -545,7 +519,7 @@ test "so may one in folders that are made afresh, or made where a link already l
     make_release(if is_switched { "next/logs" } else { "first/logs" }, "READY\n")
   })
 
-  expect outcome.is_at(:succeeded, 1250ms)
+  expect is_at(outcome, :succeeded, 1250ms)
 }
 
 test "a shared log's old line isn't new after a switch, a cleanup and an edit, in any order" {
@@ -579,7 +553,7 @@ test "a lock that's taken and released between two checks restarts the holding p
       io.remove("lock")
     },
   )
-  expect outcome.is_at(:succeeded, 4250ms)
+  expect is_at(outcome, :succeeded, 4250ms)
 }
 
 test "so does a folder that comes and goes, however its path is spelled" {
@@ -589,7 +563,7 @@ test "so does a folder that comes and goes, however its path is spelled" {
     io.remove("lock", durable: false)
   })
 
-  expect outcome.is_at(:succeeded, 4250ms)
+  expect is_at(outcome, :succeeded, 4250ms)
 }
 
 test "so does a file, or a folder above it, that goes and comes back" {
@@ -601,7 +575,7 @@ test "so does a file, or a folder above it, that goes and comes back" {
     io.rename("away", place(moved))
   })
 
-  expect outcome.is_at(:succeeded, 4250ms)
+  expect is_at(outcome, :succeeded, 4250ms)
 }
 
 test "so does a gap between two alternatives" {
@@ -611,12 +585,12 @@ test "so does a gap between two alternatives" {
     touch("b")
   })
 
-  expect outcome.is_at(:succeeded, 4250ms)
+  expect is_at(outcome, :succeeded, 4250ms)
 }
 
 test "so do lost events" {
   outcome = wait_during("absent lock", 3s, () => Watch.emit(-1, :events_lost, false, 0, ""))
-  expect outcome.is_at(:succeeded, 4250ms)
+  expect is_at(outcome, :succeeded, 4250ms)
 }
 
 test "so does a watcher that breaks, since it takes its events with it" {
@@ -625,7 +599,7 @@ test "so does a watcher that breaks, since it takes its events with it" {
     touch("unrelated")
   })
 
-  expect outcome.is_at(:succeeded, 4250ms)
+  expect is_at(outcome, :succeeded, 4250ms)
 }
 
 test "changes that leave the condition true don't restart the holding period" {
@@ -644,7 +618,7 @@ test "changes that leave the condition true don't restart the holding period" {
     io.remove("flag")
   })
 
-  expect outcome.is_at(:succeeded, 3s)
+  expect is_at(outcome, :succeeded, 3s)
 }
 
 type Release = one | two
@@ -726,7 +700,7 @@ test "the holding period is restarted by what happens on the path, and by nothin
   )
 
   expect outcome.elapsed >= earliest
-  if not may_lapse { expect outcome.is_at(:succeeded, 3s) }
+  if not may_lapse { expect is_at(outcome, :succeeded, 3s) }
 }
 
 test "a change to a release is a lapse just if the path may have led there at the time" {
@@ -743,7 +717,7 @@ test "a change to a release is a lapse just if the path may have led there at th
     for deed in burst { later.apply(deed) }
   })
 
-  expect outcome.is_at(:succeeded, end)
+  expect is_at(outcome, :succeeded, end)
 }
 
 test "a file that both releases lead to can still lapse just after a switch" {
@@ -760,7 +734,7 @@ test "a file that both releases lead to can still lapse just after a switch" {
     touch("ready")
   })
 
-  expect outcome.is_at(:succeeded, 4250ms)
+  expect is_at(outcome, :succeeded, 4250ms)
 }
 
 type Occupant = file | folder | broken_link | link_into_nowhere | link_through_file | good_link
@@ -804,7 +778,7 @@ test "whatever takes a path's name is a lapse just if the path then exists" {
     () => wait(line, 3s),
   )
 
-  expect outcome.is_at(:succeeded, if exists { 4250ms } else { 3s })
+  expect is_at(outcome, :succeeded, if exists { 4250ms } else { 3s })
 }
 
 test "a marker is fresh once it's made or replaced, and renaming another over it is no lapse" {
@@ -816,7 +790,7 @@ test "a marker is fresh once it's made or replaced, and renaming another over it
     }
   })
 
-  expect outcome.is_at(:succeeded, 4250ms)
+  expect is_at(outcome, :succeeded, 4250ms)
 }
 
 test "a touch or a write is noticed at once, and another is no lapse" {
@@ -831,7 +805,7 @@ test "a touch or a write is noticed at once, and another is no lapse" {
     }
   })
 
-  expect outcome.is_at(:succeeded, 4250ms) and Log.lines.is_empty()
+  expect is_at(outcome, :succeeded, 4250ms) and Log.lines.is_empty()
 }
 
 test "so is a name that comes or goes in a marker that's a folder" {
@@ -842,7 +816,7 @@ test "so is a name that comes or goes in a marker that's a folder" {
     if is_added { touch("run/new") } else { io.remove("run/old") }
   })
 
-  expect outcome.is_at(:succeeded, 1250ms)
+  expect is_at(outcome, :succeeded, 1250ms)
 }
 
 test "a marker that may be old holds up success, with a warning" {
@@ -851,7 +825,7 @@ test "a marker that may be old holds up success, with a warning" {
   file_details.chmod("run", 0)
   line = each("fresh run/ready", "not fresh run/ready")
   outcome = wait_during(line, 0s, () => file_details.chmod("run", 0o755))
-  expect outcome.is_at(:timed_out, 20s) and outcome.findings == [:unsure]
+  expect is_at(outcome, :timed_out, 20s) and outcome.findings == [:unsure]
   expect Log.lines.last()
     == `files-agree: can't tell if "run/ready" is fresh, since it couldn't be examined at the start`
 }
@@ -865,7 +839,7 @@ test "a busy marker doesn't get a check for each write" {
     }
   })
 
-  expect outcome.is_at(:succeeded, 1350ms) and Watch.add.calls.size < 60
+  expect is_at(outcome, :succeeded, 1350ms) and Watch.add.calls.size < 60
 }
 
 test "a fresh marker that goes and comes back between two checks restarts the holding period" {
@@ -877,7 +851,7 @@ test "a fresh marker that goes and comes back between two checks restarts the ho
     rename("away", "ready")
   })
 
-  expect outcome.is_at(:succeeded, 5250ms)
+  expect is_at(outcome, :succeeded, 5250ms)
 }
 
 test "an old marker that goes and comes back is never fresh, and that's no lapse" {
@@ -891,7 +865,7 @@ test "an old marker that goes and comes back is never fresh, and that's no lapse
     }
   })
 
-  expect outcome.is_at(:succeeded, 3s) and outcome.unchanged == Set.of([1])
+  expect is_at(outcome, :succeeded, 3s) and outcome.unchanged == Set.of([1])
 }
 
 test "but a new one that comes and goes between two checks is" {
@@ -905,7 +879,7 @@ test "but a new one that comes and goes between two checks is" {
     rename("away", "failed")
   })
 
-  expect outcome.is_at(:succeeded, 4250ms)
+  expect is_at(outcome, :succeeded, 4250ms)
 }
 
 test "and with no old marker, so is any file that passes by" {
@@ -915,13 +889,13 @@ test "and with no old marker, so is any file that passes by" {
     rename("failed", "away")
   })
 
-  expect outcome.is_at(:succeeded, 4250ms)
+  expect is_at(outcome, :succeeded, 4250ms)
 }
 
 test "a condition that becomes true at any point of the startup is seen at once" {
   io.make_folders("staged/b")
   with FileInfo = meddler(:get_ready, each(0..3), each(0..3)) {
-    expect wait("exists a/b/ready").is_at(:succeeded, 0s)
+    expect is_at(wait("exists a/b/ready"), :succeeded, 0s)
   }
 }
 
@@ -965,17 +939,6 @@ test "nor does a lock that's passed to and fro in a folder that can't be watched
   touch("one")
   with FileInfo = meddler(:pass_the_lock, 1, 4) {
     expect wait("absent two and absent one").verdict == :timed_out
-  }
-}
-
-type Blindness = no_watcher | no_watches | one_watch | first_folders_denied
-
-fn hinder_watches(blindness: Blindness) {
-  match blindness {
-    :no_watcher => for _ in 0..200 { Watch.open.answer_next(:failed(:too_many)) }
-    :no_watches => Fs.max_watches = 0
-    :one_watch => Fs.max_watches = 1
-    :first_folders_denied => for _ in 0..6 { Watch.add.answer_next(:failed(:denied)) }
   }
 }
 
@@ -1026,7 +989,7 @@ test "once markers have been fresh together, touching them during every check is
       append("one", "more")
     })
 
-    expect outcome.is_at(:succeeded, 2250ms) and FileInfo.looks > 1000
+    expect is_at(outcome, :succeeded, 2250ms) and FileInfo.looks > 1000
   }
 }
 
@@ -1084,7 +1047,7 @@ test "failure wins wherever in a check both conditions come to be met" {
       "exists ready unless exists failed",
       "absent failed and exists ready unless exists failed",
     )
-    expect wait(line).is_at(:failed, 0s)
+    expect is_at(wait(line), :failed, 0s)
   }
 }
 
@@ -1098,7 +1061,7 @@ test "a link that's repointed in the middle of a check isn't a lapse" {
 
   // These looks come after the first check, which begins the holding period.
   with FileInfo = meddler(:swap_the_links, each(16..32), each(1, 2)) {
-    expect wait("exists current/ready and absent current/lock", 3s).is_at(:succeeded, 3s)
+    expect is_at(wait("exists current/ready and absent current/lock", 3s), :succeeded, 3s)
   }
 }
 
@@ -1106,9 +1069,9 @@ test "a path that never keeps still doesn't hold up the timeout, or a condition 
   for folder in ["one", "two"] { io.make_folders("./{folder}") }
   repoint("current", "one")
   with FileInfo = meddler(:swap_the_links, 0, 1000) {
-    expect wait("exists current and exists .", timeout: 0s).is_at(:succeeded, 0s)
+    expect is_at(wait("exists current and exists .", timeout: 0s), :succeeded, 0s)
     outcome = wait("absent current/a and absent current/b", timeout: 0s)
-    expect outcome.is_at(:timed_out, 0s) and outcome.findings == [:changing, :changing]
+    expect is_at(outcome, :timed_out, 0s) and outcome.findings == [:changing, :changing]
   }
 }
 
@@ -1117,7 +1080,7 @@ test "a pass that finds the failure isn't abandoned, though other paths moved" {
   repoint("current", "one")
   touch("failed")
   with FileInfo = meddler(:swap_the_links, 0, 1000) {
-    expect wait("exists current/a or exists current/b unless exists failed").is_at(:failed, 0s)
+    expect is_at(wait("exists current/a or exists current/b unless exists failed"), :failed, 0s)
 
     // One pass, and two retraces. Each adds this folder, and the two that the link leads to.
     expect Watch.add.calls.size == 3 * 3
@@ -1135,7 +1098,7 @@ test "a log that's made again in the middle of a check may repeat its old text" 
 test "and that check doesn't take it to be free of the phrase" {
   append("log", "READY\n")
   with FileInfo = meddler(:remake_the_log, each(3..10)) {
-    expect wait("exists . unless gains log READY").is_at(:failed, 0s)
+    expect is_at(wait("exists . unless gains log READY"), :failed, 0s)
   }
 }
 
@@ -1322,12 +1285,12 @@ fn run_app(
 test "a condition that's true already doesn't skip the launch, and is held from then" {
   hold = each(0s, 2s)
   outcome = run_app("exists .", 1h, hold: hold)
-  expect outcome.is_at(:succeeded, 20ms + hold) and outcome.stage is :running(_)
+  expect is_at(outcome, :succeeded, 20ms + hold) and outcome.stage is :running(_)
   expect Exec.calls == [["/bin/sh", "-c", "./app"]]
 }
 
 test "nothing is launched if the wait fails or times out first" {
-  expect wait("exists . unless exists .", command: "./app").is_at(:failed, 0s)
+  expect is_at(wait("exists . unless exists .", command: "./app"), :failed, 0s)
   outcome = wait("exists .", timeout: each(5ms, 20ms), command: "./app")
   expect outcome.verdict == :timed_out and outcome.stage is :not_launched
   expect Exec.calls.is_empty()
@@ -1345,18 +1308,18 @@ test "nor if the start can't be announced, or time runs out while it is" {
 test "a command that fails ends the wait at once, even in the holding period" {
   if each(true, false) { hinder_watches(each(Blindness.all)) }
   outcome = run_app(each("exists never", "exists ."), 330ms, code: 3, hold: 2s)
-  expect outcome.is_at(:failed, 350ms) and outcome.stage == :exited(3)
+  expect is_at(outcome, :failed, 350ms) and outcome.stage == :exited(3)
 }
 
 test "after exit 0 the wait goes on, with no lapse and no busy loop" {
   outcome = run_app("exists .", 330ms, hold: 2s)
-  expect outcome.is_at(:succeeded, 2020ms) and outcome.stage == :exited(0)
+  expect is_at(outcome, :succeeded, 2020ms) and outcome.stage == :exited(0)
   expect Watch.add.calls.size < 20
 }
 
 test "running is unknown before the launch, true until the command ends, and then false" {
   expect wait("running", timeout: 5ms, command: "./app").findings == [:not_launched]
-  expect run_app("running", 330ms).is_at(:succeeded, 20ms)
+  expect is_at(run_app("running", 330ms), :succeeded, 20ms)
 }
 
 test "so a job can be waited for, and a service that quits in the holding period fails" {
@@ -1365,14 +1328,14 @@ test "so a job can be waited for, and a service that quits in the holding period
     ("exists . and not running", 0s, 3, Verdict.failed),
     ("exists . unless not running", 2s, 0, Verdict.failed),
   )
-  expect run_app(line, 330ms, code, hold).is_at(verdict, 350ms)
+  expect is_at(run_app(line, 330ms, code, hold), verdict, 350ms)
 }
 
 test "wherever in a check the command is killed, that wins and its last words are read" {
   touch("log")
   with FileInfo = meddler(:crash, each(0..4)) {
     outcome = run_app("gains log FATAL or exists .", 1h)
-    expect outcome.is_at(:failed, 20ms) and outcome.stage == :killed(9)
+    expect is_at(outcome, :failed, 20ms) and outcome.stage == :killed(9)
     expect outcome.findings == [:known(true), :known(true)]
   }
 }
@@ -1615,5 +1578,5 @@ test "a wait ends how and when a plain model says" (
 
   history = if app is some(given) { given.add_to(worlds) } else { worlds }
   (verdict, time) = predict(goal, failure, hold, app is not none, history)
-  expect outcome.is_at(verdict, time)
+  expect is_at(outcome, verdict, time)
 }
