@@ -3,8 +3,8 @@ import exec { FakeExec, Scripts }
 import io
 import sim
 import system { Disks, FakeDisk }
-import ./disk { append, touch }
-import ./shell { first_pid }
+import ../disk { append, touch }
+import ../shell { first_pid }
 
 with Fs, Disk, Disks, FileInfo, FileControl = FakeDisk.new(), Exec, Scripts = FakeExec.new()
 
