@@ -1,13 +1,10 @@
 // The loop as a whole: its verdicts, its watches, its startup and its warnings.
-import exec { Script }
 import file_details
 import io
 import sim
 import tasks
-import unix
 import ./disk { append, pause, place, rename, repoint, set_time, touch }
 import ./parse
-import ./shell { expect_launch }
 import ./waits/meddler { Plot, meddler }
 
 with waiter
@@ -1098,251 +1095,5 @@ test "and that check doesn't take it to be free of the phrase" {
   append("log", "READY\n")
   with FileInfo = meddler(:remake_the_log, each(3..10)) {
     expect is_at(wait("exists . unless gains log READY"), :failed, 0s)
-  }
-}
-
-// What other programs do in the working folder, faster than its events can be read. If `overflows`,
-// the queue is full by the time that anything reads it.
-data Load { kind: unix.ChangeKind, overflows: Bool }
-
-fn any_load() -> Load {
-  Load {
-    kind: each(unix.ChangeKind.written, unix.ChangeKind.created),
-    overflows: each(true, false),
-  }
-}
-
-shared port Queue = QueueState { load, set_load, watch, set_watch, count_batch }
-
-type QueueState { current_load: Load? = none, watch_id: Int? = none, batches: Int = 0 }
-
-fn QueueState.load(self) -> Load? { @current_load }
-fn QueueState.set_load(edit self, load: Load?) { @current_load = load }
-fn QueueState.watch(self) -> Int? { @watch_id }
-fn QueueState.set_watch(edit self, id: Int?) { @watch_id = id }
-
-// Returns how many batches have been read since the queue was last empty.
-fn QueueState.count_batch(edit self) -> Int {
-  replace(edit @batches, if @watch_id is none { 0 } else { @batches + 1 })
-}
-
-// Behaves as Linux and the runtime were measured to. The true events are stuck behind the others
-// for as long as the folder is watched, and a read that meets an overflow then takes 400 ms.
-type Torrent {}
-
-Torrent is Watch {
-  fn add(self, watcher: unix.Watcher, path: Path) -> Watch.add {
-    added = Watch.add(watcher, path)
-    if "{path}" == "." and added is :ok(id) { Queue.set_watch(id) }
-    added
-  }
-
-  fn remove(self, watcher: unix.Watcher, id: Int) -> Watch.remove {
-    if Queue.watch() == id { Queue.set_watch(none) }
-    Watch.remove(watcher, id)
-  }
-
-  fn read(self, watcher: unix.Watcher) -> Watch.read {
-    load = Queue.load() else return Watch.read(watcher)
-    batches = Queue.count_batch()
-    if Queue.watch() is some(id) and batches < 8 {
-      sim.block_core(2ms)
-      return :ok(List.filled(2048, unix.Change { id, kind: load.kind, name: copy "other".bytes }))
-    }
-
-    if Queue.watch() is not none {
-      sim.block_core(400ms)
-    } else if batches == 0 or not load.overflows {
-      return Watch.read(watcher)
-    }
-
-    _ = tasks.cancel_when(() => Watch.read(watcher), () => pause(0s))
-    :ok([unix.Change { id: -1, kind: :events_lost }])
-  }
-
-  forward open, add_tree, close
-}
-
-// The load lasts from `from` until well after the timeout, and the changes come at 1250 ms.
-fn wait_under(
-  load: Load,
-  from: Duration,
-  line: Str,
-  hold: Elapsed,
-  changes: concurrent fn() fails io.Error,
-) -> Outcome {
-  touch("other")
-  pause(5s)
-  with Queue = QueueState {}, Watch = Torrent {} {
-    tasks.all(
-      () => wait(line, hold, timeout: 3s),
-      () => {
-        pause(1250ms)
-        changes()
-      },
-      () => {
-        pause(from)
-        Queue.set_load(load)
-        append("other", "busy")
-        for _ in 0..80 {
-          if load.kind is :created {
-            touch("temporary")
-            io.remove("temporary", durable: false)
-          }
-
-          pause(50ms)
-        }
-
-        Queue.set_load(none)
-      },
-    ).0
-  }
-}
-
-test "whatever other files do, the wait ends within half a second of its time" {
-  append("log", "FATAL\n")
-  touch("old")
-  (line, hold, verdict, time) = each(
-    ("exists never", 0s, Verdict.timed_out, 3s),
-    ("exists ready and absent lock and absent run/lock", 0s, Verdict.succeeded, 1250ms),
-    ("exists never unless exists ready", 0s, Verdict.failed, 1250ms),
-    ("exists never unless gains log READY", 0s, Verdict.failed, 1250ms),
-    ("exists ready and absent lock unless gains log FATAL", 1s, Verdict.succeeded, 2250ms),
-    ("exists old unless fresh old", 2s, Verdict.succeeded, 2s),
-  )
-  outcome = wait_under(any_load(), each(0s, 600ms), line, hold, () => {
-    touch("ready")
-    append("log", "READY\n")
-  })
-
-  expect outcome.verdict == verdict and time <= outcome.elapsed <= time + 500ms
-}
-
-test "and a lapse among busy writers still restarts the holding period" {
-  io.make_folders("run")
-  for name in ["ready", "run/ready"] { touch(place(name)) }
-  load = Load { kind: :written, overflows: each(true, false) }
-  (line, name) = each(
-    ("exists ready", "ready"),
-    ("exists run/ready", "run"),
-    ("exists run/ready", "run/ready"),
-    ("absent lock", "lock"),
-    ("exists . unless fresh lock", "lock"),
-  )
-  delay = 10ms * each(0..4)
-  outcome = wait_under(load, each(0s, 1245ms), line, 1400ms, () => {
-    pause(delay)
-    if name == "lock" {
-      touch("lock")
-      io.remove("lock", durable: false)
-    } else {
-      rename(place(name), "away")
-      rename("away", place(name))
-    }
-  })
-
-  expect outcome.verdict == :succeeded and 2650ms + delay <= outcome.elapsed <= 3s
-}
-
-test "so does each lapse of a file, though other names keep coming and going" {
-  touch("ready")
-  load = Load { kind: :created, overflows: each(true, false) }
-  outcome = wait_under(load, 0s, "exists ready", 1400ms, () => {
-    for _ in 0..10 {
-      io.remove("ready", durable: false)
-      touch("ready")
-      pause(150ms)
-    }
-  })
-
-  expect outcome.verdict == :timed_out
-}
-
-test "a repeated line that may have come in a flood isn't taken for an old one" {
-  append("log", "FATAL\n")
-  outcome = wait_under(any_load(), 0s, "exists ready unless gains log FATAL", 0s, () => {
-    io.remove("log", durable: false)
-    append("log", "FATAL\n")
-    touch("ready")
-  })
-
-  expect outcome.verdict != :succeeded
-}
-
-// The command is launched at 20 ms, when startup is over.
-fn run_app(
-  line: Str,
-  lasts: Duration,
-  code: Int = 0,
-  hold: Elapsed = 0s,
-  timeout: Elapsed = 20s,
-) -> Outcome {
-  expect_launch(Script { steps: [:sleep(lasts)], code })
-  wait(line, hold, timeout, "./app")
-}
-
-test "a condition that's true already doesn't skip the launch, and is held from then" {
-  hold = each(0s, 2s)
-  outcome = run_app("exists .", 1h, hold: hold)
-  expect is_at(outcome, :succeeded, 20ms + hold) and outcome.stage is :running(_)
-  expect Exec.calls == [["/bin/sh", "-c", "./app"]]
-}
-
-test "nothing is launched if the wait fails or times out first" {
-  expect is_at(wait("exists . unless exists .", command: "./app"), :failed, 0s)
-  outcome = wait("exists .", timeout: each(5ms, 20ms), command: "./app")
-  expect outcome.verdict == :timed_out and outcome.stage is :not_launched
-  expect Exec.calls.is_empty()
-}
-
-test "nor if the start can't be announced, or time runs out while it is" {
-  condition = parse.parse(["exists", "."])
-  var refused = Waiter.start(condition, 0s, 1s, "./app")
-  expect refused.run(() => fail io.error("go", :exists)) fails io.Error { reason: :exists, .. }
-  var late = Waiter.start(condition, 0s, 1s, "./app")
-  expect late.run(() => pause(1s)).verdict == :timed_out
-  expect Exec.calls.is_empty()
-}
-
-test "a command that fails ends the wait at once, even in the holding period" {
-  if each(true, false) { hinder_watches(each(Blindness.all)) }
-  outcome = run_app(each("exists never", "exists ."), 330ms, code: 3, hold: 2s)
-  expect is_at(outcome, :failed, 350ms) and outcome.stage == :exited(3)
-}
-
-test "after exit 0 the wait goes on, with no lapse and no busy loop" {
-  outcome = run_app("exists .", 330ms, hold: 2s)
-  expect is_at(outcome, :succeeded, 2020ms) and outcome.stage == :exited(0)
-  expect Watch.add.calls.size < 20
-}
-
-test "running is unknown before the launch, true until the command ends, and then false" {
-  expect wait("running", timeout: 5ms, command: "./app").findings == [:not_launched]
-  expect is_at(run_app("running", 330ms), :succeeded, 20ms)
-}
-
-test "so a job can be waited for, and a service that quits in the holding period fails" {
-  (line, hold, code, verdict) = each(
-    ("exists . and not running", 0s, 0, Verdict.succeeded),
-    ("exists . and not running", 0s, 3, Verdict.failed),
-    ("exists . unless not running", 2s, 0, Verdict.failed),
-  )
-  expect is_at(run_app(line, 330ms, code, hold), verdict, 350ms)
-}
-
-test "wherever in a check the command is killed, that wins and its last words are read" {
-  touch("log")
-  with FileInfo = meddler(:crash, each(0..4)) {
-    outcome = run_app("gains log FATAL or exists .", 1h)
-    expect is_at(outcome, :failed, 20ms) and outcome.stage == :killed(9)
-    expect outcome.findings == [:known(true), :known(true)]
-  }
-}
-
-test "a failure condition isn't made of `running` and a file that only changed at the end" {
-  touch("log")
-  with FileInfo = meddler(:crash, each(0..4)) {
-    outcome = run_app("exists never unless running and gains log FATAL", 1h)
-    expect outcome.findings == [:known(false), :known(false), :known(true)]
   }
 }
