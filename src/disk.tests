@@ -23,3 +23,11 @@ pub fn repoint(link: Path, target: Path, durable: Bool = true) {
   file_details.make_symlink(target, "{link}.new")
   io.rename("{link}.new", link, durable: durable)
 }
+
+// As `sed -i.bak` does to the file `log`, if `gap` is zero.
+pub fn edit_with_backup(gap: Duration = 0s) {
+  append("copy", io.read_text("log").replace("key=1", "key=x"))
+  io.rename("log", "log.bak", durable: false)
+  if gap > 0s { pause(gap) }
+  io.rename("copy", "log", durable: false)
+}

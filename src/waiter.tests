@@ -57,34 +57,6 @@ test "a file that can't be examined isn't taken to be missing" {
   expect wait("exists . or exists private/x").verdict == :succeeded
 }
 
-test "a failure that's logged while the log can't be read still wins" {
-  file_details.append("log", "", 0o200)
-  outcome = wait_during("exists ready unless gains log FATAL", 0s, () => {
-    append("log", "FATAL\n")
-    pause(1s)
-    file_details.chmod("log", 0o644)
-    touch("ready")
-  })
-
-  expect is_at(outcome, :failed, 2250ms)
-}
-
-test "a log that's replaced before it can be read holds up success, with a warning" {
-  file_details.append("log", "", 0o200)
-  outcome = wait_during("exists ready unless gains log FATAL", 0s, () => {
-    append("log", "FATAL\n")
-    io.remove("log")
-    append("log", "other text\n")
-    touch("ready")
-  })
-
-  expect is_at(outcome, :timed_out, 20s) and outcome.findings == [:known(true), :unsure]
-  expect Log.lines == [
-    `files-agree: can't examine "log" (access is denied)`,
-    `files-agree: can't tell what "log" gained while unreadable, or in a rewrite`,
-  ]
-}
-
 test "the watches move down as folders appear, and back up as they go" {
   outcome = wait_during("exists a/b/c/ready", 0s, () => {
     for _ in 0..2 {
@@ -137,27 +109,6 @@ test "without watches it polls" {
   expect outcome.verdict == :succeeded and 1250ms <= outcome.elapsed <= 1350ms
 }
 
-test "a busy log neither holds up success nor gets a check for each write" {
-  outcome = wait_during("exists . unless gains log FATAL", 1300ms, () => {
-    for _ in 0..200 {
-      append("log", "busy\n")
-      _ = Timer.sleep(500us)
-    }
-  })
-
-  expect outcome.verdict == :succeeded and 1300ms <= outcome.elapsed <= 1310ms
-  expect Watch.add.calls.size < 20
-}
-
-test "a log that hasn't been read to its end by the timeout isn't free of the phrase" {
-  touch("log")
-  condition = parse.parse(["exists", ".", "unless", "gains", "log", "FATAL"])
-  var waiter = Waiter.start(condition, 0s, 0s)
-  append("log", ".".repeat(3 << 20) + "FATAL")
-  outcome = waiter.run(() => {})
-  expect outcome.verdict == :timed_out and outcome.findings == [:known(true), :behind]
-}
-
 test "the start is announced once, when a new log's stamp can no longer be too early" {
   var waiter = Waiter.start(parse.parse(["gains", "log", "READY"]), 0s, 2s)
   started = Clock.monotonic()
@@ -196,347 +147,6 @@ test "it recovers when the watcher can't be opened, or breaks" {
 test "a change that isn't reported is found within a second" {
   outcome = wait_during("exists ready", 0s, () => { Fs.files["ready"] = [] })
   expect outcome.verdict == :succeeded and 1250ms <= outcome.elapsed <= 2250ms
-}
-
-test "a log that's made again between two checks may repeat its old text" {
-  append("log", "READY\n")
-  outcome = wait_during("gains log READY", 0s, () => {
-    io.remove("log")
-    append("log", "READY\n")
-  })
-
-  expect is_at(outcome, :succeeded, 1250ms)
-}
-
-test "a copy that's renamed over the log stays old when its folder goes and comes back" {
-  io.make_folders("logs")
-  append("logs/log", "READY\n")
-  outcome = wait_during("gains logs/log READY", 0s, () => {
-    io.save("logs/log", "READY\n")
-    pause(1s)
-    io.rename("logs", "away")
-    io.rename("away", "logs")
-  })
-
-  expect is_at(outcome, :timed_out, 20s)
-}
-
-// As `sed -i.bak` does, if `gap` is zero.
-fn edit_with_backup(gap: Duration = 0s) {
-  append("copy", io.read_text("log").replace("key=1", "key=x"))
-  io.rename("log", "log.bak", durable: false)
-  if gap > 0s { pause(gap) }
-  io.rename("copy", "log", durable: false)
-}
-
-test "an edit with a backup leaves the old lines old, and one that's repeated later counts" {
-  append("log", "10:00 READY\nkey=1\n")
-  (line, verdict) = each(
-    ("gains log READY", Verdict.succeeded),
-    ("exists never unless gains log READY", Verdict.failed),
-  )
-  gap = each(0s, 100ms)
-  outcome = wait_during(line, 0s, () => {
-    edit_with_backup(gap)
-    pause(1s)
-    append("log", "10:00 READY\n")
-  })
-
-  expect is_at(outcome, verdict, 2250ms + gap)
-}
-
-// The ways for another file with the same text to take the log's name.
-table Handover           | is_fresh: Bool = false {
-  renamed_over
-  backed_up
-  backed_up_slowly
-  backup_removed_meanwhile
-  // A writer makes a log of its own between the two renames.
-  raced_by_writer
-  raced_slowly
-  // This one may be a copy or a fresh log.
-  behind_new_link
-  created_after_rotation | true
-  created_after_removal  | true
-  renamed_after_removal  | true
-  in_new_folder          | true
-}
-
-// No time passes, and so no check is made, except in a `pause`.
-fn hand_over(how: Handover) {
-  append("copy", "10:00 READY\n")
-  match how {
-    :renamed_over => {}
-    :created_after_removal | :renamed_after_removal => io.remove("logs/log", durable: false)
-    :in_new_folder => {
-      rename("logs", "./logs.{io.list_names(".").size}")
-      file_details.make_folder("logs", 0o755, durable: false)
-    }
-    else => rename("logs/log", "logs/log.bak")
-  }
-
-  if how is :backup_removed_meanwhile { io.remove("logs/log.bak", durable: false) }
-  if how is :raced_by_writer | :raced_slowly { append("logs/log", "other\n") }
-  if how is :backed_up_slowly | :backup_removed_meanwhile | :raced_slowly { pause(150ms) }
-  match how {
-    :created_after_rotation | :created_after_removal | :in_new_folder => {
-      append("logs/log", "10:00 READY\n")
-      io.remove("copy", durable: false)
-    }
-    :behind_new_link => {
-      target = "next.{io.list_names("logs").size}"
-      rename("copy", "logs/{target}")
-      repoint("logs/log", place(target), durable: false)
-    }
-    else => rename("copy", "logs/log")
-  }
-}
-
-fn make_old_log(is_linked: Bool, mode: Int = 0o644) {
-  io.make_folders("logs")
-  file_details.append(if is_linked { "logs/real" } else { "logs/log" }, "10:00 READY\n", mode)
-  if is_linked { file_details.make_symlink("real", "logs/log") }
-}
-
-type Handovers = List<Handover> where 1 <= it.size <= 4
-
-test "a repeated line counts just when a log starts afresh" (
-  handovers: Handovers,
-  is_linked: Bool,
-) {
-  make_old_log(is_linked)
-  outcome = wait_during("gains logs/log READY", 0s, () => {
-    for how in handovers { _ = tasks.all(() => hand_over(how), () => pause(1s)) }
-  })
-
-  if handovers.find_where(how => how.is_fresh) is some(step) {
-    expect is_at(outcome, :succeeded, 1250ms + 1s * step)
-  } else {
-    // A writer's log that no check saw may have had the line, and been what was copied.
-    is_in_doubt = handovers.has(:raced_by_writer) or handovers.has(:behind_new_link)
-    expect outcome.findings[0] == if is_in_doubt { :unsure } else { :known(false) }
-  }
-}
-
-test "two handovers with no check between them may leave a line unknown, but never misjudged" {
-  make_old_log(each(true, false))
-  (first, second) = (each(Handover.all), each(Handover.all))
-  outcome = wait_during("gains logs/log READY", 0s, () => {
-    hand_over(first)
-    hand_over(second)
-  })
-
-  // A fresh log that comes and goes between two checks needn't count.
-  if second.is_fresh or second is :behind_new_link { expect outcome.findings != [:known(false)] }
-  if second.is_fresh and second is not :in_new_folder { expect outcome.verdict == :succeeded }
-
-  // Once the writer's log has lasted a while, a copy that's made later is taken to be of that.
-  saw_fresh_log = first.is_fresh or first is :raced_slowly
-  if not saw_fresh_log and not second.is_fresh { expect outcome.verdict == :timed_out }
-}
-
-test "after a log that couldn't be read, a fresh log counts and a copy is unknown" {
-  make_old_log(each(true, false), mode: 0o200)
-  how = each(Handover.all)
-  outcome = wait_during("gains logs/log READY", 0s, () => hand_over(how))
-
-  // None of the old lines is known, so nothing behind a new link is in doubt.
-  is_new = how.is_fresh or how is :behind_new_link
-  expect outcome.findings[0] == if is_new { :known(true) } else { :unsure }
-}
-
-test "with no watch, a repeated line only counts if the looks show a fresh start" {
-  make_old_log(is_linked: false)
-  Fs.max_watches = 0
-  how = each(Handover.all)
-  outcome = wait_during("gains logs/log READY", 0s, () => hand_over(how))
-  expect outcome.findings[0] == match how {
-    // A look that finds neither a log nor its backup has seen a removal.
-    :backup_removed_meanwhile => :known(true)
-    :renamed_over | :created_after_removal | :renamed_after_removal => :known(false)
-    else => :unsure
-  }
-}
-
-test "a log that has been moved and linked back can be edited in its new place" {
-  append("log", "10:00 READY\n")
-  io.make_folders("logs")
-  if each(true, false) { Fs.max_watches = 0 }
-  outcome = wait_during("gains log READY", 0s, () => {
-    rename("log", "logs/log")
-    repoint("log", "logs/log")
-    pause(1s)
-    hand_over(:renamed_over)
-  })
-
-  expect outcome.findings == [:known(false)]
-}
-
-test "lost events leave an edit with a backup in doubt, since a rotation may have followed" {
-  make_old_log(is_linked: false)
-  outcome = wait_during("exists ready unless gains logs/log READY", 0s, () => {
-    hand_over(:backed_up)
-    Watch.emit(-1, :events_lost, false, 0, "")
-    touch("ready")
-  })
-
-  expect outcome.findings == [:known(true), :unsure]
-}
-
-test "an edit with a backup doesn't restart the holding period" {
-  make_old_log(each(true, false))
-  how = each(Handover.backed_up, Handover.backed_up_slowly)
-  expect is_at(wait_during("not gains logs/log READY", 3s, () => hand_over(how)), :succeeded, 3s)
-}
-
-test "a rollback to a release with an old log doesn't count, and a new release's own line does" {
-  io.make_folders("one")
-  append("one/log", "READY\n")
-  pause(5ms)
-  outcome = wait_during("gains current/log READY", 0s, () => {
-    repoint("current", "one")
-    pause(1s)
-    io.make_folders("two")
-    append("two/log", "10:05 READY\n")
-    repoint("current", "two")
-  })
-
-  expect is_at(outcome, :succeeded, 2250ms)
-}
-
-// The ways to bring the path to the release in the folder `next`, from the one in `first`.
-table Switch          | path: Str         | first: Str = "first" {
-  link_renamed_over   | "current/log"
-  link_made_again     | "current/log"
-  own_link_renamed    | "own"
-  own_link_made_again | "own"
-  link_in_new_folder  | "app/current/log"
-  folder_moved        | "first/log"
-  moved_after_removal | "first/log"
-  moved_to_new_folder | "top/release/log" | "top/release"
-}
-
-fn Switch.to(self, next: Str, gap: Duration) {
-  (link, target) = match self {
-    :link_renamed_over | :link_made_again => ("current", copy next)
-    :own_link_renamed | :own_link_made_again => ("own", "{next}/log")
-    else => ("app/current", "../{next}")
-  }
-
-  away = place("before.{next}")
-  match self {
-    :link_renamed_over | :own_link_renamed =>
-      return repoint(place(link), place(target), durable: false)
-    :link_made_again | :own_link_made_again => io.remove(place(link), durable: false)
-    :link_in_new_folder | :moved_to_new_folder => {
-      parent = place(@path.cut('/').0)
-      if io.exists(parent) { rename(parent, away) }
-      file_details.make_folder(parent, 0o755, durable: false)
-    }
-    :folder_moved => rename("first", away)
-    :moved_after_removal => for name in ["first/log", "first"] {
-      io.remove(place(name), durable: false)
-    }
-  }
-
-  if gap > 0s { pause(gap) }
-  if self is :folder_moved | :moved_after_removal | :moved_to_new_folder {
-    rename(place(next), place(@first))
-  } else {
-    file_details.make_symlink(place(target), place(link))
-  }
-}
-
-fn make_release(folder: Str, text: Str) {
-  io.make_folders(place(folder), durable: false)
-  append(place("{folder}/log"), text)
-}
-
-fn Switch.set_up(self, text: Str) {
-  make_release(@first, text)
-  if not io.exists(place(@path)) { @to("first", 0s) }
-  pause(1s)
-}
-
-test "no switch makes a known old line new, or hides a new one" {
-  set_time_limit(120s)
-  how = each(Switch.all)
-  how.set_up("10:00 READY\n")
-  if each(true, false) { Fs.max_watches = 0 }
-  gap = each(0s, 150ms)
-  has_detour = each(true, false)
-  (text, addition, finding) = each(
-    ("10:00 READY\nstarting\n", "", Finding.unsure),
-    ("edited\n10:00 READY, again\n", "", Finding.unsure),
-    ("10:00 READY\n", "10:00 READY\n", Finding.known(true)),
-    ("10:00 READY\n10:05 READY\n", "", Finding.known(true)),
-    ("10:00 READY\n00 READY\n", "", Finding.unsure),
-    ("00 READY\n", "", Finding.known(true)),
-    ("starting\n", "", Finding.known(false)),
-    ("starting\n10:00 REA", "DY\n", Finding.known(true)),
-  )
-  outcome = wait_during("gains {how.path} READY", 0s, () => {
-    make_release("other", "other\n")
-    make_release("next", text)
-    pause(10ms)
-    if has_detour {
-      how.to("other", gap)
-      pause(500ms)
-    }
-
-    how.to("next", gap)
-    pause(500ms)
-    append(place(how.path), addition)
-  })
-
-  expect outcome.findings == [finding]
-}
-
-test "a log that's created at its name after a switch may repeat an old line" {
-  how = each(Switch.all)
-  how.set_up("READY\n")
-  outcome = wait_during("gains {how.path} READY", 0s, () => {
-    io.make_folders("next")
-    how.to("next", 0s)
-    pause(100ms)
-    append(if how.path == "own" { "next/log" } else { place(how.path) }, "READY\n")
-  })
-
-  expect outcome.verdict == :succeeded
-}
-
-test "so may one in folders that are made afresh, or made where a link already leads" {
-  make_release("first/logs", "READY\n")
-  repoint("current", "first")
-  is_switched = each(true, false)
-  outcome = wait_during("gains current/logs/log READY", 0s, () => {
-    if is_switched { repoint("current", "next", durable: false) } else { rename("first", "away") }
-
-    make_release(if is_switched { "next/logs" } else { "first/logs" }, "READY\n")
-  })
-
-  expect is_at(outcome, :succeeded, 1250ms)
-}
-
-test "a shared log's old line isn't new after a switch, a cleanup and an edit, in any order" {
-  append("log", "key=1\nREADY\n")
-  for release in ["one", "two"] {
-    io.make_folders("./{release}")
-    file_details.make_symlink("../log", "./{release}/log")
-  }
-
-  repoint("current", "one")
-  edited_at = each(0..3)
-  outcome = wait_during("gains current/log READY", 0s, () => {
-    if edited_at == 0 { edit_with_backup() }
-    repoint("current", "two", durable: false)
-    if edited_at == 1 { edit_with_backup() }
-    for name in ["one/log", "one"] { io.remove(place(name), durable: false) }
-    if edited_at == 2 { edit_with_backup() }
-  })
-
-  // Until the last change on its way, the path may have led through the link that was removed.
-  expect outcome.findings[0] == if edited_at == 2 { :unsure } else { :known(false) }
 }
 
 // The changes that each of these tests makes are all over before the waiter next runs.
@@ -615,122 +225,6 @@ test "changes that leave the condition true don't restart the holding period" {
   })
 
   expect is_at(outcome, :succeeded, 3s)
-}
-
-type Release = one | two
-type Deed = switch_to(Release) | spoil(Release) | mend(Release) | remove(Release)
-type Deeds = List<Deed> where it.size <= 4
-type Deployment = List<Deeds> where it.size <= 3
-
-// How the condition reaches a release. If it `is_lock`, the release is good without its file.
-table Reach    | line: Str                 | is_lock: Bool = false {
-  by_folder    | "exists current/file"
-  by_file      | "exists current"
-  to_a_lock    | "absent current/file"     | true
-  to_a_failure | "not exists current/file" | true
-}
-
-data Releases { reach: Reach, current: Release = :one }
-
-fn Releases.is_good(self, release: Release) -> Bool {
-  io.exists("./{release.name}/file") != @reach.is_lock
-}
-
-fn Releases.apply(edit self, deed: Deed) {
-  match deed {
-    :switch_to(release) => {
-      target = if @reach is :by_file { "{release.name}/file" } else { copy release.name }
-      repoint("current", place(target), durable: false)
-      @current = release
-    }
-    :spoil(release) | :mend(release) => {
-      io.make_folders("./{release.name}", durable: false)
-      file: Path = "./{release.name}/file"
-      if (deed is :spoil(_)) == @reach.is_lock {
-        touch(file)
-      } else {
-        io.remove(file, durable: false)
-      }
-    }
-    :remove(release) => {
-      io.remove("./{release.name}/file", durable: false)
-      io.remove("./{release.name}", durable: false)
-    }
-  }
-}
-
-// No check comes between the deeds of one burst.
-test "the holding period is restarted by what happens on the path, and by nothing off it" (
-  reach: Reach,
-  bursts: Deployment,
-) {
-  var releases = Releases { reach }
-  for deed in [Deed.mend(:one), :mend(:two), :switch_to(:one)] { releases.apply(deed) }
-  ((earliest, may_lapse), outcome) = tasks.all(
-    () => {
-      var end = 3s, has_doubt = false
-      for number, burst in bursts {
-        pause(500ms)
-        var watched: Release? = releases.current
-
-        // A link that's repointed twice may have led anywhere in between.
-        if burst.count(deed => deed is :switch_to(_)) > 1 { has_doubt = true }
-        for deed in burst {
-          // A folder that's made during the burst has no watch yet.
-          if watched is some(release) and not io.exists("./{release.name}") { watched = none }
-          was_good = releases.is_good(releases.current)
-          releases.apply(deed)
-          if releases.is_good(releases.current) { continue }
-          has_doubt = true
-
-          // No watch sees what a link is repointed at until the next check.
-          if was_good and releases.current == watched and deed is not :switch_to(_) {
-            end = 3s + 500ms * (number + 1)
-          }
-        }
-      }
-
-      (end, has_doubt)
-    },
-    () => wait(reach.line, 3s),
-  )
-
-  expect outcome.elapsed >= earliest
-  if not may_lapse { expect is_at(outcome, :succeeded, 3s) }
-}
-
-test "a change to a release is a lapse just if the path may have led there at the time" {
-  var releases = Releases { reach: :to_a_lock }
-  for deed in [Deed.mend(:one), :mend(:two), :switch_to(:one)] { releases.apply(deed) }
-  (burst, end) = each(
-    ([Deed.switch_to(:two), :spoil(:one), :remove(:two), :mend(:two)], 3s),
-    ([Deed.spoil(:one), :mend(:one), :switch_to(:two), :remove(:one)], 4250ms),
-    ([Deed.switch_to(:two), :switch_to(:one), :spoil(:one), :mend(:one)], 4250ms),
-    ([Deed.switch_to(:one), :spoil(:one), :mend(:one), :switch_to(:two)], 4250ms),
-  )
-  outcome = wait_during(releases.reach.line, 3s, () => {
-    var later = copy releases
-    for deed in burst { later.apply(deed) }
-  })
-
-  expect is_at(outcome, :succeeded, end)
-}
-
-test "a file that both releases lead to can still lapse just after a switch" {
-  touch("ready")
-  for release in Release.all {
-    io.make_folders("./{release.name}")
-    file_details.make_symlink("../ready", "./{release.name}/ready")
-  }
-
-  repoint("current", "one")
-  outcome = wait_during("exists current/ready", 3s, () => {
-    repoint("current", "two", durable: false)
-    io.remove("ready", durable: false)
-    touch("ready")
-  })
-
-  expect is_at(outcome, :succeeded, 4250ms)
 }
 
 type Occupant = file | folder | broken_link | link_into_nowhere | link_through_file | good_link
@@ -1080,20 +574,5 @@ test "a pass that finds the failure isn't abandoned, though other paths moved" {
 
     // One pass, and two retraces. Each adds this folder, and the two that the link leads to.
     expect Watch.add.calls.size == 3 * 3
-  }
-}
-
-// The third look marks the log's end.
-test "a log that's made again in the middle of a check may repeat its old text" {
-  append("log", "READY\n")
-  with FileInfo = meddler(:remake_the_log, each(3..22)) {
-    expect wait("gains log READY and exists .").verdict == :succeeded
-  }
-}
-
-test "and that check doesn't take it to be free of the phrase" {
-  append("log", "READY\n")
-  with FileInfo = meddler(:remake_the_log, each(3..10)) {
-    expect is_at(wait("exists . unless gains log READY"), :failed, 0s)
   }
 }
