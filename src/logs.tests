@@ -180,7 +180,7 @@ test "an old log that's moved into place brings no new text" {
   expect log.look() == :gained
 }
 
-test "nor does one that has been added to since the start, if the disk says when it was born" {
+test "an old log that's added to and moved in brings no new text, if the disk keeps birth times" {
   append("old", "READY\n")
   born = Clock.now().micros() * 1000
   var log = start()
@@ -190,7 +190,7 @@ test "nor does one that has been added to since the start, if the disk says when
   expect log.look() == :not_gained
 }
 
-test "nor does one that's restored by cp -p or tar, though it's born after the start" {
+test "a log that's restored by cp -p or tar brings no new text, though it's born after the start" {
   written = Clock.now()
   var log = start()
   if each(true, false) { log.end_startup() }
@@ -203,7 +203,7 @@ test "nor does one that's restored by cp -p or tar, though it's born after the s
   expect log.look() == :gained
 }
 
-test "that goes for one that was last written just before the start, too" {
+test "a restored log that was last written just before the start brings no new text" {
   var log = start()
   written = Clock.now() - 5ms
   log.end_startup()
@@ -213,7 +213,7 @@ test "that goes for one that was last written just before the start, too" {
   expect log.look() == :not_gained
 }
 
-test "nor does the first log, when it goes away and comes back" {
+test "the first log brings no new text when it goes away and comes back" {
   var log = follow("READY\n")
   io.rename("log", "away")
   expect log.look() == :not_gained
@@ -222,7 +222,7 @@ test "nor does the first log, when it goes away and comes back" {
   expect log.look() == :not_gained
 }
 
-test "nor does one that's renamed over a log with a second name, or over a link to a log" {
+test "a copy brings no new text if it's renamed over a log with a second name, or over a link" {
   append("real", "READY\n")
   if each(true, false) {
     file_details.make_hard_link("real", "log")
@@ -235,13 +235,13 @@ test "nor does one that's renamed over a log with a second name, or over a link 
   expect log.look() == :not_gained
 }
 
-test "nor does one that's renamed over a log that couldn't be read" {
+test "a copy that's renamed over a log that couldn't be read leaves its line unknown" {
   var log = follow_unreadable("READY\n")
   replace_by_copy("READY\n")
   expect log.look() == :unsure
 }
 
-test "nor does a copy of it, when that goes away and comes back" {
+test "a copy of the log brings no new text when it goes away and comes back" {
   var log = follow("READY\n")
   io.save("log", "READY\n")
   expect log.look() == :not_gained
@@ -251,7 +251,7 @@ test "nor does a copy of it, when that goes away and comes back" {
   expect log.look() == :not_gained
 }
 
-test "nor does a copy that's renamed over the log" {
+test "a copy that's renamed over the log brings no new text" {
   var log = follow("READY\n")
   io.save("log", "# A new first line\nREADY\n")
   expect log.look() == :not_gained
@@ -456,13 +456,13 @@ test "a large log that's trimmed or edited gains nothing" {
   expect log.look() == if text.contains("2 READY") { :unsure } else { :not_gained }
 }
 
-test "nor does one whose only mention wasn't sampled, and is moved to where it is" {
+test "a large log's only mention is unknown if it wasn't sampled, and a rewrite moves it" {
   var log = follow("{filler()}2 READY\n{filler()}")
   rewrite("2 READY\n{filler()}")
   expect log.look() == :unsure
 }
 
-test "nor does a filtered copy of one, though its line wasn't sampled" {
+test "a line that wasn't sampled is unknown in a filtered copy of a large log" {
   var log = follow(large_text())
   io.save("log", "2 READY\n")
   expect log.look() == :unsure
@@ -523,7 +523,7 @@ test "a large log that's emptied under its writer isn't free of the line that co
   expect log.look() == :unsure
 }
 
-test "nor is one that's emptied and written to between its mark and the first check" {
+test "a log that's emptied and written to before its first check isn't free of the phrase" {
   append("log", each("some old text\n", filler()))
   var log = start()
   empty_log()
@@ -764,7 +764,7 @@ test "a phrase that's written while the log can't be read is found once it can b
   expect log.look() == :gained
 }
 
-test "so is one that's written before the first look at such a log" {
+test "a phrase that's written before the first look at a locked log is found once it can be read" {
   append("log", "")
   file_details.chmod("log", 0o200)
   var log = start()
@@ -773,7 +773,7 @@ test "so is one that's written before the first look at such a log" {
   expect log.look() == :gained
 }
 
-test "so is one in a log that's locked later, made later or moved in later" {
+test "a phrase is found once it can be read, in a log that's locked, made or moved in later" {
   append("old", "other\n")
   var log = follow("")
   match each("locked", "made", "moved") {
@@ -805,7 +805,7 @@ test "a log that was written to in the dark is free of a phrase that's nowhere i
   expect log.look() == :not_gained
 }
 
-test "but an earlier mention may be from a rewrite, so it's neither old nor new" {
+test "an earlier mention in a log that was written to in the dark is neither old nor new" {
   var log = follow_unreadable(each("READY\n", "REA", "{filler().repeat(4)}READY\n{filler()}"))
   append("log", "DY\n")
   if each(true, false) { log.fail_to_look() }

@@ -127,7 +127,7 @@ test "-h or --help beside a condition is refused" with scenarios {
   })
 }
 
-test "after --, they're ordinary paths and phrases" with scenarios {
+test "after --, -h and --help are ordinary paths and phrases" with scenarios {
   with_tool(() => {
     write_file("log", "Try --help\n")
     write_file("-h", "")
@@ -233,7 +233,8 @@ test "a signal stops the group in the same way, however often it comes, and then
   })
 }
 
-test "so does one that comes while the group is being stopped" with scenarios {
+test "a signal that comes while the group is being stopped ends the program afterwards"
+    with scenarios {
   with_tool(() => {
     expect_launch(Script { steps: [:sleep(1h)], ignores_signals: true })
     process = start_command("--run ./app -t 1s exists never")

@@ -17,7 +17,7 @@ test "the old marker is fresh just while it has another time, earlier or later" 
   expect marker.look() == :unchanged
 }
 
-test "reading it, changing its mode or owner, or moving it away and back leaves it unchanged" {
+test "reading a marker, changing its mode or owner, or moving it away and back leaves it unchanged" {
   touch("ready")
   var marker = Marker.start("ready")
   pause(1s)
@@ -95,7 +95,7 @@ test "a marker that couldn't be examined at the start isn't fresh until it's tou
   expect marker.look() == if sighting is :another { :another } else { :retimed }
 }
 
-test "one that's written before it's first seen is fresh, and one with an old time is unknown" {
+test "a hidden marker that's written before it's first seen is fresh, or unknown with an old time" {
   io.make_folders("run")
   if each(true, false) { touch("run/ready") }
   var marker = start_hidden()
@@ -105,7 +105,7 @@ test "one that's written before it's first seen is fresh, and one with an old ti
   expect marker.look() == if is_backdated { :unsure } else { :another }
 }
 
-test "once its path has been seen to be vacant, any file is fresh" {
+test "once a hidden marker's path has been seen to be vacant, any file is fresh" {
   io.make_folders("run")
   touch("old")
   var marker = start_hidden()

@@ -115,7 +115,7 @@ test "the start is announced once, when a new log's stamp can no longer be too e
   expect times is [time] and 20ms <= time <= 100ms
 }
 
-test "that time counts from the last log's mark, however long the others took" {
+test "the time until the start is announced counts from the last log's mark" {
   condition = parse.parse(["gains", "slow", "READY", "or", "gains", "log", "READY"])
   with FileInfo = meddler(:stall, 0) {
     var waiter = Waiter.start(condition, 0s, 2s)

@@ -36,7 +36,7 @@ test "nothing is launched if the wait fails or times out first" {
   expect Exec.calls.is_empty()
 }
 
-test "nor if the start can't be announced, or time runs out while it is" {
+test "nothing is launched if the start can't be announced, or time runs out while it is" {
   condition = parse.parse(["exists", "."])
   var refused = Waiter.start(condition, 0s, 1s, "./app")
   expect refused.run(() => fail io.error("go", :exists)) fails io.Error { reason: :exists, .. }
@@ -62,7 +62,7 @@ test "running is unknown before the launch, true until the command ends, and the
   expect is_at(run_app("running", 330ms), :succeeded, 20ms)
 }
 
-test "so a job can be waited for, and a service that quits in the holding period fails" {
+test "with `running`, a job can be waited for, and a service that quits in the holding period fails" {
   (line, hold, code, verdict) = each(
     ("exists . and not running", 0s, 0, Verdict.succeeded),
     ("exists . and not running", 0s, 3, Verdict.failed),

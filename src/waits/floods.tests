@@ -26,7 +26,7 @@ test "whatever other files do, the wait ends within half a second of its time" {
   expect outcome.verdict == verdict and time <= outcome.elapsed <= time + 500ms
 }
 
-test "and a lapse among busy writers still restarts the holding period" {
+test "a lapse among busy writers restarts the holding period" {
   io.make_folders("run")
   for name in ["ready", "run/ready"] { touch(place(name)) }
   load = Load { kind: :written, overflows: each(true, false) }
@@ -52,7 +52,7 @@ test "and a lapse among busy writers still restarts the holding period" {
   expect outcome.verdict == :succeeded and 2650ms + delay <= outcome.elapsed <= 3s
 }
 
-test "so does each lapse of a file, though other names keep coming and going" {
+test "each lapse of a file in a flood restarts the holding period, though other names keep changing" {
   touch("ready")
   load = Load { kind: :created, overflows: each(true, false) }
   outcome = wait_under(load, 0s, "exists ready", 1400ms, () => {

@@ -33,7 +33,7 @@ test "a lock that's taken and released between two checks restarts the holding p
   expect is_at(outcome, :succeeded, 4250ms)
 }
 
-test "so does a folder that comes and goes, however its path is spelled" {
+test "a folder that comes and goes restarts the holding period, however its path is spelled" {
   path = "{each("", "./", "././")}lock{each("", "/", "/.", "/./", "//./.")}"
   outcome = wait_during("absent {path}", 3s, () => {
     file_details.make_folder("lock", 0o755, durable: false)
@@ -43,7 +43,7 @@ test "so does a folder that comes and goes, however its path is spelled" {
   expect is_at(outcome, :succeeded, 4250ms)
 }
 
-test "so does a file, or a folder above it, that goes and comes back" {
+test "a file, or a folder above it, that goes and comes back restarts the holding period" {
   io.make_folders("a/b")
   touch("a/b/ready")
   moved = each("a", "a/b", "a/b/ready")
@@ -55,7 +55,7 @@ test "so does a file, or a folder above it, that goes and comes back" {
   expect is_at(outcome, :succeeded, 4250ms)
 }
 
-test "so does a gap between two alternatives" {
+test "a gap between two alternatives restarts the holding period" {
   touch("a")
   outcome = wait_during("exists a or exists b", 3s, () => {
     io.remove("a")
@@ -65,12 +65,12 @@ test "so does a gap between two alternatives" {
   expect is_at(outcome, :succeeded, 4250ms)
 }
 
-test "so do lost events" {
+test "lost events restart the holding period" {
   outcome = wait_during("absent lock", 3s, () => Watch.emit(-1, :events_lost, false, 0, ""))
   expect is_at(outcome, :succeeded, 4250ms)
 }
 
-test "so does a watcher that breaks, since it takes its events with it" {
+test "a watcher that breaks restarts the holding period, since it takes its events with it" {
   outcome = wait_during("absent lock", 3s, () => {
     Watch.read.answer_next(each(:failed(:other), :malformed))
     touch("unrelated")

@@ -250,7 +250,7 @@ test "a log that's made again in the middle of a check may repeat its old text" 
   }
 }
 
-test "and that check doesn't take it to be free of the phrase" {
+test "a log that's made again in the middle of a check isn't taken to be free of the phrase" {
   append("log", "READY\n")
   with FileInfo = meddler(:remake_the_log, each(3..10)) {
     expect is_at(wait("exists . unless gains log READY"), :failed, 0s)

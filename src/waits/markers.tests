@@ -28,7 +28,7 @@ test "a marker is fresh once it's made or replaced, and renaming another over it
   expect is_at(outcome, :succeeded, 4250ms)
 }
 
-test "a touch or a write is noticed at once, and another is no lapse" {
+test "a touch or a write of a marker is noticed at once, and another is no lapse" {
   io.make_folders("run")
   file_details.append("run/ready", "", each(0o644, 0o200))
   file_details.make_symlink("run/ready", "link")
@@ -43,7 +43,7 @@ test "a touch or a write is noticed at once, and another is no lapse" {
   expect is_at(outcome, :succeeded, 4250ms) and Log.lines.is_empty()
 }
 
-test "so is a name that comes or goes in a marker that's a folder" {
+test "a name that comes or goes in a marker that's a folder is noticed at once" {
   io.make_folders("run")
   touch("run/old")
   is_added = each(true, false)
@@ -103,7 +103,7 @@ test "an old marker that goes and comes back is never fresh, and that's no lapse
   expect is_at(outcome, :succeeded, 3s) and outcome.unchanged == Set.of([1])
 }
 
-test "but a new one that comes and goes between two checks is" {
+test "a new marker that comes and goes between two checks is a lapse" {
   touch("failed")
   touch("new")
   is_made = each(true, false)
@@ -117,7 +117,7 @@ test "but a new one that comes and goes between two checks is" {
   expect is_at(outcome, :succeeded, 4250ms)
 }
 
-test "and with no old marker, so is any file that passes by" {
+test "with no old marker, any file that passes by is a lapse" {
   touch("away")
   outcome = wait_during("exists . unless fresh failed", 3s, () => {
     rename("away", "failed")
@@ -127,7 +127,7 @@ test "and with no old marker, so is any file that passes by" {
   expect is_at(outcome, :succeeded, 4250ms)
 }
 
-test "nor do markers that take turns to be fresh, as their old times are put back" {
+test "markers that take turns to be fresh, as their old times are put back, don't end the wait" {
   make_old_markers()
   if each(true, false) { hinder_watches(each(Blindness.all)) }
   line = each("fresh one and fresh two", "exists never unless fresh one and fresh two")

@@ -27,7 +27,7 @@ test "parts that are never true together don't add up to success" {
   }
 }
 
-test "nor do they when it's their folder that moves" {
+test "parts whose folder moves to and fro don't add up to success" {
   io.make_folders("one")
   touch("one/lock")
   with FileInfo = meddler(:pass_the_lock, each(0..6), each(1..8)) {
@@ -35,7 +35,7 @@ test "nor do they when it's their folder that moves" {
   }
 }
 
-test "nor when a link is repointed to and fro" {
+test "parts behind a link that's repointed to and fro don't add up to success" {
   for folder in ["one", "two"] {
     io.make_folders("./{folder}")
     touch("./{folder}/{folder}")
@@ -47,7 +47,7 @@ test "nor when a link is repointed to and fro" {
   }
 }
 
-test "nor does one change in the middle of a check, when there are no watches to report it" {
+test "one change in the middle of a check doesn't bring success, though no watch reports it" {
   Fs.max_watches = 0
   touch("one")
   with FileInfo = meddler(:pass_the_lock, each(0..4)) {
@@ -55,7 +55,7 @@ test "nor does one change in the middle of a check, when there are no watches to
   }
 }
 
-test "nor does a lock that's passed to and fro in a folder that can't be watched" {
+test "a lock that's passed to and fro in a folder that can't be watched is never absent" {
   Fs.max_watches = 0
   touch("one")
   with FileInfo = meddler(:pass_the_lock, 1, 4) {
@@ -88,7 +88,7 @@ test "a true condition succeeds once a folder that can't be watched is quiet" {
   expect outcome.verdict == :succeeded and 1250ms <= outcome.elapsed <= 1375ms
 }
 
-test "while it's busy, several parts in it are unknown, but a lone one or a log isn't" {
+test "in a busy folder with no watch, several parts are unknown, but a lone one or a log isn't" {
   Fs.max_watches = 0
   (line, time) =
     each(("exists ready and absent lock", 2260ms), ("exists ready and gains log READY", 1250ms))

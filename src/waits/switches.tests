@@ -166,7 +166,7 @@ test "a log that's created at its name after a switch may repeat an old line" {
   expect outcome.verdict == :succeeded
 }
 
-test "so may one in folders that are made afresh, or made where a link already leads" {
+test "a log may repeat an old line in folders that are made afresh, or where a link already leads" {
   make_release("first/logs", "READY\n")
   repoint("current", "first")
   is_switched = each(true, false)
