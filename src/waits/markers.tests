@@ -2,8 +2,9 @@
 import file_details
 import io
 import sim
-import ../disk { append, pause, rename, set_time, touch }
+import ../disk { append, pause, place, rename, set_time, touch }
 import ../parse
+import ../probes { Finding }
 import ../waiter { Blindness, Waiter, hinder_watches, is_at, wait, wait_during }
 import ./meddler { meddler }
 
@@ -172,4 +173,17 @@ test "touches don't hold up a lone marker, or ones that have been replaced" {
   with FileInfo = meddler(:touch_both, 0) {
     expect waiter.run(() => {}).verdict == :succeeded
   }
+}
+
+test "an old marker that isn't kept open, as after the 256th, is only fresh once it's touched" {
+  names = List.filled_by(300, number => "marker.{number}")
+  for name in names { touch(place(name)) }
+  line = names.map(name => "fresh {name}").join(" or ")
+  left_alone = wait(line, timeout: 50ms)
+  expect left_alone.verdict == :timed_out and left_alone.unchanged.size == 300
+
+  number = each(255, 256, 299)
+  outcome = wait_during(line, 0s, () => set_time(place(names[number]), Clock.now()))
+  expect is_at(outcome, :succeeded, 1250ms)
+  expect outcome.findings == List.filled_by(300, part => Finding.known(part == number))
 }
