@@ -10,32 +10,11 @@ import sys
 import time
 from pathlib import Path
 
-PROGRAM = os.environ["PROGRAM"]
-TOP = Path.cwd()
+from harness import PROGRAM, expect_exit, run, run_tests, start_command
 
 # Orphans come here and are never reaped, as in a container with no init. They mustn't hold it up.
 PR_SET_CHILD_SUBREAPER = 36
 assert ctypes.CDLL(None).prctl(PR_SET_CHILD_SUBREAPER, 1, 0, 0, 0) == 0
-
-
-def start(command, line, **options):
-    """The command shares standard error, and would keep a pipe open, so that goes to a file."""
-    with open("errors", "w") as errors:
-        arguments = [PROGRAM, "--timeout", "20s", "--run", command, *line.split()]
-        return subprocess.Popen(
-            arguments, stdout=subprocess.PIPE, stderr=errors, text=True, **options
-        )
-
-
-def expect_exit(process, code):
-    output, _ = process.communicate(timeout=40)
-    assert process.returncode == code, f"expected {code}, but got {process.returncode}: {output}"
-    return output
-
-
-def run(command, line, code, **options):
-    """Returns the report without its times."""
-    return re.sub(r" after [\d.]+s", "", expect_exit(start(command, line, **options), code))
 
 
 def is_running(pid):
@@ -293,7 +272,7 @@ def test_a_repeated_signal_stops_the_group_and_then_the_program():
     for number in STOP_SIGNALS:
         command = f"trap '' TERM; sleep 15 & echo $! > pid; mv pid {number}; wait"
         setup = set_stop_signals(signal.SIG_DFL)
-        process = start(command, "--grace 600ms exists never", preexec_fn=setup)
+        process = start_command(command, "--grace 600ms exists never", preexec_fn=setup)
         wait_for(str(number))
         began = time.monotonic()
         while process.poll() is None:
@@ -304,7 +283,7 @@ def test_a_repeated_signal_stops_the_group_and_then_the_program():
 
 
 def test_a_signal_that_was_ignored_stays_ignored():
-    process = start("touch up", "exists go", preexec_fn=set_stop_signals(signal.SIG_IGN))
+    process = start_command("touch up", "exists go", preexec_fn=set_stop_signals(signal.SIG_IGN))
     wait_for("up")
     for number in STOP_SIGNALS:
         process.send_signal(number)
@@ -314,7 +293,7 @@ def test_a_signal_that_was_ignored_stays_ignored():
 
 
 def test_a_signal_is_heeded_while_a_huge_log_is_read():
-    process = start("truncate -s 1T log; touch up; exec sleep 15", "gains log UP")
+    process = start_command("truncate -s 1T log; touch up; exec sleep 15", "gains log UP")
     wait_for("up")
     time.sleep(0.1)
     began = time.monotonic()
@@ -325,7 +304,7 @@ def test_a_signal_is_heeded_while_a_huge_log_is_read():
 
 def test_a_signal_at_any_time_leaves_the_command_running_just_if_the_wait_succeeded():
     for n in range(100):
-        process = start(f"echo $$ > pid; mv pid {n}; exec sleep 15", f"exists {n}")
+        process = start_command(f"echo $$ > pid; mv pid {n}; exec sleep 15", f"exists {n}")
         time.sleep(0.015 + n * 0.0002)
         process.terminate()
         process.communicate(timeout=40)
@@ -337,9 +316,4 @@ def test_a_signal_at_any_time_leaves_the_command_running_just_if_the_wait_succee
             os.kill(pid_in(str(n)), signal.SIGKILL)
 
 
-for name, test in list(globals().items()):
-    if name.startswith("test_"):
-        print(name, flush=True)
-        (TOP / name).mkdir()
-        os.chdir(TOP / name)
-        test()
+run_tests(globals())
