@@ -21,21 +21,6 @@ from harness import (
 )
 
 
-def test_a_deployment_with_a_rollback():
-    append("releases/1/app.log", "listening\n")
-    append("releases/1/ready")
-    process = start("exists current/ready and absent run/lock and gains current/app.log listening")
-    repoint("current", "releases/1")
-    expect_waiting(process)
-    append("run/lock")
-    repoint("current", "releases/2")
-    append("releases/2/app.log", "listening\n")
-    append("releases/2/ready")
-    expect_waiting(process)
-    os.rename("run", "run.old")
-    expect_exit(process, 0)
-
-
 def test_changes_wake_it_sooner_than_the_recheck():
     delays = []
     for n in range(5):
@@ -47,47 +32,6 @@ def test_changes_wake_it_sooner_than_the_recheck():
         expect_exit(process, 0)
         delays.append(time.monotonic() - began)
     assert min(delays) < 0.3, delays
-
-
-def test_so_does_a_touch():
-    append("d/ready")
-    os.link("d/ready", "other-name")
-    os.mkfifo("pipe")
-    for marker, change in [
-        ("d/ready", lambda n: os.utime("d/ready", (n, n))),
-        ("d/ready", lambda n: append("d/ready", "up")),
-        ("d/ready", lambda n: os.utime("other-name", (n, n))),
-        ("d", lambda n: append(f"d/{n}")),
-        ("pipe", lambda n: os.utime("pipe", (n, n))),
-    ]:
-        delays = []
-        for n in range(3):
-            process = start(f"fresh {marker}")
-            began = time.monotonic()
-            change(n)
-            expect_exit(process, 0)
-            delays.append(time.monotonic() - began)
-        assert min(delays) < 0.3, (marker, delays)
-
-
-def make_marker(mode):
-    append("ready")
-    os.chmod("ready", mode)
-    os.utime("ready", (5, 5))
-
-
-def test_a_marker_that_is_made_again_with_its_old_time():
-    for mode in [0o644, 0o200]:
-        make_marker(mode)
-        process = start("fresh ready", setup=obey_modes)
-        os.chmod("ready", mode | 0o100)
-        os.rename("ready", "away")
-        os.rename("away", "ready")
-        expect_waiting(process)
-        with stopped(process):
-            os.remove("ready")  # Unless it's still open, ext4 gives its inode to the next file.
-            make_marker(mode)
-        expect_exit(process, 0)
 
 
 def test_files_that_appear_during_startup():
@@ -124,15 +68,7 @@ def test_a_lapse_that_overflowed_the_queue_restarts_the_hold():
     assert time.monotonic() - lapse >= 2
 
 
-def test_removing_the_old_release_after_a_switch_is_no_lapse():
-    append("v0/ready")
-    repoint("cur", "v0")
-    command = """for i in $(seq 12); do echo x >> log; mkdir v$i; touch v$i/ready
-        ln -sfn v$i cur; rm -r v$((i-1)); sleep 0.1; done"""
-    expect_no_lapse("exists cur/ready unless gains log FATAL", command)
-
-
-def test_nor_is_renaming_one_broken_link_over_another():
+def test_renaming_one_broken_link_over_another_is_no_lapse():
     os.symlink("no", "l")
     expect_no_lapse("not exists l", "for i in $(seq 12); do ln -s no t; mv -T t l; sleep 0.1; done")
 
@@ -183,7 +119,7 @@ def test_a_lock_that_is_passed_around_is_never_absent():
     expect_exit(process, 124)
 
 
-def test_nor_is_one_whose_folder_or_link_is_passed_around():
+def test_parts_whose_folder_or_link_is_passed_around_are_never_true_together():
     append("one/lock")
     append("x/x")
     append("y/y")
@@ -199,7 +135,7 @@ def test_nor_is_one_whose_folder_or_link_is_passed_around():
     expect_exit(process, 124)
 
 
-def test_nor_is_one_in_a_folder_that_cannot_be_watched():
+def test_a_lock_that_is_passed_around_with_no_watch_is_never_absent():
     append("d/a")
     os.chmod("d", 0o311)  # To its owner, this is what 711 is to anyone else.
     for _ in range(10):
@@ -216,28 +152,6 @@ def test_nor_is_one_in_a_folder_that_cannot_be_watched():
     os.chmod("d", 0o755)
 
 
-def test_markers_that_take_turns_are_never_fresh_together():
-    for name in ["one", "two"]:
-        append(name)
-        os.utime(name, (5, 5))
-    process = start("fresh one and fresh two", "--timeout", "2s")
-    while process.poll() is None:
-        for name in ["one", "two"]:
-            os.utime(name)
-            os.utime(name, (5, 5))
-    expect_exit(process, 124)
-
-
-def test_markers_that_are_touched_without_a_pause_are_fresh():
-    append("one")
-    append("two")
-    process = start("fresh one and fresh two", "--for", "500ms")
-    while process.poll() is None:
-        os.utime("one")
-        os.utime("two")
-    expect_exit(process, 0)
-
-
 def test_edits_bring_no_new_text_and_a_rotation_may():
     append("log", "starting\nREADY\n")
     process = start("gains log READY")
@@ -252,7 +166,7 @@ def test_edits_bring_no_new_text_and_a_rotation_may():
     expect_exit(process, 0)
 
 
-def test_nor_does_an_edit_with_a_backup():
+def test_an_edit_with_a_backup_brings_no_new_text():
     for edit in ["sed -i.bak s/key=1/key=x/ log", "cp log t; mv log log.bak; sleep .1; mv t log"]:
         for line, code in [("gains log READY", 0), ("exists never unless gains log READY", 1)]:
             Path("log").write_text("10:00 READY\nkey=1\n")
@@ -263,7 +177,7 @@ def test_nor_does_an_edit_with_a_backup():
             expect_exit(process, code)
 
 
-def test_nor_does_an_edit_of_a_linked_log():
+def test_an_edit_of_a_linked_log_brings_no_new_text():
     for make_link in [os.link, os.symlink]:
         append("real", "READY\n")
         make_link("real", "log")

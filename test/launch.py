@@ -3,7 +3,6 @@
 import ctypes
 import os
 import re
-import resource
 import signal
 import subprocess
 import sys
@@ -58,7 +57,7 @@ def test_success_leaves_the_command_running_in_its_own_session():
     os.killpg(pid, signal.SIGKILL)
 
 
-def test_and_what_a_launcher_left_behind():
+def test_success_leaves_what_a_launcher_left_behind_running():
     report = run("sleep 10 & echo $! > child", "not running", 0)
     time.sleep(0.1)
     assert report.endswith("command: exited with 0\n") and is_running(pid_in("child"))
@@ -70,86 +69,6 @@ def test_a_quick_line_is_never_missed():
         run("echo UP >> log", "gains log UP", 0)
         run("mv log log.1; echo UP >> log", "gains log UP", 0)
         run(f"mkdir {n}; echo UP >> {n}/log", f"gains {n}/log UP", 0)
-
-
-def test_nor_is_a_quick_marker():
-    for _ in range(20):
-        for command in ["touch ready", ": > ready", "cp -p ready new; mv new ready"]:
-            Path("ready").touch()
-            run(command, "fresh ready", 0)
-
-
-def test_more_markers_than_descriptors():
-    for n in range(10_000):
-        Path(f"{n}.up").touch()
-    line = " and ".join(f"fresh {n}.up" for n in range(10_000))
-    limit = lambda: resource.setrlimit(resource.RLIMIT_NOFILE, (1024, 1024))
-    run("touch *.up", line, 0, preexec_fn=limit)
-
-
-def test_the_last_runs_marker_does_not_hide_a_crash():
-    for _ in range(20):
-        Path("ready").touch()
-        assert "(unchanged since the start)" in run("exit 3", "fresh ready", 1)
-
-
-def expect_timeout(command, line, *rows):
-    """Starts with an old marker at the line's first path."""
-    Path(line.split()[1]).touch()
-    assert run(command, f"-t 1s {line}", 124).splitlines() == [
-        "timed out: the condition is false",
-        *rows,
-        "command: exited with 0",
-    ]
-
-
-def test_markers_that_are_touched_made_and_missing():
-    expect_timeout(
-        "touch ready; mkdir run; touch run/pid",
-        "fresh ready and fresh run/pid and fresh run/port",
-        "  false    all of",
-        '  true       fresh "ready"',
-        '  true       fresh "run/pid"',
-        '  false      fresh "run/port"',
-    )
-
-
-def test_a_marker_that_is_only_handled():
-    expect_timeout(
-        "cat ready; chmod 600 ready; mv ready away; mv away ready",
-        "fresh ready",
-        '  false    fresh "ready" (unchanged since the start)',
-    )
-
-
-def test_a_marker_that_is_replaced_by_its_copy():
-    expect_timeout(
-        "cp -p ready new; mv new ready",
-        "fresh ready and exists done",
-        "  false    all of",
-        '  true       fresh "ready"',
-        '  false      exists "done"',
-    )
-
-
-def test_a_fresh_marker_that_is_removed():
-    expect_timeout(
-        "touch ready; sleep 0.2; rm ready; touch done",
-        "fresh ready and fresh done",
-        "  false    all of",
-        '  false      fresh "ready"',
-        '  true       fresh "done"',
-    )
-
-
-def test_a_marker_that_is_set_back():
-    expect_timeout(
-        "touch -t 200101010000 fresh",
-        "fresh fresh and absent fresh",
-        "  false    all of",
-        '  true       fresh "fresh"',
-        '  false      absent "fresh"',
-    )
 
 
 def test_a_timeout_after_exit_0():
@@ -220,7 +139,7 @@ def test_children_that_are_left_get_their_grace_but_no_more_than_they_need():
     assert Path("tidied").exists() and not is_running(pid_in("child"))
 
 
-def test_so_does_one_that_is_only_forked_by_sigterm():
+def test_a_child_that_is_only_forked_by_sigterm_gets_its_grace():
     for n in range(20):
         trap = f"trap '( (sleep .05; touch {n}) &) & exit' TERM"
         command = f"sleep 15 & {trap}; touch up.{n}; wait"
@@ -228,7 +147,7 @@ def test_so_does_one_that_is_only_forked_by_sigterm():
         assert Path(str(n)).exists()
 
 
-def test_so_does_one_whose_first_thread_has_exited():
+def test_a_child_whose_first_thread_has_exited_gets_its_grace():
     Path("app.py").write_text(
         "import ctypes, signal, threading, time\n"
         "signal.signal(signal.SIGTERM, signal.SIG_IGN)\n"

@@ -1,10 +1,20 @@
 #!/usr/bin/env python3
-"""Runs the built program while a command switches between releases whose logs have old lines."""
+"""Runs the built program while a link or a moved folder switches between real releases."""
+import os
 import subprocess
 import time
 from pathlib import Path
 
-from harness import run, run_tests
+from harness import (
+    append,
+    expect_exit,
+    expect_no_lapse,
+    expect_waiting,
+    repoint,
+    run,
+    run_tests,
+    start,
+)
 
 DOUBT = "(it may have been written while the log couldn't be read, or in a rewrite)"
 LINKED = "mkdir a b; echo READY > a/log; echo x > b/log; ln -s a cur"
@@ -32,6 +42,29 @@ def expect_timeout(files, command, line, report):
     seen = run(command, f"-t 2s {line}", 124)
     assert seen == f"timed out: {report}command: exited with 0\n", seen
     assert "can't tell what" in Path("errors").read_text() or DOUBT not in report, "no warning"
+
+
+def test_a_deployment_with_a_rollback():
+    append("releases/1/app.log", "listening\n")
+    append("releases/1/ready")
+    process = start("exists current/ready and absent run/lock and gains current/app.log listening")
+    repoint("current", "releases/1")
+    expect_waiting(process)
+    append("run/lock")
+    repoint("current", "releases/2")
+    append("releases/2/app.log", "listening\n")
+    append("releases/2/ready")
+    expect_waiting(process)
+    os.rename("run", "run.old")
+    expect_exit(process, 0)
+
+
+def test_removing_the_old_release_after_a_switch_is_no_lapse():
+    append("v0/ready")
+    repoint("cur", "v0")
+    command = """for i in $(seq 12); do echo x >> log; mkdir v$i; touch v$i/ready
+        ln -sfn v$i cur; rm -r v$((i-1)); sleep 0.1; done"""
+    expect_no_lapse("exists cur/ready unless gains log FATAL", command)
 
 
 def test_a_copied_releases_old_line_is_unknown_behind_a_link():
