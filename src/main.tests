@@ -43,6 +43,44 @@ test "it explains how it ended" with scenarios {
   })
 }
 
+test "the report nests the parts as not, and, or and parentheses bind them" with scenarios {
+  with_tool(() => {
+    write_file("a", "")
+    line = "-t 0s exists a or not exists b and ( exists c or absent a )"
+    expect run_command(line) == CommandResult {
+      exit_code: 0,
+      stdout: """
+        succeeded after 0.00s
+          true     any of
+          true       exists "a"
+          false      all of
+          true         not
+          false          exists "b"
+          false        any of
+          false          exists "c"
+          false          absent "a"
+
+        """,
+    }
+  })
+}
+
+test "failure wins when both conditions are met at the start" with scenarios {
+  with_tool(() => {
+    write_file("failed", "")
+    expect run_command("-t 0s exists ready unless exists failed") == CommandResult {
+      exit_code: 1,
+      stdout: """
+        failed after 0.00s: the failure condition is true
+          true     exists "ready"
+        unless
+          true     exists "failed"
+
+        """,
+    }
+  })
+}
+
 test "a marker that's left from the last run isn't fresh, and the report says so" with scenarios {
   with_tool(() => {
     write_file("failed", "")

@@ -11,6 +11,7 @@ from pathlib import Path
 
 PROGRAM = os.environ["PROGRAM"]
 TOP = Path.cwd()
+DOUBT = "(it may have been written while the log couldn't be read, or in a rewrite)"
 started_numbers = itertools.count()
 running = []
 
@@ -66,7 +67,11 @@ def start_command(command, line, **options):
 
 def run(command, line, code, **options):
     """Runs a wait with --run to its end, and returns the report without its times."""
-    return re.sub(r" after [\d.]+s", "", expect_exit(start_command(command, line, **options), code))
+    return without_times(expect_exit(start_command(command, line, **options), code))
+
+
+def without_times(report):
+    return re.sub(r" after [\d.]+s", "", report)
 
 
 def expect_exit(process, code):

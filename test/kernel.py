@@ -7,6 +7,7 @@ import time
 from pathlib import Path
 
 from harness import (
+    DOUBT,
     append,
     expect_exit,
     expect_exit_at,
@@ -15,9 +16,11 @@ from harness import (
     launch,
     obey_modes,
     repoint,
+    run,
     run_tests,
     start,
     stopped,
+    without_times,
 )
 
 
@@ -187,6 +190,59 @@ def test_an_edit_of_a_linked_log_brings_no_new_text():
         append("log", "READY\n")
         expect_exit(process, 0)
         os.remove("log")
+
+
+def test_a_rotated_log_may_repeat_a_line_that_an_edit_leaves_old():
+    for name in ["a", "b"]:
+        append(name, "READY\n")
+    command = "mv a a.1; echo READY > a; sed -i.bak 1ix b"
+    assert run(command, "-t 1s gains a READY and gains b READY", 124) == (
+        "timed out: the condition is false\n"
+        "  false    all of\n"
+        '  true       gains "a" "READY"\n'
+        '  false      gains "b" "READY"\n'
+        "command: exited with 0\n"
+    )
+
+
+def test_a_rewrites_line_counts_unless_it_may_be_the_end_of_an_old_one():
+    for name in ["a", "b"]:
+        append(name, "10:00 READY\n")
+    command = "echo 10:05 READY > t; mv t a; tail -c 9 b > t; mv t b"
+    assert run(command, "-t 1s gains a READY and gains b READY", 124) == (
+        "timed out: the condition is unknown\n"
+        "  unknown  all of\n"
+        '  true       gains "a" "READY"\n'
+        f'  unknown    gains "b" "READY" {DOUBT}\n'
+        "command: exited with 0\n"
+    )
+    assert "rewrite" in Path("errors").read_text()
+
+
+def test_a_phrase_may_come_in_pieces_if_none_of_them_is_old():
+    append("half", "REA")
+    command = "mkdir -p a/b; printf REA > a/b/log; sleep 0.2; echo DY >> a/b/log; echo DY >> half"
+    assert run(command, "-t 1s gains a/b/log READY and gains half READY", 124) == (
+        "timed out: the condition is false\n"
+        "  false    all of\n"
+        '  true       gains "a/b/log" "READY"\n'
+        '  false      gains "half" "READY"\n'
+        "command: exited with 0\n"
+    )
+
+
+def test_a_broken_link_is_neither_there_nor_absent_and_a_loop_is_unknown():
+    os.symlink("nowhere", "lock")
+    os.symlink("loop", "loop")
+    process = launch("exists lock or absent lock or not exists loop".split(), "--timeout", "0s")
+    assert without_times(expect_exit(process, 124)) == (
+        "timed out: the condition is unknown\n"
+        "  unknown  any of\n"
+        '  false      exists "lock"\n'
+        '  false      absent "lock"\n'
+        "  unknown    not\n"
+        '  unknown      exists "loop" (its links form a loop, or its path is too long)\n'
+    )
 
 
 def test_a_failure_in_a_copy_of_a_large_log():

@@ -94,6 +94,8 @@ def test_more_markers_than_descriptors():
     line = " and ".join(f"fresh {n}.up" for n in range(10_000))
     limit = lambda: resource.setrlimit(resource.RLIMIT_NOFILE, (1024, 1024))
     run("touch *.up", line, 0, preexec_fn=limit)
+    report = run("true", "-t 1s " + line.replace(" and ", " or "), 124, preexec_fn=limit)
+    assert report.count("(unchanged since the start)") == 10_000
 
 
 def test_the_last_runs_marker_does_not_hide_a_crash():

@@ -6,6 +6,7 @@ import time
 from pathlib import Path
 
 from harness import (
+    DOUBT,
     append,
     expect_exit,
     expect_no_lapse,
@@ -16,7 +17,6 @@ from harness import (
     start,
 )
 
-DOUBT = "(it may have been written while the log couldn't be read, or in a rewrite)"
 LINKED = "mkdir a b; echo READY > a/log; echo x > b/log; ln -s a cur"
 FOLDER = "mkdir d; echo READY > d/log"
 
