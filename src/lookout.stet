@@ -23,7 +23,7 @@ pub fn Lookout.problem(self) -> FsError? { @watches.problem }
 // Moves the watches to where the paths lead, and so puts back any that a flood had suspended. A
 // pass begins with this.
 pub fn Lookout.follow(edit self, parts: [Part]) {
-  claim not @floods.has_suspended_watch()
+  claim Watches.follow called and not @floods.has_suspended_watch()
 
   @watches.follow(parts)
   @floods.end_gaps()
