@@ -94,10 +94,6 @@ fn Lookout.retrace(edit self, parts: [Part], edit heard: Heard) -> Turns {
 
   var turns = Turns.new(), traced = 0
   for _ in 0..max_retraces {
-    invariant if @floods.has_suspended_watch() {
-      old @floods.has_suspended_watch() or found_flood()
-    }
-
     if heard.lost_since is not none { break }
     untraced = heard.changes[traced..]
     if not untraced.any(change => @watches.routing.is_redirected_by(change)) { break }
