@@ -56,8 +56,8 @@
   gained meanwhile counts.
 - All of a log that's made after the start is new, unless it's a rewrite or comes by a switch. An older
   file counts from when it's first seen at the name. A log that's restored by `cp -p` or `tar` is an
-  older one, unless it's read before they have set its time back. On a disk that keeps no birth times,
-  a file's age is judged by its last write.
+  older one, unless it's read before they have set its time back, or is copied into a log that's there
+  already. On a disk that keeps no birth times, a file's age is judged by its last write.
 - **A fresh start.** All that's written to a log that was seen to start afresh is new, even a repeated
   line or a copy. That's a log that was seen empty, or a fresh one that's created at the name, follows
   a removal, or is in a folder that was created in its place. With no watch, a removal is seen if a
@@ -74,10 +74,10 @@
   a rewrite that isn't known to be old leaves the part unknown. But a large log that shrinks in place
   to 256 KiB or less is taken to have been emptied, so there such a line is new.
 - **A switch.** If the log that it brings has a known old line, its other lines are judged as in a
-  rewrite, and what's added later counts. A fresh log with no such line is new. So is one that's
-  created at its name after a check has found the name empty, but a repeated line is unknown in one
-  that's created sooner. With no watch, a log that's found in another folder is taken to have come by
-  a switch.
+  rewrite, and what's added later counts. A fresh log with no such line is new, as is one that's seen
+  to be created after the switch, at its name or with its folder. So a repeated line is unknown in a
+  log that's created in the release just after the switch, before a check has found its name empty.
+  With no watch, a log that's found in another folder is taken to have come by a switch.
 - A log that was all new isn't judged again when a switch brings it back, unless it left within 20 ms
   of being made, or its disk keeps no birth times.
 - A repeated line is unknown if there's no telling how its file came. That's when the log may have been
